@@ -1,0 +1,68 @@
+// Points and edges on the board. They're whole numbers, so every test here is exact. The origin is
+// the middle of the block, and y points down, as it does on the screen.
+
+pub const block_radius = 1000
+
+pub type Coordinate = Int where -block_radius <= it <= block_radius
+pub data Point { x: Coordinate, y: Coordinate }
+
+// Outlines run clockwise on the screen, so a shape's inside is to the right of each of its edges.
+pub data Edge { from: Point, to: Point }
+
+pub fn Point.distance_squared(self, other: Point) -> Int {
+  (@x - other.x) * (@x - other.x) + (@y - other.y) * (@y - other.y)
+}
+
+pub fn Edge.reversed(self) -> Edge { Edge { from: @to, to: @from } }
+
+// Positive if the point is to the right of the edge's line, negative to its left, and 0 on it.
+pub fn Edge.side(self, point: Point) -> Int {
+  (@to.x - @from.x) * (point.y - @from.y) - (@to.y - @from.y) * (point.x - @from.x)
+}
+
+pub fn Edge.has(self, point: Point) -> Bool {
+  @side(point) == 0
+    and min(@from.x, @to.x) <= point.x <= max(@from.x, @to.x)
+    and min(@from.y, @to.y) <= point.y <= max(@from.y, @to.y)
+}
+
+fn Edge.separates(self, other: Edge) -> Bool {
+  @side(other.from).sign() * @side(other.to).sign() < 0
+}
+
+// Whether the two edges have any point in common, even if it's only an end.
+pub fn Edge.touches(self, other: Edge) -> Bool {
+  (@separates(other) and other.separates(self))
+    or @has(other.from)
+    or @has(other.to)
+    or other.has(@from)
+    or other.has(@to)
+}
+
+// The position after `index` in a ring of `count` things.
+pub fn next_around(index: Int, count: Int) -> Int {
+  if index + 1 == count { 0 } else { index + 1 }
+}
+
+// How many steps clockwise it takes to get from one position to another in a ring.
+pub fn steps_around(from: Int, to: Int, count: Int) -> Int {
+  if from <= to { to - from } else { to - from + count }
+}
+
+// The edges of a closed outline. Edge i runs from corner i to the next one.
+pub fn edges_around(corners: [Point]) -> List<Edge> {
+  claim result.size == corners.size
+  claim every i, edge in result {
+    edge == Edge { from: corners[i], to: corners[next_around(i, corners.size)] }
+  }
+
+  List.filled_by(corners.size, i => Edge {
+    from: corners[i],
+    to: corners[next_around(i, corners.size)],
+  })
+}
+
+// Twice the area inside an outline, which is negative if it runs counterclockwise.
+pub fn double_area(corners: [Point]) -> Int {
+  edges_around(corners).sum(edge => edge.side(Point { x: 0, y: 0 }))
+}
