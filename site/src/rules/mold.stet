@@ -1,0 +1,157 @@
+// A mold is the wood around a cake, sawn into sections. Each section has one seam of its own, and
+// runs clockwise from there to the next seam. An unsplit mold is one section, with one seam.
+import ./cake { Cake }
+import ./compass { Heading, heading_count, toward }
+import ./geometry { Edge, next_around, steps_around }
+
+// Each section is a different wood, which is how the page names it.
+pub type Wood =
+  | pear
+  | cherry
+  | walnut
+  | maple
+  | jujube
+  | elm
+  | teak
+  | birch
+  | plum
+  | oak
+  | yew
+  | ash
+
+// The seam runs straight from a corner of the cake to a peg on the rim.
+pub data Section { wood: Wood, corner: Int, peg: Heading, pull: Heading }
+
+// The sections are in the order that they come away.
+pub type Mold { pub readonly cake: Cake, pub readonly sections: List<Section> }
+  claim are_distinct(@sections, @cake.edges.size)
+  claim are_seams_clear(@cake, @sections)
+
+// This is the only way to make a mold, or to change one.
+pub fn Mold.of(cake: Cake, sections: [Section]) -> Mold? {
+  claim (result is not none)
+    == (are_distinct(sections, cake.edges.size) and are_seams_clear(cake, sections))
+  claim if result is some(mold) { mold.cake == cake and mold.sections == sections }
+
+  if not (are_distinct(sections, cake.edges.size) and are_seams_clear(cake, sections)) {
+    return none
+  }
+
+  Mold { cake, sections }
+}
+
+fn are_distinct(sections: [Section], corner_count: Int) -> Bool {
+  not sections.is_empty()
+    and sections.all(section => 0 <= section.corner < corner_count)
+    and sections.size.all_below(later => later.all_below(earlier => {
+      sections[earlier].corner != sections[later].corner
+        and sections[earlier].wood != sections[later].wood
+    }))
+}
+
+// No seam touches another, and each touches the cake only at its own corner.
+fn are_seams_clear(cake: Cake, sections: [Section]) -> Bool {
+  sections.size.all_below(later => {
+    line = seam(cake, sections[later])
+    misses_cake(cake, sections[later].corner, line)
+      and sections[..later].all(earlier => not seam(cake, earlier).touches(line))
+  })
+}
+
+pub fn seam(cake: Cake, section: Section) -> Edge {
+  Edge { from: cake.corner(section.corner), to: toward(section.peg) }
+}
+
+fn misses_cake(cake: Cake, corner: Int, line: Edge) -> Bool {
+  cake.edges.size.all_below(i => {
+    i == corner or next_around(i, cake.edges.size) == corner or not cake.edges[i].touches(line)
+  })
+}
+
+// How many of the cake's edges a section has.
+pub fn Mold.span(self, place: Int) -> Int {
+  require 0 <= place < @sections.size
+  claim 1 <= result <= @cake.edges.size
+  claim every other in 0..@sections.size {
+    other == place or result <= @steps_between(place, other)
+  }
+
+  claim result == @cake.edges.size
+    or any other in 0..@sections.size { result == @steps_between(place, other) }
+
+  var span = @cake.edges.size
+  for other in 0..@sections.size {
+    if other != place { span = min(span, @steps_between(place, other)) }
+  }
+
+  span
+}
+
+fn Mold.steps_between(self, from: Int, to: Int) -> Int {
+  steps_around(@sections[from].corner, @sections[to].corner, @cake.edges.size)
+}
+
+// The numbers of the cake's edges that are carved into a section, clockwise.
+pub fn Mold.carved(self, place: Int) -> List<Int> {
+  require 0 <= place < @sections.size
+  claim every edge in result { 0 <= edge < @cake.edges.size }
+  claim every edge in 0..@cake.edges.size {
+    result.has(edge)
+      == (steps_around(@sections[place].corner, edge, @cake.edges.size) < @span(place))
+  }
+
+  (first, count, span) = (@sections[place].corner, @cake.edges.size, @span(place))
+  edges = List.filled_by(span, i => if first + i < count { first + i } else { first + i - count })
+  prove every edge in 0..count {
+    if steps_around(first, edge, count) < span { edges[steps_around(first, edge, count)] == edge }
+  }
+
+  edges
+}
+
+// The place of the section that has this edge.
+pub fn Mold.owner(self, edge: Int) -> Int {
+  require 0 <= edge < @cake.edges.size
+  claim 0 <= result < @sections.size
+
+  // Every edge of the cake belongs to exactly one section.
+  claim every place in 0..@sections.size { @carved(place).has(edge) == (place == result) }
+
+  @sections.find_min_by(section => steps_around(section.corner, edge, @cake.edges.size))
+    else panic("a mold has a section")
+}
+
+// The section whose seam ends this one.
+pub fn Mold.clockwise_neighbor(self, place: Int) -> Section {
+  @sections[@owner((@sections[place].corner + @span(place)) % @cake.edges.size)]
+}
+
+// How many pegs of the rim a section takes up.
+pub fn Mold.rim_steps(self, place: Int) -> Int {
+  if @sections.size == 1 { return heading_count }
+  steps_around(@sections[place].peg, @clockwise_neighbor(place).peg, heading_count)
+}
+
+// The peg in the middle of a section's rim.
+pub fn Mold.outward(self, place: Int) -> Heading {
+  compass.turned(@sections[place].peg, @rim_steps(place) / 2)
+}
+
+// One edge of a section's outline. A carved one lies against the cake's edge of that number.
+pub data Face { edge: Edge, kind: FaceKind }
+pub type FaceKind = carved(Int) | sawn | rim
+
+// A section's whole outline, clockwise: out along its seam, round the rim, in along its neighbor's
+// seam, and back along the cake.
+pub fn Mold.faces(self, place: Int) -> List<Face> {
+  first_peg = @sections[place].peg
+  rim = List.filled_by(@rim_steps(place), i => {
+    (from, to) = (compass.turned(first_peg, i), compass.turned(first_peg, i + 1))
+    Face { edge: Edge { from: toward(from), to: toward(to) }, kind: :rim }
+  })
+
+  [Face { edge: seam(@cake, @sections[place]), kind: :sawn }]
+    + rim
+    + [Face { edge: seam(@cake, @clockwise_neighbor(place)).reversed(), kind: :sawn }]
+    + @carved(place).reversed().map(i => Face { edge: @cake.edges[i].reversed(), kind: :carved(i) })
+}
