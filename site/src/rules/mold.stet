@@ -2,7 +2,7 @@
 // runs clockwise from there to the next seam. An unsplit mold is one section, with one seam.
 import ./cake { Cake }
 import ./compass { Heading, heading_count, toward }
-import ./geometry { Edge, next_around, steps_around }
+import ./geometry { Edge, Point, next_around, steps_around }
 
 // Each section is a different wood, which is how the page names it.
 pub type Wood =
@@ -144,6 +144,10 @@ pub type FaceKind = carved(Int) | sawn | rim
 // A section's whole outline, clockwise: out along its seam, round the rim, in along its neighbor's
 // seam, and back along the cake.
 pub fn Mold.faces(self, place: Int) -> List<Face> {
+  claim every i in @carved(place) {
+    result.has(Face { edge: @cake.edges[i].reversed(), kind: :carved(i) })
+  }
+
   first_peg = @sections[place].peg
   rim = List.filled_by(@rim_steps(place), i => {
     (from, to) = (compass.turned(first_peg, i), compass.turned(first_peg, i + 1))
@@ -155,3 +159,7 @@ pub fn Mold.faces(self, place: Int) -> List<Face> {
     + [Face { edge: seam(@cake, @clockwise_neighbor(place)).reversed(), kind: :sawn }]
     + @carved(place).reversed().map(i => Face { edge: @cake.edges[i].reversed(), kind: :carved(i) })
 }
+
+pub fn Mold.outline(self, place: Int) -> List<Edge> { @faces(place).map(face => face.edge) }
+
+pub fn Mold.pull(self, place: Int) -> Point { toward(@sections[place].pull) }

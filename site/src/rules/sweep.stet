@@ -31,6 +31,13 @@ pub spec fn meets(face: Edge, obstacle: Edge, pull: Point, at: Meeting) -> Bool 
 // The front of one shape comes up against the back of another, anywhere along its path.
 pub spec fn runs_into(face: Edge, obstacle: Edge, pull: Point) -> Bool {
   opaque
+
+  claim if face == obstacle.reversed() { result == leads(face, pull) } by {
+    prove if face == obstacle.reversed() {
+      meets(face, obstacle, pull, Meeting { parts: 2, on_face: 1, on_obstacle: 1, travel: 0 })
+    }
+  }
+
   leads(face, pull)
     and leads(obstacle.reversed(), pull)
     and any at: Meeting { meets(face, obstacle, pull, at) }

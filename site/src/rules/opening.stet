@@ -1,0 +1,90 @@
+// Whether each section comes away, when they're pulled one after another.
+import ./compass { Heading, heading_count, toward }
+import ./geometry { Edge, Point }
+import ./mold { Face, Mold }
+import ./sweep { leads, runs_into, strikes }
+
+// What lies in a section's path. `hooks` are its faces that would plow into the cake, and
+// `blockers` are the places of the sections that it would run into.
+pub data Outcome { hooks: List<Face>, blockers: List<Int> }
+
+pub fn Outcome.is_released(self) -> Bool { @hooks.is_empty() and @blockers.is_empty() }
+
+spec fn is_in_the_way(obstacles: [Edge], face: Face, pull: Point) -> Bool {
+  any obstacle in obstacles { runs_into(face.edge, obstacle, pull) }
+}
+
+// Nothing is in the way of any face of the section, anywhere along its path.
+pub spec fn clears(mold: Mold, place: Int, obstacles: [Edge]) -> Bool {
+  every face in mold.faces(place) { not is_in_the_way(obstacles, face, mold.pull(place)) }
+}
+
+// The sections that come later in the order are the ones that are still in place.
+pub spec fn clears_everything(mold: Mold, place: Int) -> Bool {
+  clears(mold, place, mold.cake.edges)
+    and every later in place + 1..mold.sections.size { clears(mold, place, mold.outline(later)) }
+}
+
+fn striking_faces(mold: Mold, place: Int, obstacles: [Edge]) -> List<Face> {
+  claim result.is_empty() == clears(mold, place, obstacles)
+  claim every face in result { mold.faces(place).has(face) }
+  claim every face in mold.faces(place) {
+    result.has(face) == is_in_the_way(obstacles, face, mold.pull(place))
+  }
+
+  pull = mold.pull(place)
+  mold.faces(place).filter(face => {
+    leads(face.edge, pull) and obstacles.any(obstacle => strikes(face.edge, obstacle, pull))
+  })
+}
+
+// What a section meets, once all those before it have gone.
+pub fn outcome(mold: Mold, place: Int) -> Outcome {
+  require 0 <= place < mold.sections.size
+  claim result.is_released() == clears_everything(mold, place)
+
+  // The blame goes to the faces and the sections that are really at fault, and to no others.
+  claim every hook in result.hooks { mold.faces(place).has(hook) }
+  claim every face in mold.faces(place) {
+    result.hooks.has(face) == is_in_the_way(mold.cake.edges, face, mold.pull(place))
+  }
+
+  claim every other in 0..mold.sections.size {
+    result.blockers.has(other) == (other > place and not clears(mold, place, mold.outline(other)))
+  }
+
+  var blockers = List<Int>()
+  for later in place + 1..mold.sections.size {
+    if not striking_faces(mold, place, mold.outline(later)).is_empty() { blockers.push(later) }
+  }
+
+  Outcome { hooks: striking_faces(mold, place, mold.cake.edges), blockers }
+}
+
+pub fn comes_out_whole(mold: Mold) -> Bool {
+  claim result == every place in 0..mold.sections.size { clears_everything(mold, place) }
+
+  for place in 0..mold.sections.size {
+    if not outcome(mold, place).is_released() { return false }
+  }
+
+  true
+}
+
+// The directions that a section's carved surface permits. Its sawn faces may still catch on
+// something.
+pub fn fan(mold: Mold, place: Int) -> List<Heading> {
+  require 0 <= place < mold.sections.size
+
+  // A heading is left out just when a carved face would push into the pastry that lies against it.
+  claim every heading: Heading {
+    result.has(heading) == every edge in mold.carved(place) {
+      not runs_into(mold.cake.edges[edge].reversed(), mold.cake.edges[edge], toward(heading))
+    }
+  }
+
+  carved = mold.carved(place)
+  List<Heading>.filled_by(heading_count, heading => heading).filter(heading => {
+    carved.all(edge => not leads(mold.cake.edges[edge].reversed(), toward(heading)))
+  })
+}

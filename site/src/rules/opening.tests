@@ -1,0 +1,45 @@
+import ./cake { Cake }
+import ./mold { FaceKind }
+import ./shapes { cup, mold_of, points, square }
+
+fn hooks(outcome: Outcome) -> List<FaceKind> { outcome.hooks.map(face => face.kind) }
+
+test "a fan is a half circle for one edge, and narrows with each edge that's added" {
+  halves = mold_of(square(), [(0, 63, 0), (2, 27, 0)])
+  expect fan(halves, 0) == List.filled_by(19, h => h)
+
+  lid = mold_of(square(), [(1, 9, 0), (2, 27, 0)])
+  expect fan(lid, 0) == List.filled_by(37, h => h)
+  expect fan(lid, 1) == [54]
+  expect fan(mold_of(square(), [(0, 63, 0)]), 0) == []
+}
+
+test "two halves release a square" {
+  halves = mold_of(square(), [(0, 63, 9), (2, 27, 45)])
+  expect comes_out_whole(halves)
+}
+
+test "a plug slides out of a slot with parallel walls, and five degrees off it hooks one wall" {
+  expect outcome(mold_of(cup(), [(1, 68, 0), (4, 4, 36)]), 0).is_released()
+  expect hooks(outcome(mold_of(cup(), [(1, 68, 1), (4, 4, 36)]), 0)) == [:carved(3)]
+  expect hooks(outcome(mold_of(cup(), [(1, 68, 71), (4, 4, 36)]), 0)) == [:carved(1)]
+}
+
+test "a dovetail jams until its neighbors have gone" {
+  [top, right, bottom, left] = [(0, 71, 0), (1, 1, 16), (2, 27, 36), (3, 45, 56)]
+  early = mold_of(square(), [bottom, top, right, left])
+  expect outcome(early, 0).is_released()
+  expect outcome(early, 1) == Outcome { hooks: [], blockers: [2, 3] }
+  expect not comes_out_whole(early)
+  expect comes_out_whole(mold_of(square(), [bottom, right, left, top]))
+}
+
+test "a pull that's in the fan can still tear something further along" {
+  // The section on the toe of this boot slides off to the left, and through the leg.
+  boot = Cake(points([
+    (-300, -400), (-100, -400), (-100, 100), (100, 100), (400, 100), (400, 300), (-300, 300),
+  ]))
+  mold = mold_of(boot, [(4, 18, 36), (0, 64, 0), (3, 2, 56)])
+  expect fan(mold, 2).has(56)
+  expect hooks(outcome(mold, 2)) == [:sawn]
+}
