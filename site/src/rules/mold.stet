@@ -163,3 +163,7 @@ pub fn Mold.faces(self, place: Int) -> List<Face> {
 pub fn Mold.outline(self, place: Int) -> List<Edge> { @faces(place).map(face => face.edge) }
 
 pub fn Mold.pull(self, place: Int) -> Point { toward(@sections[place].pull) }
+
+pub fn Mold.place_of(self, wood: Wood) -> Int? {
+  @sections.find_where(section => section.wood == wood)
+}

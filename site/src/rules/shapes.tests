@@ -1,7 +1,9 @@
 // Small shapes that the rules' tests share.
-import ./cake { Cake }
+import random
+import ./cake { Cake, Flaw }
 import ./geometry { Edge, Point }
 import ./mold { Mold, Section, Wood }
+import ./sawing
 
 pub fn at(x: Int, y: Int) -> Point { Point { x, y } }
 
@@ -37,4 +39,36 @@ pub fn sections(rows: [(Int, Int, Int)]) -> List<Section> {
 
 pub fn mold_of(cake: Cake, rows: [(Int, Int, Int)]) -> Mold {
   Mold.of(cake, sections(rows)) else panic("these seams aren't clear")
+}
+
+// A jagged cake on a coarse grid, so that its edges often line up with each other and with a pull.
+pub fn random_cake(seed: u32) -> Cake {
+  var rng = random.new(seed)
+  loop {
+    var corners =
+      List.filled_by(3 + rng.below(10), _ => at(rng.below(7) * 150 - 450, rng.below(7) * 150 - 450))
+    for _ in 0..40 {
+      return Cake(corners) catch flaw {
+        // Reversing the stretch between two edges that cross untangles them.
+        if flaw is :crossing(a, b) { corners[a + 1..b + 1].reverse() }
+        continue
+      }
+    }
+  }
+}
+
+// Seams and pulls of every kind, with about half of the pulls on an axis or a diagonal.
+pub fn random_mold(seed: u32) -> Mold {
+  var rng = random.new(seed)
+  var mold = sawing.solid(random_cake(seed))
+  for _ in 0..rng.below(9) {
+    mold = sawing.saw(mold, rng.below(mold.cake.edges.size)) else mold
+  }
+
+  for place in 0..mold.sections.size {
+    mold = sawing.swing(mold, place, rng.below(72)) else mold
+    if rng.below(2) == 0 { mold = sawing.aim(mold, place, rng.below(8) * 9) }
+  }
+
+  mold
 }
