@@ -72,3 +72,10 @@ pub fn random_mold(seed: u32) -> Mold {
 
   mold
 }
+
+pub fn spiral() -> Cake {
+  Cake(points([
+    (-400, -400), (400, -400), (400, 400), (-200, 400), (-200, -100), (100, -100), (100, 0),
+    (-100, 0), (-100, 300), (300, 300), (300, -300), (-400, -300),
+  ]))
+}

@@ -1,0 +1,19 @@
+import ./shapes { cup, random_cake, spiral }
+
+test "a cup is solved with two sections, and a spiral isn't solved" {
+  expect solve(cup())?.sections.size == 2
+  expect solve(spiral()) is none
+}
+
+test "a solution has the fewest sections" (seed: u32) {
+  cake = random_cake(seed)
+  mold = solve(cake) else return
+  expect mold.cake == cake and mold.sections.size == Survey(cake).fewest_sections()
+}
+
+test "nearly every random cake that could be solved is" {
+  cakes = List.filled_by(100, seed => random_cake(u32(seed)))
+  possible = cakes.filter(cake => Survey(cake).fewest_sections() is not none)
+  expect possible.size >= 90
+  expect possible.count(cake => solve(cake) is none) <= 5
+}
