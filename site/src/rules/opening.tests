@@ -1,6 +1,5 @@
-import ./cake { Cake }
 import ./mold { FaceKind }
-import ./shapes { cup, mold_of, points, random_mold, square }
+import ./shapes { boot, cup, mold_of, random_mold, square }
 
 fn hooks(outcome: Outcome) -> List<FaceKind> { outcome.hooks.map(face => face.kind) }
 
@@ -35,11 +34,8 @@ test "a dovetail jams until its neighbors have gone" {
 }
 
 test "a pull that's in the fan can still tear something further along" {
-  // The section on the toe of this boot slides off to the left, and through the leg.
-  boot = Cake(points([
-    (-300, -400), (-100, -400), (-100, 100), (100, 100), (400, 100), (400, 300), (-300, 300),
-  ]))
-  mold = mold_of(boot, [(4, 18, 36), (0, 64, 0), (3, 2, 56)])
+  // The section on the toe of the boot slides off to the left, and through the leg.
+  mold = mold_of(boot(), [(4, 18, 36), (0, 64, 0), (3, 2, 56)])
   expect fan(mold, 2).has(56)
   expect hooks(outcome(mold, 2)) == [:sawn]
 }

@@ -79,3 +79,10 @@ pub fn spiral() -> Cake {
     (-100, 0), (-100, 300), (300, 300), (300, -300), (-400, -300),
   ]))
 }
+
+// An L, with a corner halfway along the top of its foot.
+pub fn boot() -> Cake {
+  Cake(points([
+    (-300, -400), (-100, -400), (-100, 100), (100, 100), (400, 100), (400, 300), (-300, 300),
+  ]))
+}

@@ -1,0 +1,117 @@
+// What the opening does to the cake. The exact rules say which faces hook it and which sections
+// jam. This works out how much each of those faces tears off, and how far a jammed section gets.
+import ./geometry { Edge }
+import ./mold { Face, Mold }
+import ./opening { outcome }
+import ./pastry { Piece, pieces_of }
+import ./sweep { strikes }
+import ./vector { Vector }
+
+// The pastry that one face tears off, which it reaches after sliding for `gap`.
+pub data Tear { face: Face, gap: F64, pieces: List<Piece> }
+
+// After sliding for `gap`, a section comes up against `obstacle`, an edge of the one at `against`.
+pub data Jam { against: Int, obstacle: Edge, gap: F64 }
+
+// A section that isn't released may have no tear and no jam, if all the pastry that was in its way
+// has been torn off already.
+pub data Pull { is_released: Bool, tears: List<Tear>, jam: Jam? }
+
+// Pastry gives way and wood doesn't, so the pulls go on after a tear, and end at a jam.
+pub data Opening { pulls: List<Pull>, remains: List<Piece> }
+
+pub fn open(mold: Mold) -> Opening {
+  var pulls = List<Pull>(), remains = pieces_of(mold.cake)
+  for place in 0..mold.sections.size {
+    found = outcome(mold, place)
+    jam = first_jam(mold, place, found.blockers)
+    tears = tear_off(edit remains, found.hooks, Vector.of(mold.pull(place)).unit(), jam?.gap)
+    pulls.push(Pull { is_released: found.is_released(), tears, jam })
+    if jam is not none { break }
+  }
+
+  Opening { pulls, remains }
+}
+
+// The share of the cake that has been torn off, from 0 to 1.
+pub fn Opening.share_lost(self) -> F64 {
+  lost = @pulls.sum(pull => pull.tears.sum(tear => tear.pieces.sum(piece => piece.area())))
+  lost / (lost + @remains.sum(piece => piece.area()))
+}
+
+fn first_jam(mold: Mold, place: Int, blockers: [Int]) -> Jam? {
+  (faces, pull) = (mold.outline(place), mold.pull(place))
+  var jams = List<Jam>()
+  for against in blockers {
+    for obstacle in mold.outline(against) {
+      for face in faces {
+        if not strikes(face, obstacle, pull) { continue }
+        jams.push(Jam {
+          against,
+          obstacle,
+          gap: gap_between(face, obstacle, Vector.of(pull).unit()),
+        })
+      }
+    }
+  }
+
+  // Edges that only meet at a corner may tie with two that lie flat against each other, and the
+  // flat ones are the plainer thing to show.
+  jams.min_by(jam => (jam.gap.round_to(6), not faces.has(jam.obstacle.reversed())))
+}
+
+// Two edges first touch at an end of one of them.
+fn gap_between(face: Edge, obstacle: Edge, pull: Vector) -> F64 {
+  forward =
+    [obstacle.from, obstacle.to].filter_map(end => distance_from(face, Vector.of(end), pull))
+  backward = [face.from, face.to].filter_map(end => distance_from(obstacle, Vector.of(end), -pull))
+  max((forward + backward).min() else panic("the edges share a lane"), 0.0)
+}
+
+// How far the edge has to slide to reach the point. It's negative if the point is behind, and none
+// if the edge passes it by.
+fn distance_from(edge: Edge, point: Vector, pull: Vector) -> F64? {
+  (run, offset) = (Vector.of(edge.to) - Vector.of(edge.from), point - Vector.of(edge.from))
+  along = pull.cross(offset) / pull.cross(run)
+  if -0.000000001 <= along <= 1.000000001 { offset.cross(run) / pull.cross(run) } else { none }
+}
+
+// Moves the pastry that's in the hooks' way out of `remains`. A jammed section stops at `limit`.
+fn tear_off(edit remains: List<Piece>, hooks: [Face], pull: Vector, limit: F64?) -> List<Tear> {
+  var tears = hooks.map(face => Tear { face, gap: F64.infinity(), pieces: [] })
+  ends = hooks.flat_map(hook => [Vector.of(hook.edge.from), Vector.of(hook.edge.to)])
+  for piece in remains.take() {
+    // Each slice is then wholly in a face's way, or wholly out of it.
+    for slice in piece.sliced(ends, pull) {
+      if nearest_behind(slice, hooks, pull) is some(i) {
+        (torn, spared) = split_at_limit(slice, hooks[i].edge, pull, limit)
+        if torn is some(part) { tears[i].add(part, pull) }
+        if spared is some(part) { remains.push(part) }
+      } else {
+        remains.push(slice)
+      }
+    }
+  }
+
+  tears.into_filtered(tear => not tear.pieces.is_empty())
+}
+
+// Several faces may have a slice in their path, but only the first to reach it does the damage.
+fn nearest_behind(slice: Piece, hooks: [Face], pull: Vector) -> Int? {
+  distances = hooks.map(hook => distance_from(hook.edge, slice.middle(), pull) else -1.0)
+  distances.find(try distances.filter(distance => distance > 0.0).min())
+}
+
+fn split_at_limit(slice: Piece, face: Edge, pull: Vector, limit: F64?) -> (Piece?, Piece?) {
+  distance = limit else return (slice, none)
+  (stop, run) = (Vector.of(face.from) + pull * distance, Vector.of(face.to) - Vector.of(face.from))
+  (slice.right_of(stop, run), slice.right_of(stop, -run))
+}
+
+fn Tear.add(edit self, piece: Piece, pull: Vector) {
+  for corner in piece.corners {
+    if distance_from(@face.edge, corner, pull) is some(gap) { @gap = min(@gap, max(gap, 0.0)) }
+  }
+
+  @pieces.push(piece)
+}

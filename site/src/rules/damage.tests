@@ -1,0 +1,93 @@
+import ./geometry { double_area }
+import ./mold { FaceKind }
+import ./opening { comes_out_whole }
+import ./shapes { boot, cup, mold_of, random_mold, square }
+
+// Each face that tore something, with the area that it took.
+fn torn(pull: Pull) -> List<(FaceKind, Int)> {
+  pull.tears.map(
+    tear => (tear.face.kind, tear.pieces.sum(piece => piece.area()).round().to_int_clamped())
+  )
+}
+
+test "a solid mold carries off the whole cake" {
+  opened = open(mold_of(square(), [(0, 63, 18)]))
+  expect torn(opened.pulls[0]) == [(:carved(3), 600 * 600)]
+  expect opened.share_lost() == 1.0
+}
+
+test "the face that reaches the pastry first gets the blame for it" {
+  // The left side pushes the left arm and the base. The slot's right wall pushes the right arm.
+  opened = open(mold_of(cup(), [(0, 63, 18)]))
+  expect torn(opened.pulls[0]) == [(:carved(7), 200 * 400 + 600 * 200), (:carved(3), 200 * 400)]
+}
+
+test "a section isn't blamed for pastry that another has already taken" {
+  // The left side goes out through the whole cake, and then the bottom goes up through thin air.
+  opened = open(mold_of(square(), [(1, 9, 18), (0, 63, 0), (3, 54, 18), (2, 27, 0)]))
+  expect torn(opened.pulls[2]) == [(:carved(3), 600 * 600)]
+  expect opened.pulls[3] == Pull { is_released: false, tears: [], jam: none }
+}
+
+test "a section can tear the cake on its way to a jam" {
+  // The plug goes sideways through the right arm, and stops at the wood beyond it.
+  opened = open(mold_of(cup(), [(4, 0, 9), (1, 68, 18), (5, 18, 54)]))
+  expect opened.pulls.size == 2
+  expect torn(opened.pulls[1]) == [(:carved(3), 200 * 400)]
+  expect opened.pulls[1].jam is some(jam) and jam.against == 2 and jam.gap == 200.0
+}
+
+test "a sawn face tears only when it arrives" {
+  // The section on the boot's toe slides off to the left, and meets the leg 200 further on.
+  opened = open(mold_of(boot(), [(4, 18, 36), (0, 64, 0), (3, 2, 54)]))
+  expect opened.pulls[2].tears is [tear] and tear.face.kind == :sawn and tear.gap == 200.0
+}
+
+test "a section that's wedged doesn't move, and harms nothing" {
+  opened = open(mold_of(square(), [(0, 71, 0), (1, 1, 36)]))
+  expect opened.pulls.size == 1 and opened.share_lost() == 0.0
+  expect opened.pulls[0].jam is some(jam) and jam.against == 1 and jam.gap < 0.000001
+}
+
+test "no pastry is made or lost, and a tear is in the path of the face that's blamed" (seed: u32) {
+  mold = random_mold(seed)
+  opened = open(mold)
+  var area = opened.remains.sum(piece => piece.area())
+  for place, pull in opened.pulls {
+    for tear in pull.tears {
+      expect outcome(mold, place).hooks.has(tear.face) and tear.gap.is_finite()
+      for piece in tear.pieces {
+        area += piece.area()
+        expect sweeps_over(tear.face.edge, Vector.of(mold.pull(place)), piece.middle())
+      }
+    }
+  }
+
+  expect area.is_near(F64(double_area(mold.cake.corners())) / 2.0, 0.01)
+}
+
+fn sweeps_over(face: Edge, pull: Vector, point: Vector) -> Bool {
+  (from, to) = (Vector.of(face.from), Vector.of(face.to))
+  pull.cross(point - from) > 0.0
+    and pull.cross(point - to) < 0.0
+    and (to - from).cross(point - from) < 0.0
+}
+
+test "nothing is left in the path of a section that has gone" (seed: u32) {
+  mold = random_mold(seed)
+  opened = open(mold)
+  for place, pull in opened.pulls {
+    if pull.jam is not none { continue }
+    for face in mold.outline(place) {
+      expect not opened.remains.any(
+        piece => sweeps_over(face, Vector.of(mold.pull(place)), piece.middle())
+      )
+    }
+  }
+}
+
+test "an opening shows a mishap just when the rules find one" (seed: u32) {
+  mold = random_mold(seed)
+  is_uneventful = open(mold).pulls.all(pull => pull.tears.is_empty() and pull.jam is none)
+  expect is_uneventful == comes_out_whole(mold)
+}
