@@ -1,0 +1,18 @@
+// Shapes as the text that SVG wants.
+import ../layout { extent }
+import ../rules/geometry { Edge, Point }
+import ../rules/vector { Vector }
+
+pub const view_box = "{-extent} {-extent} {2.0 * extent} {2.0 * extent}"
+
+pub fn pair(point: Vector) -> Text { "{point.x.round_to(1)},{point.y.round_to(1)}" }
+
+pub fn points(corners: [Point]) -> Text { corners.map(corner => "{corner.x},{corner.y}").join(" ") }
+
+pub fn polygon(corners: [Vector]) -> Text { "M{corners.map(corner => pair(corner)).join(" ")}Z" }
+
+pub fn lines(edges: [Edge]) -> Text {
+  edges.map(edge => "M{points([edge.from, edge.to])}").join("")
+}
+
+pub fn moved_to(point: Vector) -> Text { "translate({pair(point)})" }
