@@ -86,6 +86,8 @@ main {
   user-select: none;
 }
 
+.board.over-handle { cursor: pointer }
+
 @media (max-width: 1099px) {
   .page { grid-template: auto minmax(0, 1fr) / minmax(0, 1fr) }
   .sidebar { gap: 0.4rem; padding: 0.7rem 0.6rem 0 }

@@ -1,12 +1,20 @@
 // Out of the Mold: a puzzle about getting a mooncake out of its mold in one piece.
 import site
+import widgets/shortcuts
+import widgets/toasts
+import ./keys
 import ./views/board { Board }
 import ./views/shelf { Shelf }
 
 const config = site.Config { base: "./" }
 
 view Page() {
-  <div class="page dark">
+  var listener = shortcuts.Listener()
+
+  <div
+    class="page dark"
+    on.keydown={if @listener.press(event, keys.commands) is some(command) { keys.run(command) }}
+  >
     <div class="sidebar">
       <header>
         <h1>"Out of the Mold"</h1>
@@ -17,5 +25,6 @@ view Page() {
     <main>
       <div class="stage"><Board/></div>
     </main>
+    <toasts.ToastList/>
   </div>
 }

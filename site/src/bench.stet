@@ -1,17 +1,93 @@
-// The cake that's on the workbench, and its mold.
+// The cake that's on the workbench, its mold, and the changes that are being made to it.
 import router
+import extra/undo
+import widgets/toasts
+import ./gesture { Gesture, Grip, grip_at }
 import ./recipes { Recipe, house_recipes }
+import ./rules/mold { Mold, Wood }
 import ./rules/sawing
+import ./rules/vector { Vector }
 
 live asked_for =
   house_recipes.first_where(each => each.id == router.query("cake")) else house_recipes[0]
 
 pub var recipe: Recipe = @asked_for
-pub var mold = sawing.solid(@recipe.cake)
+pub var history = undo.History<Mold>.new(max_steps: 200)
+var settled = sawing.solid(@recipe.cake)
+var chosen_wood = Wood.pear
+
+// The gesture that's under way, and the pointer that's making it.
+var held: (Gesture, Int)? = none
+
+// What a press would take hold of, while a mouse is over the board.
+pub live hovered: Grip? = if @held is none and @mouse is some(at) {
+  grip_at(@mold, at)
+} else {
+  none
+}
+
+var mouse: Vector? = none
+
+pub live mold: Mold = if @held is some((gesture, _)) { gesture.mold } else { @settled }
+
+// The place of the chosen section. If that has been joined to another, the first stands in.
+pub live chosen: Int = @mold.place_of(@chosen_wood) else 0
 
 task follow_address {
   restart on @asked_for
 
   @recipe = @asked_for
-  @mold = sawing.solid(@recipe.cake)
+  @settled = sawing.solid(@recipe.cake)
+  @held = none
+  @history.clear()
 }
+
+pub fn choose(place: Int) { @chosen_wood = @mold.sections[place].wood }
+
+// Every change to the mold comes through here, as one step for Undo.
+pub fn change_to(changed: Mold) {
+  @held = none
+  if changed == @settled { return }
+  @history.record(@settled)
+  @settled = changed
+}
+
+pub fn undo_change() {
+  @held = none
+  @history.undo(edit @settled)
+}
+
+pub fn redo_change() {
+  @held = none
+  @history.redo(edit @settled)
+}
+
+pub fn press(at: Vector, pointer: Int) {
+  if @held is not none { return }
+  grip = grip_at(@mold, at) else return
+  gesture = Gesture.begin(@mold, grip, at) else return explain_no_seam()
+  @held = (gesture, pointer)
+  choose(gesture.place)
+}
+
+fn explain_no_seam() {
+  toasts.show(
+    if @mold.sections.size == Wood.all.size {
+      "A mold can have at most {Wood.all.size} sections."
+    } else {
+      "No straight seam can get from there to the rim."
+    }
+  )
+}
+
+pub fn drag(at: Vector, pointer: Int) {
+  if edit @held is some((gesture, holder)) and holder == pointer { gesture.drag_to(at) }
+}
+
+pub fn let_go(pointer: Int) {
+  if @held is some((gesture, holder)) and holder == pointer { change_to(gesture.finish()) }
+}
+
+pub fn cancel_gesture() { @held = none }
+
+pub fn hover(at: Vector?) { @mouse = at }

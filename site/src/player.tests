@@ -1,0 +1,43 @@
+// Steps and questions that the page's tests share. Positions are in the board's own units.
+import test_tabs { BrowserTab, css }
+
+pub fn press_at(tab: BrowserTab, x: Int, y: Int) {
+  move_to(tab, x, y)
+  tab.pointer_down()
+}
+
+pub fn move_to(tab: BrowserTab, x: Int, y: Int) { tab.point_at(css("#board"), F64(x), F64(y)) }
+
+pub fn tap_at(tab: BrowserTab, x: Int, y: Int) {
+  press_at(tab, x, y)
+  tab.pointer_up()
+}
+
+pub fn drag_along(tab: BrowserTab, path: [(Int, Int)]) {
+  press_at(tab, path[0].0, path[0].1)
+  for (x, y) in path[1..] { move_to(tab, x, y) }
+  tab.pointer_up()
+}
+
+pub fn attribute(tab: BrowserTab, selector: Str, name: Str) -> Text {
+  tab.attribute(css(selector), name) else panic("{selector} has no {name}")
+}
+
+// The start of a section's outline, which is the corner and the peg of its seam.
+pub fn seam_of(tab: BrowserTab, wood: Str) -> Text {
+  attribute(tab, ".timber[data-wood={wood}]", "points")
+    .words()
+    .list()[..2]
+    .map(pair => "{pair}")
+    .join(" ")
+}
+
+pub fn arrow_of(tab: BrowserTab, wood: Str) -> Text {
+  attribute(tab, ".fan[data-wood={wood}] .arrow", "transform")
+}
+
+pub fn rib_count(tab: BrowserTab, wood: Str) -> Int {
+  tab.count(css(".fan[data-wood={wood}] .rib"))
+}
+
+pub fn section_count(tab: BrowserTab) -> Int { tab.count(css(".timber")) }

@@ -1,0 +1,37 @@
+circle {
+  transform-box: fill-box;
+  transform-origin: center;
+  transition: scale 0.12s;
+}
+
+circle.hovered { scale: 1.3 }
+
+.corner {
+  fill: #fff8e4;
+  stroke: #24120a;
+  stroke-width: 5;
+}
+
+.corner.hovered { scale: 1.8 }
+
+.seam-corner,
+.seam-peg {
+  fill: #24120a;
+  stroke: var(--gold);
+  stroke-width: 11;
+}
+
+.next-seam {
+  stroke: #fff8e4;
+  stroke-width: 7;
+  stroke-dasharray: 20 16;
+}
+
+.chosen {
+  fill: none;
+  stroke: var(--gold);
+  stroke-width: 7;
+  stroke-linejoin: round;
+}
+
+.pathway { pointer-events: none }

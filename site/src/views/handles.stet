@@ -1,0 +1,57 @@
+// The marks that show what can be taken hold of, and what taking hold would do.
+import ../gesture { Grip }
+import ../rules/compass { toward }
+import ../rules/mold { Mold, seam }
+import ../rules/sawing
+import ../rules/sweep { leads }
+import ../rules/vector { Vector }
+import ./paths
+
+pub view Handles(mold: Mold, hovered: Grip?) {
+  if hovered is some(:bare_corner(corner)) and sawing.saw(mold, corner) is some(sawn) {
+    <path class="next-seam" d={paths.lines([seam(sawn.cake, sawn.sections[mold.sections.size])])}/>
+  }
+  for corner, point in mold.cake.corners() key corner {
+    <circle
+      class="corner"
+      class.hovered={hovered == :bare_corner(corner)}
+      cx={point.x}
+      cy={point.y}
+      r="13"
+    />
+  }
+  for place, section in mold.sections key section.wood {
+    (inner, outer) = (mold.cake.corner(section.corner), toward(section.peg))
+    <circle
+      class="seam-corner"
+      class.hovered={hovered == :seam_corner(place)}
+      cx={inner.x}
+      cy={inner.y}
+      r="26"
+    />
+    <circle
+      class="seam-peg"
+      class.hovered={hovered == :seam_peg(place)}
+      cx={outer.x}
+      cy={outer.y}
+      r="28"
+    />
+  }
+}
+
+// The outline of the chosen section, and all the ground that it will pass over.
+pub view Pathway(mold: Mold, place: Int) {
+  live pull = mold.pull(place)
+  live onward = Vector.of(@pull) * 2.4
+  live strips = mold.outline(place).filter(edge => leads(edge, @pull)).map(edge => {
+    (from, to) = (Vector.of(edge.from), Vector.of(edge.to))
+    paths.polygon([from, from + @onward, to + @onward, to])
+  })
+
+  <radialGradient id="fading" gradientUnits="userSpaceOnUse" cx="0" cy="0" r="1250">
+    <stop offset="0.75" stop-color="#fff" stop-opacity="0.16"/>
+    <stop offset="1" stop-color="#fff" stop-opacity="0"/>
+  </radialGradient>
+  <path class="pathway" d={@strips.join("")} fill="url(#fading)"/>
+  <polygon class="chosen" points={paths.points(mold.outline(place).map(edge => edge.from))}/>
+}
