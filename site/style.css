@@ -88,6 +88,45 @@ main {
 
 .board.over-handle { cursor: pointer }
 
+.panel {
+  display: flex;
+  flex-direction: column;
+  gap: 0.85rem;
+  min-height: 0;
+  margin: 1rem 1rem 1rem 0;
+  padding: 1.2rem;
+  overflow-y: auto;
+  border: 1px solid var(--border);
+  border-radius: 1.1rem;
+  background: #1d2149e6;
+  z-index: 1;
+}
+
+.panel h2 { font-size: 1.55rem }
+.panel hgroup p { margin-top: 0.2rem; font-size: 0.9rem; line-height: 1.4 }
+
+.panel h3 {
+  color: var(--muted-foreground);
+  font: 600 0.72rem var(--font-sans);
+  letter-spacing: 0.06em;
+  text-transform: uppercase;
+}
+
+/* What the page has to say just now. */
+.message {
+  padding: 0.65rem 0.8rem;
+  border-radius: var(--radius);
+  background: #ffffff12;
+  font-size: 0.9rem;
+  line-height: 1.4;
+}
+
+.message[data-tone="good"] { background: #1fa87440 }
+.message[data-tone="bad"] { background: #ff4d4d30 }
+.message strong { display: block; font-size: 1.05rem }
+
+.toolbar { display: flex; align-items: center; gap: 0.25rem }
+
 @media (max-width: 1099px) {
   .page { grid-template: auto minmax(0, 1fr) / minmax(0, 1fr) }
   .sidebar { gap: 0.4rem; padding: 0.7rem 0.6rem 0 }
@@ -99,4 +138,5 @@ main {
   .page { display: block; height: auto; min-height: 100dvh }
   main { display: block }
   .stage { aspect-ratio: 1 }
+  .panel { position: relative; margin: 0 0.6rem 0.6rem; padding: 1rem }
 }

@@ -4,6 +4,7 @@ import widgets/shortcuts
 import widgets/toasts
 import ./keys
 import ./views/board { Board }
+import ./views/panel { Panel }
 import ./views/shelf { Shelf }
 
 const config = site.Config { base: "./" }
@@ -24,6 +25,7 @@ view Page() {
     </div>
     <main>
       <div class="stage"><Board/></div>
+      <Panel/>
     </main>
     <toasts.ToastList/>
   </div>

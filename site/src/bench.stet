@@ -4,6 +4,8 @@ import extra/undo
 import widgets/toasts
 import ./gesture { Gesture, Grip, grip_at }
 import ./recipes { Recipe, house_recipes }
+import ./rules/compass
+import ./rules/fewest { Survey }
 import ./rules/mold { Mold, Wood }
 import ./rules/sawing
 import ./rules/vector { Vector }
@@ -33,6 +35,11 @@ pub live mold: Mold = if @held is some((gesture, _)) { gesture.mold } else { @se
 // The place of the chosen section. If that has been joined to another, the first stands in.
 pub live chosen: Int = @mold.place_of(@chosen_wood) else 0
 
+live survey = Survey(@recipe.cake)
+
+// No mold can free the cake with fewer sections than this. It's none if no mold can free it at all.
+pub live goal: Int? = @survey.fewest_sections()
+
 task follow_address {
   restart on @asked_for
 
@@ -51,6 +58,12 @@ pub fn change_to(changed: Mold) {
   @history.record(@settled)
   @settled = changed
 }
+
+pub fn turn_arrow(steps: Int) {
+  change_to(sawing.aim(@mold, @chosen, compass.turned(@mold.sections[@chosen].pull, steps)))
+}
+
+pub fn start_over() { change_to(sawing.solid(@recipe.cake)) }
 
 pub fn undo_change() {
   @held = none

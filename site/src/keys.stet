@@ -2,9 +2,11 @@
 import widgets/shortcuts { Command }
 import ./bench
 
-pub type Shortcut = undo | redo | cancel
+pub type Shortcut = turn_left | turn_right | undo | redo | cancel
 
 pub const commands: List<Command<Shortcut>> = [
+  Command { id: :turn_left, label: "Turn the arrow counterclockwise", keys: "a" },
+  Command { id: :turn_right, label: "Turn the arrow clockwise", keys: "d" },
   Command { id: :undo, label: "Undo", keys: "mod+z" },
   Command { id: :redo, label: "Redo", keys: "mod+shift+z" },
   Command { id: :cancel, label: "Cancel a drag", keys: "escape" },
@@ -12,6 +14,8 @@ pub const commands: List<Command<Shortcut>> = [
 
 pub fn run(shortcut: Shortcut) {
   match shortcut {
+    :turn_left => bench.turn_arrow(-1)
+    :turn_right => bench.turn_arrow(1)
     :undo => bench.undo_change()
     :redo => bench.redo_change()
     :cancel => bench.cancel_gesture()

@@ -41,3 +41,11 @@ pub fn rib_count(tab: BrowserTab, wood: Str) -> Int {
 }
 
 pub fn section_count(tab: BrowserTab) -> Int { tab.count(css(".timber")) }
+
+pub fn rows(tab: BrowserTab) -> List<Text> { tab.texts(css(".order .section")) }
+
+pub fn message(tab: BrowserTab) -> Text { tab.texts(css(".message")).join(" ") }
+
+pub fn click_times(tab: BrowserTab, label: Str, count: Int) {
+  for _ in 0..count { tab.click(label) }
+}

@@ -49,6 +49,18 @@ pub fn slide(mold: Mold, place: Int, corner: Int) -> Mold? {
   with_natural_seam(mold.cake, sections, place)
 }
 
+// Slides a seam to the next corner that it can reach, clockwise for a `step` of 1, or back for -1.
+pub fn slide_onward(mold: Mold, place: Int, step: Int) -> Mold? {
+  count = mold.cake.edges.size
+  for distance in 1..count {
+    corner = (mold.sections[place].corner + step * distance).floor_mod(count)
+    if mold.sections.any(section => section.corner == corner) { break }
+    if slide(mold, place, corner) is some(slid) { return slid }
+  }
+
+  none
+}
+
 // Moves a seam's outer end to another peg.
 pub fn swing(mold: Mold, place: Int, peg: Heading) -> Mold? {
   var sections = copy mold.sections

@@ -1,0 +1,58 @@
+.order {
+  flex: 1;
+  min-height: 6.5rem;
+  overflow-y: auto;
+  scrollbar-width: thin;
+}
+
+h3 { margin-bottom: 0.4rem }
+
+.order :global(ul) { gap: 2px }
+
+.order :global(li) {
+  gap: 0;
+  padding: 0 0.2rem;
+  border: 1px solid transparent;
+  background: none;
+  box-shadow: none;
+}
+
+.order :global(li:has([aria-pressed="true"])) {
+  border-color: #ffd27a80;
+  background: #ffffff0d;
+}
+
+.section {
+  display: flex;
+  flex: 1;
+  align-items: center;
+  gap: 0.5rem;
+  width: 100%;
+  padding: 0.2rem 0.3rem;
+  background: none;
+}
+
+.place {
+  display: grid;
+  flex: none;
+  place-items: center;
+  width: 1.55rem;
+  height: 1.55rem;
+  border: 1.5px solid #fff8e4;
+  border-radius: 50%;
+  background: var(--wood);
+  color: #fff;
+  font-size: 0.8rem;
+  font-weight: 700;
+}
+
+.name { font-weight: 600 }
+
+.standing {
+  margin-inline-start: auto;
+  color: #8fdcb9;
+  font-size: 0.8rem;
+  white-space: nowrap;
+}
+
+.standing.trouble { color: #ff9d94 }

@@ -1,0 +1,41 @@
+// How the page puts things.
+import ./rules/compass { Heading, degrees_apart }
+import ./rules/mold { Mold, Wood }
+import ./rules/opening { fan }
+
+pub fn wood_name(wood: Wood) -> Text { wood.name[..1].upper_ascii() + wood.name[1..] }
+
+pub fn section_name(mold: Mold, place: Int) -> Text { wood_name(mold.sections[place].wood) }
+
+pub fn sections(count: Int) -> Text { count.with_noun("section") }
+
+pub fn degrees(heading: Heading) -> Text { "{heading * degrees_apart}°" }
+
+// How a section stands, for its row in the list.
+pub table Standing | label: Str              | is_trouble: Bool {
+  shut             | "no way out"            | true
+  outside          | "aimed outside its fan" | true
+  inside           | "aimed within its fan"  | false
+}
+
+pub fn standing_by_fan(mold: Mold, place: Int) -> Standing {
+  permitted = fan(mold, place)
+  if permitted.is_empty() { return :shut }
+  if permitted.has(mold.sections[place].pull) { :inside } else { :outside }
+}
+
+// The next thing to do with a mold that hasn't been tried.
+pub fn advice(mold: Mold) -> Text {
+  if mold.sections.size == 1 { return "Tap a corner of the cake to saw the wood there." }
+
+  standings = List.filled_by(mold.sections.size, place => standing_by_fan(mold, place))
+  if standings.find(:shut) is some(place) {
+    return "{section_name(mold, place)} grips the cake whichever way it's pulled. Slide a seam along the cake, or saw another, until its fan opens."
+  }
+
+  if standings.find(:outside) is some(place) {
+    return "Drag {section_name(mold, place)}'s arrow into its fan."
+  }
+
+  "Every arrow is in its fan. Check that nothing else is in the way, and open the mold."
+}
