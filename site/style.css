@@ -19,6 +19,9 @@
   --foreground: #f7efdd;
   --muted-foreground: #b4b4d4;
   --border: #ffffff24;
+  --secondary: #343970;
+  --accent: #343970;
+  --muted: #2a2e5e;
 }
 
 [data-wood="pear"] { --wood: #9a5f38 }
@@ -102,7 +105,7 @@ main {
   z-index: 1;
 }
 
-.panel h2 { font-size: 1.55rem }
+.panel h2 { font: 700 1.6rem var(--font-heading) }
 .panel hgroup p { margin-top: 0.2rem; font-size: 0.9rem; line-height: 1.4 }
 
 .panel h3 {
@@ -127,6 +130,9 @@ main {
 
 .toolbar { display: flex; align-items: center; gap: 0.25rem }
 
+.actions { display: flex; gap: 0.5rem }
+.actions > * { flex: 1; min-height: 2.8rem; font-size: 1rem }
+
 @media (max-width: 1099px) {
   .page { grid-template: auto minmax(0, 1fr) / minmax(0, 1fr) }
   .sidebar { gap: 0.4rem; padding: 0.7rem 0.6rem 0 }
@@ -138,5 +144,7 @@ main {
   .page { display: block; height: auto; min-height: 100dvh }
   main { display: block }
   .stage { aspect-ratio: 1 }
-  .panel { position: relative; margin: 0 0.6rem 0.6rem; padding: 1rem }
+  .page { overflow: clip }
+  .panel { position: relative; margin: 0 0.6rem; padding: 1rem; overflow: visible }
+  .actions { position: sticky; bottom: 0.6rem }
 }

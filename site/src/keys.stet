@@ -1,10 +1,12 @@
 // The keyboard's shortcuts.
 import widgets/shortcuts { Command }
 import ./bench
+import ./trial
 
-pub type Shortcut = turn_left | turn_right | undo | redo | cancel
+pub type Shortcut = open | turn_left | turn_right | undo | redo | cancel
 
 pub const commands: List<Command<Shortcut>> = [
+  Command { id: :open, label: "Open or close the mold", keys: "o" },
   Command { id: :turn_left, label: "Turn the arrow counterclockwise", keys: "a" },
   Command { id: :turn_right, label: "Turn the arrow clockwise", keys: "d" },
   Command { id: :undo, label: "Undo", keys: "mod+z" },
@@ -14,6 +16,7 @@ pub const commands: List<Command<Shortcut>> = [
 
 pub fn run(shortcut: Shortcut) {
   match shortcut {
+    :open => trial.toggle()
     :turn_left => bench.turn_arrow(-1)
     :turn_right => bench.turn_arrow(1)
     :undo => bench.undo_change()

@@ -1,5 +1,5 @@
 // Steps and questions that the page's tests share. Positions are in the board's own units.
-import test_tabs { BrowserTab, css }
+import test_tabs { BrowserTab, css, wait }
 
 pub fn press_at(tab: BrowserTab, x: Int, y: Int) {
   move_to(tab, x, y)
@@ -48,4 +48,18 @@ pub fn message(tab: BrowserTab) -> Text { tab.texts(css(".message")).join(" ") }
 
 pub fn click_times(tab: BrowserTab, label: Str, count: Int) {
   for _ in 0..count { tab.click(label) }
+}
+
+pub fn open_and_watch(tab: BrowserTab) {
+  tab.set_frame_rate(10)
+  tab.click("Open the mold")
+  wait(9s)
+}
+
+// The edges that are marked in red, as SVG paths.
+pub fn blamed_edges(tab: BrowserTab) -> List<Text> {
+  List.filled_by(
+    tab.count(css(".blame")),
+    i => attribute(tab, "#board > :nth-child({i + 1} of .blame)", "d"),
+  )
 }

@@ -11,11 +11,20 @@ pub fn sections(count: Int) -> Text { count.with_noun("section") }
 
 pub fn degrees(heading: Heading) -> Text { "{heading * degrees_apart}°" }
 
+pub type Tone = plain | good | bad
+
 // How a section stands, for its row in the list.
-pub table Standing | label: Str              | is_trouble: Bool {
-  shut             | "no way out"            | true
-  outside          | "aimed outside its fan" | true
-  inside           | "aimed within its fan"  | false
+pub table Standing | label: Str                | tone: Tone {
+  shut             | "no way out"              | :bad
+  outside          | "aimed outside its fan"   | :bad
+  inside           | "aimed within its fan"    | :good
+  waiting          | "still in place"          | :plain
+  moving           | "being pulled"            | :plain
+  released         | "came away clean"         | :good
+  tore             | "tore the cake"           | :bad
+  would_tear       | "would tear a whole cake" | :bad
+  jammed           | "jammed"                  | :bad
+  tore_and_jammed  | "tore, then jammed"       | :bad
 }
 
 pub fn standing_by_fan(mold: Mold, place: Int) -> Standing {

@@ -1,9 +1,11 @@
 // The mold, seen from above.
 import ../bench
 import ../layout { pointed_at }
+import ../trial
 import ./cake_art { CakeDefinition }
 import ./fan { Fan }
 import ./handles { Handles, Pathway }
+import ./opened { Blame, OpenMold }
 import ./paths
 import ./wood { Moon, WoodDefinitions, WoodSection }
 
@@ -11,11 +13,11 @@ pub view Board() {
   <svg
     id="board"
     class="board"
-    class.over-handle={bench.hovered is not none}
+    class.over-handle={bench.hovered is not none or trial.is_open}
     viewBox={paths.view_box}
     role="group"
     aria-label="The mold for {bench.recipe.name}"
-    on.pointerdown={if event.button == 0 { bench.press(pointed_at(event), event.id) }}
+    on.pointerdown={if event.button == 0 { press(event) }}
     on.pointermove={
       bench.drag(pointed_at(event), event.id)
       if not event.touch { bench.hover(pointed_at(event)) }
@@ -29,8 +31,17 @@ pub view Board() {
       <CakeDefinition recipe={bench.recipe}/>
     </defs>
     <Moon/>
-    <ClosedMold/>
+    if trial.is_open and trial.current is some(tried) {
+      <OpenMold tried={tried} time={trial.time}/>
+    } else {
+      <ClosedMold/>
+    }
   </svg>
+}
+
+// A press on an open mold only closes it, since the seams can't be seen.
+fn press(event: PointerEvent) {
+  if trial.is_open { trial.close() } else { bench.press(pointed_at(event), event.id) }
 }
 
 view ClosedMold() {
@@ -39,6 +50,9 @@ view ClosedMold() {
     <WoodSection mold={bench.mold} place={place}/>
   }
   if bench.mold.sections.size > 1 { <Pathway mold={bench.mold} place={bench.chosen}/> }
+  if trial.finished is some(tried) {
+    for place, pull in tried.opening.pulls key place { <Blame pull={pull}/> }
+  }
   for place, section in bench.mold.sections key section.wood {
     <Fan mold={bench.mold} place={place}/>
   }

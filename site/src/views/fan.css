@@ -28,7 +28,7 @@
 
 .shaft {
   stroke: var(--arrow);
-  stroke-width: 13;
+  stroke-width: 8;
 }
 
 .outside .shaft { stroke-dasharray: 14 24 }

@@ -50,9 +50,10 @@ h3 { margin-bottom: 0.4rem }
 
 .standing {
   margin-inline-start: auto;
-  color: #8fdcb9;
+  color: var(--muted-foreground);
   font-size: 0.8rem;
   white-space: nowrap;
 }
 
-.standing.trouble { color: #ff9d94 }
+.standing[data-tone="good"] { color: #8fdcb9 }
+.standing[data-tone="bad"] { color: #ff9d94 }

@@ -2,6 +2,8 @@
 import extra/sortable { Sortable }
 import ../bench
 import ../rules/sawing
+import ../trial
+import ../verdict
 import ../words
 
 pub view Order() {
@@ -23,7 +25,7 @@ pub view Order() {
 
 view Row(place: Int) {
   section = bench.mold.sections.get(place) else return
-  standing = words.standing_by_fan(bench.mold, place)
+  standing = standing_of(place)
 
   <button
     class="plain section"
@@ -35,6 +37,15 @@ view Row(place: Int) {
     " "
     <span class="name">{words.wood_name(section.wood)}</span>
     " "
-    <span class="standing" class.trouble={standing.is_trouble}>{standing.label}</span>
+    <span class="standing" data-tone={standing.tone}>{standing.label}</span>
   </button>
+}
+
+// During an opening, a row gives nothing away until its section has been pulled.
+fn standing_of(place: Int) -> words.Standing {
+  shown = if trial.is_open { trial.current } else { trial.finished }
+  tried = shown else return words.standing_by_fan(bench.mold, place)
+  if trial.time <= F64(place) { return :waiting }
+  if trial.time < F64(place + 1) { return :moving }
+  verdict.standing_after(tried.opening.pulls[place])
 }

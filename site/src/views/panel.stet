@@ -1,6 +1,8 @@
 // Everything beside the board: the cake's name, its sections, and the buttons.
 import icons { Icon }
 import ../bench
+import ../trial
+import ../verdict
 import ../words
 import ./order { Order }
 import ./tools { Tools }
@@ -9,9 +11,9 @@ pub view Panel() {
   <section class="panel" aria-label="Workbench">
     <hgroup><h2>{bench.recipe.name}</h2><p>{bench.recipe.note}</p></hgroup>
     <Tally/>
-    <p class="message" role="status">{words.advice(bench.mold)}</p>
+    <Message/>
     <Order/>
-    <Tools/>
+    if trial.is_open { <Replay/> } else { <Tools/> }
     <div class="toolbar">
       <button
         class="ghost icon"
@@ -31,6 +33,11 @@ pub view Panel() {
       </button>
       <button class="ghost" on.click={bench.start_over()}>"Start over"</button>
     </div>
+    <div class="actions">
+      <button class="primary" on.click={trial.toggle()}>
+        if trial.is_open { "Close the mold" } else { "Open the mold" }
+      </button>
+    </div>
   </section>
 }
 
@@ -39,4 +46,34 @@ view Tally() {
     <div><dt>"Sections"</dt><dd>{bench.mold.sections.size}</dd></div>
     if bench.goal is some(goal) { <div><dt>"Needs at least"</dt><dd>{goal}</dd></div> }
   </dl>
+}
+
+view Message() {
+  live said = trial.finished.map(tried => verdict.judge(tried.mold, tried.opening, bench.goal))
+  live tone = @said.map(it => if it.is_whole { words.Tone.good } else { words.Tone.bad })
+
+  <p class="message" role="status" data-tone={@tone}>
+    if @said is some(said) {
+      <strong>{said.title}</strong>
+      {said.detail}
+    } else if trial.is_open {
+      "Easing the sections away…"
+    } else {
+      {words.advice(bench.mold)}
+    }
+  </p>
+}
+
+view Replay() {
+  <label class="replay">
+    "Replay"
+    <input
+      type="range"
+      min="0"
+      max={trial.length}
+      step="0.02"
+      value={trial.time}
+      on.input={trial.scrub_to(value)}
+    />
+  </label>
 }

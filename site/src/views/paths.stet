@@ -1,6 +1,8 @@
 // Shapes as the text that SVG wants.
 import ../layout { extent }
+import ../rules/compass { Heading, degrees_apart }
 import ../rules/geometry { Edge, Point }
+import ../rules/pastry { Piece }
 import ../rules/vector { Vector }
 
 pub const view_box = "{-extent} {-extent} {2.0 * extent} {2.0 * extent}"
@@ -16,3 +18,7 @@ pub fn lines(edges: [Edge]) -> Text {
 }
 
 pub fn moved_to(point: Vector) -> Text { "translate({pair(point)})" }
+
+pub fn pieces(pastry: [Piece]) -> Text { pastry.map(piece => polygon(piece.corners)).join("") }
+
+pub fn turned_to(heading: Heading) -> Text { "rotate({heading * degrees_apart})" }

@@ -21,8 +21,8 @@ pub view WoodDefinitions() {
     <stop offset="1" stop-color="#fff" stop-opacity="0.04"/>
   </radialGradient>
   <radialGradient id="moonlight">
-    <stop offset="0.8" stop-color="#ffe9b0" stop-opacity="0.3"/>
-    <stop offset="1" stop-color="#ffe9b0" stop-opacity="0"/>
+    <stop offset="0.78" stop-color="#9aa2ff" stop-opacity="0.35"/>
+    <stop offset="1" stop-color="#9aa2ff" stop-opacity="0"/>
   </radialGradient>
 }
 

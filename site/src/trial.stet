@@ -1,0 +1,68 @@
+// Trying the mold that's on the bench, and playing the opening back.
+import ./bench
+import ./rules/damage { Opening }
+import ./rules/mold { Mold }
+
+const milliseconds_per_pull = 1150.0
+
+pub data Trial { mold: Mold, opening: Opening }
+
+var latest: Trial? = none
+var is_showing = false
+var is_playing = false
+
+// How many pulls have been played.
+pub var time = 0.0
+
+// The trial of the mold as it is now. It outlasts closing the mold, so that its marks can guide the
+// next change.
+pub live current: Trial? = if @latest?.mold == bench.mold { @latest } else { none }
+pub live is_open = @is_showing and @current is not none
+pub live length = F64(@current?.opening.pulls.size else 0)
+
+// The trial, once it has been played to its end.
+pub live finished: Trial? = if @time >= @length { @current } else { none }
+
+pub fn open() {
+  bench.cancel_gesture()
+  @latest = Trial { mold: bench.mold, opening: damage.open(bench.mold) }
+  @is_showing = true
+  @is_playing = not Window.matches_media("(prefers-reduced-motion: reduce)")
+  @time = if @is_playing { 0.0 } else { @length }
+  Window.scroll_into_view("board")
+}
+
+pub fn close() {
+  @is_showing = false
+  @is_playing = false
+}
+
+pub fn toggle() {
+  if @is_open { close() } else { open() }
+}
+
+pub fn scrub_to(moment: F64) {
+  @is_playing = false
+  @time = moment
+}
+
+task forget_when_changed {
+  restart on bench.mold
+
+  if @current is none { @latest = none }
+}
+
+task play {
+  run while @is_open and @is_playing
+
+  var last_frame = await Window.next_frame()
+  while @time < @length {
+    now = await Window.next_frame()
+
+    // A hidden tab gets no frames, so a long gap counts as a short one.
+    @time = min(@time + min(now - last_frame, 100.0) / milliseconds_per_pull, @length)
+    last_frame = now
+  }
+
+  @is_playing = false
+}

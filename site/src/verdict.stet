@@ -1,0 +1,75 @@
+// What the page says about an opening.
+import ./rules/damage { Opening, Pull }
+import ./rules/mold { Mold }
+import ./rules/opening { comes_out_whole }
+import ./words { Standing, section_name }
+
+pub data Verdict { is_whole: Bool, title: Text, detail: Text }
+
+pub fn judge(mold: Mold, opened: Opening, goal: Int?) -> Verdict {
+  if comes_out_whole(mold) { return praise(mold.sections.size, goal else 0) }
+
+  mishaps = [tearing(mold, opened), jamming(mold, opened)].filter_map(sentence => sentence)
+  is_torn = opened.pulls.any(pull => not pull.tears.is_empty())
+  Verdict {
+    is_whole: false,
+    title: if is_torn { "Torn!" } else { "Jammed!" },
+    detail: mishaps.join(" "),
+  }
+}
+
+fn praise(count: Int, goal: Int) -> Verdict {
+  if count <= goal {
+    return Verdict {
+      is_whole: true,
+      title: "Perfect!",
+      detail: "Unbroken, with {count} sections. No mold could do it with fewer.",
+    }
+  }
+
+  Verdict {
+    is_whole: true,
+    title: "Unbroken!",
+    detail: "That took {count} sections. Can you get it down to {goal}?",
+  }
+}
+
+fn tearing(mold: Mold, opened: Opening) -> Text? {
+  places = List
+    .filled_by(opened.pulls.size, place => place)
+    .filter(place => not opened.pulls[place].tears.is_empty())
+  if places.is_empty() { return none }
+
+  names = listed(places.map(place => section_name(mold, place)))
+  has_sawn_hook = opened.pulls.any(pull => pull.tears.any(tear => tear.face.kind == :sawn))
+  aside = if has_sawn_hook { " A fan doesn't allow for a section's sawn sides." } else { "" }
+  "{names} tore off {share(opened.share_lost())} the cake, with the edges marked in red.{aside}"
+}
+
+fn jamming(mold: Mold, opened: Opening) -> Text? {
+  place = opened.pulls.size - 1
+  jam = try opened.pulls[place].jam
+  "{section_name(mold, place)} ran into {section_name(mold, jam.against)}, which was still in place. Change the order, turn an arrow or swing a seam."
+}
+
+fn listed(names: [Text]) -> Text {
+  last = names.size - 1
+  if last == 0 { names[0] } else { "{names[..last].join(", ")} and {names[last]}" }
+}
+
+fn share(fraction: F64) -> Text {
+  match (fraction * 100.0).round().to_int_clamped() {
+    0 => "a crumb of"
+    100 => "the whole of"
+    percent => "{percent}% of"
+  }
+}
+
+pub fn standing_after(pull: Pull) -> Standing {
+  if pull.is_released { return :released }
+  if pull.jam is not none {
+    return if pull.tears.is_empty() { :jammed } else { :tore_and_jammed }
+  }
+
+  if pull.tears.is_empty() { :would_tear } else { :tore }
+}

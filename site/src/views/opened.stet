@@ -1,0 +1,124 @@
+// The mold as it opens, and whatever that does to the cake.
+import ../layout { hub, unit }
+import ../playback
+import ../rules/damage { Pull }
+import ../rules/mold { Mold }
+import ../rules/pastry { Piece }
+import ../trial { Trial }
+import ./paths
+import ./wood { WoodSection }
+
+pub view OpenMold(tried: Trial, time: F64) {
+  live pulls = tried.opening.pulls
+  live is_torn = @pulls.any(pull => not pull.tears.is_empty())
+
+  for place, pull in @pulls key place {
+    if not pull.tears.is_empty() { <Wound mold={tried.mold} place={place} pull={pull}/> }
+  }
+  if @is_torn {
+    <Pastry number={0} pieces={tried.opening.remains}/>
+  } else {
+    <use class="whole-cake" href="#cake"/>
+  }
+
+  // The first to go is drawn last, so that each one slides over those that are waiting.
+  for place in reverse 0..tried.mold.sections.size {
+    <Sliding
+      mold={tried.mold}
+      place={place}
+      pull={@pulls.get(place)}
+      progress={playback.progress(time, place)}
+    />
+  }
+  for place, pull in @pulls key place {
+    <Scraps mold={tried.mold} place={place} pull={pull} progress={playback.progress(time, place)}/>
+  }
+  for place, pull in @pulls key place {
+    <Blame
+      pull={pull}
+      reached={playback.travel(pull, playback.progress(time, place))}
+      has_begun={time > F64(place)}
+    />
+  }
+}
+
+// A section whose turn never comes has no pull.
+view Sliding(mold: Mold, place: Int, pull: Pull?, progress: F64) {
+  live travel = if pull is some(its) { playback.travel(its, progress) } else { 0.0 }
+  live opacity = if pull is some(its) { playback.opacity(its, progress) } else { 1.0 }
+
+  <g
+    class="sliding"
+    data-wood={mold.sections[place].wood}
+    opacity={@opacity}
+    transform={paths.moved_to(unit(mold.sections[place].pull) * @travel)}
+  >
+    <WoodSection mold={mold} place={place}/>
+    <g class="number" transform={paths.moved_to(hub(mold, place))}>
+      <path transform={paths.turned_to(mold.sections[place].pull)} d="M0,-96 L30,-54 L-30,-54Z"/>
+      <circle r="46"/>
+      <text y="20">"{place + 1}"</text>
+    </g>
+  </g>
+}
+
+// Where the torn pastry was, and a shadow of the section that took it.
+view Wound(mold: Mold, place: Int, pull: Pull) {
+  <polygon
+    class="shadow"
+    data-wood={mold.sections[place].wood}
+    points={paths.points(mold.outline(place).map(edge => edge.from))}
+  />
+  <path class="wound" d={paths.pieces(pull.tears.flat_map(tear => tear.pieces))}/>
+}
+
+// Pastry that's reached at the same moment moves as one scrap.
+view Scraps(mold: Mold, place: Int, pull: Pull, progress: F64) {
+  live scraps = pull.tears.group_by(tear => tear.gap.round().to_int_clamped(0, scrap_limit))
+
+  for gap, tears in @scraps {
+    pushed = playback.pushed(pull, F64(gap), progress)
+    <g
+      class="scrap"
+      class.loose={pushed > 0.0}
+      transform={paths.moved_to(unit(mold.sections[place].pull) * pushed)}
+    >
+      <Pastry
+        number={(place + 1) * (scrap_limit + 1) + gap}
+        pieces={tears.flat_map(tear => tear.pieces)}
+      />
+    </g>
+  }
+}
+
+// No gap is wider than the block.
+const scrap_limit = 2000
+
+// Part of the cake. Each needs a `number` of its own, for its mask's id. The mask's outline covers
+// the hairlines that would show between the pieces.
+view Pastry(number: Int, pieces: [Piece]) {
+  <mask id="pastry-{number}">
+    <path
+      d={paths.pieces(pieces)}
+      fill="#fff"
+      stroke="#fff"
+      stroke-width="3"
+      stroke-linejoin="round"
+    />
+  </mask>
+  <use href="#cake" mask="url(#pastry-{number})"/>
+}
+
+// The faces that tore the cake, and the edge that stopped a section. Each is marked once the
+// section has slid far enough to reach it.
+pub view Blame(pull: Pull, reached: F64 = F64.infinity(), has_begun: Bool = true) {
+  if not has_begun { return }
+  for i, tear in pull.tears key i {
+    if tear.gap <= reached {
+      <path class="blame hook" d={paths.lines([tear.face.edge])}/>
+    }
+  }
+  if pull.jam is some(jam) and jam.gap <= reached {
+    <path class="blame jam" d={paths.lines([jam.obstacle])}/>
+  }
+}
