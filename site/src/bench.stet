@@ -3,6 +3,7 @@ import router
 import extra/undo
 import widgets/toasts
 import ./gesture { Gesture, Grip, grip_at }
+import ./pantry
 import ./recipes { Recipe, house_recipes }
 import ./rules/compass
 import ./rules/fewest { Survey }
@@ -15,7 +16,7 @@ live asked_for =
 
 pub var recipe: Recipe = @asked_for
 pub var history = undo.History<Mold>.new(max_steps: 200)
-var settled = sawing.solid(@recipe.cake)
+var settled = pantry.mold_for(@recipe)
 var chosen_wood = Wood.pear
 
 // The gesture that's under way, and the pointer that's making it.
@@ -44,7 +45,7 @@ task follow_address {
   restart on @asked_for
 
   @recipe = @asked_for
-  @settled = sawing.solid(@recipe.cake)
+  @settled = pantry.mold_for(@recipe)
   @held = none
   @history.clear()
 }
@@ -57,6 +58,7 @@ pub fn change_to(changed: Mold) {
   if changed == @settled { return }
   @history.record(@settled)
   @settled = changed
+  save()
 }
 
 pub fn turn_arrow(steps: Int) {
@@ -67,13 +69,15 @@ pub fn start_over() { change_to(sawing.solid(@recipe.cake)) }
 
 pub fn undo_change() {
   @held = none
-  @history.undo(edit @settled)
+  if @history.undo(edit @settled) { save() }
 }
 
 pub fn redo_change() {
   @held = none
-  @history.redo(edit @settled)
+  if @history.redo(edit @settled) { save() }
 }
+
+fn save() { pantry.keep_mold(@recipe.id, @settled) }
 
 pub fn press(at: Vector, pointer: Int) {
   if @held is not none { return }

@@ -148,3 +148,7 @@ pub const house_recipes: List<Recipe> = [
     stamp: Stamp { x: 0, y: 20, radius: 14 },
   },
 ]
+
+pub fn after(recipe: Recipe) -> Recipe? {
+  house_recipes.get((try house_recipes.find_where(each => each.id == recipe.id)) + 1)
+}

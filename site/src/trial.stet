@@ -1,7 +1,9 @@
 // Trying the mold that's on the bench, and playing the opening back.
 import ./bench
+import ./pantry
 import ./rules/damage { Opening }
 import ./rules/mold { Mold }
+import ./rules/opening { comes_out_whole }
 
 const milliseconds_per_pull = 1150.0
 
@@ -50,6 +52,18 @@ task forget_when_changed {
   restart on bench.mold
 
   if @current is none { @latest = none }
+}
+
+pub live has_succeeded = @finished is some(tried) and comes_out_whole(tried.mold)
+pub live is_perfect = @has_succeeded and bench.mold.sections.size == bench.goal
+
+task record_success {
+  run while @has_succeeded
+
+  pantry.record_success(bench.recipe.id, pantry.Best {
+    sections: bench.mold.sections.size,
+    is_perfect: @is_perfect,
+  })
 }
 
 task play {

@@ -1,5 +1,6 @@
 // A mold is the wood around a cake, sawn into sections. Each section has one seam of its own, and
 // runs clockwise from there to the next seam. An unsplit mold is one section, with one seam.
+import json { Json }
 import ./cake { Cake }
 import ./compass { Heading, heading_count, toward }
 import ./geometry { Edge, Point, next_around, steps_around }
@@ -19,8 +20,11 @@ pub type Wood =
   | yew
   | ash
 
+pub Wood is Json
+
 // The seam runs straight from a corner of the cake to a peg on the rim.
 pub data Section { wood: Wood, corner: Int, peg: Heading, pull: Heading }
+pub Section is Json
 
 // The sections are in the order that they come away.
 pub type Mold { pub readonly cake: Cake, pub readonly sections: List<Section> }

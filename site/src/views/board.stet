@@ -5,6 +5,7 @@ import ../trial
 import ./cake_art { CakeDefinition }
 import ./fan { Fan }
 import ./handles { Handles, Pathway }
+import ./lanterns { Lanterns }
 import ./opened { Blame, OpenMold }
 import ./paths
 import ./wood { Moon, WoodDefinitions, WoodSection }
@@ -35,6 +36,9 @@ pub view Board() {
       <OpenMold tried={tried} time={trial.time}/>
     } else {
       <ClosedMold/>
+    }
+    if trial.is_open and trial.has_succeeded {
+      <Lanterns count={if trial.is_perfect { 8 } else { 2 }}/>
     }
   </svg>
 }

@@ -1,6 +1,7 @@
 // Everything beside the board: the cake's name, its sections, and the buttons.
 import icons { Icon }
 import ../bench
+import ../recipes
 import ../trial
 import ../verdict
 import ../words
@@ -33,11 +34,7 @@ pub view Panel() {
       </button>
       <button class="ghost" on.click={bench.start_over()}>"Start over"</button>
     </div>
-    <div class="actions">
-      <button class="primary" on.click={trial.toggle()}>
-        if trial.is_open { "Close the mold" } else { "Open the mold" }
-      </button>
-    </div>
+    <Actions/>
   </section>
 }
 
@@ -76,4 +73,17 @@ view Replay() {
       on.input={trial.scrub_to(value)}
     />
   </label>
+}
+
+view Actions() {
+  live next = if trial.is_open and trial.has_succeeded { recipes.after(bench.recipe) } else { none }
+
+  <div class="actions">
+    <button class.primary={@next is none} on.click={trial.toggle()}>
+      if trial.is_open { "Close the mold" } else { "Open the mold" }
+    </button>
+    if @next is some(recipe) {
+      <a class="button primary" href="?cake={recipe.id}">"Next cake"</a>
+    }
+  </div>
 }

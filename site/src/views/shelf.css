@@ -23,6 +23,10 @@ a {
 a:hover { background: #ffffff0d }
 a[aria-current] { background: #ffffff1c }
 
+.label { display: grid; min-width: 0 }
+small { color: var(--muted-foreground); font-size: 0.85em; white-space: nowrap }
+small.perfect { color: var(--gold) }
+
 .name {
   overflow: hidden;
   text-overflow: ellipsis;
@@ -34,11 +38,12 @@ a[aria-current] { background: #ffffff1c }
 
   a {
     grid-template-columns: 4.6rem;
+    align-content: start;
     justify-items: center;
     padding: 0.35rem 0.2rem;
     font-size: 0.72rem;
   }
 
   a :global(.thumbnail) { width: 2.6rem }
-  .name { max-width: 100% }
+  .label { max-width: 100%; text-align: center }
 }

@@ -1,6 +1,8 @@
 // The cakes to choose from.
 import ../bench
+import ../pantry
 import ../recipes { Recipe, house_recipes }
+import ../words
 import ./cake_art { Thumbnail }
 
 pub view Shelf() {
@@ -12,6 +14,14 @@ pub view Shelf() {
 view Choice(recipe: Recipe) {
   <a href="?cake={recipe.id}" aria-current={if recipe.id == bench.recipe.id { "page" }}>
     <Thumbnail recipe={recipe}/>
-    <span class="name">{recipe.name}</span>
+    <span class="label">
+      <span class="name">{recipe.name}</span>
+      if pantry.best_for(recipe.id) is some(best) {
+        <small class.perfect={best.is_perfect}>
+          if best.is_perfect { "★ " } else { "✓ " }
+          {words.sections(best.sections)}
+        </small>
+      }
+    </span>
   </a>
 }

@@ -1,0 +1,71 @@
+import test_tabs { BrowserTab, css, open_blank_tab, open_tab }
+import ./player { click_times, open_and_watch, rows, seam_of, section_count }
+
+with test_tabs
+
+fn scores(tab: BrowserTab) -> List<Text> { tab.texts(css("nav a:has(small)")) }
+
+test "each cake keeps its own mold, across a reload" {
+  tab = open_tab("/")
+  click_times(tab, "Split", 2)
+  tab.click("Undo")
+  tab.click("Lotus")
+  expect section_count(tab) == 1
+  tab.click("Full Moon")
+  expect section_count(tab) == 2
+  tab.reload()
+  expect section_count(tab) == 2 and seam_of(tab, "cherry") == "0,580 0,1000"
+}
+
+test "the shelf keeps the best success, and no failure" {
+  tab = open_tab("/")
+  open_and_watch(tab)
+  expect scores(tab) == [] and not tab.is_visible("Next cake")
+
+  tab.click("Close the mold")
+  click_times(tab, "Split", 2)
+  open_and_watch(tab)
+  expect scores(tab) == ["Full Moon ✓ 3 sections"]
+
+  tab.click("Undo")
+  open_and_watch(tab)
+  expect scores(tab) == ["Full Moon ★ 2 sections"]
+
+  tab.click("Redo")
+  open_and_watch(tab)
+  tab.click("Next cake")
+  expect tab.texts(css("h2")) == ["Sweetheart"]
+  tab.reload()
+  expect scores(tab) == ["Full Moon ★ 2 sections"]
+}
+
+test "two tabs that work on different cakes both keep their work" {
+  (first, second) = (open_tab("/"), open_tab("/?cake=star"))
+  first.click("Split")
+  click_times(second, "Split", 2)
+  open_and_watch(first)
+  expect scores(second) == ["Full Moon ★ 2 sections"]
+  first.click("Evening Star")
+  expect section_count(first) == 3
+}
+
+test "saved seams that don't fit the cake are dropped" {
+  tab = open_blank_tab()
+  (corner, count) = each((8, 2), (16, 1), (0, 1))
+  seams = `[{"wood":"pear","corner":0,"peg":0,"pull":0},{"wood":"oak","peg":36,"pull":0,"corner":`
+  tab.store(
+    :local,
+    "out-of-the-mold",
+    `{"progress":{"moon":{"sections":` + seams + "{corner}" + "}]}}}",
+  )
+  tab.visit("/")
+  expect section_count(tab) == count
+}
+
+test "the game goes on when nothing can be saved" {
+  tab = open_tab("/")
+  tab.set_storage_full(true)
+  tab.click("Split")
+  open_and_watch(tab)
+  expect rows(tab) == ["1 Pear came away clean", "2 Cherry came away clean"]
+}
