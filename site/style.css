@@ -63,6 +63,9 @@
   line-height: 1.35;
 }
 
+.sidebar footer { display: grid; gap: 0.3rem; margin-top: auto }
+.sidebar footer > * { justify-content: start }
+
 h1 {
   color: var(--gold);
   font-size: 1.6rem;
@@ -135,13 +138,24 @@ main {
 
 @media (max-width: 1099px) {
   .page { grid-template: auto minmax(0, 1fr) / minmax(0, 1fr) }
-  .sidebar { gap: 0.4rem; padding: 0.7rem 0.6rem 0 }
+
+  .sidebar {
+    display: grid;
+    grid-template-columns: minmax(0, 1fr) auto;
+    align-items: center;
+    gap: 0.4rem;
+    padding: 0.7rem 0.6rem 0;
+  }
+
+  .sidebar nav { grid-area: 2 / 1 / 3 / 3 }
+  .sidebar footer { display: flex }
   .sidebar header p { display: none }
   h1 { font-size: 1.3rem }
 }
 
 @media (max-width: 759px) {
   .page { display: block; height: auto; min-height: 100dvh }
+  .sidebar footer span { display: none }
   main { display: block }
   .stage { aspect-ratio: 1 }
   .page { overflow: clip }

@@ -1,9 +1,11 @@
 // Out of the Mold: a puzzle about getting a mooncake out of its mold in one piece.
+import icons { Icon }
 import site
 import widgets/shortcuts
 import widgets/toasts
 import ./keys
 import ./views/board { Board }
+import ./views/help { Help }
 import ./views/panel { Panel }
 import ./views/shelf { Shelf }
 
@@ -11,6 +13,7 @@ const config = site.Config { base: "./" }
 
 view Page() {
   var listener = shortcuts.Listener()
+  var is_helping = false
 
   <div
     class="page dark"
@@ -22,11 +25,17 @@ view Page() {
         <p>"Free each mooncake with as few sections as you can."</p>
       </header>
       <Shelf/>
+      <footer>
+        <button class="ghost" aria-label="How to play" on.click={@is_helping = true}>
+          <Icon name={icons.circle_help}/><span>"How to play"</span>
+        </button>
+      </footer>
     </div>
     <main>
       <div class="stage"><Board/></div>
       <Panel/>
     </main>
+    if @is_helping { <Help on.close={@is_helping = false}/> }
     <toasts.ToastList/>
   </div>
 }

@@ -1,10 +1,11 @@
 // The mold, seen from above.
 import ../bench
+import ../hints
 import ../layout { pointed_at }
 import ../trial
 import ./cake_art { CakeDefinition }
 import ./fan { Fan }
-import ./handles { Handles, Pathway }
+import ./handles { Catches, Handles, HintedSeams, Pathway }
 import ./lanterns { Lanterns }
 import ./opened { Blame, OpenMold }
 import ./paths
@@ -53,12 +54,16 @@ view ClosedMold() {
   for place, section in bench.mold.sections key section.wood {
     <WoodSection mold={bench.mold} place={place}/>
   }
-  if bench.mold.sections.size > 1 { <Pathway mold={bench.mold} place={bench.chosen}/> }
+  if bench.mold.sections.size > 1 {
+    <Pathway mold={bench.mold} place={bench.chosen}/>
+    if trial.finished is none { <Catches mold={bench.mold} place={bench.chosen}/> }
+  }
   if trial.finished is some(tried) {
     for place, pull in tried.opening.pulls key place { <Blame pull={pull}/> }
   }
   for place, section in bench.mold.sections key section.wood {
     <Fan mold={bench.mold} place={place}/>
   }
+  <HintedSeams seams={hints.seams}/>
   <Handles mold={bench.mold} hovered={bench.hovered}/>
 }

@@ -35,3 +35,19 @@ circle.hovered { scale: 1.3 }
 }
 
 .pathway { pointer-events: none }
+
+.catches {
+  stroke: var(--hurt);
+  stroke-width: 18;
+  stroke-dasharray: 1 26;
+  stroke-linecap: round;
+}
+
+.hint {
+  fill: none;
+  stroke: #8fe3ff;
+  stroke-width: 10;
+  filter: drop-shadow(0 0 8px #000);
+}
+
+.hint path { stroke-dasharray: 24 20 }

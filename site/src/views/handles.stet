@@ -1,6 +1,7 @@
 // The marks that show what can be taken hold of, and what taking hold would do.
 import ../gesture { Grip }
 import ../rules/compass { toward }
+import ../rules/geometry { Edge }
 import ../rules/mold { Mold, seam }
 import ../rules/sawing
 import ../rules/sweep { leads }
@@ -54,4 +55,20 @@ pub view Pathway(mold: Mold, place: Int) {
   </radialGradient>
   <path class="pathway" d={@strips.join("")} fill="url(#fading)"/>
   <polygon class="chosen" points={paths.points(mold.outline(place).map(edge => edge.from))}/>
+}
+
+// The carved edges that keep a section's arrow out of its fan.
+pub view Catches(mold: Mold, place: Int) {
+  live surface = mold.carved(place).map(edge => mold.cake.edges[edge].reversed())
+
+  <path class="catches" d={paths.lines(@surface.filter(face => leads(face, mold.pull(place))))}/>
+}
+
+pub view HintedSeams(seams: [Edge]) {
+  for i, line in seams key i {
+    <g class="hint">
+      <path d={paths.lines([line])}/>
+      <circle cx={line.from.x} cy={line.from.y} r="48"/>
+    </g>
+  }
 }

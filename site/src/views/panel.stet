@@ -1,6 +1,7 @@
 // Everything beside the board: the cake's name, its sections, and the buttons.
 import icons { Icon }
 import ../bench
+import ../hints
 import ../recipes
 import ../trial
 import ../verdict
@@ -15,25 +16,7 @@ pub view Panel() {
     <Message/>
     <Order/>
     if trial.is_open { <Replay/> } else { <Tools/> }
-    <div class="toolbar">
-      <button
-        class="ghost icon"
-        aria-label="Undo"
-        disabled={not bench.history.can_undo()}
-        on.click={bench.undo_change()}
-      >
-        <Icon name={icons.undo_2}/>
-      </button>
-      <button
-        class="ghost icon"
-        aria-label="Redo"
-        disabled={not bench.history.can_redo()}
-        on.click={bench.redo_change()}
-      >
-        <Icon name={icons.redo_2}/>
-      </button>
-      <button class="ghost" on.click={bench.start_over()}>"Start over"</button>
-    </div>
+    <Toolbar/>
     <Actions/>
   </section>
 }
@@ -73,6 +56,40 @@ view Replay() {
       on.input={trial.scrub_to(value)}
     />
   </label>
+}
+
+view Toolbar() {
+  <div class="toolbar">
+    <button
+      class="ghost icon"
+      aria-label="Undo"
+      disabled={not bench.history.can_undo()}
+      on.click={bench.undo_change()}
+    >
+      <Icon name={icons.undo_2}/>
+    </button>
+    <button
+      class="ghost icon"
+      aria-label="Redo"
+      disabled={not bench.history.can_redo()}
+      on.click={bench.redo_change()}
+    >
+      <Icon name={icons.redo_2}/>
+    </button>
+    <button class="ghost" on.click={bench.start_over()}>"Start over"</button>
+    <button
+      class="ghost end"
+      disabled={bench.goal is none}
+      aria-busy={hints.ask.running}
+      on.click={
+        trial.close()
+        hints.ask()
+      }
+    >
+      <Icon name={icons.lightbulb}/>
+      if hints.are_all_given { "Solve it" } else { "Hint" }
+    </button>
+  </div>
 }
 
 view Actions() {

@@ -1,0 +1,41 @@
+// Hints give away one seam of a best mold at a time, and then the whole of it.
+import worker
+import widgets/toasts
+import ./bench
+import ./rules/geometry { Edge }
+import ./rules/mold { Mold, seam }
+import ./rules/solver
+
+var found: Mold? = none
+var given = 0
+
+live solution: Mold? = if @found?.cake == bench.recipe.cake { @found } else { none }
+
+// A hint goes once the player has sawn exactly that seam.
+pub live seams: List<Edge> = if @solution is some(mold) {
+  made = bench.mold.sections.map(section => seam(bench.mold.cake, section))
+  mold.sections.first_items(@given)
+    .map(section => seam(mold.cake, section))
+    .filter(line => not made.has(line))
+} else {
+  []
+}
+
+pub live are_all_given = @solution?.sections.size == @given
+
+pub action ask() {
+  skip if running
+
+  if @solution is some(mold) {
+    if @are_all_given { bench.change_to(mold) } else { @given += 1 }
+    return
+  }
+
+  // A hard cake can take a moment, in which the player may move on to another.
+  cake = bench.recipe.cake
+  @found = await worker.run(() => solver.solve(cake)) else none
+  @given = 1
+  if @found is none and cake == bench.recipe.cake {
+    toasts.show("No hint turned up for this cake. It may need more sections than the least.")
+  }
+}

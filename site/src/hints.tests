@@ -1,0 +1,44 @@
+import test_tabs { css, open_tab, wait }
+import ./player { attribute, message, open_and_watch, section_count }
+
+with test_tabs
+
+test "hints give one seam at a time, and then a mold that's perfect" {
+  (cake, goal) = each(("rabbit", 4), ("crab", 7))
+  tab = open_tab("/?cake={cake}")
+  for given in 1..=goal {
+    tab.click("Hint")
+    wait(1s)
+    expect tab.count(css(".hint")) == given and section_count(tab) == 1
+  }
+
+  tab.click("Solve it")
+  open_and_watch(tab)
+  expect message(tab).starts_with("Perfect! Unbroken, with {goal} sections.")
+}
+
+test "a hint for one cake never shows on another" {
+  tab = open_tab("/?cake=star")
+  tab.click("Hint")
+  wait(each(0s, 1s))
+  tab.click("Lotus")
+  wait(1s)
+  expect tab.count(css(".hint")) == 0
+  tab.click("Hint")
+  wait(1s)
+  expect tab.count(css(".hint")) == 1
+}
+
+test "the chosen section's catching edges are marked" {
+  tab = open_tab("/?cake=heart")
+  tab.click("Split")
+  expect attribute(tab, ".catches", "d") == "M100,-440 0,-300M260,-520 100,-440"
+}
+
+test "the help opens, and keys pressed in it don't reach the game" {
+  tab = open_tab("/")
+  tab.click("How to play")
+  tab.press("o")
+  tab.click("Got it")
+  expect tab.count(css("dialog")) == 0 and tab.is_visible("Open the mold")
+}
