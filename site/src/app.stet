@@ -1,6 +1,7 @@
 // Out of the Mold: a puzzle about getting a mooncake out of its mold in one piece.
 import icons { Icon }
 import site
+import widgets/dialog
 import widgets/shortcuts
 import widgets/toasts
 import ./keys
@@ -36,6 +37,7 @@ view Page() {
       <Panel/>
     </main>
     if @is_helping { <Help on.close={@is_helping = false}/> }
+    <dialog.ConfirmDialog/>
     <toasts.ToastList/>
   </div>
 }

@@ -2,6 +2,7 @@
 import router
 import extra/undo
 import widgets/toasts
+import ./drawn { Drawn, recipe_of }
 import ./gesture { Gesture, Grip, grip_at }
 import ./pantry
 import ./recipes { Recipe, house_recipes }
@@ -11,10 +12,16 @@ import ./rules/mold { Mold, Wood }
 import ./rules/sawing
 import ./rules/vector { Vector }
 
-live asked_for =
-  house_recipes.first_where(each => each.id == router.query("cake")) else house_recipes[0]
+// It's none if the address names a cake that can't be found, or holds one that isn't sound.
+live asked_for: Recipe? = if router.query("outline") is some(outline) {
+  recipe_of(Drawn { name: router.query("name") else "", outline })
+} else if router.query("cake") is some(id) {
+  house_recipes.first_where(each => each.id == id)
+} else {
+  house_recipes[0]
+}
 
-pub var recipe: Recipe = @asked_for
+pub var recipe: Recipe = @asked_for else house_recipes[0]
 pub var history = undo.History<Mold>.new(max_steps: 200)
 var settled = pantry.mold_for(@recipe)
 var chosen_wood = Wood.pear
@@ -44,7 +51,12 @@ pub live goal: Int? = @survey.fewest_sections()
 task follow_address {
   restart on @asked_for
 
-  @recipe = @asked_for
+  if @asked_for is none {
+    toasts.show("That link doesn't lead to a cake.", kind: :warning)
+  }
+
+  @recipe = @asked_for else house_recipes[0]
+  if @recipe.is_drawn { pantry.keep_drawn(@recipe) }
   @settled = pantry.mold_for(@recipe)
   @held = none
   @history.clear()

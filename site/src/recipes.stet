@@ -14,6 +14,11 @@ pub data Recipe {
   grooves: Text = "",  // An SVG path.
   dots: List<(Int, Int)> = [],
   stamp: Stamp? = none,
+  is_drawn: Bool = false,
+}
+
+pub fn Recipe.address(self) -> Href {
+  if @is_drawn { "?name={@name}&outline={@id}" } else { "?cake={@id}" }
 }
 
 fn outline(text: Str) -> Cake { read_cake(text) else panic("a recipe's outline isn't sound") }

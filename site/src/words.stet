@@ -48,3 +48,10 @@ pub fn advice(mold: Mold) -> Text {
 
   "Every arrow is in its fan. Check that nothing else is in the way, and open the mold."
 }
+
+// Why no mold can free a cake that needs at least this many sections, if that's so.
+pub fn why_hopeless(goal: Int?) -> Text? {
+  count = goal else return "No mold can free this cake. Some of the wood has no straight way out."
+  if count <= Wood.all.size { return none }
+  "This cake needs {count} sections or more, and a mold can have only {Wood.all.size}."
+}

@@ -7,11 +7,13 @@ import ../trial
 import ../verdict
 import ../words
 import ./order { Order }
+import ./sharing { Sharing }
 import ./tools { Tools }
 
 pub view Panel() {
   <section class="panel" aria-label="Workbench">
     <hgroup><h2>{bench.recipe.name}</h2><p>{bench.recipe.note}</p></hgroup>
+    if bench.recipe.is_drawn { <Sharing recipe={bench.recipe}/> }
     <Tally/>
     <Message/>
     <Order/>
@@ -39,7 +41,7 @@ view Message() {
     } else if trial.is_open {
       "Easing the sections away…"
     } else {
-      {words.advice(bench.mold)}
+      {words.why_hopeless(bench.goal) else words.advice(bench.mold)}
     }
   </p>
 }
@@ -100,7 +102,7 @@ view Actions() {
       if trial.is_open { "Close the mold" } else { "Open the mold" }
     </button>
     if @next is some(recipe) {
-      <a class="button primary" href="?cake={recipe.id}">"Next cake"</a>
+      <a class="button primary" href={recipe.address()}>"Next cake"</a>
     }
   </div>
 }

@@ -7,12 +7,12 @@ import ./cake_art { Thumbnail }
 
 pub view Shelf() {
   <nav aria-label="Cakes">
-    for recipe in house_recipes { <Choice recipe={recipe}/> }
+    for recipe in house_recipes + pantry.drawn_recipes { <Choice recipe={recipe}/> }
   </nav>
 }
 
 view Choice(recipe: Recipe) {
-  <a href="?cake={recipe.id}" aria-current={if recipe.id == bench.recipe.id { "page" }}>
+  <a href={recipe.address()} aria-current={if recipe.id == bench.recipe.id { "page" }}>
     <Thumbnail recipe={recipe}/>
     <span class="label">
       <span class="name">{recipe.name}</span>

@@ -1,0 +1,60 @@
+import test_tabs { BrowserTab, css, open_tab, wait }
+import ./player { message, open_and_watch, section_count }
+import ./rules/shapes { spiral, square }
+
+const brick = "/?name=Brick&outline=-30,-30%2030,-30%2030,30%20-30,30"
+
+fn drawn_on_shelf(tab: BrowserTab) -> List<Text> { tab.texts(css("nav a"))[9..] }
+
+test "a flower goes in the roomiest spot, and a thin cake has none" {
+  expect stamp_for(square()) == Stamp { x: 0, y: 0, radius: 21 }
+  expect stamp_for(spiral()) is none
+}
+
+test "a name is trimmed, cut short between characters, and never empty" {
+  expect tidy_name("  Bao  ") == "Bao" and tidy_name(" ") == "My Cake"
+  expect tidy_name("兔".repeat(30)) == "兔".repeat(24)
+}
+
+test "a link puts its cake on the shelf once, and a copied link opens it for a friend"
+    with test_tabs {
+  tab = open_tab(brick)
+  tab.click("Split")
+  open_and_watch(tab)
+  tab.reload()
+  expect drawn_on_shelf(tab) == ["Brick ★ 2 sections"]
+
+  tab.click("Lotus")
+  tab.click(css("nav a:last-child"))
+  tab.click("Copy link")
+  link = tab.copied() else panic("nothing was copied")
+  friend = open_tab("/?" + (link.cut('?').1 else ""), browser: "friend")
+  expect friend.texts(css("h2")) == ["Brick"] and section_count(friend) == 1
+}
+
+test "a cake is thrown away only after asking, and its score goes with it" with test_tabs {
+  tab = open_tab(brick)
+  tab.click("Split")
+  open_and_watch(tab)
+  tab.click("Throw away")
+  tab.press("escape")
+  expect drawn_on_shelf(tab) == ["Brick ★ 2 sections"]
+
+  tab.click("Throw away")
+  tab.click("Yes, throw it away")
+  expect drawn_on_shelf(tab) == [] and tab.texts(css("h2")) == ["Full Moon"]
+  tab.visit(brick)
+  expect drawn_on_shelf(tab) == ["Brick"] and section_count(tab) == 1
+}
+
+test "a broken link says so, and opens the first cake" with test_tabs {
+  tab = open_tab(each("/?cake=dragon", "/?outline=0,0%209,9%209,0%200,9", "/?outline="))
+  expect tab.is_visible("That link doesn't lead to a cake.")
+  expect tab.texts(css("h2")) == ["Full Moon"] and drawn_on_shelf(tab) == []
+}
+
+test "a link to a cake that no mold can free says so" with test_tabs {
+  tab = open_tab("/?outline=" + write_outline(spiral().corners()).replace(" ", "%20"))
+  expect message(tab).starts_with("No mold can free this cake.") and tab.is_disabled("Hint")
+  expect tab.texts(css(".tally div")) == ["Sections 1"]
+}
