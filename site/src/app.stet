@@ -5,7 +5,9 @@ import widgets/dialog
 import widgets/shortcuts
 import widgets/toasts
 import ./keys
+import ./studio
 import ./views/board { Board }
+import ./views/easel { Easel, EaselPanel }
 import ./views/help { Help }
 import ./views/panel { Panel }
 import ./views/shelf { Shelf }
@@ -27,14 +29,22 @@ view Page() {
       </header>
       <Shelf/>
       <footer>
+        <a class="button" href={studio.address} aria-current={if studio.is_open { "page" }}>
+          <Icon name={icons.pencil}/>"Draw a cake"
+        </a>
         <button class="ghost" aria-label="How to play" on.click={@is_helping = true}>
           <Icon name={icons.circle_help}/><span>"How to play"</span>
         </button>
       </footer>
     </div>
     <main>
-      <div class="stage"><Board/></div>
-      <Panel/>
+      if studio.is_open {
+        <div class="stage"><Easel/></div>
+        <EaselPanel/>
+      } else {
+        <div class="stage"><Board/></div>
+        <Panel/>
+      }
     </main>
     if @is_helping { <Help on.close={@is_helping = false}/> }
     <dialog.ConfirmDialog/>

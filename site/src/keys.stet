@@ -1,6 +1,7 @@
 // The keyboard's shortcuts.
 import widgets/shortcuts { Command }
 import ./bench
+import ./studio
 import ./trial
 
 pub type Shortcut = open | turn_left | turn_right | undo | redo | cancel
@@ -15,6 +16,19 @@ pub const commands: List<Command<Shortcut>> = [
 ]
 
 pub fn run(shortcut: Shortcut) {
+  if studio.is_open { run_in_studio(shortcut) } else { run_on_bench(shortcut) }
+}
+
+fn run_in_studio(shortcut: Shortcut) {
+  match shortcut {
+    :undo => studio.undo_change()
+    :redo => studio.redo_change()
+    :cancel => studio.cancel_stroke()
+    :open | :turn_left | :turn_right => {}
+  }
+}
+
+fn run_on_bench(shortcut: Shortcut) {
   match shortcut {
     :open => trial.toggle()
     :turn_left => bench.turn_arrow(-1)

@@ -9,6 +9,7 @@ import ../words
 import ./order { Order }
 import ./sharing { Sharing }
 import ./tools { Tools }
+import ./undo_buttons { UndoButtons }
 
 pub view Panel() {
   <section class="panel" aria-label="Workbench">
@@ -62,22 +63,11 @@ view Replay() {
 
 view Toolbar() {
   <div class="toolbar">
-    <button
-      class="ghost icon"
-      aria-label="Undo"
-      disabled={not bench.history.can_undo()}
-      on.click={bench.undo_change()}
-    >
-      <Icon name={icons.undo_2}/>
-    </button>
-    <button
-      class="ghost icon"
-      aria-label="Redo"
-      disabled={not bench.history.can_redo()}
-      on.click={bench.redo_change()}
-    >
-      <Icon name={icons.redo_2}/>
-    </button>
+    <UndoButtons
+      history={bench.history}
+      on.undo={bench.undo_change()}
+      on.redo={bench.redo_change()}
+    />
     <button class="ghost" on.click={bench.start_over()}>"Start over"</button>
     <button
       class="ghost end"

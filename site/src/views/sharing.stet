@@ -6,10 +6,12 @@ import widgets/dialog
 import widgets/toasts
 import ../pantry
 import ../recipes { Recipe, house_recipes }
+import ../studio
 
 pub view Sharing(recipe: Recipe) {
   <div class="toolbar">
     <button class="small" on.click={await copy_link()}><Icon name={icons.link}/>"Copy link"</button>
+    <button class="small" on.click={studio.reshape(recipe)}>"Reshape"</button>
     <button class="small ghost end" on.click={await throw_away(recipe)}>"Throw away"</button>
   </div>
 }

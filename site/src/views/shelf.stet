@@ -2,6 +2,7 @@
 import ../bench
 import ../pantry
 import ../recipes { Recipe, house_recipes }
+import ../studio
 import ../words
 import ./cake_art { Thumbnail }
 
@@ -12,7 +13,10 @@ pub view Shelf() {
 }
 
 view Choice(recipe: Recipe) {
-  <a href={recipe.address()} aria-current={if recipe.id == bench.recipe.id { "page" }}>
+  <a
+    href={recipe.address()}
+    aria-current={if recipe.id == bench.recipe.id and not studio.is_open { "page" }}
+  >
     <Thumbnail recipe={recipe}/>
     <span class="label">
       <span class="name">{recipe.name}</span>

@@ -1,0 +1,81 @@
+import test_tabs { BrowserTab, css, open_tab }
+import ./player {
+  attribute, drag_along, message, move_to, open_and_watch, press_at, section_count, tap_at,
+}
+import ./rules/shapes { spiral }
+
+with test_tabs
+
+fn open_studio() -> BrowserTab {
+  tab = open_tab("/")
+  tab.click("Draw a cake")
+  tab
+}
+
+fn outline(tab: BrowserTab) -> Text { attribute(tab, ".outline", "points") }
+
+test "a cake can be drawn by hand, named, baked and freed" {
+  tab = open_studio()
+  expect tab.is_disabled("Bake it")
+  drag_along(tab, [(-300, -300), (0, -305), (300, -300), (300, 300), (-300, 300), (-300, -280)])
+  expect outline(tab) == "-300,-300 300,-300 300,300 -300,300"
+  expect message(tab) == "Ready to bake. It will need at least 2 sections."
+  expect tab.texts(css(".count")) == ["4 of 80 corners"]
+
+  // The name has the letters of the game's shortcuts in it, and some that an address has to escape.
+  tab.type("Name", "Dad & Bao #1")
+  tab.click("Bake it")
+  expect tab.texts(css("h2")) == ["Dad & Bao #1"]
+  tab.click("Split")
+  open_and_watch(tab)
+  expect tab.texts(css("nav a[aria-current]")) == ["Dad & Bao #1 ★ 2 sections"]
+}
+
+test "edges that cross are marked, and can't be baked until they're parted" {
+  tab = open_studio()
+  for (x, y) in [(-300, -300), (300, -300), (-300, 300), (400, 300)] { tap_at(tab, x, y) }
+  expect attribute(tab, ".faults", "d") == "M300,-300 -300,300M400,300 -300,-300"
+  tab.press_in("Name", "enter")
+  expect tab.is_disabled("Bake it") and tab.texts(css("h2")) == ["Draw a cake"]
+
+  drag_along(tab, [(400, 300), (-600, 0)])
+  expect attribute(tab, ".faults", "d") == "" and tab.is_enabled("Bake it")
+}
+
+test "a cake that no mold could free has its trapped edges marked" {
+  tab = open_tab("/?outline=" + write_outline(spiral().corners()).replace(" ", "%20"))
+  tab.click("Reshape")
+  expect message(tab).starts_with("No mold can free this cake.") and tab.is_disabled("Bake it")
+  expect attribute(tab, ".faults", "d").starts_with("M100,-100 100,0M100,0 -100,0M")
+}
+
+test "Undo and Escape act on the drawing, and the keys leave the mold alone" {
+  tab = open_tab("/")
+  tab.click("Split")
+  tab.click("Draw a cake")
+  for (x, y) in [(0, -300), (300, 300), (-300, 300)] { tap_at(tab, x, y) }
+  tab.click("Clear")
+  expect outline(tab) == ""
+  tab.press("ctrl+z")
+
+  press_at(tab, 0, -300)
+  move_to(tab, 0, -600)
+  tab.press("escape")
+  tab.pointer_up()
+  expect outline(tab) == "0,-300 300,300 -300,300"
+
+  tab.press("o")
+  tab.click("Full Moon")
+  expect section_count(tab) == 2 and tab.is_visible("Open the mold")
+  tab.back()
+  expect outline(tab) == "0,-300 300,300 -300,300"
+}
+
+test "baking the same outline again renames the cake" {
+  tab = open_tab("/?name=Old&outline=0,-30%2030,30%20-30,30")
+  tab.click("Reshape")
+  expect tab.value("Name") == "Old"
+  tab.type("Name", "New")
+  tab.click("Bake it")
+  expect tab.texts(css("nav a"))[9..] == ["New"]
+}

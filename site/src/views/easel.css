@@ -1,0 +1,46 @@
+.easel { cursor: crosshair }
+.replaced { opacity: 0.2 }
+
+.limit {
+  fill: none;
+  stroke: #c9b88f;
+  stroke-width: 6;
+  stroke-dasharray: 24 22;
+}
+
+text {
+  fill: #8d7b50;
+  font: italic 90px var(--font-heading);
+  text-anchor: middle;
+}
+
+.outline,
+.trail,
+.faults {
+  fill: none;
+  stroke: #7a3d12;
+  stroke-width: 8;
+  stroke-linecap: round;
+  stroke-linejoin: round;
+}
+
+.trail { stroke: #d9842b; stroke-width: 20 }
+.faults { stroke: #f01e2c; stroke-width: 22 }
+
+.corner {
+  fill: #fff8e4;
+  stroke: #7a3d12;
+  stroke-width: 7;
+  cursor: pointer;
+}
+
+ul {
+  display: grid;
+  flex: 1;
+  align-content: start;
+  gap: 0.4rem;
+  margin: 0;
+  padding-inline-start: 1.1rem;
+  color: var(--muted-foreground);
+  font-size: 0.9rem;
+}

@@ -1,0 +1,77 @@
+// The studio, where players draw their own cakes.
+import ../drawn { max_name_length }
+import ../layout { pointed_at }
+import ../rules/cake { max_corners, max_radius }
+import ../studio
+import ./cake_art { CakeDefinition }
+import ./paths
+import ./undo_buttons { UndoButtons }
+import ./wood { Moon, WoodDefinitions }
+
+pub view Easel() {
+  <svg
+    id="board"
+    class="board easel"
+    viewBox={paths.view_box}
+    role="img"
+    aria-label="Your drawing"
+    on.pointerdown={if event.button == 0 { studio.press(pointed_at(event), event.id) }}
+    on.pointermove={studio.drag(pointed_at(event), event.id)}
+    on.pointerup={studio.let_go(event.id)}
+    on.pointercancel={studio.cancel_stroke()}
+  >
+    <defs>
+      <WoodDefinitions/>
+      if studio.preview is some(recipe) { <CakeDefinition recipe={recipe}/> }
+    </defs>
+    <Moon/>
+    <circle class="limit" r={max_radius}/>
+    if studio.corners.is_empty() and studio.trail.is_empty() {
+      <text y="20">"Draw your cake here"</text>
+    }
+    <g class.replaced={studio.trail.size > 1}><Outline/></g>
+    <polyline class="trail" points={studio.trail.map(point => paths.pair(point)).join(" ")}/>
+  </svg>
+}
+
+view Outline() {
+  if studio.preview is not none { <use href="#cake"/> }
+  <polygon class="outline" points={paths.points(studio.corners)}/>
+  <path class="faults" d={paths.lines(studio.faults)}/>
+  for i, corner in studio.corners key i {
+    <circle class="corner" cx={corner.x} cy={corner.y} r="17"/>
+  }
+}
+
+pub view EaselPanel() {
+  <form class="panel" aria-label="Studio" on.submit={studio.bake()}>
+    <hgroup><h2>"Draw a cake"</h2><p>"Ears, fins and hooks make the best puzzles."</p></hgroup>
+    <p class="message" role="status" data-tone={studio.review.tone}>{studio.review.text}</p>
+    <ul>
+      <li>"Drag in the open to draw a whole new outline."</li>
+      <li>"Tap to add a corner, or tap one to take it away."</li>
+      <li>"Drag a corner or an edge to reshape it."</li>
+    </ul>
+    <label>
+      "Name"
+      <input
+        maxlength={max_name_length}
+        placeholder="My Cake"
+        value={studio.name}
+        on.input={studio.rename(value)}
+      />
+    </label>
+    <div class="toolbar">
+      <UndoButtons
+        history={studio.history}
+        on.undo={studio.undo_change()}
+        on.redo={studio.redo_change()}
+      />
+      <button type="button" class="ghost" on.click={studio.change_to([])}>"Clear"</button>
+      <small class="count muted end">"{studio.corners.size} of {max_corners} corners"</small>
+    </div>
+    <div class="actions">
+      <button class="primary" disabled={studio.review.tone != :good}>"Bake it"</button>
+    </div>
+  </form>
+}
