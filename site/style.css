@@ -64,6 +64,7 @@
 }
 
 .sidebar footer { display: grid; gap: 0.3rem; margin-top: auto }
+.sidebar footer [aria-current] { box-shadow: inset 0 0 0 1px var(--gold) }
 .sidebar footer > * { justify-content: start }
 
 h1 {
@@ -133,7 +134,14 @@ main {
 
 .toolbar { display: flex; align-items: center; gap: 0.25rem }
 
-.actions { display: flex; gap: 0.5rem }
+/* The main button stays in view when the panel is too tall for the window. */
+.actions {
+  position: sticky;
+  bottom: 0;
+  display: flex;
+  gap: 0.5rem;
+}
+
 .actions > * { flex: 1; min-height: 2.8rem; font-size: 1rem }
 
 @media (max-width: 1099px) {
@@ -148,17 +156,17 @@ main {
   }
 
   .sidebar nav { grid-area: 2 / 1 / 3 / 3 }
-  .sidebar footer { display: flex }
+  .sidebar footer { display: flex; margin: 0 }
   .sidebar header p { display: none }
   h1 { font-size: 1.3rem }
 }
 
 @media (max-width: 759px) {
-  .page { display: block; height: auto; min-height: 100dvh }
+  .page { display: block; height: auto; min-height: 100dvh; overflow: clip }
   .sidebar footer span { display: none }
   main { display: block }
   .stage { aspect-ratio: 1 }
-  .page { overflow: clip }
-  .panel { position: relative; margin: 0 0.6rem; padding: 1rem; overflow: visible }
-  .actions { position: sticky; bottom: 0.6rem }
+  .panel { position: relative; margin: 0 0.6rem 0.6rem; padding: 1rem; overflow: visible }
+  .panel .message { order: -1 }
+  .actions { bottom: 0.6rem }
 }

@@ -17,3 +17,18 @@ test "each cake has its own address, and Back returns to the one before" {
   tab.back()
   expect tab.is_visible(role(:group, "The mold for Lucky Fish"))
 }
+
+test "the page fits a phone, with its main button in view" {
+  tab = open_tab(each("/?cake=crab", "/?draw=cake"))
+  tab.resize(360, 700)
+  expect not tab.overflows_horizontally(css("html"))
+  button = tab.bounding_box(css(".actions"))
+  expect button.y + button.height <= 700.0 and not button.overlaps(tab.bounding_box(css("#board")))
+}
+
+test "random use never breaks the page" {
+  set_time_limit(120s)
+  tab = open_tab("/?cake=rabbit")
+  tab.set_frame_rate(5)
+  tab.run_random_steps(80)
+}

@@ -23,8 +23,8 @@ test "a fan has a rib for each direction that's permitted" {
 
   // The edges beside the seams slope by 4 in 22, or 10.3 degrees, so 80 to 100 degrees will do.
   expect rib_count(tab, "pear") == 5
-  expect attribute(tab, ".fan[data-wood=pear] .rib:nth-of-type(1)", "transform") == "rotate(80)"
-  expect attribute(tab, ".fan[data-wood=pear] .rib:nth-of-type(5)", "transform") == "rotate(100)"
+  expect attribute(tab, ".fan[data-wood=pear] :nth-child(1 of .rib)", "transform") == "rotate(80)"
+  expect attribute(tab, ".fan[data-wood=pear] :nth-child(5 of .rib)", "transform") == "rotate(100)"
   expect tab.count(css(".fan.outside")) == 0
 }
 
@@ -47,9 +47,9 @@ test "a seam can be drawn out from a corner, or swung by its peg, but never thro
 test "a section is aimed by its arrow, by a tap on its fan, or by dragging its wood" {
   tab = open_tab("/")
   tap_at(tab, 0, 580)
-  drag_along(tab, [(1130, 0), (895, -300)])
+  drag_along(tab, [(1130, 0), (868, -300)])
   expect arrow_of(tab, "pear") == "rotate(0)" and tab.count(css(".fan.outside")) == 1
-  tap_at(tab, 995, 100)
+  tap_at(tab, 968, 100)
   expect arrow_of(tab, "pear") == "rotate(135)"
   drag_along(tab, [(-550, -550), (-850, -250)])
   expect arrow_of(tab, "cherry") == "rotate(225)"

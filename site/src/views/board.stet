@@ -62,7 +62,7 @@ view ClosedMold() {
     for place, pull in tried.opening.pulls key place { <Blame pull={pull}/> }
   }
   for place, section in bench.mold.sections key section.wood {
-    <Fan mold={bench.mold} place={place}/>
+    <Fan mold={bench.mold} place={place} is_chosen={place == bench.chosen}/>
   }
   <HintedSeams seams={hints.seams}/>
   <Handles mold={bench.mold} hovered={bench.hovered}/>

@@ -3,39 +3,37 @@
 
 .dial {
   fill: #120d1f;
-  fill-opacity: 0.3;
+  fill-opacity: 0.22;
   stroke: #fff3d6;
   stroke-opacity: 0.35;
   stroke-width: 4;
 }
 
-.dial.shut {
+.shut {
+  fill: #120d1f;
+  fill-opacity: 0.55;
   stroke: var(--hurt);
-  stroke-opacity: 1;
   stroke-width: 8;
-  stroke-dasharray: 18 16;
+  stroke-dasharray: 18 15;
 }
 
 .rib { fill: #fff8e4 }
-.rib.odd { fill: #bfe3cd }
-
-.arrow {
-  fill: var(--arrow);
-  stroke-linecap: round;
-  stroke-linejoin: round;
-  filter: drop-shadow(0 0 5px #000c);
-}
+.rib.odd { fill: #e9d9b0 }
+.rib.aimed { fill: #5ff0b4 }
 
 .shaft {
   stroke: var(--arrow);
-  stroke-width: 8;
+  stroke-width: 10;
+  stroke-linecap: round;
 }
 
-.outside .shaft { stroke-dasharray: 14 24 }
+.outside .shaft { stroke-dasharray: 14 22 }
 
-.head {
+.arrow {
+  fill: var(--arrow);
   stroke: #fff8e4;
   stroke-width: 6;
+  stroke-linejoin: round;
 }
 
 .pivot {

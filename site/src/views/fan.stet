@@ -5,7 +5,7 @@ import ../rules/mold { Mold }
 import ../rules/opening { fan }
 import ./paths
 
-pub view Fan(mold: Mold, place: Int) {
+pub view Fan(mold: Mold, place: Int, is_chosen: Bool) {
   live section = mold.sections[place]
   live permitted = fan(mold, place)
 
@@ -15,18 +15,25 @@ pub view Fan(mold: Mold, place: Int) {
     class.outside={not @permitted.has(@section.pull)}
     transform={paths.moved_to(hub(mold, place))}
   >
-    <circle class="dial" class.shut={@permitted.is_empty()} r={fan_radius}/>
+    if is_chosen { <circle class="dial" r={fan_radius}/> }
+    if @permitted.is_empty() { <circle class="shut" r="84"/> }
+    <path class="shaft" transform={paths.turned_to(@section.pull)} d="M0,0 V{-arrow_length}"/>
     for heading in @permitted {
-      <path class="rib" class.odd={heading % 2 == 1} transform={paths.turned_to(heading)} d={rib}/>
+      <path
+        class="rib"
+        class.odd={heading % 2 == 1}
+        class.aimed={heading == @section.pull}
+        transform={paths.turned_to(heading)}
+        d={rib}
+      />
     }
-    <g class="arrow" transform={paths.turned_to(@section.pull)}>
-      <path class="shaft" d="M0,0 V{20.0 - arrow_length}"/>
-      <path class="head" transform="translate(0 {-arrow_length})" d="M0,-42 L38,30 L0,14 L-38,30Z"/>
-    </g>
+    <path class="arrow" transform={paths.turned_to(@section.pull)} d={arrowhead}/>
     <circle class="pivot" r="46"/>
     <text y="20">"{place + 1}"</text>
   </g>
 }
 
 // A rib that points up, and is just wide enough to meet its neighbors.
-const rib = "M0,0 L-8,{-fan_radius} Q0,{-fan_radius - 9.0} 8,{-fan_radius}Z"
+const rib = "M0,0 L-9.6,{-fan_radius} Q0,{-fan_radius - 9.0} 9.6,{-fan_radius}Z"
+
+const arrowhead = "M0,{-arrow_length - 42.0} l38,72 l-38,-16 l-38,16Z"

@@ -42,6 +42,7 @@ pub view Handles(mold: Mold, hovered: Grip?) {
 
 // The outline of the chosen section, and all the ground that it will pass over.
 pub view Pathway(mold: Mold, place: Int) {
+  live outline = paths.points(mold.outline(place).map(edge => edge.from))
   live pull = mold.pull(place)
   live onward = Vector.of(@pull) * 2.4
   live strips = mold.outline(place).filter(edge => leads(edge, @pull)).map(edge => {
@@ -53,8 +54,11 @@ pub view Pathway(mold: Mold, place: Int) {
     <stop offset="0.75" stop-color="#fff" stop-opacity="0.16"/>
     <stop offset="1" stop-color="#fff" stop-opacity="0"/>
   </radialGradient>
-  <path class="pathway" d={@strips.join("")} fill="url(#fading)"/>
-  <polygon class="chosen" points={paths.points(mold.outline(place).map(edge => edge.from))}/>
+  <clipPath id="beyond-section">
+    <path clip-rule="evenodd" d="M-2000,-2000 h4000 v4000 h-4000Z M{@outline}Z"/>
+  </clipPath>
+  <path class="pathway" d={@strips.join("")} fill="url(#fading)" clip-path="url(#beyond-section)"/>
+  <polygon class="chosen" points={@outline}/>
 }
 
 // The carved edges that keep a section's arrow out of its fan.

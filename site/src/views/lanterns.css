@@ -1,8 +1,7 @@
 .lantern {
-  opacity: 0;
   pointer-events: none;
   filter: drop-shadow(0 0 30px #ff8a3c);
-  animation: rise 6s ease-out 2;
+  animation: rise 2.6s cubic-bezier(0.2, 0.6, 0.3, 1) backwards;
 }
 
 .cap { fill: var(--gold) }
@@ -17,9 +16,7 @@
 }
 
 @keyframes rise {
-  from { opacity: 0; transform: translateY(1100px) }
-  15%, 75% { opacity: 1 }
-  to { opacity: 0; transform: translateY(-1150px) }
+  from { opacity: 0; transform: translateY(700px) }
 }
 
 @media (prefers-reduced-motion: reduce) {

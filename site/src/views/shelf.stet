@@ -7,15 +7,25 @@ import ../words
 import ./cake_art { Thumbnail }
 
 pub view Shelf() {
+  task show_current {
+    restart on bench.recipe.id
+
+    await next_draw()
+    Window.scroll_into_view("current-cake")
+  }
+
   <nav aria-label="Cakes">
     for recipe in house_recipes + pantry.drawn_recipes { <Choice recipe={recipe}/> }
   </nav>
 }
 
 view Choice(recipe: Recipe) {
+  live is_current = recipe.id == bench.recipe.id and not studio.is_open
+
   <a
     href={recipe.address()}
-    aria-current={if recipe.id == bench.recipe.id and not studio.is_open { "page" }}
+    id={if @is_current { "current-cake" }}
+    aria-current={if @is_current { "page" }}
   >
     <Thumbnail recipe={recipe}/>
     <span class="label">
