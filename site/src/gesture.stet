@@ -3,6 +3,7 @@
 import ./layout { arrow_tip, distance_to, fan_radius, hub, is_inside, nearest_corner }
 import ./rules/compass { nearest_heading, toward }
 import ./rules/mold { Mold }
+import ./rules/opening { fan }
 import ./rules/sawing
 import ./rules/vector { Vector }
 
@@ -87,12 +88,15 @@ pub fn Gesture.drag_to(edit self, at: Vector) {
   }
 }
 
-// The mold once the pointer is let go. A tap takes a seam away, or aims an arrow within its fan.
+// The mold once the pointer is let go. A tap takes a seam away, or aims along a fan's rib.
 pub fn Gesture.finish(self) -> Mold {
   if @has_moved { return @mold }
   match @grip {
     :seam_corner(_) => sawing.join(@mold, @place) else @mold
-    :fan(_) => @aimed_along(@start - hub(@mold, @place))
+    :fan(_) => {
+      aimed = @aimed_along(@start - hub(@mold, @place))
+      if fan(aimed, @place).has(aimed.sections[@place].pull) { aimed } else { @mold }
+    }
     else => @mold
   }
 }

@@ -49,8 +49,12 @@ test "a section is aimed by its arrow, by a tap on its fan, or by dragging its w
   tap_at(tab, 0, 580)
   drag_along(tab, [(1130, 0), (868, -300)])
   expect arrow_of(tab, "pear") == "rotate(0)" and tab.count(css(".fan.outside")) == 1
+
+  // A tap beside the fan only chooses the section.
   tap_at(tab, 968, 100)
-  expect arrow_of(tab, "pear") == "rotate(135)"
+  expect arrow_of(tab, "pear") == "rotate(0)"
+  tap_at(tab, 1018, 26)
+  expect arrow_of(tab, "pear") == "rotate(100)"
   drag_along(tab, [(-550, -550), (-850, -250)])
   expect arrow_of(tab, "cherry") == "rotate(225)"
 }
