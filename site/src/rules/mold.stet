@@ -41,7 +41,7 @@ pub fn Mold.of(cake: Cake, sections: [Section]) -> Mold? {
     return none
   }
 
-  Mold { cake, sections }
+  Mold { cake: copy cake, sections }
 }
 
 fn are_distinct(sections: [Section], corner_count: Int) -> Bool {

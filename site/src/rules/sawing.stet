@@ -83,11 +83,16 @@ pub fn reorder(mold: Mold, from: Int, to: Int) -> Mold {
 
 fn aim_outward(mold: Mold, place: Int) -> Mold { aim(mold, place, mold.outward(place)) }
 
-// Gives one section the clear peg that's nearest to its corner's natural one.
-fn with_natural_seam(cake: Cake, take sections: List<Section>, place: Int) -> Mold? {
-  for peg in nearest_first(natural_peg(cake, sections[place].corner)) {
-    sections[place].peg = peg
-    if Mold.of(cake, sections) is some(mold) { return mold }
+fn with_natural_seam(cake: Cake, sections: [Section], place: Int) -> Mold? {
+  with_clear_seam(cake, sections, place, natural_peg(cake, sections[place].corner))
+}
+
+// Gives one section the clear peg that's nearest to the one that's wanted.
+pub fn with_clear_seam(cake: Cake, sections: [Section], place: Int, wanted: Heading) -> Mold? {
+  var tried = sections.list()
+  for peg in nearest_first(wanted) {
+    tried[place].peg = peg
+    if Mold.of(cake, tried) is some(mold) { return mold }
   }
 
   none

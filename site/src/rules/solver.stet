@@ -1,7 +1,7 @@
 // Searches for a mold with the fewest sections, for hints. It only guesses, and the rules judge.
 import random
 import ./cake { Cake }
-import ./compass { nearest_first, toward }
+import ./compass { toward }
 import ./fewest { Survey }
 import ./mold { Mold, Section, Wood }
 import ./opening { comes_out_whole, outcome }
@@ -56,10 +56,9 @@ fn guess_seams(cake: Cake, survey: Survey, corners: [Int], edit rng: random.Rng)
     ways = survey.shared_ways_out([corner, (corner - 1).floor_mod(cake.edges.size)])
     if ways.is_empty() { return none }
     way = Vector.of(toward(ways[rng.below(ways.size)]))
-    section = Section { wood: Wood.all[i], corner, peg: 0, pull: 0 }
-    peg = try nearest_first(sawing.peg_ahead(Vector.of(cake.corner(corner)), way))
-      .first_where(peg => Mold.of(cake, sections + [Section { ..section, peg }]) is not none)
-    sections.push(Section { ..section, peg })
+    peg = sawing.peg_ahead(Vector.of(cake.corner(corner)), way)
+    sections.push(Section { wood: Wood.all[i], corner, peg, pull: 0 })
+    sections[i].peg = (try sawing.with_clear_seam(cake, sections, i, peg)).sections[i].peg
   }
 
   Mold.of(cake, sections)
