@@ -2,7 +2,7 @@
 // jam. This works out how much each of those faces tears off, and how far a jammed section gets.
 import ./geometry { Edge }
 import ./mold { Face, Mold }
-import ./opening { outcome }
+import ./opening { clears_everything, is_in_the_way, outcome }
 import ./pastry { Piece, pieces_of }
 import ./sweep { strikes }
 import ./vector { Vector }
@@ -20,7 +20,18 @@ pub data Pull { is_released: Bool, tears: List<Tear>, jam: Jam? }
 // Pastry gives way and wood doesn't, so the pulls go on after a tear, and end at a jam.
 pub data Opening { pulls: List<Pull>, remains: List<Piece> }
 
+// The pull is told as the rules found it, and only a face that runs into the cake is blamed for a
+// tear.
+spec fn is_faithful(pull: Pull, mold: Mold, place: Int) -> Bool {
+  pull.is_released == clears_everything(mold, place) and every tear in pull.tears {
+    mold.faces(place).has(tear.face) and is_in_the_way(mold.cake.edges, tear.face, mold.pull(place))
+  }
+}
+
 pub fn open(mold: Mold) -> Opening {
+  claim result.pulls.size <= mold.sections.size
+  claim every place, pull in result.pulls { is_faithful(pull, mold, place) }
+
   var pulls = List<Pull>(), remains = pieces_of(mold.cake)
   for place in 0..mold.sections.size {
     found = outcome(mold, place)
@@ -78,6 +89,8 @@ fn distance_from(edge: Edge, point: Vector, pull: Vector) -> F64? {
 
 // Moves the pastry that's in the hooks' way out of `remains`. A jammed section stops at `limit`.
 fn tear_off(edit remains: List<Piece>, hooks: [Face], pull: Vector, limit: F64?) -> List<Tear> {
+  claim every tear in result { hooks.has(tear.face) }
+
   var tears = hooks.map(face => Tear { face, gap: F64.infinity(), pieces: [] })
   ends = hooks.flat_map(hook => [Vector.of(hook.edge.from), Vector.of(hook.edge.to)])
   for piece in remains.take() {

@@ -152,6 +152,10 @@ pub fn Mold.faces(self, place: Int) -> List<Face> {
     result.has(Face { edge: @cake.edges[i].reversed(), kind: :carved(i) })
   }
 
+  claim every face in result {
+    if face.kind is :carved(i) { @carved(place).has(i) }
+  }
+
   first_peg = @sections[place].peg
   rim = List.filled_by(@rim_steps(place), i => {
     (from, to) = (compass.turned(first_peg, i), compass.turned(first_peg, i + 1))

@@ -10,7 +10,7 @@ pub data Outcome { hooks: List<Face>, blockers: List<Int> }
 
 pub fn Outcome.is_released(self) -> Bool { @hooks.is_empty() and @blockers.is_empty() }
 
-spec fn is_in_the_way(obstacles: [Edge], face: Face, pull: Point) -> Bool {
+pub spec fn is_in_the_way(obstacles: [Edge], face: Face, pull: Point) -> Bool {
   any obstacle in obstacles { runs_into(face.edge, obstacle, pull) }
 }
 
