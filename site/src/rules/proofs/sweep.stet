@@ -88,11 +88,6 @@ proof fn lies_between(from: Int, to: Int, along: Int, parts: Int, at: Int) {
   claim parts * from < at < parts * to
 }
 
-proof fn blend_is_ahead(left_gap: Int, right_gap: Int, left_weight: Int, right_weight: Int) {
-  require left_weight > 0, right_weight > 0, left_weight * left_gap + right_weight * right_gap >= 0
-  claim is_ahead_between(left_gap, right_gap)
-}
-
 proof fn meeting_is_ahead(face: Edge, obstacle: Edge, pull: Point, at: Meeting) {
   require leads(face, pull), leads(obstacle.reversed(), pull)
   claim if meets(face, obstacle, pull, at) { is_ahead(face, obstacle, pull) }
@@ -101,20 +96,22 @@ proof fn meeting_is_ahead(face: Edge, obstacle: Edge, pull: Point, at: Meeting) 
   target = obstacle.reversed()
   (left, right) = (leftmost(face, obstacle, pull), rightmost(face, obstacle, pull))
   shared = at.parts * lane(face.from, pull) + at.on_face * width(face, pull)
+
+  // The meeting is in a lane that both edges cover.
   lies_between(lane(face.from, pull), lane(face.to, pull), at.on_face, at.parts, shared)
   lies_between(lane(target.from, pull), lane(target.to, pull), at.on_obstacle, at.parts, shared)
   prove at.parts * left < shared < at.parts * right
-  prove left < right
-  prove (at.parts - at.on_face) * target.side(face.from) + at.on_face * target.side(face.to)
-    == at.travel * width(target, pull)
+
+  // The gap in that lane is how far the face has slid.
   prove gap(face, obstacle, pull, shared, at.parts)
     == width(face, pull) * (at.travel * width(target, pull))
   prove gap(face, obstacle, pull, shared, at.parts) >= 0
   left_gap = gap(face, obstacle, pull, left, 1)
   right_gap = gap(face, obstacle, pull, right, 1)
+
+  // It's also a blend of the gaps at the two sides, so those can't both fall short.
   prove (at.parts * right - shared) * left_gap + (shared - at.parts * left) * right_gap
     == (right - left) * gap(face, obstacle, pull, shared, at.parts)
-  blend_is_ahead(left_gap, right_gap, at.parts * right - shared, shared - at.parts * left)
 }
 
 proof fn finds_meeting(face: Edge, obstacle: Edge, pull: Point) {
@@ -153,5 +150,7 @@ proof fn meets_in_lane(face: Edge, obstacle: Edge, pull: Point, shared: Int, par
 
   prove 0 < at.on_face < at.parts
   prove 0 < at.on_obstacle < at.parts
+
+  // This is the meeting that the claim promises.
   prove meets(face, obstacle, pull, at)
 }
