@@ -1,0 +1,34 @@
+import ./rules/damage
+import ./rules/shapes { boot, cup, mold_of, square }
+
+fn verdict_on(mold: Mold) -> Text {
+  said = judge(mold, damage.open(mold), none)
+  "{said.title} {said.detail}"
+}
+
+fn standings(mold: Mold) -> List<Standing> {
+  damage.open(mold).pulls.map(pull => standing_after(pull))
+}
+
+test "a tear and a jam are both told" {
+  // The right arm is 8 of the cup's 28 squares.
+  mold = mold_of(cup(), [(4, 0, 9), (1, 68, 18), (5, 18, 54)])
+  expect verdict_on(mold).starts_with(
+    "Torn! Cherry tore off 29% of the cake, with the edges marked in red. Cherry ran into Walnut,"
+  )
+  expect standings(mold) == [:released, :tore_and_jammed]
+}
+
+test "a tear by a sawn side explains why the fan didn't warn of it" {
+  mold = mold_of(boot(), [(4, 18, 36), (0, 64, 0), (3, 2, 54)])
+  expect verdict_on(mold).ends_with("A fan doesn't allow for a section's sawn sides.")
+}
+
+test "a section that passes where the cake was isn't named, and isn't called clean" {
+  mold = mold_of(square(), [(1, 9, 18), (0, 63, 0), (3, 54, 18), (2, 27, 0)])
+  expect verdict_on(mold).starts_with("Torn! Walnut tore off the whole of the cake")
+  expect standings(mold) == [:released, :released, :tore, :would_tear]
+}
+
+expect share(0.004) == "a crumb of" and share(0.006) == "1% of"
+expect listed(["Pear", "Elm", "Oak"]) == "Pear, Elm and Oak"
