@@ -1,0 +1,85 @@
+// These read the drawings back, for molds that are simple enough to work out by hand.
+import json
+import test_tabs { BrowserTab, css, open_blank_tab, open_tab, wait }
+import ../player { attribute, blamed_edges, move_to, open_and_watch }
+import ../rules/mold { Mold }
+import ../rules/outline_text { write_outline }
+import ../rules/shapes { boot, cup, mold_of, square }
+
+with test_tabs
+
+fn open_with(mold: Mold) -> BrowserTab {
+  (tab, outline) = (open_blank_tab(), write_outline(mold.cake.corners()))
+  progress = `{"` + outline + `":{"sections":` + json.encode(mold.sections) + "}}"
+  tab.store(:local, "out-of-the-mold", `{"progress":` + progress + "}")
+  tab.visit("/?outline=" + outline.replace(" ", "%20"))
+  tab
+}
+
+// The area of a path that's made of polygons, in squares of 100 by 100.
+fn area(path: Str) -> F64 {
+  var doubled = 0.0
+  for polygon in path.replace("Z", "").split('M') {
+    numbers =
+      polygon.replace(",", " ").words().list().map(word => word.to_float() else panic("{word}"))
+    for i in 0..numbers.size by 2 {
+      next = (i + 2) % numbers.size
+      doubled += numbers[i] * numbers[next + 1] - numbers[next] * numbers[i + 1]
+    }
+  }
+
+  (doubled / 20_000.0).round_to(2)
+}
+
+test "a plug that's pulled sideways takes the cup's arm, and stops at the wood beyond" {
+  tab = open_with(mold_of(cup(), [(4, 0, 9), (1, 68, 18), (5, 18, 54)]))
+  open_and_watch(tab)
+  expect area(attribute(tab, ".wound", "d")) == 8.0
+  expect area(attribute(tab, ".scrap mask path", "d")) == 8.0
+  expect area(attribute(tab, "#board > mask path", "d")) == 20.0
+  expect attribute(tab, ".sliding[data-wood=cherry]", "transform") == "translate(200,0)"
+  expect attribute(tab, ".sliding[data-wood=cherry]", "opacity") == "1"
+  expect attribute(tab, ".scrap", "transform") == "translate(200,0)"
+  expect blamed_edges(tab) == ["M100,-300 100,100", "M300,300 300,-300"]
+  expect tab.count(css(".lantern")) == 0
+}
+
+test "pastry stays put, and nothing is blamed, until the face arrives" {
+  // The third section's sawn side is 200 from the boot's leg, and slides 1,120 in all.
+  tab = open_with(mold_of(boot(), [(4, 18, 36), (0, 64, 0), (3, 2, 54)]))
+  open_and_watch(tab)
+  tab.type("Replay", "2.4")
+  expect attribute(tab, ".scrap", "transform") == "translate(0,0)" and blamed_edges(tab) == []
+  tab.type("Replay", "2.5")
+  expect attribute(tab, ".scrap", "transform") == "translate(-80,0)"
+  expect blamed_edges(tab) == ["M100,100 174,-985"]
+}
+
+test "the chosen section's path is as wide as the section, and the handles are on the seams" {
+  // The top quarter is 1,414 wide, and its path is drawn for 2,400.
+  tab = open_with(mold_of(square(), [(0, 63, 0), (1, 9, 36)]))
+  path = attribute(tab, ".pathway", "d")
+  expect area(path) == 339.36 and path.starts_with("M-707,-707 -707,-3107 ")
+  expect attribute(tab, "#board > :nth-child(2 of .seam-peg)", "cx") == "707"
+  expect attribute(tab, "#board > :nth-child(2 of .seam-corner)", "cx") == "300"
+}
+
+test "hovering over a corner shows the seam that a tap would saw" {
+  tab = open_tab("/")
+  move_to(tab, 570, 10)
+  expect attribute(tab, ".next-seam", "d") == "M580,0 1000,0"
+  move_to(tab, 0, 0)
+  expect tab.count(css(".next-seam")) == 0
+}
+
+test "a hint goes once its seam is sawn, and a perfect opening hangs every lantern" {
+  tab = open_tab("/")
+  tab.click("Hint")
+  wait(1s)
+  tab.click("Hint")
+  expect tab.count(css(".hint")) == 2
+  tab.click("Solve it")
+  expect tab.count(css(".hint")) == 0
+  open_and_watch(tab)
+  expect tab.count(css(".lantern")) == 8
+}
