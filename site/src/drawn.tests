@@ -58,3 +58,27 @@ test "a link to a cake that no mold can free says so" with test_tabs {
   expect message(tab).starts_with("No mold can free this cake.") and tab.is_disabled("Hint")
   expect tab.texts(css(".tally div")) == ["Sections 1"]
 }
+
+test "the largest cake, with the most sections, says why it can't be freed and still opens"
+    with test_tabs {
+  set_time_limit(120s)
+
+  // A cog with 40 teeth, each of which is too deep to share a section with its neighbors.
+  cog = List.filled_by(80, i => {
+    (angle, radius) = ((F64(i) * 4.5).to_radians(), if i % 2 == 0 { 75.0 } else { 40.0 })
+    "{(radius * angle.sin()).round().to_int_clamped()},{(radius * angle.cos()).round().to_int_clamped()}"
+  })
+
+  tab = open_tab("/?outline=" + cog.join("%20"))
+  expect message(tab).ends_with("sections or more, and a mold can have only 12.")
+
+  for place in 0..11 {
+    tab.click(css(".order li:nth-child({place / 2 + 1}) .section"))
+    tab.click("Split")
+  }
+
+  expect section_count(tab) == 12 and tab.is_disabled("Split")
+  open_and_watch(tab)
+  wait(6s)
+  expect message(tab).starts_with("Torn!")
+}

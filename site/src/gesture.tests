@@ -89,3 +89,13 @@ test "a second finger is ignored, and an interrupted touch changes nothing" {
   tab.cancel_touch()
   expect section_count(tab) == 1
 }
+
+test "a thirteenth section is refused, with the reason" {
+  tab = open_tab("/")
+  for (x, y) in [(220, -540), (410, -410), (540, -220), (580, 0), (540, 220), (410, 410)] {
+    tap_at(tab, x, y)
+    tap_at(tab, -x, y)
+  }
+
+  expect section_count(tab) == 12 and tab.is_visible("A mold can have at most 12 sections.")
+}
