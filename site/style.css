@@ -55,6 +55,7 @@
 }
 
 .sidebar header { padding-inline: 0.6rem }
+.sidebar h1 { margin: 0 }
 
 .sidebar header p {
   margin-top: 0.3rem;

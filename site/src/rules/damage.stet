@@ -94,8 +94,15 @@ fn tear_off(edit remains: List<Piece>, hooks: [Face], pull: Vector, limit: F64?)
   var tears = hooks.map(face => Tear { face, gap: F64.infinity(), pieces: [] })
   ends = hooks.flat_map(hook => [Vector.of(hook.edge.from), Vector.of(hook.edge.to)])
   for piece in remains.take() {
-    // Each slice is then wholly in a face's way, or wholly out of it.
-    for slice in piece.sliced(ends, pull) {
+    // Each slice is wholly in a face's way, or wholly out of it. A piece that's untouched stays in
+    // one, so that there are fewer to draw.
+    slices = piece.sliced(ends, pull)
+    if slices.all(slice => nearest_behind(slice, hooks, pull) is none) {
+      remains.push(piece)
+      continue
+    }
+
+    for slice in slices {
       if nearest_behind(slice, hooks, pull) is some(i) {
         (torn, spared) = split_at_limit(slice, hooks[i].edge, pull, limit)
         if torn is some(part) { tears[i].add(part, pull) }

@@ -2,21 +2,22 @@
 import ../layout { hub, unit }
 import ../playback
 import ../rules/damage { Pull }
+import ../rules/geometry { block_radius }
 import ../rules/mold { Mold }
-import ../rules/pastry { Piece }
 import ../trial { Trial }
 import ./paths
 import ./wood { WoodSection }
 
 pub view OpenMold(tried: Trial, time: F64) {
   live pulls = tried.opening.pulls
+  live remains = paths.pieces(tried.opening.remains)
   live is_torn = @pulls.any(pull => not pull.tears.is_empty())
 
   for place, pull in @pulls key place {
     if not pull.tears.is_empty() { <Wound mold={tried.mold} place={place} pull={pull}/> }
   }
   if @is_torn {
-    <Pastry number={0} pieces={tried.opening.remains}/>
+    <Pastry number={0} shape={@remains}/>
   } else {
     <use class="whole-cake" href="#cake"/>
   }
@@ -74,37 +75,30 @@ view Wound(mold: Mold, place: Int, pull: Pull) {
 
 // Pastry that's reached at the same moment moves as one scrap.
 view Scraps(mold: Mold, place: Int, pull: Pull, progress: F64) {
-  live scraps = pull.tears.group_by(tear => tear.gap.round().to_int_clamped(0, scrap_limit))
+  live scraps = pull.tears
+    .group_by(tear => tear.gap.round().to_int_clamped(0, max_gap))
+    .map((gap, tears) => (gap, paths.pieces(tears.flat_map(tear => tear.pieces))))
 
-  for gap, tears in @scraps {
+  for (gap, shape) in @scraps key gap {
     pushed = playback.pushed(pull, F64(gap), progress)
     <g
       class="scrap"
       class.loose={pushed > 0.0}
       transform={paths.moved_to(unit(mold.sections[place].pull) * pushed)}
     >
-      <Pastry
-        number={(place + 1) * (scrap_limit + 1) + gap}
-        pieces={tears.flat_map(tear => tear.pieces)}
-      />
+      <Pastry number={(place + 1) * (max_gap + 1) + gap} shape={shape}/>
     </g>
   }
 }
 
 // No gap is wider than the block.
-const scrap_limit = 2000
+const max_gap = 2 * block_radius
 
 // Part of the cake. Each needs a `number` of its own, for its mask's id. The mask's outline covers
 // the hairlines that would show between the pieces.
-view Pastry(number: Int, pieces: [Piece]) {
+view Pastry(number: Int, shape: Str) {
   <mask id="pastry-{number}">
-    <path
-      d={paths.pieces(pieces)}
-      fill="#fff"
-      stroke="#fff"
-      stroke-width="3"
-      stroke-linejoin="round"
-    />
+    <path d={shape} fill="#fff" stroke="#fff" stroke-width="3" stroke-linejoin="round"/>
   </mask>
   <use href="#cake" mask="url(#pastry-{number})"/>
 }
