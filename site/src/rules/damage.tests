@@ -1,7 +1,8 @@
 import ./geometry { double_area }
+import ./model { Touch }
 import ./mold { FaceKind }
 import ./opening { comes_out_whole }
-import ./shapes { boot, cup, mold_of, random_mold, square }
+import ./shapes { boot, cup, mold_of, random_aim, random_mold, square }
 
 // Each face that tore something, with the area that it took.
 fn torn(pull: Pull) -> List<(FaceKind, Int)> {
@@ -90,4 +91,36 @@ test "an opening shows a mishap just when the rules find one" (seed: u32) {
   mold = random_mold(seed)
   is_uneventful = open(mold).pulls.all(pull => pull.tears.is_empty() and pull.jam is none)
   expect is_uneventful == comes_out_whole(mold)
+}
+
+test "a jam is blamed on the nearest section, though a further one comes earlier in the order" {
+  // The top is pulled down and to the right. It's against the side already, and far from the
+  // bottom.
+  mold = mold_of(square(), [(0, 68, 28), (2, 27, 36), (1, 9, 18)])
+  expect outcome(mold, 0).blockers == [1, 2]
+  expect open(mold).pulls[0].jam is some(jam) and jam.against == 2 and jam.gap == 0.0
+}
+
+test "an opening ends where the model's does, against the same edge" (seed: u32) {
+  for mold in [random_mold(seed), random_aim(random_mold(seed), seed)] {
+    pulls = open(mold).pulls
+    for place in 0..mold.sections.size {
+      gaps = List.filled_by(mold.sections.size, other => {
+        if other <= place { return List<Touch>() }
+        model.touches(mold.outline(place), mold.outline(other), mold.pull(place))
+      })
+
+      nearest = gaps.flat_map(found => found.map(touch => touch.gap)).min() else {
+        expect pulls[place].jam is none
+        continue
+      }
+
+      jam = pulls[place].jam else panic("section {place} went through another")
+      expect pulls.size == place + 1 and jam.gap.is_near(nearest, 0.00001)
+      expect gaps[jam.against].any(
+        touch => touch.obstacle == jam.obstacle and touch.gap.is_near(nearest, 0.00001)
+      )
+      break
+    }
+  }
 }

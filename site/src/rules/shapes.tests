@@ -73,6 +73,13 @@ pub fn random_mold(seed: u32) -> Mold {
   mold
 }
 
+// The same seams with any pulls at all, which tear and jam far more often.
+pub fn random_aim(take mold: Mold, seed: u32) -> Mold {
+  var rng = random.new(Int(seed) + 1)
+  for place in 0..mold.sections.size { mold = sawing.aim(mold, place, rng.below(72)) }
+  mold
+}
+
 pub fn spiral() -> Cake {
   Cake(points([
     (-400, -400), (400, -400), (400, 400), (-200, 400), (-200, -100), (100, -100), (100, 0),

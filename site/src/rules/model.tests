@@ -1,0 +1,58 @@
+// A slow, plain model of an opening. It shares no geometry with the rules, and knows nothing of
+// which way an outline runs. It looks along lines in the direction of the pull, and goes by where
+// each one enters and leaves a shape.
+import ./geometry { Edge, Point }
+
+// A position on the board, as how far it is across a pull and how far along it.
+data Spot { across: F64, along: F64 }
+
+fn spot(x: F64, y: F64, pull: Point) -> Spot {
+  (dx, dy) = (F64(pull.x), F64(pull.y))
+  Spot { across: (dy * x - dx * y) / dx.hypot(dy), along: (dx * x + dy * y) / dx.hypot(dy) }
+}
+
+fn ends(edge: Edge, pull: Point) -> (Spot, Spot) {
+  (spot(F64(edge.from.x), F64(edge.from.y), pull), spot(F64(edge.to.x), F64(edge.to.y), pull))
+}
+
+fn along_at(edge: Edge, pull: Point, line: F64) -> F64 {
+  (from, to) = ends(edge, pull)
+  from.along + (to.along - from.along) * (line - from.across) / (to.across - from.across)
+}
+
+// The edges that a line passes through, from back to front. It enters at the first, leaves at the
+// second, and so on.
+fn crossed(outline: [Edge], pull: Point, line: F64) -> List<Edge> {
+  outline
+    .filter(edge => {
+      (from, to) = ends(edge, pull)
+      (from.across < line) != (to.across < line)
+    })
+    .sorted_by(edge => along_at(edge, pull, line))
+}
+
+// A shape that has slid for `gap` comes up against this edge.
+pub data Touch { gap: F64, obstacle: Edge }
+
+// Wherever the moving shape leaves a line before the fixed one enters it. Between two corners, the
+// room between them is least at one side or the other.
+pub fn touches(moving: [Edge], fixed: [Edge], pull: Point) -> List<Touch> {
+  var lines = (moving + fixed).map(edge => ends(edge, pull).0.across).sorted()
+  lines.dedup()
+
+  var found = List<Touch>()
+  for i in 1..lines.size {
+    (left, middle, right) = (lines[i - 1], (lines[i - 1] + lines[i]) / 2.0, lines[i])
+    entries = crossed(fixed, pull, middle).chunks(2).map(pair => pair[0])
+    for pair in crossed(moving, pull, middle).chunks(2) {
+      for obstacle in entries {
+        room = [left, middle, right].map(
+          line => along_at(obstacle, pull, line) - along_at(pair[1], pull, line)
+        )
+        if room[1] > -0.000001 { found.push(Touch { gap: min(room[0], room[2]), obstacle }) }
+      }
+    }
+  }
+
+  found
+}
