@@ -1,5 +1,5 @@
 import ./geometry { double_area }
-import ./model { Touch }
+import ./model { Crumb, Touch }
 import ./mold { FaceKind }
 import ./opening { comes_out_whole }
 import ./shapes { boot, cup, mold_of, random_aim, random_mold, square }
@@ -122,5 +122,64 @@ test "an opening ends where the model's does, against the same edge" (seed: u32)
       )
       break
     }
+  }
+}
+
+test "a face that comes second to the pastry takes none of it, even if it's first in the outline" {
+  // Going left, the right side pushes the right arm and the base, and the slot's left wall pushes
+  // the left arm.
+  opened = open(mold_of(cup(), [(0, 63, 54)]))
+  expect torn(opened.pulls[0]) == [(:carved(5), 200 * 400 + 600 * 200), (:carved(1), 200 * 400)]
+}
+
+// Where a crumb ends up: torn off by this face of the section at this place, or left in the cake.
+type Fate = taken(Int, Edge) | spared
+
+fn model_fate(crumb: Crumb, mold: Mold, pulls: [Pull]) -> Fate {
+  for place, pull in pulls {
+    (face, distance) =
+      model.first_to_reach(crumb, mold.outline(place), mold.pull(place)) else continue
+    if distance < (pull.jam?.gap else F64.infinity()) { return :taken(place, face) }
+  }
+
+  :spared
+}
+
+fn fates_shown(crumb: Crumb, opened: Opening) -> List<Fate> {
+  var fates = opened.remains.filter(piece => holds(piece, crumb)).map(_ => Fate.spared)
+  for place, pull in opened.pulls {
+    for tear in pull.tears {
+      for piece in tear.pieces {
+        if holds(piece, crumb) { fates.push(:taken(place, tear.face.edge)) }
+      }
+    }
+  }
+
+  fates
+}
+
+fn holds(piece: Piece, crumb: Crumb) -> Bool {
+  piece.corners.size.all_below(i => {
+    (from, to) = (piece.corners[i], piece.corners[(i + 1) % piece.corners.size])
+    (to - from).cross(Vector { x: crumb.x, y: crumb.y } - from) > -0.0000001
+  })
+}
+
+test "each crumb goes to the first face that reaches it, or else stays in the cake" (seed: u32) {
+  for mold in [random_mold(seed), random_aim(random_mold(seed), seed)] {
+    opened = open(mold)
+    for crumb in model.crumbs_in(mold.cake.edges) {
+      expect fates_shown(crumb, opened) == [model_fate(crumb, mold, opened.pulls)]
+    }
+  }
+}
+
+test "the first tear begins when the section first touches the cake" (seed: u32) {
+  for mold in [random_mold(seed), random_aim(random_mold(seed), seed)] {
+    pulls = open(mold).pulls
+    place = pulls.find_where(pull => not pull.tears.is_empty()) else continue
+    touches = model.touches(mold.outline(place), mold.cake.edges, mold.pull(place))
+    expected = touches.map(touch => touch.gap).min() else panic("nothing was in the way")
+    expect (pulls[place].tears.map(tear => tear.gap).min() else -1.0).is_near(expected, 0.00001)
   }
 }

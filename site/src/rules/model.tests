@@ -56,3 +56,25 @@ pub fn touches(moving: [Edge], fixed: [Edge], pull: Point) -> List<Touch> {
 
   found
 }
+
+// A point of the board, which stands for the pastry around it.
+pub data Crumb { x: F64, y: F64 }
+
+// The crumbs of a lattice that lie in an outline. It's spaced so that none falls on an edge.
+pub fn crumbs_in(outline: [Edge]) -> List<Crumb> {
+  List
+    .filled_by(900, i => Crumb { x: F64(i % 30) * 50.1234 - 741.7, y: F64(i / 30) * 49.8765 - 739.3 })
+    .filter(crumb => edges_behind(crumb, outline, Point { x: 1000, y: 0 }).size % 2 == 1)
+}
+
+// The edge of a sliding outline that gets to a crumb first, and how far it has slid by then.
+pub fn first_to_reach(crumb: Crumb, outline: [Edge], pull: Point) -> (Edge, F64)? {
+  edges_behind(crumb, outline, pull).last()
+}
+
+fn edges_behind(crumb: Crumb, outline: [Edge], pull: Point) -> List<(Edge, F64)> {
+  at = spot(crumb.x, crumb.y, pull)
+  crossed(outline, pull, at.across)
+    .map(edge => (edge, at.along - along_at(edge, pull, at.across)))
+    .filter(((_, distance)) => distance > 0.0)
+}
