@@ -88,3 +88,18 @@ pub fn fan(mold: Mold, place: Int) -> List<Heading> {
     carved.all(edge => not leads(mold.cake.edges[edge].reversed(), toward(heading)))
   })
 }
+
+// The carved faces that keep a section's arrow out of its fan.
+pub fn catches(mold: Mold, place: Int) -> List<Edge> {
+  require 0 <= place < mold.sections.size
+  claim result.is_empty() == fan(mold, place).has(mold.sections[place].pull)
+  claim every face: Edge {
+    result.has(face) == any edge in mold.carved(place) {
+      face == mold.cake.edges[edge].reversed()
+        and runs_into(face, mold.cake.edges[edge], toward(mold.sections[place].pull))
+    }
+  }
+
+  surface = mold.carved(place).map(edge => mold.cake.edges[edge].reversed())
+  surface.filter(face => leads(face, mold.pull(place)))
+}

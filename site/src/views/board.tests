@@ -1,7 +1,7 @@
 // These read the drawings back, for molds that are simple enough to work out by hand.
 import json
 import test_tabs { BrowserTab, css, open_blank_tab, open_tab, wait }
-import ../player { attribute, blamed_edges, move_to, open_and_watch }
+import ../player { attribute, blamed_edges, click_times, move_to, open_and_watch }
 import ../rules/mold { Mold }
 import ../rules/outline_text { write_outline }
 import ../rules/shapes { boot, cup, mold_of, square }
@@ -62,6 +62,35 @@ test "the chosen section's path is as wide as the section, and the handles are o
   expect area(path) == 339.36 and path.starts_with("M-707,-707 -707,-3107 ")
   expect attribute(tab, "#board > :nth-child(2 of .seam-peg)", "cx") == "707"
   expect attribute(tab, "#board > :nth-child(2 of .seam-corner)", "cx") == "300"
+}
+
+test "the dashed marks and the path follow the chosen section, and its own arrow" {
+  // Pear has the top and the right side, and goes left. Cherry has the others, and goes up.
+  tab = open_with(mold_of(square(), [(0, 63, 54), (2, 27, 0)]))
+  expect attribute(tab, ".catches", "d") == "M300,300 300,-300"
+
+  tab.click(css(".section[data-wood=cherry]"))
+  expect attribute(tab, ".catches", "d") == "M-300,300 300,300"
+  expect attribute(tab, ".pathway", "d").starts_with("M300,300 300,-2100 707,-1693 707,707Z")
+
+  click_times(tab, "Turn the arrow counterclockwise", 18)
+  expect attribute(tab, ".catches", "d") == ""
+}
+
+test "a jam's mark waits for the section to get there" {
+  // The plug has 200 to go, and gets there halfway through the second pull.
+  tab = open_with(mold_of(cup(), [(4, 0, 9), (1, 68, 18), (5, 18, 54)]))
+  open_and_watch(tab)
+  (wall, wood_beyond) = ("M100,-300 100,100", "M300,300 300,-300")
+
+  tab.type("Replay", "1")
+  expect blamed_edges(tab) == []
+  tab.type("Replay", "1.48")
+  expect attribute(tab, ".sliding[data-wood=cherry]", "transform") == "translate(192,0)"
+  expect blamed_edges(tab) == [wall]
+  tab.type("Replay", "1.5")
+  expect attribute(tab, ".sliding[data-wood=cherry]", "transform") == "translate(200,0)"
+  expect blamed_edges(tab) == [wall, wood_beyond]
 }
 
 test "hovering over a corner shows the seam that a tap would saw" {

@@ -3,6 +3,7 @@ import ../gesture { Grip }
 import ../rules/compass { toward }
 import ../rules/geometry { Edge }
 import ../rules/mold { Mold, seam }
+import ../rules/opening { catches }
 import ../rules/sawing
 import ../rules/sweep { leads }
 import ../rules/vector { Vector }
@@ -63,9 +64,7 @@ pub view Pathway(mold: Mold, place: Int) {
 
 // The carved edges that keep a section's arrow out of its fan.
 pub view Catches(mold: Mold, place: Int) {
-  live surface = mold.carved(place).map(edge => mold.cake.edges[edge].reversed())
-
-  <path class="catches" d={paths.lines(@surface.filter(face => leads(face, mold.pull(place))))}/>
+  <path class="catches" d={paths.lines(catches(mold, place))}/>
 }
 
 pub view HintedSeams(seams: [Edge]) {
