@@ -1,5 +1,9 @@
 // A cake is an outline that fits in the block and never touches itself.
-import ./geometry { Edge, Point, double_area, edges_around, next_around }
+import ./geometry {
+  Edge, Point, are_apart, edges_around, is_loop, never_touches_itself, next_around,
+}
+
+part proofs/cake
 
 // This leaves a ring of wood around the cake, for the fans and their arrows.
 pub const max_radius = 760
@@ -12,42 +16,77 @@ pub type Flaw = too_few_corners | too_many_corners | too_wide | crossing(Int, In
 
 pub type Cake { pub readonly edges: List<Edge> }
   claim 3 <= @edges.size <= max_corners
+  claim every edge in @edges { fits(edge.from) }
+  claim is_loop(@edges)
+  claim never_touches_itself(@edges)
+  claim is_clockwise(@edges)
+
+// The corner that's furthest from the middle can't be a dent, so an outline turns there the way
+// that it runs.
+pub spec fn is_clockwise(edges: [Edge]) -> Bool {
+  any arriving in edges {
+    any leaving in edges { turns_right_at_outermost(edges, arriving, leaving) }
+  }
+}
+
+pub spec fn turns_right_at_outermost(edges: [Edge], arriving: Edge, leaving: Edge) -> Bool {
+  arriving.to == leaving.from
+    and arriving.side(leaving.to) >= 0
+    and every edge in edges { edge.from.radius_squared() <= leaving.from.radius_squared() }
+}
 
 // The corners may run either way round. A cake's always run clockwise.
 pub fn Cake.new(corners: [Point]) -> Cake {
+  claim if succeeds {
+    result.corners() == corners or result.corners() == corners.reversed()
+  }
+
   if corners.size < 3 { fail Flaw.too_few_corners }
   if corners.size > max_corners { fail Flaw.too_many_corners }
   if not corners.all(fits) { fail Flaw.too_wide }
-  if first_crossing(edges_around(corners)) is some((a, b)) { fail Flaw.crossing(a, b) }
+  edges = edges_around(corners)
+  if first_crossing(edges) is some((a, b)) { fail Flaw.crossing(a, b) }
+  proof no_crossing_is_enough(edges)
 
-  clockwise = if double_area(corners) > 0 { corners.list() } else { corners.reversed() }
-  Cake { edges: edges_around(clockwise) }
+  outermost = edges.find_max_by(edge => edge.to.radius_squared()) else panic("there are edges")
+  (arriving, leaving) = (edges[outermost], edges[next_around(outermost, edges.size)])
+  if arriving.side(leaving.to) >= 0 {
+    prove turns_right_at_outermost(edges, arriving, leaving)
+    return Cake { edges }
+  }
+
+  reversed = edges_around(corners.reversed())
+  proof reversing_keeps_shape(edges, reversed, outermost)
+  Cake { edges: reversed }
 }
 
 pub fn Cake.corner(self, index: Int) -> Point { @edges[index].from }
 pub fn Cake.corners(self) -> List<Point> { @edges.map(edge => edge.from) }
 
-pub fn fits(corner: Point) -> Bool {
-  corner.distance_squared(Point { x: 0, y: 0 }) <= max_radius * max_radius
-}
+pub fn fits(corner: Point) -> Bool { corner.radius_squared() <= max_radius * max_radius }
 
 fn first_crossing(edges: [Edge]) -> (Int, Int)? {
+  claim (result is none) == has_no_crossing(edges)
+
   for later in 0..edges.size {
     for earlier in 0..later {
-      (a, b) = (edges[earlier], edges[later])
-      is_crossing = if later == earlier + 1 {
-        folds_back(a, b)
-      } else if next_around(later, edges.size) == earlier {
-        folds_back(b, a)
-      } else {
-        a.touches(b)
-      }
-
-      if is_crossing { return (earlier, later) }
+      if is_crossing(edges, earlier, later) { return (earlier, later) }
     }
   }
 
   none
+}
+
+spec fn has_no_crossing(edges: [Edge]) -> Bool {
+  every later in 0..edges.size {
+    every earlier in 0..later { not is_crossing(edges, earlier, later) }
+  }
+}
+
+fn is_crossing(edges: [Edge], earlier: Int, later: Int) -> Bool {
+  (a, b) = (edges[earlier], edges[later])
+  if later == earlier + 1 { return folds_back(a, b) }
+  if next_around(later, edges.size) == earlier { folds_back(b, a) } else { a.touches(b) }
 }
 
 // Neighbors share a corner, so they only count as crossing if one lies along the other.

@@ -1,9 +1,18 @@
-import ./shapes { at, points, square }
+import ./geometry { double_area }
+import ./shapes { at, points, random_cake, square }
 
 test "a cake runs clockwise, whichever way it was drawn" {
   drawn = points([(-300, 300), (300, 300), (300, -300), (-300, -300)])
   expect Cake(drawn) == square()
   expect square().corner(1) == at(300, -300)
+}
+
+test "the turn at the outermost corner agrees with the area, however dented the cake is" (
+  seed: u32,
+) {
+  cake = random_cake(seed)
+  expect double_area(cake.corners()) > 0
+  expect Cake(cake.corners()) == cake and Cake(cake.corners().reversed()) == cake
 }
 
 test "an outline that touches itself isn't a cake" {

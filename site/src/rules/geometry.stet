@@ -9,15 +9,17 @@ pub data Point { x: Coordinate, y: Coordinate }
 // Outlines run clockwise on the screen, so a shape's inside is to the right of each of its edges.
 pub data Edge { from: Point, to: Point }
 
-pub fn Point.distance_squared(self, other: Point) -> Int {
-  (@x - other.x) * (@x - other.x) + (@y - other.y) * (@y - other.y)
-}
+pub fn Point.radius_squared(self) -> Int { @x * @x + @y * @y }
 
 pub fn Edge.reversed(self) -> Edge { Edge { from: @to, to: @from } }
 
 // Positive if the point is to the right of the edge's line, negative to its left, and 0 on it.
 pub fn Edge.side(self, point: Point) -> Int {
   (@to.x - @from.x) * (point.y - @from.y) - (@to.y - @from.y) * (point.x - @from.x)
+}
+
+pub proof fn reversing_swaps_sides(edge: Edge, point: Point) {
+  claim edge.reversed().side(point) == -edge.side(point)
 }
 
 pub fn Edge.has(self, point: Point) -> Bool {
@@ -37,6 +39,37 @@ pub fn Edge.touches(self, other: Edge) -> Bool {
     or @has(other.to)
     or other.has(@from)
     or other.has(@to)
+}
+
+pub spec fn is_end(point: Point, edge: Edge) -> Bool { point == edge.from or point == edge.to }
+
+// The edges don't cross, and neither ends partway along the other.
+pub spec fn meet_only_at_ends(a: Edge, b: Edge) -> Bool {
+  not (a.separates(b) and b.separates(a))
+    and (is_end(b.from, a) or not a.has(b.from))
+    and (is_end(b.to, a) or not a.has(b.to))
+    and (is_end(a.from, b) or not b.has(a.from))
+    and (is_end(a.to, b) or not b.has(a.to))
+}
+
+// The edges have no point in common, unless one just begins where the other ends.
+pub spec fn are_apart(a: Edge, b: Edge) -> Bool {
+  meet_only_at_ends(a, b) and a.from != b.from and a.to != b.to and a != b.reversed()
+}
+
+// Each edge begins where the one before it ends.
+pub spec fn is_path(edges: [Edge]) -> Bool {
+  edges.size > 0 and every i in 1..edges.size { edges[i - 1].to == edges[i].from }
+}
+
+pub spec fn is_loop(edges: [Edge]) -> Bool {
+  is_path(edges) and edges[edges.size - 1].to == edges[0].from
+}
+
+pub spec fn never_touches_itself(edges: [Edge]) -> Bool {
+  every i, a in edges {
+    a.from != a.to and every j, b in edges { i == j or are_apart(a, b) }
+  }
 }
 
 // The position after `index` in a ring of `count` things.

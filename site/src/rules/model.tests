@@ -63,7 +63,10 @@ pub data Crumb { x: F64, y: F64 }
 // The crumbs of a lattice that lie in an outline. It's spaced so that none falls on an edge.
 pub fn crumbs_in(outline: [Edge]) -> List<Crumb> {
   List
-    .filled_by(900, i => Crumb { x: F64(i % 30) * 50.1234 - 741.7, y: F64(i / 30) * 49.8765 - 739.3 })
+    .filled_by(900, i => Crumb {
+      x: F64(i % 30) * 50.1234 - 741.7,
+      y: F64(i / 30) * 49.8765 - 739.3,
+    })
     .filter(crumb => edges_behind(crumb, outline, Point { x: 1000, y: 0 }).size % 2 == 1)
 }
 
