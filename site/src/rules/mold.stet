@@ -3,7 +3,7 @@
 import json { Json }
 import ./cake { Cake }
 import ./compass { Heading, heading_count, toward }
-import ./geometry { Edge, Point, next_around, steps_around }
+import ./geometry { Edge, Point, is_loop, next_around, steps_around }
 
 // Each section is a different wood, which is how the page names it.
 pub type Wood =
@@ -98,7 +98,12 @@ fn Mold.steps_between(self, from: Int, to: Int) -> Int {
 // The numbers of the cake's edges that are carved into a section, clockwise.
 pub fn Mold.carved(self, place: Int) -> List<Int> {
   require 0 <= place < @sections.size
-  claim every edge in result { 0 <= edge < @cake.edges.size }
+  claim result.size == @span(place)
+  claim every i, edge in result {
+    0 <= edge < @cake.edges.size
+      and steps_around(@sections[place].corner, edge, @cake.edges.size) == i
+  }
+
   claim every edge in 0..@cake.edges.size {
     result.has(edge)
       == (steps_around(@sections[place].corner, edge, @cake.edges.size) < @span(place))
@@ -127,6 +132,11 @@ pub fn Mold.owner(self, edge: Int) -> Int {
 
 // The section whose seam ends this one.
 pub fn Mold.clockwise_neighbor(self, place: Int) -> Section {
+  require 0 <= place < @sections.size
+  claim @sections.has(result)
+  claim result.corner == (@sections[place].corner + @span(place)) % @cake.edges.size
+  claim (result == @sections[place]) == (@sections.size == 1)
+
   @sections[@owner((@sections[place].corner + @span(place)) % @cake.edges.size)]
 }
 
@@ -141,6 +151,18 @@ pub fn Mold.outward(self, place: Int) -> Heading {
   compass.turned(@sections[place].peg, @rim_steps(place) / 2)
 }
 
+// The stretch of the rim from a peg to the next.
+spec fn rim_after(peg: Heading) -> Edge {
+  Edge { from: toward(peg), to: toward(next_around(peg, heading_count)) }
+}
+
+// A section has the rim from its own peg up to its neighbor's, or all of it if it's alone.
+spec fn Mold.has_rim_after(self, place: Int, peg: Heading) -> Bool {
+  (first, last) = (@sections[place].peg, @clockwise_neighbor(place).peg)
+  @sections.size == 1
+    or steps_around(first, peg, heading_count) < steps_around(first, last, heading_count)
+}
+
 // One edge of a section's outline. A carved one lies against the cake's edge of that number.
 pub data Face { edge: Edge, kind: FaceKind }
 pub type FaceKind = carved(Int) | sawn | rim
@@ -148,24 +170,92 @@ pub type FaceKind = carved(Int) | sawn | rim
 // A section's whole outline, clockwise: out along its seam, round the rim, in along its neighbor's
 // seam, and back along the cake.
 pub fn Mold.faces(self, place: Int) -> List<Face> {
+  require 0 <= place < @sections.size
+
+  // The outline has no hole that anything could slip through.
+  claim is_loop(result.map(face => face.edge))
+
+  // It has every one of the section's faces.
+  claim every i in @carved(place) {
+    result.has(Face { edge: @cake.edges[i].reversed(), kind: :carved(i) })
+  }
+
+  claim result.has(Face { edge: seam(@cake, @sections[place]), kind: :sawn })
+  claim result.has(Face { edge: seam(@cake, @clockwise_neighbor(place)).reversed(), kind: :sawn })
+  claim every peg: Heading {
+    if @has_rim_after(place, peg) { result.has(Face { edge: rim_after(peg), kind: :rim }) }
+  }
+
+  // It has no others.
+  claim every face in result {
+    match face.kind {
+      :carved(i) => @carved(place).has(i) and face.edge == @cake.edges[i].reversed()
+      :sawn => face.edge == seam(@cake, @sections[place])
+        or face.edge == seam(@cake, @clockwise_neighbor(place)).reversed()
+      :rim => any peg: Heading { @has_rim_after(place, peg) and face.edge == rim_after(peg) }
+    }
+  }
+
+  (own, next) = (seam(@cake, @sections[place]), seam(@cake, @clockwise_neighbor(place)))
+  (rim, carved) = (@rim_faces(place), @carved_faces(place))
+  [Face { edge: own, kind: :sawn }] + rim + [Face { edge: next.reversed(), kind: :sawn }] + carved
+}
+
+spec fn leads_from(faces: [Face], from: Point, to: Point) -> Bool {
+  if faces.is_empty() { return from == to }
+  faces[0].edge.from == from
+    and faces[faces.size - 1].edge.to == to
+    and every i in 1..faces.size { faces[i - 1].edge.to == faces[i].edge.from }
+}
+
+fn Mold.rim_faces(self, place: Int) -> List<Face> {
+  require 0 <= place < @sections.size
+  claim leads_from(result, toward(@sections[place].peg), toward(@clockwise_neighbor(place).peg))
+  claim every peg: Heading {
+    if @has_rim_after(place, peg) { result.has(Face { edge: rim_after(peg), kind: :rim }) }
+  }
+
+  claim every face in result {
+    face.kind == :rim
+      and any peg: Heading { @has_rim_after(place, peg) and face.edge == rim_after(peg) }
+  }
+
+  first_peg = @sections[place].peg
+  faces = List.filled_by(@rim_steps(place), i => {
+    (from, to) = (compass.turned(first_peg, i), compass.turned(first_peg, i + 1))
+    Face { edge: Edge { from: toward(from), to: toward(to) }, kind: :rim }
+  })
+
+  prove every i, face in faces {
+    face.edge == rim_after(compass.turned(first_peg, i))
+      and @has_rim_after(place, compass.turned(first_peg, i))
+  }
+
+  prove every peg: Heading {
+    if @has_rim_after(place, peg) {
+      faces[steps_around(first_peg, peg, heading_count)].edge == rim_after(peg)
+    }
+  }
+
+  faces
+}
+
+fn Mold.carved_faces(self, place: Int) -> List<Face> {
+  require 0 <= place < @sections.size
+  claim leads_from(
+    result,
+    @cake.corner(@clockwise_neighbor(place).corner),
+    @cake.corner(@sections[place].corner),
+  )
   claim every i in @carved(place) {
     result.has(Face { edge: @cake.edges[i].reversed(), kind: :carved(i) })
   }
 
   claim every face in result {
-    if face.kind is :carved(i) { @carved(place).has(i) }
+    face.kind is :carved(i) and @carved(place).has(i) and face.edge == @cake.edges[i].reversed()
   }
 
-  first_peg = @sections[place].peg
-  rim = List.filled_by(@rim_steps(place), i => {
-    (from, to) = (compass.turned(first_peg, i), compass.turned(first_peg, i + 1))
-    Face { edge: Edge { from: toward(from), to: toward(to) }, kind: :rim }
-  })
-
-  [Face { edge: seam(@cake, @sections[place]), kind: :sawn }]
-    + rim
-    + [Face { edge: seam(@cake, @clockwise_neighbor(place)).reversed(), kind: :sawn }]
-    + @carved(place).reversed().map(i => Face { edge: @cake.edges[i].reversed(), kind: :carved(i) })
+  @carved(place).reversed().map(i => Face { edge: @cake.edges[i].reversed(), kind: :carved(i) })
 }
 
 pub fn Mold.outline(self, place: Int) -> List<Edge> { @faces(place).map(face => face.edge) }
