@@ -1,17 +1,14 @@
 // What the opening does to the cake. The exact rules say which faces hook it and which sections
-// jam. This works out how much each of those faces tears off, and how far a jammed section gets.
+// jam. This works out how much each of those faces tears off.
 import ./geometry { Edge }
+import ./jam { Jam, first_jam, is_first_jam }
 import ./mold { Face, Mold }
 import ./opening { clears_everything, is_in_the_way, outcome }
 import ./pastry { Piece, pieces_of }
-import ./sweep { strikes }
 import ./vector { Vector }
 
 // The pastry that one face tears off, which it reaches after sliding for `gap`.
 pub data Tear { face: Face, gap: F64, pieces: List<Piece> }
-
-// After sliding for `gap`, a section comes up against `obstacle`, an edge of the one at `against`.
-pub data Jam { against: Int, obstacle: Edge, gap: F64 }
 
 // A section that isn't released may have no tear and no jam, if all the pastry that was in its way
 // has been torn off already.
@@ -29,8 +26,14 @@ spec fn is_faithful(pull: Pull, mold: Mold, place: Int) -> Bool {
 }
 
 pub fn open(mold: Mold) -> Opening {
-  claim result.pulls.size <= mold.sections.size
+  claim 1 <= result.pulls.size <= mold.sections.size
   claim every place, pull in result.pulls { is_faithful(pull, mold, place) }
+  claim every place, pull in result.pulls { is_first_jam(pull.jam, mold, place) }
+
+  // Every section has its turn, unless one jams, and then none of the others does.
+  claim result.pulls.size == mold.sections.size
+    or result.pulls[result.pulls.size - 1].jam is not none
+  claim every place, pull in result.pulls { pull.jam is none or place == result.pulls.size - 1 }
 
   var pulls = List<Pull>(), remains = pieces_of(mold.cake)
   for place in 0..mold.sections.size {
@@ -48,35 +51,6 @@ pub fn open(mold: Mold) -> Opening {
 pub fn Opening.share_lost(self) -> F64 {
   lost = @pulls.sum(pull => pull.tears.sum(tear => tear.pieces.sum(piece => piece.area())))
   lost / (lost + @remains.sum(piece => piece.area()))
-}
-
-fn first_jam(mold: Mold, place: Int, blockers: [Int]) -> Jam? {
-  (faces, pull) = (mold.outline(place), mold.pull(place))
-  var jams = List<Jam>()
-  for against in blockers {
-    for obstacle in mold.outline(against) {
-      for face in faces {
-        if not strikes(face, obstacle, pull) { continue }
-        jams.push(Jam {
-          against,
-          obstacle,
-          gap: gap_between(face, obstacle, Vector.of(pull).unit()),
-        })
-      }
-    }
-  }
-
-  // Edges that only meet at a corner may tie with two that lie flat against each other, and the
-  // flat ones are the plainer thing to show.
-  jams.min_by(jam => (jam.gap.round_to(6), not faces.has(jam.obstacle.reversed())))
-}
-
-// Two edges first touch at an end of one of them.
-fn gap_between(face: Edge, obstacle: Edge, pull: Vector) -> F64 {
-  forward =
-    [obstacle.from, obstacle.to].filter_map(end => distance_from(face, Vector.of(end), pull))
-  backward = [face.from, face.to].filter_map(end => distance_from(obstacle, Vector.of(end), -pull))
-  max((forward + backward).min() else panic("the edges share a lane"), 0.0)
 }
 
 // How far the edge has to slide to reach the point. It's negative if the point is behind, and none

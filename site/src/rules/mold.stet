@@ -258,7 +258,15 @@ fn Mold.carved_faces(self, place: Int) -> List<Face> {
   @carved(place).reversed().map(i => Face { edge: @cake.edges[i].reversed(), kind: :carved(i) })
 }
 
-pub fn Mold.outline(self, place: Int) -> List<Edge> { @faces(place).map(face => face.edge) }
+pub fn Mold.outline(self, place: Int) -> List<Edge> {
+  require 0 <= place < @sections.size
+  claim every face in @faces(place) { result.has(face.edge) }
+  claim every edge in result {
+    any face in @faces(place) { face.edge == edge }
+  }
+
+  @faces(place).map(face => face.edge)
+}
 
 pub fn Mold.pull(self, place: Int) -> Point { toward(@sections[place].pull) }
 

@@ -49,6 +49,7 @@ pub fn outcome(mold: Mold, place: Int) -> Outcome {
     result.hooks.has(face) == is_in_the_way(mold.cake.edges, face, mold.pull(place))
   }
 
+  claim every other in result.blockers { place < other < mold.sections.size }
   claim every other in 0..mold.sections.size {
     result.blockers.has(other) == (other > place and not clears(mold, place, mold.outline(other)))
   }
@@ -93,13 +94,22 @@ pub fn fan(mold: Mold, place: Int) -> List<Heading> {
 pub fn catches(mold: Mold, place: Int) -> List<Edge> {
   require 0 <= place < mold.sections.size
   claim result.is_empty() == fan(mold, place).has(mold.sections[place].pull)
-  claim every face: Edge {
-    result.has(face) == any edge in mold.carved(place) {
-      face == mold.cake.edges[edge].reversed()
-        and runs_into(face, mold.cake.edges[edge], toward(mold.sections[place].pull))
-    }
+  claim every face in result {
+    any edge in mold.carved(place) { face == mold.cake.edges[edge].reversed() }
+  }
+
+  claim every edge in mold.carved(place) {
+    against = mold.cake.edges[edge]
+    result.has(against.reversed())
+      == runs_into(against.reversed(), against, toward(mold.sections[place].pull))
   }
 
   surface = mold.carved(place).map(edge => mold.cake.edges[edge].reversed())
-  surface.filter(face => leads(face, mold.pull(place)))
+  caught = surface.filter(face => leads(face, mold.pull(place)))
+  prove every edge in mold.carved(place) { surface.has(mold.cake.edges[edge].reversed()) }
+  prove caught.is_empty() == every edge in mold.carved(place) {
+    not leads(mold.cake.edges[edge].reversed(), mold.pull(place))
+  }
+
+  caught
 }

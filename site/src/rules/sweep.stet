@@ -16,16 +16,20 @@ pub fn leads(edge: Edge, pull: Point) -> Bool { lane(edge.from, pull) < lane(edg
 // fractions over `parts`, which has no limit.
 pub spec data Meeting { parts: Int, on_face: Int, on_obstacle: Int, travel: Int }
 
-// Whether the two points are then in the same place. Neither may be an end of its edge, since
-// brushing past a corner does no harm.
+// Whether the two points are then in the same place.
+pub spec fn coincide(face: Edge, obstacle: Edge, pull: Point, at: Meeting) -> Bool {
+  at.parts * face.from.x + at.on_face * (face.to.x - face.from.x) + at.travel * pull.x
+      == at.parts * obstacle.to.x + at.on_obstacle * (obstacle.from.x - obstacle.to.x)
+    and at.parts * face.from.y + at.on_face * (face.to.y - face.from.y) + at.travel * pull.y
+      == at.parts * obstacle.to.y + at.on_obstacle * (obstacle.from.y - obstacle.to.y)
+}
+
+// Neither point may be an end of its edge, since brushing past a corner does no harm.
 pub spec fn meets(face: Edge, obstacle: Edge, pull: Point, at: Meeting) -> Bool {
   0 < at.on_face < at.parts
     and 0 < at.on_obstacle < at.parts
     and at.travel >= 0
-    and at.parts * face.from.x + at.on_face * (face.to.x - face.from.x) + at.travel * pull.x
-      == at.parts * obstacle.to.x + at.on_obstacle * (obstacle.from.x - obstacle.to.x)
-    and at.parts * face.from.y + at.on_face * (face.to.y - face.from.y) + at.travel * pull.y
-      == at.parts * obstacle.to.y + at.on_obstacle * (obstacle.from.y - obstacle.to.y)
+    and coincide(face, obstacle, pull, at)
 }
 
 // The front of one shape comes up against the back of another, anywhere along its path.
@@ -60,4 +64,71 @@ pub fn strikes(face: Edge, obstacle: Edge, pull: Point) -> Bool {
   left_gap = if target_left <= face_left { target.side(face.from) } else { -face.side(target.from) }
   right_gap = if face_right <= target_right { target.side(face.to) } else { -face.side(target.to) }
   left_gap > 0 or right_gap > 0 or (left_gap == 0 and right_gap == 0)
+}
+
+// A slide of `travel / parts` times the pull. No two points of the board are far enough apart to
+// need more.
+pub data Distance {
+  travel: Int where -8_000_000 <= it <= 8_000_000,
+  parts: Int where 0 < it <= 4_000_000,
+}
+
+pub fn Distance.is_at_most(self, other: Distance) -> Bool {
+  @travel * other.parts <= other.travel * @parts
+}
+
+// The distance in the board's units, for drawing.
+pub fn Distance.length(self, pull: Point) -> F64 {
+  F64(@travel) * F64(pull.x).hypot(F64(pull.y)) / F64(@parts)
+}
+
+// Once the face has slid this far, it has a point in common with the obstacle.
+pub spec fn touches_after(face: Edge, obstacle: Edge, pull: Point, distance: Distance) -> Bool {
+  opaque
+
+  any at: Meeting {
+    0 <= at.on_face <= at.parts
+      and 0 <= at.on_obstacle <= at.parts
+      and at.parts > 0
+      and at.travel * distance.parts == distance.travel * at.parts
+      and coincide(face, obstacle, pull, at)
+  }
+}
+
+// The face can slide this far before it meets the obstacle.
+pub spec fn is_clear_for(face: Edge, obstacle: Edge, pull: Point, distance: Distance) -> Bool {
+  opaque
+
+  every at: Meeting {
+    if meets(face, obstacle, pull, at) { distance.travel * at.parts <= at.travel * distance.parts }
+  }
+}
+
+// How far a face slides before it comes up against an obstacle that it strikes. That's at one side
+// or the other of the lanes that they share.
+pub fn first_contact(face: Edge, obstacle: Edge, pull: Point) -> Distance {
+  require strikes(face, obstacle, pull)
+  claim touches_after(face, obstacle, pull, result)
+  claim is_clear_for(face, obstacle, pull, result)
+
+  target = obstacle.reversed()
+  (face_left, face_right) = (lane(face.from, pull), lane(face.to, pull))
+  (target_left, target_right) = (lane(target.from, pull), lane(target.to, pull))
+  left = if target_left <= face_left {
+    Distance { travel: target.side(face.from), parts: target_right - target_left }
+  } else {
+    Distance { travel: -face.side(target.from), parts: face_right - face_left }
+  }
+
+  right = if face_right <= target_right {
+    Distance { travel: target.side(face.to), parts: target_right - target_left }
+  } else {
+    Distance { travel: -face.side(target.to), parts: face_right - face_left }
+  }
+
+  proof distances_at_ends(face, obstacle, pull, left)
+  proof distances_at_ends(face, obstacle, pull, right)
+  nearer = if left.is_at_most(right) { left } else { right }
+  proof nearer_side_is_first(face, obstacle, pull, left, right, nearer)
+  nearer
 }

@@ -24,3 +24,13 @@ test "brushing past a corner isn't a strike" {
   expect not strikes(roof, edge(100, 0, 50, 50), up)
   expect strikes(roof, edge(100, 0, 50, -50), up)
 }
+
+fn slide(face: Edge, obstacle: Edge) -> F64 { first_contact(face, obstacle, up).length(up) }
+
+test "a face first touches an obstacle at the nearest corner, whichever of them has it" {
+  expect slide(roof, edge(60, -900, 40, -700)) == 700.0
+  expect slide(roof, edge(60, -700, 40, -900)) == 700.0
+  expect slide(roof, edge(300, -500, -100, -100)) == 200.0
+  expect slide(roof, edge(300, -100, -100, -500)) == 300.0
+  expect slide(roof, roof.reversed()) == 0.0
+}

@@ -33,6 +33,13 @@ proof fn keeps_sign(number: Int, factor: Int, product: Int) {
   claim (product > 0) == (number > 0) and (product == 0) == (number == 0)
 }
 
+proof fn keeps_order(part: Int, whole: Int, factor: Int) {
+  require factor > 0
+  claim (part * factor > 0) == (part > 0) and (part * factor == 0) == (part == 0)
+  claim (part * factor < whole * factor) == (part < whole)
+    and (part * factor == whole * factor) == (part == whole)
+}
+
 proof fn gaps_decide(face: Edge, obstacle: Edge, pull: Point) {
   spec target = obstacle.reversed()
   spec left_gap = if lane(target.from, pull) <= lane(face.from, pull) {
@@ -93,25 +100,22 @@ proof fn meeting_is_ahead(face: Edge, obstacle: Edge, pull: Point, at: Meeting) 
   claim if meets(face, obstacle, pull, at) { is_ahead(face, obstacle, pull) }
 
   if not meets(face, obstacle, pull, at) { return }
-  target = obstacle.reversed()
   (left, right) = (leftmost(face, obstacle, pull), rightmost(face, obstacle, pull))
   shared = at.parts * lane(face.from, pull) + at.on_face * width(face, pull)
+  meeting_is_between(face, obstacle, pull, at, shared)
+  keeps_sign(
+    at.travel,
+    width(obstacle.reversed(), pull),
+    at.travel * width(obstacle.reversed(), pull),
+  )
+  keeps_sign(
+    at.travel * width(obstacle.reversed(), pull),
+    width(face, pull),
+    gap(face, obstacle, pull, shared, at.parts),
+  )
 
-  // The meeting is in a lane that both edges cover.
-  lies_between(lane(face.from, pull), lane(face.to, pull), at.on_face, at.parts, shared)
-  lies_between(lane(target.from, pull), lane(target.to, pull), at.on_obstacle, at.parts, shared)
-  prove at.parts * left < shared < at.parts * right
-
-  // The gap in that lane is how far the face has slid.
-  prove gap(face, obstacle, pull, shared, at.parts)
-    == width(face, pull) * (at.travel * width(target, pull))
-  prove gap(face, obstacle, pull, shared, at.parts) >= 0
-  left_gap = gap(face, obstacle, pull, left, 1)
-  right_gap = gap(face, obstacle, pull, right, 1)
-
-  // It's also a blend of the gaps at the two sides, so those can't both fall short.
-  prove (at.parts * right - shared) * left_gap + (shared - at.parts * left) * right_gap
-    == (right - left) * gap(face, obstacle, pull, shared, at.parts)
+  // So the gaps at the two sides can't both fall short.
+  gap_is_a_blend(face, obstacle, pull, left, right, shared, at.parts)
 }
 
 proof fn finds_meeting(face: Edge, obstacle: Edge, pull: Point) {
@@ -148,9 +152,251 @@ proof fn meets_in_lane(face: Edge, obstacle: Edge, pull: Point, shared: Int, par
     travel: gap(face, obstacle, pull, shared, parts),
   }
 
+  keeps_order(shared - parts * lane(face.from, pull), parts * face_width, target_width)
+  keeps_order(shared - parts * lane(obstacle.to, pull), parts * target_width, face_width)
   prove 0 < at.on_face < at.parts
   prove 0 < at.on_obstacle < at.parts
 
   // This is the meeting that the claim promises.
   prove meets(face, obstacle, pull, at)
+}
+
+// The distance between the edges in this lane.
+spec fn is_distance_in(
+  face: Edge,
+  obstacle: Edge,
+  pull: Point,
+  at: Int,
+  distance: Distance,
+) -> Bool {
+  opaque
+
+  gap(face, obstacle, pull, at, 1) * distance.parts
+    == distance.travel * (width(face, pull) * width(obstacle.reversed(), pull))
+}
+
+proof fn distances_at_ends(face: Edge, obstacle: Edge, pull: Point, distance: Distance) {
+  spec target = obstacle.reversed()
+  claim if distance.parts == width(target, pull) and distance.travel == target.side(face.from) {
+    is_distance_in(face, obstacle, pull, lane(face.from, pull), distance)
+  }
+
+  claim if distance.parts == width(target, pull) and distance.travel == target.side(face.to) {
+    is_distance_in(face, obstacle, pull, lane(face.to, pull), distance)
+  }
+
+  claim if distance.parts == width(face, pull) and distance.travel == -face.side(target.from) {
+    is_distance_in(face, obstacle, pull, lane(target.from, pull), distance)
+  }
+
+  claim if distance.parts == width(face, pull) and distance.travel == -face.side(target.to) {
+    is_distance_in(face, obstacle, pull, lane(target.to, pull), distance)
+  }
+
+  prove gap(face, obstacle, pull, lane(target.from, pull), 1)
+    == -face.side(target.from) * width(target, pull)
+  prove gap(face, obstacle, pull, lane(target.to, pull), 1)
+    == -face.side(target.to) * width(target, pull)
+}
+
+proof fn nearer_side_is_first(
+  face: Edge,
+  obstacle: Edge,
+  pull: Point,
+  left: Distance,
+  right: Distance,
+  nearer: Distance,
+) {
+  require leads(face, pull), leads(obstacle.reversed(), pull)
+  require leftmost(face, obstacle, pull) < rightmost(face, obstacle, pull)
+  require is_distance_in(face, obstacle, pull, leftmost(face, obstacle, pull), left)
+  require is_distance_in(face, obstacle, pull, rightmost(face, obstacle, pull), right)
+  require nearer == if left.is_at_most(right) { left } else { right }
+  claim touches_after(face, obstacle, pull, nearer)
+  claim is_clear_for(face, obstacle, pull, nearer)
+
+  (left_lane, right_lane) = (leftmost(face, obstacle, pull), rightmost(face, obstacle, pull))
+  touches_in_lane(face, obstacle, pull, left_lane, left)
+  touches_in_lane(face, obstacle, pull, right_lane, right)
+
+  widths = width(face, pull) * width(obstacle.reversed(), pull)
+  keeps_sign(width(face, pull), width(obstacle.reversed(), pull), widths)
+  fractions_in_order(
+    nearer.travel,
+    nearer.parts,
+    left.travel,
+    left.parts,
+    gap(face, obstacle, pull, left_lane, 1),
+    widths,
+  )
+  fractions_in_order(
+    nearer.travel,
+    nearer.parts,
+    right.travel,
+    right.parts,
+    gap(face, obstacle, pull, right_lane, 1),
+    widths,
+  )
+  prove every at: Meeting {
+    if meets(face, obstacle, pull, at) { nearer.travel * at.parts <= at.travel * nearer.parts }
+  } by {
+    meeting_is_no_nearer(face, obstacle, pull, at, nearer)
+  }
+}
+
+proof fn touches_in_lane(face: Edge, obstacle: Edge, pull: Point, shared: Int, distance: Distance) {
+  require leads(face, pull), leads(obstacle.reversed(), pull)
+  require leftmost(face, obstacle, pull) <= shared <= rightmost(face, obstacle, pull)
+  require is_distance_in(face, obstacle, pull, shared, distance)
+  claim touches_after(face, obstacle, pull, distance)
+
+  (face_width, target_width) = (width(face, pull), width(obstacle.reversed(), pull))
+  at = Meeting {
+    parts: face_width * target_width,
+    on_face: (shared - lane(face.from, pull)) * target_width,
+    on_obstacle: (shared - lane(obstacle.to, pull)) * face_width,
+    travel: gap(face, obstacle, pull, shared, 1),
+  }
+
+  keeps_order(shared - lane(face.from, pull), face_width, target_width)
+  keeps_order(shared - lane(obstacle.to, pull), target_width, face_width)
+  keeps_sign(face_width, target_width, at.parts)
+  prove 0 <= at.on_face <= at.parts
+  prove 0 <= at.on_obstacle <= at.parts
+  prove at.parts > 0
+  prove coincide(face, obstacle, pull, at)
+}
+
+proof fn meeting_is_no_nearer(
+  face: Edge,
+  obstacle: Edge,
+  pull: Point,
+  at: Meeting,
+  distance: Distance,
+) {
+  spec widths = width(face, pull) * width(obstacle.reversed(), pull)
+  spec left_gap = gap(face, obstacle, pull, leftmost(face, obstacle, pull), 1)
+  spec right_gap = gap(face, obstacle, pull, rightmost(face, obstacle, pull), 1)
+
+  require leads(face, pull), leads(obstacle.reversed(), pull), meets(face, obstacle, pull, at)
+  require distance.travel * widths <= left_gap * distance.parts
+  require distance.travel * widths <= right_gap * distance.parts
+
+  claim distance.travel * at.parts <= at.travel * distance.parts
+
+  (left, right) = (leftmost(face, obstacle, pull), rightmost(face, obstacle, pull))
+  shared = at.parts * lane(face.from, pull) + at.on_face * width(face, pull)
+  meeting_is_between(face, obstacle, pull, at, shared)
+  gap_is_a_blend(face, obstacle, pull, left, right, shared, at.parts)
+  keeps_sign(width(face, pull), width(obstacle.reversed(), pull), widths)
+  blend_is_no_less(
+    at.parts * right - shared,
+    shared - at.parts * left,
+    left_gap,
+    right_gap,
+    right - left,
+    widths,
+    at.travel,
+    at.parts,
+    distance.travel,
+    distance.parts,
+  )
+}
+
+proof fn meeting_is_between(face: Edge, obstacle: Edge, pull: Point, at: Meeting, shared: Int) {
+  require leads(face, pull), leads(obstacle.reversed(), pull), meets(face, obstacle, pull, at)
+  require shared == at.parts * lane(face.from, pull) + at.on_face * width(face, pull)
+
+  // The meeting is in a lane that both edges cover.
+  claim at.parts * leftmost(face, obstacle, pull)
+    < shared
+    < at.parts * rightmost(face, obstacle, pull)
+
+  // The gap in that lane is how far the face has slid.
+  claim gap(face, obstacle, pull, shared, at.parts)
+    == width(face, pull) * (at.travel * width(obstacle.reversed(), pull))
+
+  target = obstacle.reversed()
+  lies_between(lane(face.from, pull), lane(face.to, pull), at.on_face, at.parts, shared)
+  lies_between(lane(target.from, pull), lane(target.to, pull), at.on_obstacle, at.parts, shared)
+}
+
+// The gap in any lane is a blend of the gaps in two others.
+proof fn gap_is_a_blend(
+  face: Edge,
+  obstacle: Edge,
+  pull: Point,
+  left: Int,
+  right: Int,
+  shared: Int,
+  parts: Int,
+) {
+  claim (parts * right - shared) * gap(face, obstacle, pull, left, 1)
+      + (shared - parts * left) * gap(face, obstacle, pull, right, 1)
+    == (right - left) * gap(face, obstacle, pull, shared, parts)
+}
+
+// A blend of two fractions is at least `least / over`, if they both are.
+proof fn blend_is_no_less(
+  left_weight: Int,
+  right_weight: Int,
+  left: Int,
+  right: Int,
+  span: Int,
+  scale: Int,
+  blend: Int,
+  parts: Int,
+  least: Int,
+  over: Int,
+) {
+  require left_weight > 0,
+    right_weight > 0,
+    scale > 0,
+    parts > 0,
+    left_weight + right_weight == parts * span
+  require left_weight * left + right_weight * right == span * (blend * scale)
+  require least * scale <= left * over, least * scale <= right * over
+  claim least * parts <= blend * over
+
+  prove (span * scale) * (blend * over - least * parts)
+    == left_weight * (left * over - least * scale) + right_weight * (right * over - least * scale)
+  prove span > 0
+  prove span * scale > 0
+  prove (span * scale) * (blend * over - least * parts) >= 0
+}
+
+pub proof fn shorter_is_clear(
+  face: Edge,
+  obstacle: Edge,
+  pull: Point,
+  shorter: Distance,
+  longer: Distance,
+) {
+  require is_clear_for(face, obstacle, pull, longer), shorter.is_at_most(longer)
+  claim is_clear_for(face, obstacle, pull, shorter)
+
+  prove every at: Meeting {
+    if meets(face, obstacle, pull, at) { shorter.travel * at.parts <= at.travel * shorter.parts }
+  } by {
+    fractions_in_order(
+      shorter.travel, shorter.parts, longer.travel, longer.parts, at.travel, at.parts,
+    )
+  }
+}
+
+pub proof fn distances_in_order(a: Distance, b: Distance, c: Distance) {
+  claim if a.is_at_most(b) and b.is_at_most(c) { a.is_at_most(c) }
+
+  fractions_in_order(a.travel, a.parts, b.travel, b.parts, c.travel, c.parts)
+}
+
+// If a/b is at most c/d, and that's at most e/f, then a/b is at most e/f.
+pub proof fn fractions_in_order(a: Int, b: Int, c: Int, d: Int, e: Int, f: Int) {
+  require b > 0, d > 0, f > 0
+  claim if a * d <= c * b and c * f <= e * d { a * f <= e * b }
+
+  if a * d <= c * b and c * f <= e * d {
+    prove d * (e * b - a * f) == f * (c * b - a * d) + b * (e * d - c * f)
+    prove d * (e * b - a * f) >= 0
+  }
 }

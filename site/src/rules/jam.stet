@@ -1,0 +1,171 @@
+// Where a section stops, if it runs into one that's still in place.
+import ./geometry { Edge, Point }
+import ./mold { Mold }
+import ./opening { clears }
+import ./sweep { Distance, first_contact, is_clear_for, runs_into, strikes, touches_after }
+
+// After sliding for `distance`, a section's `face` comes up against `obstacle`, an edge of the one
+// at `against`. `gap` is that distance in the board's units, for drawing.
+pub data Jam { face: Edge, against: Int, obstacle: Edge, distance: Distance, gap: F64 }
+
+// The two edges really are those sections', and they really do meet there.
+spec fn is_contact(jam: Jam, mold: Mold, place: Int) -> Bool {
+  place < jam.against < mold.sections.size
+    and mold.outline(place).has(jam.face)
+    and mold.outline(jam.against).has(jam.obstacle)
+    and runs_into(jam.face, jam.obstacle, mold.pull(place))
+    and touches_after(jam.face, jam.obstacle, mold.pull(place), jam.distance)
+    and identical(jam.gap, jam.distance.length(mold.pull(place)))
+}
+
+// The section can slide this far without going into the one at `other`.
+spec fn gets_as_far_as(distance: Distance, mold: Mold, place: Int, other: Int) -> Bool {
+  every face in mold.outline(place) {
+    every obstacle in mold.outline(other) {
+      if runs_into(face, obstacle, mold.pull(place)) {
+        is_clear_for(face, obstacle, mold.pull(place), distance)
+      }
+    }
+  }
+}
+
+// It's none just when nothing is in the way. Otherwise the section stops at the first wood that it
+// meets, neither short of it nor inside it.
+pub spec fn is_first_jam(found: Jam?, mold: Mold, place: Int) -> Bool {
+  opaque
+
+  jam = found else return every later in place + 1..mold.sections.size {
+    clears(mold, place, mold.outline(later))
+  }
+
+  is_contact(jam, mold, place)
+    and not clears(mold, place, mold.outline(jam.against))
+    and every later in place + 1..mold.sections.size {
+      gets_as_far_as(jam.distance, mold, place, later)
+    }
+}
+
+// `blockers` are the sections that are in the way.
+pub fn first_jam(mold: Mold, place: Int, blockers: [Int]) -> Jam? {
+  require 0 <= place < mold.sections.size
+  proved require every other in blockers { place < other < mold.sections.size }
+  proved require every later in place + 1..mold.sections.size {
+    blockers.has(later) or clears(mold, place, mold.outline(later))
+  }
+
+  claim is_first_jam(result, mold, place)
+
+  (faces, pull) = (mold.outline(place), mold.pull(place))
+  var jams = List<Jam>()
+  for at, against in blockers {
+    invariant every jam in jams { is_contact(jam, mold, place) }
+    invariant every other in blockers[..at] { lists_all(jams, faces, mold.outline(other), pull) }
+
+    jams.append(jams_against(faces, mold.outline(against), against, pull))
+  }
+
+  first = nearest(jams) else {
+    prove every other in blockers { clears(mold, place, mold.outline(other)) } by {
+      prove lists_all(jams, faces, mold.outline(other), pull)
+      prove every face in faces {
+        every obstacle in mold.outline(other) { not runs_into(face, obstacle, pull) }
+      }
+    }
+
+    return none
+  }
+
+  prove every other in blockers { gets_as_far_as(first.distance, mold, place, other) } by {
+    nearest_is_clear(jams, first, faces, mold.outline(other), pull)
+  }
+
+  first
+}
+
+spec fn is_listed(jams: [Jam], face: Edge, obstacle: Edge, pull: Point) -> Bool {
+  any jam in jams { is_clear_for(face, obstacle, pull, jam.distance) }
+}
+
+spec fn lists_all(jams: [Jam], faces: [Edge], obstacles: [Edge], pull: Point) -> Bool {
+  every face in faces {
+    every obstacle in obstacles {
+      if runs_into(face, obstacle, pull) { is_listed(jams, face, obstacle, pull) }
+    }
+  }
+}
+
+fn jams_against(faces: [Edge], obstacles: [Edge], against: Int, pull: Point) -> List<Jam> {
+  claim every jam in result {
+    jam.against == against
+      and faces.has(jam.face)
+      and obstacles.has(jam.obstacle)
+      and runs_into(jam.face, jam.obstacle, pull)
+      and touches_after(jam.face, jam.obstacle, pull, jam.distance)
+      and identical(jam.gap, jam.distance.length(pull))
+  }
+
+  claim lists_all(result, faces, obstacles, pull)
+
+  var jams = List<Jam>()
+  for i, obstacle in obstacles {
+    invariant lists_all(jams, faces, obstacles[..i], pull)
+
+    for j, face in faces {
+      invariant lists_all(jams, faces, obstacles[..i], pull)
+      invariant lists_all(jams, faces[..j], [obstacle], pull)
+
+      if not strikes(face, obstacle, pull) { continue }
+      distance = first_contact(face, obstacle, pull)
+      jams.push(Jam { face, against, obstacle, distance, gap: distance.length(pull) })
+    }
+  }
+
+  jams
+}
+
+// Edges that only meet at a corner may tie with two that lie flat against each other, and the flat
+// ones are the plainer thing to show.
+fn nearest(jams: [Jam]) -> Jam? {
+  claim (result is none) == jams.is_empty()
+  claim if result is some(first) {
+    (any jam in jams { identical(jam, first) })
+      and every jam in jams { first.distance.is_at_most(jam.distance) }
+  }
+
+  var first = try jams.first()
+  for at, jam in jams {
+    invariant any other in jams { identical(other, first) }
+    invariant every other in jams[..at] { first.distance.is_at_most(other.distance) }
+
+    if not jam.distance.is_at_most(first.distance) { continue }
+    is_tie = first.distance.is_at_most(jam.distance)
+    if is_tie and (first.is_flat() or not jam.is_flat()) { continue }
+    prove every other in jams[..at] { jam.distance.is_at_most(other.distance) } by {
+      sweep.distances_in_order(jam.distance, first.distance, other.distance)
+    }
+
+    first = jam
+  }
+
+  first
+}
+
+fn Jam.is_flat(self) -> Bool { @face == @obstacle.reversed() }
+
+proof fn nearest_is_clear(jams: [Jam], first: Jam, faces: [Edge], obstacles: [Edge], pull: Point) {
+  require lists_all(jams, faces, obstacles, pull)
+  require every jam in jams { first.distance.is_at_most(jam.distance) }
+  claim every face in faces {
+    every obstacle in obstacles {
+      if runs_into(face, obstacle, pull) { is_clear_for(face, obstacle, pull, first.distance) }
+    }
+  } by {
+    prove every jam in jams {
+      if is_clear_for(face, obstacle, pull, jam.distance) {
+        is_clear_for(face, obstacle, pull, first.distance)
+      }
+    } by {
+      sweep.shorter_is_clear(face, obstacle, pull, first.distance, jam.distance)
+    }
+  }
+}
