@@ -1,5 +1,5 @@
 import ./rules/damage
-import ./rules/shapes { boot, cup, mold_of, square }
+import ./rules/shapes { boot, cup, grazing_mold, mold_of, square }
 
 fn verdict_on(mold: Mold) -> Text {
   said = judge(mold, damage.open(mold), none)
@@ -28,6 +28,11 @@ test "a section that passes where the cake was isn't named, and isn't called cle
   mold = mold_of(square(), [(1, 9, 18), (0, 63, 0), (3, 54, 18), (2, 27, 0)])
   expect verdict_on(mold).starts_with("Torn! Walnut tore off the whole of the cake")
   expect standings(mold) == [:released, :released, :tore, :would_tear]
+}
+
+test "a tear that's too small to draw is still told as a tear" {
+  expect verdict_on(grazing_mold()).starts_with("Torn! Maple tore off a crumb of the cake")
+  expect standings(grazing_mold()) == [:released, :released, :released, :tore]
 }
 
 expect share(0.004) == "a crumb of" and share(0.006) == "1% of"

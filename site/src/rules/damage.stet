@@ -5,14 +5,18 @@ import ./jam { Jam, first_jam, is_first_jam }
 import ./mold { Face, Mold }
 import ./opening { clears_everything, is_in_the_way, outcome }
 import ./pastry { Piece, pieces_of }
+import ./sweep { first_contact, strikes }
 import ./vector { Vector }
 
-// The pastry that one face tears off, which it reaches after sliding for `gap`.
+// The pastry that one face tears off, which it reaches after sliding for `gap`. A graze has no
+// pieces.
 pub data Tear { face: Face, gap: F64, pieces: List<Piece> }
 
 // A section that isn't released may have no tear and no jam, if all the pastry that was in its way
 // has been torn off already.
 pub data Pull { is_released: Bool, tears: List<Tear>, jam: Jam? }
+
+pub fn Pull.is_uneventful(self) -> Bool { @tears.is_empty() and @jam is none }
 
 // Pastry gives way and wood doesn't, so the pulls go on after a tear, and end at a jam.
 pub data Opening { pulls: List<Pull>, remains: List<Piece> }
@@ -35,22 +39,82 @@ pub fn open(mold: Mold) -> Opening {
     or result.pulls[result.pulls.size - 1].jam is not none
   claim every place, pull in result.pulls { pull.jam is none or place == result.pulls.size - 1 }
 
+  // Something is shown to go wrong just when the rules say that it does, and by the end of the
+  // first pull that's at fault.
+  claim result.pulls.all(pull => pull.is_uneventful())
+    == every place in 0..mold.sections.size { clears_everything(mold, place) }
+  claim every place, pull in result.pulls {
+    pull.is_released or any shown in 0..=place { not result.pulls[shown].is_uneventful() }
+  }
+
   var pulls = List<Pull>(), remains = pieces_of(mold.cake)
   for place in 0..mold.sections.size {
-    found = outcome(mold, place)
-    jam = first_jam(mold, place, found.blockers)
-    tears = tear_off(edit remains, found.hooks, Vector.of(mold.pull(place)).unit(), jam?.gap)
-    pulls.push(Pull { is_released: found.is_released(), tears, jam })
-    if jam is not none { break }
+    invariant every at, pull in pulls {
+      is_faithful(pull, mold, at) and is_first_jam(pull.jam, mold, at)
+    }
+
+    invariant every at, pull in pulls {
+      pull.is_released or any shown in 0..=at { not pulls[shown].is_uneventful() }
+    }
+
+    is_cake_whole = pulls.all(pull => pull.is_uneventful())
+    pulls.push(pull_away(edit remains, is_cake_whole, mold, place))
+    if pulls[place].jam is not none { break }
   }
 
   Opening { pulls, remains }
+}
+
+fn pull_away(edit remains: List<Piece>, is_cake_whole: Bool, mold: Mold, place: Int) -> Pull {
+  require 0 <= place < mold.sections.size
+  claim is_faithful(result, mold, place)
+  claim is_first_jam(result.jam, mold, place)
+  claim result.is_released == clears_everything(mold, place)
+  claim if result.is_released { result.is_uneventful() }
+  claim if is_cake_whole and result.is_uneventful() { result.is_released }
+
+  found = outcome(mold, place)
+  jam = first_jam(mold, place, found.blockers)
+  var tears = tear_off(edit remains, found.hooks, Vector.of(mold.pull(place)).unit(), jam?.gap)
+
+  // Nothing has gone from a cake that's whole, so a hook that took no piece has grazed it.
+  if is_cake_whole and tears.is_empty() and jam is none and not found.hooks.is_empty() {
+    tears.push(graze(mold, place, found.hooks))
+  }
+
+  prove every tear in tears { found.hooks.has(tear.face) }
+  prove every tear in tears {
+    mold.faces(place).has(tear.face) and is_in_the_way(mold.cake.edges, tear.face, mold.pull(place))
+  }
+
+  prove if not tears.is_empty() { found.hooks.has(tears[0].face) }
+  Pull { is_released: found.is_released(), tears, jam }
 }
 
 // The share of the cake that has been torn off, from 0 to 1.
 pub fn Opening.share_lost(self) -> F64 {
   lost = @pulls.sum(pull => pull.tears.sum(tear => tear.pieces.sum(piece => piece.area())))
   lost / (lost + @remains.sum(piece => piece.area()))
+}
+
+// A tear that's too small to make a piece. It's blamed on the hook that touches the cake first.
+fn graze(mold: Mold, place: Int, hooks: [Face]) -> Tear {
+  claim hooks.has(result.face)
+
+  pull = mold.pull(place)
+  var touches = List<Tear>()
+  for face in hooks {
+    for edge in mold.cake.edges {
+      if not strikes(face.edge, edge, pull) { continue }
+      touches.push(Tear {
+        face,
+        gap: first_contact(face.edge, edge, pull).length(pull),
+        pieces: [],
+      })
+    }
+  }
+
+  touches.min_by(tear => tear.gap) else panic("a hook runs into the cake")
 }
 
 // How far the edge has to slide to reach the point. It's negative if the point is behind, and none

@@ -67,19 +67,32 @@ pub fn first_jam(mold: Mold, place: Int, blockers: [Int]) -> Jam? {
   first = nearest(jams) else {
     prove every other in blockers { clears(mold, place, mold.outline(other)) } by {
       prove lists_all(jams, faces, mold.outline(other), pull)
-      prove every face in faces {
-        every obstacle in mold.outline(other) { not runs_into(face, obstacle, pull) }
-      }
+      clearing_goes_by_edges(mold, place, other)
     }
 
     return none
   }
 
-  prove every other in blockers { gets_as_far_as(first.distance, mold, place, other) } by {
-    nearest_is_clear(jams, first, faces, mold.outline(other), pull)
+  prove is_contact(first, mold, place)
+  proof clearing_goes_by_edges(mold, place, first.against)
+  prove every later in place + 1..mold.sections.size {
+    gets_as_far_as(first.distance, mold, place, later)
+  } by {
+    if blockers.has(later) {
+      nearest_is_clear(jams, first, faces, mold.outline(later), pull)
+    } else {
+      clearing_goes_by_edges(mold, place, later)
+    }
   }
 
   first
+}
+
+proof fn clearing_goes_by_edges(mold: Mold, place: Int, other: Int) {
+  require 0 <= place < mold.sections.size, 0 <= other < mold.sections.size
+  claim clears(mold, place, mold.outline(other)) == every face in mold.outline(place) {
+    every obstacle in mold.outline(other) { not runs_into(face, obstacle, mold.pull(place)) }
+  }
 }
 
 spec fn is_listed(jams: [Jam], face: Edge, obstacle: Edge, pull: Point) -> Bool {

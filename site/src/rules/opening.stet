@@ -11,11 +11,15 @@ pub data Outcome { hooks: List<Face>, blockers: List<Int> }
 pub fn Outcome.is_released(self) -> Bool { @hooks.is_empty() and @blockers.is_empty() }
 
 pub spec fn is_in_the_way(obstacles: [Edge], face: Face, pull: Point) -> Bool {
+  opaque
+
   any obstacle in obstacles { runs_into(face.edge, obstacle, pull) }
 }
 
 // Nothing is in the way of any face of the section, anywhere along its path.
 pub spec fn clears(mold: Mold, place: Int, obstacles: [Edge]) -> Bool {
+  opaque
+
   every face in mold.faces(place) { not is_in_the_way(obstacles, face, mold.pull(place)) }
 }
 
@@ -33,9 +37,22 @@ fn striking_faces(mold: Mold, place: Int, obstacles: [Edge]) -> List<Face> {
   }
 
   pull = mold.pull(place)
-  mold.faces(place).filter(face => {
-    leads(face.edge, pull) and obstacles.any(obstacle => strikes(face.edge, obstacle, pull))
-  })
+  striking = mold.faces(place).filter(face => strikes_any(face, obstacles, pull))
+  prove every face in mold.faces(place) {
+    striking.has(face) == is_in_the_way(obstacles, face, pull)
+  }
+
+  prove if not striking.is_empty() {
+    mold.faces(place).has(striking[0]) and is_in_the_way(obstacles, striking[0], pull)
+  }
+
+  striking
+}
+
+fn strikes_any(face: Face, obstacles: [Edge], pull: Point) -> Bool {
+  claim result == is_in_the_way(obstacles, face, pull)
+
+  leads(face.edge, pull) and obstacles.any(obstacle => strikes(face.edge, obstacle, pull))
 }
 
 // What a section meets, once all those before it have gone.
@@ -56,9 +73,15 @@ pub fn outcome(mold: Mold, place: Int) -> Outcome {
 
   var blockers = List<Int>()
   for later in place + 1..mold.sections.size {
+    invariant every other in blockers { place < other < later }
+    invariant every other in place + 1..later {
+      blockers.has(other) == not clears(mold, place, mold.outline(other))
+    }
+
     if not striking_faces(mold, place, mold.outline(later)).is_empty() { blockers.push(later) }
   }
 
+  prove if not blockers.is_empty() { not clears(mold, place, mold.outline(blockers[0])) }
   Outcome { hooks: striking_faces(mold, place, mold.cake.edges), blockers }
 }
 

@@ -93,3 +93,11 @@ pub fn boot() -> Cake {
     (-300, -400), (-100, -400), (-100, 100), (100, 100), (400, 100), (400, 300), (-300, 300),
   ]))
 }
+
+// A cake with a needle, in a mold whose last section clips a fiftieth of a unit off its tip.
+pub fn grazing_mold() -> Mold {
+  needle = Cake(points([
+    (-300, 100), (0, 0), (300, 0), (630, -100), (40, -110), (640, -100), (600, 300), (-300, 300),
+  ]))
+  mold_of(needle, [(4, 70, 17), (1, 54, 54), (6, 22, 45), (0, 52, 4)])
+}

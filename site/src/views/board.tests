@@ -4,7 +4,7 @@ import test_tabs { BrowserTab, css, open_blank_tab, open_tab, wait }
 import ../player { attribute, blamed_edges, click_times, move_to, open_and_watch }
 import ../rules/mold { Mold }
 import ../rules/outline_text { write_outline }
-import ../rules/shapes { boot, cup, mold_of, square }
+import ../rules/shapes { boot, cup, grazing_mold, mold_of, square }
 
 with test_tabs
 
@@ -91,6 +91,16 @@ test "a jam's mark waits for the section to get there" {
   tab.type("Replay", "1.5")
   expect attribute(tab, ".sliding[data-wood=cherry]", "transform") == "translate(200,0)"
   expect blamed_edges(tab) == [wall, wood_beyond]
+}
+
+test "a face that only grazes the cake is marked, once it gets to the tip" {
+  // The tip is 117 from the corner that clips it. The section has slid 114, and then 128.
+  tab = open_with(grazing_mold())
+  open_and_watch(tab)
+  tab.type("Replay", "3.34")
+  expect blamed_edges(tab) == []
+  tab.type("Replay", "3.36")
+  expect blamed_edges(tab) == ["M-1000,0 0,0"]
 }
 
 test "hovering over a corner shows the seam that a tap would saw" {
