@@ -29,9 +29,50 @@ spec fn is_faithful(pull: Pull, mold: Mold, place: Int) -> Bool {
   }
 }
 
+// The face has the slice's middle in its path, and none of the others gets there sooner.
+spec fn reaches_first(face: Face, slice: Piece, hooks: [Face], pull: Vector) -> Bool {
+  opaque
+
+  distance = distance_from(face.edge, slice.middle(), pull) else return false
+  distance > 0.0 and every rival in hooks {
+    if distance_from(rival.edge, slice.middle(), pull) is some(other) {
+      not (0.0 < other < distance)
+    }
+  }
+}
+
+// The piece is a slice that the face reached first, or as much of one as it got to before a jam.
+spec fn is_taken_by(piece: Piece, face: Face, hooks: [Face], pull: Vector, limit: F64?) -> Bool {
+  opaque
+
+  any slice: Piece {
+    reaches_first(face, slice, hooks, pull)
+      and identical(split_at_limit(slice, face.edge, pull, limit).0, some(piece))
+  }
+}
+
+spec fn goes_to_first_comers(tears: [Tear], hooks: [Face], pull: Vector, limit: F64?) -> Bool {
+  every tear in tears {
+    every piece in tear.pieces { is_taken_by(piece, tear.face, hooks, pull, limit) }
+  }
+}
+
+// Each piece is blamed on the hook that got to it first.
+spec fn blames_first_comers(pull: Pull, mold: Mold, place: Int) -> Bool {
+  opaque
+
+  goes_to_first_comers(
+    pull.tears,
+    outcome(mold, place).hooks,
+    Vector.of(mold.pull(place)).unit(),
+    pull.jam?.gap,
+  )
+}
+
 pub fn open(mold: Mold) -> Opening {
   claim 1 <= result.pulls.size <= mold.sections.size
   claim every place, pull in result.pulls { is_faithful(pull, mold, place) }
+  claim every place, pull in result.pulls { blames_first_comers(pull, mold, place) }
   claim every place, pull in result.pulls { is_first_jam(pull.jam, mold, place) }
 
   // Every section has its turn, unless one jams, and then none of the others does.
@@ -50,7 +91,9 @@ pub fn open(mold: Mold) -> Opening {
   var pulls = List<Pull>(), remains = pieces_of(mold.cake)
   for place in 0..mold.sections.size {
     invariant every at, pull in pulls {
-      is_faithful(pull, mold, at) and is_first_jam(pull.jam, mold, at)
+      is_faithful(pull, mold, at)
+        and blames_first_comers(pull, mold, at)
+        and is_first_jam(pull.jam, mold, at)
     }
 
     invariant every at, pull in pulls {
@@ -68,6 +111,7 @@ pub fn open(mold: Mold) -> Opening {
 fn pull_away(edit remains: List<Piece>, is_cake_whole: Bool, mold: Mold, place: Int) -> Pull {
   require 0 <= place < mold.sections.size
   claim is_faithful(result, mold, place)
+  claim blames_first_comers(result, mold, place)
   claim is_first_jam(result.jam, mold, place)
   claim result.is_released == clears_everything(mold, place)
   claim if result.is_released { result.is_uneventful() }
@@ -99,7 +143,7 @@ pub fn Opening.share_lost(self) -> F64 {
 
 // A tear that's too small to make a piece. It's blamed on the hook that touches the cake first.
 fn graze(mold: Mold, place: Int, hooks: [Face]) -> Tear {
-  claim hooks.has(result.face)
+  claim hooks.has(result.face) and result.pieces.is_empty()
 
   pull = mold.pull(place)
   var touches = List<Tear>()
@@ -128,10 +172,14 @@ fn distance_from(edge: Edge, point: Vector, pull: Vector) -> F64? {
 // Moves the pastry that's in the hooks' way out of `remains`. A jammed section stops at `limit`.
 fn tear_off(edit remains: List<Piece>, hooks: [Face], pull: Vector, limit: F64?) -> List<Tear> {
   claim every tear in result { hooks.has(tear.face) }
+  claim goes_to_first_comers(result, hooks, pull, limit)
 
   var tears = hooks.map(face => Tear { face, gap: F64.infinity(), pieces: [] })
   ends = hooks.flat_map(hook => [Vector.of(hook.edge.from), Vector.of(hook.edge.to)])
   for piece in remains.take() {
+    invariant tears.size == hooks.size and every i, tear in tears { tear.face == hooks[i] }
+    invariant goes_to_first_comers(tears, hooks, pull, limit)
+
     // Each slice is wholly in a face's way, or wholly out of it. A piece that's untouched stays in
     // one, so that there are fewer to draw.
     slices = piece.sliced(ends, pull)
@@ -141,9 +189,16 @@ fn tear_off(edit remains: List<Piece>, hooks: [Face], pull: Vector, limit: F64?)
     }
 
     for slice in slices {
+      invariant tears.size == hooks.size and every i, tear in tears { tear.face == hooks[i] }
+      invariant goes_to_first_comers(tears, hooks, pull, limit)
+
       if nearest_behind(slice, hooks, pull) is some(i) {
         (torn, spared) = split_at_limit(slice, hooks[i].edge, pull, limit)
-        if torn is some(part) { tears[i].add(part, pull) }
+        if torn is some(part) {
+          prove is_taken_by(part, hooks[i], hooks, pull, limit)
+          tears[i].add(part, pull)
+        }
+
         if spared is some(part) { remains.push(part) }
       } else {
         remains.push(slice)
@@ -156,6 +211,17 @@ fn tear_off(edit remains: List<Piece>, hooks: [Face], pull: Vector, limit: F64?)
 
 // Several faces may have a slice in their path, but only the first to reach it does the damage.
 fn nearest_behind(slice: Piece, hooks: [Face], pull: Vector) -> Int? {
+  claim if result is some(i) {
+    0 <= i < hooks.size and reaches_first(hooks[i], slice, hooks, pull)
+  }
+
+  // No slice that's in a hook's path is passed over.
+  claim if result is none {
+    every hook in hooks {
+      not ((distance_from(hook.edge, slice.middle(), pull) else -1.0) > 0.0)
+    }
+  }
+
   distances = hooks.map(hook => distance_from(hook.edge, slice.middle(), pull) else -1.0)
   distances.find(try distances.filter(distance => distance > 0.0).min())
 }
@@ -167,6 +233,8 @@ fn split_at_limit(slice: Piece, face: Edge, pull: Vector, limit: F64?) -> (Piece
 }
 
 fn Tear.add(edit self, piece: Piece, pull: Vector) {
+  claim @face == old @face and identical(@pieces, old @pieces + [piece])
+
   for corner in piece.corners {
     if distance_from(@face.edge, corner, pull) is some(gap) { @gap = min(@gap, max(gap, 0.0)) }
   }
