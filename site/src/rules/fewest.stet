@@ -2,8 +2,18 @@
 // mold can do better, though a cake that a player draws may need more.
 import ./cake { Cake }
 import ./compass { Heading, heading_count, toward }
-import ./geometry { Edge, Point }
-import ./sweep { lane, leads, strikes }
+import ./geometry { Edge, Point, are_apart, is_end, meet_only_at_ends, steps_around }
+import ./mold { Mold, seam }
+import ./opening { clears }
+import ./proofs/pocket { is_sawn, lies_between, pocket_has_a_face }
+import ./proofs/seams { section_is_sawn, starting_at, stepped }
+import ./proofs/stacking {
+  Way, crossing, edges_stack, ends_are_on_line, has_width, is_abreast, is_askew, is_behind, lane_of,
+  products_cancel, reversing_keeps_clear, reversing_keeps_place, side_of, sign_of_product,
+}
+import ./sweep { lane, leads, runs_into, strikes }
+
+part proofs/ways_out
 
 pub type Survey {
   // For each edge, the headings along which the wood against it would get clear of the cake.
@@ -17,7 +27,31 @@ pub fn Survey.new(cake: Cake) -> Survey {
   Survey { ways_out, reach: List.filled_by(ways_out.size, corner => reach_from(corner, ways_out)) }
 }
 
+spec fn is_way_out(heading: Heading, edge: Edge, cake: Cake) -> Bool {
+  opaque
+
+  not leads(edge.reversed(), toward(heading))
+    and every other in cake.edges { not is_in_the_way(other, edge, toward(heading)) }
+}
+
+// A section that clears the cake is pulled along a way out for each of its edges.
+pub proof fn clearing_takes_a_way_out(mold: Mold, place: Int, edge: Int) {
+  require 0 <= place < mold.sections.size,
+    clears(mold, place, mold.cake.edges),
+    mold.carved(place).has(edge)
+  claim is_way_out(mold.sections[place].pull, mold.cake.edges[edge], mold.cake)
+
+  nothing_is_in_the_way(mold, place, edge, edge)
+  prove every i, other in mold.cake.edges {
+    not is_in_the_way(other, mold.cake.edges[edge], mold.pull(place))
+  } by {
+    nothing_is_in_the_way(mold, place, edge, i)
+  }
+}
+
 fn ways_out_from(edge: Edge, cake: Cake) -> List<Heading> {
+  claim every heading: Heading { result.has(heading) == is_way_out(heading, edge, cake) }
+
   List<Heading>.filled_by(heading_count, heading => heading).filter(heading => {
     pull = toward(heading)
     not leads(edge.reversed(), pull)

@@ -171,6 +171,9 @@ pub type FaceKind = carved(Int) | sawn | rim
 // seam, and back along the cake.
 pub fn Mold.faces(self, place: Int) -> List<Face> {
   require 0 <= place < @sections.size
+  claim never panics
+  claim terminates
+  claim result.size <= heading_count + 2 + @cake.edges.size
 
   // The outline has no hole that anything could slip through.
   claim is_loop(result.map(face => face.edge))
@@ -210,6 +213,9 @@ spec fn leads_from(faces: [Face], from: Point, to: Point) -> Bool {
 
 fn Mold.rim_faces(self, place: Int) -> List<Face> {
   require 0 <= place < @sections.size
+  claim never panics
+  claim terminates
+  claim result.size <= heading_count
   claim leads_from(result, toward(@sections[place].peg), toward(@clockwise_neighbor(place).peg))
   claim every peg: Heading {
     if @has_rim_after(place, peg) { result.has(Face { edge: rim_after(peg), kind: :rim }) }
@@ -242,6 +248,9 @@ fn Mold.rim_faces(self, place: Int) -> List<Face> {
 
 fn Mold.carved_faces(self, place: Int) -> List<Face> {
   require 0 <= place < @sections.size
+  claim never panics
+  claim terminates
+  claim result.size <= @cake.edges.size
   claim leads_from(
     result,
     @cake.corner(@clockwise_neighbor(place).corner),

@@ -1,0 +1,330 @@
+// Why a section that clears the cake is pulled along a way out for each of its carved edges. The
+// survey looks ahead from those edges, but the rules look ahead from the section's leading faces,
+// so this finds the face that would hit whatever the survey saw.
+part of fewest
+
+spec fn along(point: Point, pull: Point) -> Int {
+  opaque
+
+  claim -2_000_000 <= result <= 2_000_000
+
+  pull.x * point.x + pull.y * point.y
+}
+
+// A turn this slight leaves every point of the board in the same order, apart from settling ties.
+const steepness = 10_000_000
+
+// The pull, turned very slightly to one side or the other by a `tilt` of 1 or -1.
+spec fn tilted(pull: Point, tilt: Int) -> Way {
+  Way { x: steepness * pull.x + tilt * pull.y, y: steepness * pull.y - tilt * pull.x }
+}
+
+spec fn is_tilted(way: Way, pull: Point, is_forward: Bool) -> Bool {
+  is_askew(way) and every point: Point {
+    lane_of(point, way)
+      == steepness * lane(point, pull)
+        + if is_forward { along(point, pull) } else { -along(point, pull) }
+  }
+}
+
+spec fn length_squared(pull: Point) -> Int { pull.x * pull.x + pull.y * pull.y }
+
+proof fn lane_and_along_fix_point(a: Point, b: Point, pull: Point) {
+  require length_squared(pull) > 0
+  claim if lane(a, pull) == lane(b, pull) and along(a, pull) == along(b, pull) { a == b }
+
+  (across, ahead) = (lane(b, pull) - lane(a, pull), along(b, pull) - along(a, pull))
+  products_cancel(a.x - b.x, length_squared(pull), ahead, pull.x, across, -pull.y)
+  products_cancel(a.y - b.y, length_squared(pull), ahead, pull.y, across, pull.x)
+}
+
+proof fn tilting_settles_ties(pull: Point, is_forward: Bool) {
+  spec way = tilted(pull, if is_forward { 1 } else { -1 })
+
+  require length_squared(pull) > 0
+
+  claim is_tilted(way, pull, is_forward)
+
+  prove every point: Point {
+    lane_of(point, way)
+      == steepness * lane(point, pull)
+        + if is_forward { along(point, pull) } else { -along(point, pull) }
+  } by {
+    cases is_forward
+  }
+
+  prove every a: Point {
+    every b: Point {
+      if lane_of(a, way) == lane_of(b, way) { a == b }
+    }
+  } by {
+    lane_and_along_fix_point(a, b, pull)
+  }
+}
+
+// A point that's in the same lane as an end of an edge is on the side that's nearer to it.
+proof fn beside_an_end(point: Point, edge: Edge, end: Point, pull: Point) {
+  spec width = lane(edge.to, pull) - lane(edge.from, pull)
+  spec ahead = along(end, pull) - along(point, pull)
+
+  require length_squared(pull) > 0, is_end(end, edge)
+
+  claim if lane(point, pull) == lane(end, pull) {
+    sign_of_product(side_of(point, edge), 1) == sign_of_product(width, ahead)
+  }
+
+  (run, across) =
+    (along(edge.to, pull) - along(edge.from, pull), lane(end, pull) - lane(point, pull))
+  prove side_of(point, edge) * length_squared(pull) + -width * ahead + run * across == 0 by {
+    cases end == edge.from
+  }
+
+  products_cancel(side_of(point, edge), length_squared(pull), -width, ahead, run, across)
+}
+
+// For two edges that don't cross, striking is just being behind.
+proof fn striking_is_being_behind(
+  face: Edge,
+  obstacle: Edge,
+  pull: Point,
+  way: Way,
+  is_forward: Bool,
+) {
+  spec target = obstacle.reversed()
+
+  require length_squared(pull) > 0,
+    is_tilted(way, pull, is_forward),
+    meet_only_at_ends(face, obstacle)
+  require leads(face, pull), leads(target, pull)
+  require lane(target.from, pull) < lane(face.to, pull),
+    lane(face.from, pull) < lane(target.to, pull)
+
+  claim strikes(face, obstacle, pull) == (face == target or is_behind(face, obstacle, way))
+
+  edges_stack(face, obstacle, way)
+  ends_are_on_line(face)
+  ends_are_on_line(target)
+  beside_an_end(face.from, target, target.from, pull)
+  beside_an_end(target.from, face, face.from, pull)
+  beside_an_end(face.to, target, target.to, pull)
+  beside_an_end(target.to, face, face.to, pull)
+  left_gap = if lane(target.from, pull) <= lane(face.from, pull) {
+    side_of(face.from, target)
+  } else {
+    -side_of(target.from, face)
+  }
+
+  right_gap = if lane(face.to, pull) <= lane(target.to, pull) {
+    side_of(face.to, target)
+  } else {
+    -side_of(target.to, face)
+  }
+
+  prove strikes(face, obstacle, pull)
+    == (left_gap > 0 or right_gap > 0 or (left_gap == 0 and right_gap == 0))
+  prove if face.from == target.from {
+    left_gap == 0
+  } else {
+    left_gap != 0 and (left_gap > 0) == is_behind(face, obstacle, way)
+  }
+
+  prove if face.to == target.to {
+    right_gap == 0
+  } else {
+    right_gap != 0 and (right_gap > 0) == is_behind(face, obstacle, way)
+  }
+}
+
+// The tilt is chosen so that an edge which glides counts as going rightward.
+spec fn runs_forward(edge: Edge, pull: Point) -> Bool {
+  along(edge.from, pull) < along(edge.to, pull)
+}
+
+// A lane of the tilted way, in which the survey saw `other` ahead of `edge`.
+spec fn lane_seen(other: Edge, edge: Edge, pull: Point, way: Way) -> Int {
+  if leads(edge, pull) {
+    steepness * max(lane(edge.from, pull), lane(other.to, pull)) + steepness / 2
+  } else if runs_forward(edge, pull) {
+    lane_of(edge.from, way)
+  } else {
+    lane_of(edge.to, way) - 1
+  }
+}
+
+// What the survey sees, in the terms that pocket.stet uses.
+spec fn is_sighting(other: Edge, edge: Edge, pull: Point, way: Way) -> Bool {
+  length_squared(pull) > 0
+    and is_tilted(way, pull, runs_forward(edge, pull))
+    and edge.from != edge.to
+    and are_apart(edge, other)
+    and not leads(edge.reversed(), pull)
+    and is_in_the_way(other, edge, pull)
+}
+
+proof fn sighting_is_a_pocket(other: Edge, edge: Edge, pull: Point, way: Way) {
+  spec at = lane_seen(other, edge, pull, way)
+
+  require is_sighting(other, edge, pull, way)
+
+  claim crossing(edge, at, way) == 1
+    and crossing(other, at, way) == -1
+    and is_behind(edge, other, way)
+
+  target = other.reversed()
+  if leads(edge, pull) {
+    striking_is_being_behind(edge, other, pull, way, runs_forward(edge, pull))
+    return
+  }
+
+  prove along(edge.to, pull) - along(edge.from, pull)
+    == pull.x * (edge.to.x - edge.from.x) + pull.y * (edge.to.y - edge.from.y)
+  prove has_width(edge, way)
+  end = if runs_forward(edge, pull) { edge.from } else { edge.to }
+  prove side_of(end, target) > 0
+  beside_an_end(end, target, target.from, pull)
+  beside_an_end(end, target, target.to, pull)
+  prove is_abreast(end, other, way)
+}
+
+proof fn face_in_pocket_strikes(face: Edge, other: Edge, edge: Edge, pull: Point, way: Way) {
+  spec at = lane_seen(other, edge, pull, way)
+
+  require is_sighting(other, edge, pull, way), lies_between(face.reversed(), edge, other, at, way)
+  require meet_only_at_ends(face.reversed(), edge),
+    meet_only_at_ends(face.reversed(), other),
+    face != edge
+
+  claim strikes(face, other, pull)
+
+  sighting_is_a_pocket(other, edge, pull, way)
+  reversing_keeps_clear(face.reversed(), other)
+  reversing_keeps_place(face, other, way)
+  if not leads(edge, pull) {
+    // The face isn't behind the gliding edge, so it reaches out over the wood beside it.
+    reversing_keeps_clear(face.reversed(), edge)
+    reversing_keeps_place(face, edge, way)
+    face_overhangs(face, edge, pull, way)
+  }
+
+  striking_is_being_behind(face, other, pull, way, runs_forward(edge, pull))
+}
+
+proof fn face_overhangs(face: Edge, edge: Edge, pull: Point, way: Way) {
+  spec own = lane(edge.from, pull)
+  spec at = if runs_forward(edge, pull) {
+    lane_of(edge.from, way)
+  } else {
+    lane_of(edge.to, way) - 1
+  }
+
+  require length_squared(pull) > 0, is_tilted(way, pull, runs_forward(edge, pull))
+  require lane(edge.to, pull) == own, crossing(edge, at, way) == 1, crossing(face, at, way) == 1
+  require meet_only_at_ends(face, edge), face != edge, not is_behind(face, edge, way)
+
+  claim if runs_forward(edge, pull) {
+    lane(face.from, pull) < own <= lane(face.to, pull)
+  } else {
+    lane(face.from, pull) <= own < lane(face.to, pull)
+  }
+
+  edges_stack(face, edge, way)
+  beside_an_end(face.from, edge, edge.from, pull)
+  beside_an_end(face.to, edge, edge.from, pull)
+  beside_an_end(edge.from, face, face.from, pull)
+  beside_an_end(edge.from, face, face.to, pull)
+  beside_an_end(edge.to, face, face.from, pull)
+  beside_an_end(edge.to, face, face.to, pull)
+}
+
+// Some face of the section strikes any edge that the survey sees ahead of its carved surface.
+proof fn sighting_is_a_hook(
+  first: Edge,
+  carved: [Edge],
+  last: Edge,
+  rest: [Edge],
+  rear: Int,
+  front: Int,
+  pull: Point,
+) {
+  require is_sawn(first, carved, last, rest),
+    0 <= rear < carved.size,
+    0 <= front < rest.size,
+    length_squared(pull) > 0
+  require not leads(carved[rear].reversed(), pull), is_in_the_way(rest[front], carved[rear], pull)
+  claim any side in [first.reversed()] + carved + [last] {
+    runs_into(side.reversed(), rest[front], pull)
+  }
+
+  (edge, other) = (carved[rear], rest[front])
+  way = tilted(pull, if runs_forward(edge, pull) { 1 } else { -1 })
+  at = lane_seen(other, edge, pull, way)
+  tilting_settles_ties(pull, runs_forward(edge, pull))
+  prove edge == (carved + rest)[rear] and other == (carved + rest)[carved.size + front]
+  prove is_sighting(other, edge, pull, way)
+  sighting_is_a_pocket(other, edge, pull, way)
+  pocket_has_a_face(first, carved, last, rest, rear, front, at, way)
+  prove every side in [first.reversed()] + carved + [last] {
+    if lies_between(side, edge, other, at, way)
+        and meet_only_at_ends(side, edge)
+        and meet_only_at_ends(side, other)
+        and side != edge.reversed() {
+      runs_into(side.reversed(), other, pull)
+    }
+  } by {
+    face_in_pocket_strikes(side.reversed(), other, edge, pull, way)
+  }
+}
+
+proof fn no_pull_stands_still(heading: Heading) {
+  claim length_squared(toward(heading)) > 0 by { cases heading }
+}
+
+// No carved face of a section that clears the cake leads, and neither of its seams hits the cake.
+proof fn faces_miss_cake(mold: Mold, place: Int, index: Int) {
+  require 0 <= place < mold.sections.size,
+    clears(mold, place, mold.cake.edges),
+    0 <= index < mold.cake.edges.size
+
+  spec (other, pull) = (mold.cake.edges[index], mold.pull(place))
+  claim not runs_into(seam(mold.cake, mold.sections[place]), other, pull)
+  claim not runs_into(seam(mold.cake, mold.clockwise_neighbor(place)).reversed(), other, pull)
+  claim every edge in mold.carved(place) {
+    not runs_into(mold.cake.edges[edge].reversed(), other, pull)
+  }
+
+  prove mold.faces(place) returns _
+  prove every face in mold.faces(place) { not runs_into(face.edge, other, pull) }
+}
+
+proof fn nothing_is_in_the_way(mold: Mold, place: Int, edge: Int, other: Int) {
+  require 0 <= place < mold.sections.size, clears(mold, place, mold.cake.edges)
+  require mold.carved(place).has(edge), 0 <= other < mold.cake.edges.size
+
+  spec (edges, pull) = (mold.cake.edges, mold.pull(place))
+  claim not leads(edges[edge].reversed(), pull)
+    and not is_in_the_way(edges[other], edges[edge], pull)
+
+  faces_miss_cake(mold, place, edge)
+  faces_miss_cake(mold, place, other)
+  prove not leads(edges[edge].reversed(), pull)
+  if not is_in_the_way(edges[other], edges[edge], pull) { return }
+  prove leads(edges[other].reversed(), pull)
+  prove not mold.carved(place).has(other)
+
+  (corner, span) = (mold.sections[place].corner, mold.span(place))
+  (first, last) =
+    (seam(mold.cake, mold.sections[place]), seam(mold.cake, mold.clockwise_neighbor(place)))
+  outline = starting_at(corner, mold.cake)
+  (rear, front) =
+    (steps_around(corner, edge, edges.size), steps_around(corner, other, edges.size) - span)
+  prove outline[..span][rear] == edges[edge] and outline[span..][front] == edges[other]
+  prove every steps, side in outline[..span] {
+    not runs_into(side.reversed(), edges[other], pull)
+  } by {
+    prove mold.carved(place).has(stepped(corner, steps, edges.size))
+  }
+
+  section_is_sawn(mold, place)
+  no_pull_stands_still(mold.sections[place].pull)
+  sighting_is_a_hook(first, outline[..span], last, outline[span..], rear, front, pull)
+}
