@@ -1,7 +1,17 @@
 // Why a section that clears the cake is pulled along a way out for each of its carved edges. The
 // survey looks ahead from those edges, but the rules look ahead from the section's leading faces,
 // so this finds the face that would hit whatever the survey saw.
-part of fewest
+part of ways_out
+
+import ../geometry { are_apart, is_end, meet_only_at_ends, steps_around }
+import ../mold { seam }
+import ../sweep { runs_into }
+import ./pocket { is_sawn, lies_between, pocket_has_a_face }
+import ./seams { section_is_sawn, starting_at, stepped }
+import ./stacking {
+  Way, crossing, edges_stack, ends_are_on_line, has_width, is_abreast, is_askew, is_behind, lane_of,
+  products_cancel, reversing_keeps_clear, reversing_keeps_place, side_of, sign_of_product,
+}
 
 spec fn along(point: Point, pull: Point) -> Int {
   opaque

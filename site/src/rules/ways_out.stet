@@ -1,0 +1,55 @@
+// The headings along which the wood against one edge of a cake would get clear of it.
+import ./cake { Cake }
+import ./compass { Heading, heading_count, toward }
+import ./geometry { Edge, Point }
+import ./mold { Mold }
+import ./opening { clears }
+import ./sweep { lane, leads, strikes }
+
+part proofs/ways_out
+
+pub spec fn is_way_out(heading: Heading, edge: Edge, cake: Cake) -> Bool {
+  opaque
+
+  not leads(edge.reversed(), toward(heading))
+    and every other in cake.edges { not is_in_the_way(other, edge, toward(heading)) }
+}
+
+// A section that clears the cake is pulled along a way out for each of its edges.
+pub proof fn clearing_takes_a_way_out(mold: Mold, place: Int, edge: Int) {
+  require 0 <= place < mold.sections.size,
+    clears(mold, place, mold.cake.edges),
+    mold.carved(place).has(edge)
+  claim is_way_out(mold.sections[place].pull, mold.cake.edges[edge], mold.cake)
+
+  nothing_is_in_the_way(mold, place, edge, edge)
+  prove every i, other in mold.cake.edges {
+    not is_in_the_way(other, mold.cake.edges[edge], mold.pull(place))
+  } by {
+    nothing_is_in_the_way(mold, place, edge, i)
+  }
+}
+
+pub fn ways_out_from(edge: Edge, cake: Cake) -> List<Heading> {
+  claim every heading: Heading { result.has(heading) == is_way_out(heading, edge, cake) }
+
+  List<Heading>.filled_by(heading_count, heading => heading).filter(heading => {
+    pull = toward(heading)
+    not leads(edge.reversed(), pull)
+      and not cake.edges.any(other => is_in_the_way(other, edge, pull))
+  })
+}
+
+// Whether the wood against one edge of the cake would be pulled into another.
+fn is_in_the_way(other: Edge, edge: Edge, pull: Point) -> Bool {
+  if leads(edge, pull) { return strikes(edge, other, pull) }
+
+  // The edge runs exactly along the pull, so its wood is in the lanes just to one side of it.
+  (target, own) = (other.reversed(), lane(edge.from, pull))
+  (left, right) = (lane(target.from, pull), lane(target.to, pull))
+  if pull.x * (edge.to.x - edge.from.x) + pull.y * (edge.to.y - edge.from.y) > 0 {
+    left < own <= right and target.side(edge.from) > 0
+  } else {
+    left <= own < right and target.side(edge.to) > 0
+  }
+}
