@@ -48,6 +48,9 @@ live survey = Survey(@recipe.cake)
 // No mold can free the cake with fewer sections than this. It's none if no mold can free it at all.
 pub live goal: Int? = @survey.fewest_sections()
 
+// What's proved about the goal only holds for molds of the cake that was surveyed.
+tested claim @mold.cake == @survey.cake
+
 task follow_address {
   restart on @asked_for
 

@@ -1,5 +1,6 @@
 // What the page says about an opening.
 import ./rules/damage { Opening, Pull }
+import ./rules/fewest { is_unbeatable }
 import ./rules/mold { Mold }
 import ./rules/opening { comes_out_whole }
 import ./words { Standing, section_name }
@@ -7,6 +8,17 @@ import ./words { Standing, section_name }
 pub data Verdict { is_whole: Bool, title: Text, detail: Text }
 
 pub fn judge(mold: Mold, opened: Opening, goal: Int?) -> Verdict {
+  claim result.is_whole == comes_out_whole(mold)
+
+  // A mold is only called perfect if it frees the cake, and no other does so with fewer sections.
+  claim if result.title == "Perfect!" and is_unbeatable(goal, mold.cake) {
+    result.is_whole and every other: Mold {
+      if other.cake == mold.cake and fewest.spares_cake(other) {
+        mold.sections.size <= other.sections.size
+      }
+    }
+  }
+
   if comes_out_whole(mold) { return praise(mold.sections.size, goal else 0) }
 
   mishaps = [tearing(mold, opened), jamming(mold, opened)].filter_map(sentence => sentence)

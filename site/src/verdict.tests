@@ -1,5 +1,5 @@
 import ./rules/damage
-import ./rules/shapes { boot, cup, grazing_mold, mold_of, square }
+import ./rules/shapes { boot, cup, grazing_mold, mold_of, random_aim, random_mold, square }
 
 fn verdict_on(mold: Mold) -> Text {
   said = judge(mold, damage.open(mold), none)
@@ -33,6 +33,24 @@ test "a section that passes where the cake was isn't named, and isn't called cle
 test "a tear that's too small to draw is still told as a tear" {
   expect verdict_on(grazing_mold()).starts_with("Torn! Maple tore off a crumb of the cake")
   expect standings(grazing_mold()) == [:released, :released, :released, :tore]
+}
+
+test "a cake is only hopeless if it's trapped, or needs more sections than there are woods" {
+  expect words.why_hopeless(12) is none
+  expect words.why_hopeless(13)
+    == "This cake needs 13 sections or more, and a mold can have only 12."
+  expect words.why_hopeless(none)
+    == "No mold can free this cake. Some of the wood has no straight way out."
+}
+
+test "a mold that fails is always given a reason" (seed: u32) {
+  mold = random_aim(random_mold(seed), seed)
+  opened = damage.open(mold)
+  said = judge(mold, opened, none)
+  if said.is_whole { return }
+  expect said.detail.contains("tore off") == (said.title == "Torn!")
+  expect said.detail.contains("ran into") == opened.pulls.any(pull => pull.jam is not none)
+  expect said.detail.contains("tore off") or said.detail.contains("ran into")
 }
 
 expect share(0.004) == "a crumb of" and share(0.006) == "1% of"

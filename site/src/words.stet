@@ -1,6 +1,7 @@
 // How the page puts things.
 import ./rules/compass { Heading, degrees_apart }
-import ./rules/mold { Mold, Wood }
+import ./rules/fewest { is_unbeatable, spares_cake }
+import ./rules/mold { Mold, Wood, has_no_more_sections_than_woods }
 import ./rules/opening { fan }
 
 pub fn wood_name(wood: Wood) -> Text { wood.name[..1].upper_ascii() + wood.name[1..] }
@@ -51,6 +52,13 @@ pub fn advice(mold: Mold) -> Text {
 
 // Why no mold can free a cake that needs at least this many sections, if that's so.
 pub fn why_hopeless(goal: Int?) -> Text? {
+  // A player is never told to give up on a cake that could be freed.
+  claim every mold: Mold {
+    if result is not none and is_unbeatable(goal, mold.cake) { not spares_cake(mold) }
+  } by {
+    has_no_more_sections_than_woods(mold)
+  }
+
   count = goal else return "No mold can free this cake. Some of the wood has no straight way out."
   if count <= Wood.all.size { return none }
   "This cake needs {count} sections or more, and a mold can have only {Wood.all.size}."

@@ -31,6 +31,13 @@ pub type Mold { pub readonly cake: Cake, pub readonly sections: List<Section> }
   claim are_distinct(@sections, @cake.edges.size)
   claim are_seams_clear(@cake, @sections)
 
+// No two sections share a wood.
+pub proof fn has_no_more_sections_than_woods(mold: Mold) {
+  claim 1 <= mold.sections.size <= Wood.all.size
+
+  pigeonhole_in_range(mold.sections, section => Int(section.wood), 0, Wood.all.size)
+}
+
 // This is the only way to make a mold, or to change one.
 pub fn Mold.of(cake: Cake, sections: [Section]) -> Mold? {
   claim (result is not none)

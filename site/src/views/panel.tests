@@ -61,3 +61,13 @@ test "starting over can be undone, but Undo doesn't reach back to another cake" 
   tab.click("Lotus")
   expect tab.is_disabled("Undo") and tab.is_disabled("Redo")
 }
+
+test "the goal follows the cake, from one to the next" {
+  tab = open_tab("/")
+  for (name, goal) in [
+    ("Autumn Crab", 7), ("Evening Star", 3), ("Lucky Fish", 5), ("Full Moon", 2),
+  ] {
+    tab.click(name)
+    expect tab.texts(css(".tally div")) == ["Sections 1", "Needs at least {goal}"]
+  }
+}
