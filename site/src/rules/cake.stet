@@ -1,6 +1,7 @@
 // A cake is an outline that fits in the block and never touches itself.
 import ./geometry {
-  Edge, Point, are_apart, edges_around, is_loop, never_touches_itself, next_around,
+  Edge, Fractions, Point, are_apart, finds_every_touch, is_common_point, edges_around, is_loop,
+  never_touches_itself, next_around,
 }
 
 part proofs/cake
@@ -20,6 +21,18 @@ pub type Cake { pub readonly edges: List<Edge> }
   claim is_loop(@edges)
   claim never_touches_itself(@edges)
   claim is_clockwise(@edges)
+
+pub proof fn only_neighbors_meet(cake: Cake, a: Int, b: Int, at: Fractions) {
+  spec count = cake.edges.size
+
+  require 0 <= a < count, 0 <= b < count, is_common_point(cake.edges[a], cake.edges[b], at)
+
+  claim a == b or next_around(a, count) == b or next_around(b, count) == a
+
+  finds_every_touch(cake.edges[a], cake.edges[b], at)
+  prove cake.edges[a].to == cake.corner(next_around(a, count))
+  prove cake.edges[b].to == cake.corner(next_around(b, count))
+}
 
 // The corner that's furthest from the middle can't be a dent, so an outline turns there the way
 // that it runs.

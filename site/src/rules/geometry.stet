@@ -1,6 +1,8 @@
 // Points and edges on the board. They're whole numbers, so every test here is exact. The origin is
 // the middle of the block, and y points down, as it does on the screen.
 
+part proofs/geometry
+
 pub const block_radius = 1000
 
 pub type Coordinate = Int where -block_radius <= it <= block_radius
@@ -30,6 +32,28 @@ pub fn Edge.has(self, point: Point) -> Bool {
 
 fn Edge.separates(self, other: Edge) -> Bool {
   @side(other.from).sign() * @side(other.to).sign() < 0
+}
+
+// A point of each of two edges, as fractions of their lengths over `parts`, which has no limit.
+pub spec data Fractions { parts: Int, on_first: Int, on_second: Int }
+
+pub spec fn is_common_point(first: Edge, second: Edge, at: Fractions) -> Bool {
+  opaque
+
+  at.parts > 0
+    and 0 <= at.on_first <= at.parts
+    and 0 <= at.on_second <= at.parts
+    and at.parts * first.from.x + at.on_first * (first.to.x - first.from.x)
+      == at.parts * second.from.x + at.on_second * (second.to.x - second.from.x)
+    and at.parts * first.from.y + at.on_first * (first.to.y - first.from.y)
+      == at.parts * second.from.y + at.on_second * (second.to.y - second.from.y)
+}
+
+// No touch is ever missed, however slight.
+pub proof fn finds_every_touch(first: Edge, second: Edge, at: Fractions) {
+  claim if is_common_point(first, second, at) { first.touches(second) }
+
+  if is_common_point(first, second, at) { common_point_touches(first, second, at) }
 }
 
 // Whether the two edges have any point in common, even if it's only an end.

@@ -3,7 +3,9 @@
 import json { Json }
 import ./cake { Cake }
 import ./compass { Heading, heading_count, toward }
-import ./geometry { Edge, Point, is_loop, next_around, steps_around }
+import ./geometry {
+  Edge, Fractions, Point, finds_every_touch, is_common_point, is_loop, next_around, steps_around,
+}
 
 // Each section is a different wood, which is how the page names it.
 pub type Wood =
@@ -36,6 +38,32 @@ pub proof fn has_no_more_sections_than_woods(mold: Mold) {
   claim 1 <= mold.sections.size <= Wood.all.size
 
   pigeonhole_in_range(mold.sections, section => Int(section.wood), 0, Wood.all.size)
+}
+
+pub proof fn seams_never_meet(mold: Mold, earlier: Int, later: Int, at: Fractions) {
+  require 0 <= earlier < later < mold.sections.size
+
+  spec (a, b) = (seam(mold.cake, mold.sections[earlier]), seam(mold.cake, mold.sections[later]))
+  claim not is_common_point(a, b, at)
+
+  prove mold.sections[..later][earlier] == mold.sections[earlier]
+  finds_every_touch(a, b, at)
+}
+
+// A seam has no point in common with any edge of the cake but the two at its corner.
+pub proof fn seams_miss_cake(mold: Mold, place: Int, edge: Int, at: Fractions) {
+  require 0 <= place < mold.sections.size, 0 <= edge < mold.cake.edges.size
+
+  spec (side, line) = (mold.cake.edges[edge], seam(mold.cake, mold.sections[place]))
+  claim if is_common_point(side, line, at) { line.from == side.from or line.from == side.to }
+
+  corner = mold.sections[place].corner
+  prove side.to == mold.cake.corner(next_around(edge, mold.cake.edges.size))
+  prove misses_cake(mold.cake, corner, line)
+  prove edge == corner
+    or next_around(edge, mold.cake.edges.size) == corner
+    or not side.touches(line)
+  finds_every_touch(side, line, at)
 }
 
 // This is the only way to make a mold, or to change one.
