@@ -39,6 +39,15 @@ test "the shelf keeps the best success, and no failure" {
   expect scores(tab) == ["Full Moon ★ 2 sections"]
 }
 
+test "a jam isn't a success, though it leaves the cake unharmed" {
+  tab = open_tab("/")
+  click_times(tab, "Split", 2)
+  click_times(tab, "Turn the arrow clockwise", 11)
+  open_and_watch(tab)
+  expect rows(tab)[0] == "1 Pear jammed"
+  expect scores(tab) == [] and not tab.is_visible("Next cake") and tab.count(css(".lantern")) == 0
+}
+
 test "two tabs that work on different cakes both keep their work" {
   (first, second) = (open_tab("/"), open_tab("/?cake=star"))
   first.click("Split")

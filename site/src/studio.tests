@@ -49,6 +49,16 @@ test "a cake that no mold could free has its trapped edges marked" {
   expect attribute(tab, ".faults", "d").starts_with("M100,-100 100,0M100,0 -100,0M")
 }
 
+test "the same edges are marked as trapped, whichever way round the cake was drawn" {
+  outline_drawn = each(spiral().corners(), spiral().corners().reversed())
+  expect review_of(outline_drawn).faults == spiral().edges[5..10]
+}
+
+test "the studio gives the same goal as the bench" {
+  crab = recipes.house_recipes[8].cake
+  expect review_of(crab.corners()).text == "Ready to bake. It will need at least 7 sections."
+}
+
 test "Undo and Escape act on the drawing, and the keys leave the mold alone" {
   tab = open_tab("/")
   tab.click("Split")

@@ -19,6 +19,15 @@ test "a tear and a jam are both told" {
   expect standings(mold) == [:released, :tore_and_jammed]
 }
 
+test "a jam names the section that's nearest, wherever that comes in the order" {
+  side = (1, 9, 18)
+  bottom = (2, 27, 36)
+  expect verdict_on(mold_of(square(), [(0, 68, 28), side, bottom]))
+    .starts_with("Jammed! Pear ran into Cherry,")
+  expect verdict_on(mold_of(square(), [(0, 68, 28), bottom, side]))
+    .starts_with("Jammed! Pear ran into Walnut,")
+}
+
 test "a tear by a sawn side explains why the fan didn't warn of it" {
   mold = mold_of(boot(), [(4, 18, 36), (0, 64, 0), (3, 2, 54)])
   expect verdict_on(mold).ends_with("A fan doesn't allow for a section's sawn sides.")

@@ -120,6 +120,12 @@ test "an opening ends where the model's does, against the same edge" (seed: u32)
       expect gaps[jam.against].any(
         touch => touch.obstacle == jam.obstacle and touch.gap.is_near(nearest, 0.00001)
       )
+
+      // If the section is leaning on a seam that it shares, that's the edge to show.
+      is_shared = gaps
+        .flat_map(found => found.map(touch => touch.obstacle.reversed()))
+        .any(edge => mold.outline(place).has(edge) and sweep.leads(edge, mold.pull(place)))
+      expect is_shared == mold.outline(place).has(jam.obstacle.reversed())
       break
     }
   }
@@ -181,5 +187,14 @@ test "the first tear begins when the section first touches the cake" (seed: u32)
     touches = model.touches(mold.outline(place), mold.cake.edges, mold.pull(place))
     expected = touches.map(touch => touch.gap).min() else panic("nothing was in the way")
     expect (pulls[place].tears.map(tear => tear.gap).min() else -1.0).is_near(expected, 0.00001)
+  }
+}
+
+test "a graze is blamed on the face that touches the cake first" (seed: u32) {
+  mold = random_aim(random_mold(seed), seed)
+  for place in 0..mold.sections.size {
+    touches = model.touches(mold.outline(place), mold.cake.edges, mold.pull(place))
+    expected = touches.map(touch => touch.gap).min() else continue
+    expect graze(mold, place, outcome(mold, place).hooks).gap.is_near(expected, 0.00001)
   }
 }

@@ -44,6 +44,16 @@ test "a plug that's pulled sideways takes the cup's arm, and stops at the wood b
   expect tab.count(css(".lantern")) == 0
 }
 
+test "a section is drawn with all its carved edges, and so is the shadow where it tore the cake" {
+  tab = open_with(mold_of(cup(), [(4, 0, 9), (1, 68, 18), (5, 18, 54)]))
+  plug = "-100,-300 -342,-940 -259,-966 -174,-985 -87,-996 0,-1000 100,-300 100,100 -100,100"
+  expect attribute(tab, ".timber[data-wood=cherry]", "points") == plug
+
+  open_and_watch(tab)
+  expect attribute(tab, ".shadow", "points") == plug
+  expect attribute(tab, ".sliding[data-wood=cherry] .number path", "transform") == "rotate(90)"
+}
+
 test "pastry stays put, and nothing is blamed, until the face arrives" {
   // The third section's sawn side is 200 from the boot's leg, and slides 1,120 in all.
   tab = open_with(mold_of(boot(), [(4, 18, 36), (0, 64, 0), (3, 2, 54)]))
