@@ -1,6 +1,6 @@
 // What the page says about an opening.
 import ./rules/damage { Opening, Pull }
-import ./rules/fewest { is_unbeatable }
+import ./rules/fewest { is_unbeatable, spares_cake }
 import ./rules/mold { Mold }
 import ./rules/opening { comes_out_whole }
 import ./words { Standing, section_name }
@@ -13,7 +13,7 @@ pub fn judge(mold: Mold, opened: Opening, goal: Int?) -> Verdict {
   // A mold is only called perfect if it frees the cake, and no other does so with fewer sections.
   claim if result.title == "Perfect!" and is_unbeatable(goal, mold.cake) {
     result.is_whole and every other: Mold {
-      if other.cake == mold.cake and fewest.spares_cake(other) {
+      if other.cake == mold.cake and spares_cake(other) {
         mold.sections.size <= other.sections.size
       }
     }

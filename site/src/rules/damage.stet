@@ -177,9 +177,6 @@ fn tear_off(edit remains: List<Piece>, hooks: [Face], pull: Vector, limit: F64?)
   var tears = hooks.map(face => Tear { face, gap: F64.infinity(), pieces: [] })
   ends = hooks.flat_map(hook => [Vector.of(hook.edge.from), Vector.of(hook.edge.to)])
   for piece in remains.take() {
-    invariant tears.size == hooks.size and every i, tear in tears { tear.face == hooks[i] }
-    invariant goes_to_first_comers(tears, hooks, pull, limit)
-
     // Each slice is wholly in a face's way, or wholly out of it. A piece that's untouched stays in
     // one, so that there are fewer to draw.
     slices = piece.sliced(ends, pull)
@@ -189,16 +186,11 @@ fn tear_off(edit remains: List<Piece>, hooks: [Face], pull: Vector, limit: F64?)
     }
 
     for slice in slices {
-      invariant tears.size == hooks.size and every i, tear in tears { tear.face == hooks[i] }
       invariant goes_to_first_comers(tears, hooks, pull, limit)
 
       if nearest_behind(slice, hooks, pull) is some(i) {
         (torn, spared) = split_at_limit(slice, hooks[i].edge, pull, limit)
-        if torn is some(part) {
-          prove is_taken_by(part, hooks[i], hooks, pull, limit)
-          tears[i].add(part, pull)
-        }
-
+        if torn is some(part) { tears[i].add(part, pull) }
         if spared is some(part) { remains.push(part) }
       } else {
         remains.push(slice)

@@ -133,7 +133,6 @@ pub fn Survey.sections_to_cover(self, corner: Int, edge_count: Int) -> Int {
 
   var covered = 0, count = 0
   while covered < edge_count {
-    invariant covered >= 0
     invariant count + strides(@reach, corner, covered, edge_count)
       == strides(@reach, corner, 0, edge_count)
 

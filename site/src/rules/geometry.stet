@@ -20,10 +20,6 @@ pub fn Edge.side(self, point: Point) -> Int {
   (@to.x - @from.x) * (point.y - @from.y) - (@to.y - @from.y) * (point.x - @from.x)
 }
 
-pub proof fn reversing_swaps_sides(edge: Edge, point: Point) {
-  claim edge.reversed().side(point) == -edge.side(point)
-}
-
 pub fn Edge.has(self, point: Point) -> Bool {
   @side(point) == 0
     and min(@from.x, @to.x) <= point.x <= max(@from.x, @to.x)

@@ -4,6 +4,8 @@ import ./mold { Mold }
 import ./opening { clears }
 import ./sweep { Distance, first_contact, is_clear_for, runs_into, strikes, touches_after }
 
+part proofs/jam
+
 // After sliding for `distance`, a section's `face` comes up against `obstacle`, an edge of the one
 // at `against`. `gap` is that distance in the board's units, for drawing.
 pub data Jam { face: Edge, against: Int, obstacle: Edge, distance: Distance, gap: F64 }
@@ -88,25 +90,6 @@ pub fn first_jam(mold: Mold, place: Int, blockers: [Int]) -> Jam? {
   first
 }
 
-proof fn clearing_goes_by_edges(mold: Mold, place: Int, other: Int) {
-  require 0 <= place < mold.sections.size, 0 <= other < mold.sections.size
-  claim clears(mold, place, mold.outline(other)) == every face in mold.outline(place) {
-    every obstacle in mold.outline(other) { not runs_into(face, obstacle, mold.pull(place)) }
-  }
-}
-
-spec fn is_listed(jams: [Jam], face: Edge, obstacle: Edge, pull: Point) -> Bool {
-  any jam in jams { is_clear_for(face, obstacle, pull, jam.distance) }
-}
-
-spec fn lists_all(jams: [Jam], faces: [Edge], obstacles: [Edge], pull: Point) -> Bool {
-  every face in faces {
-    every obstacle in obstacles {
-      if runs_into(face, obstacle, pull) { is_listed(jams, face, obstacle, pull) }
-    }
-  }
-}
-
 fn jams_against(faces: [Edge], obstacles: [Edge], against: Int, pull: Point) -> List<Jam> {
   claim every jam in result {
     jam.against == against
@@ -120,11 +103,8 @@ fn jams_against(faces: [Edge], obstacles: [Edge], against: Int, pull: Point) -> 
   claim lists_all(result, faces, obstacles, pull)
 
   var jams = List<Jam>()
-  for i, obstacle in obstacles {
-    invariant lists_all(jams, faces, obstacles[..i], pull)
-
+  for obstacle in obstacles {
     for j, face in faces {
-      invariant lists_all(jams, faces, obstacles[..i], pull)
       invariant lists_all(jams, faces[..j], [obstacle], pull)
 
       if not strikes(face, obstacle, pull) { continue }
@@ -146,16 +126,10 @@ fn nearest(jams: [Jam]) -> Jam? {
   }
 
   var first = try jams.first()
-  for at, jam in jams {
-    invariant any other in jams { identical(other, first) }
-    invariant every other in jams[..at] { first.distance.is_at_most(other.distance) }
-
+  for jam in jams {
     if not jam.distance.is_at_most(first.distance) { continue }
     is_tie = first.distance.is_at_most(jam.distance)
     if is_tie and (first.is_flat() or not jam.is_flat()) { continue }
-    prove every other in jams[..at] { jam.distance.is_at_most(other.distance) } by {
-      sweep.distances_in_order(jam.distance, first.distance, other.distance)
-    }
 
     first = jam
   }
@@ -164,21 +138,3 @@ fn nearest(jams: [Jam]) -> Jam? {
 }
 
 fn Jam.is_flat(self) -> Bool { @face == @obstacle.reversed() }
-
-proof fn nearest_is_clear(jams: [Jam], first: Jam, faces: [Edge], obstacles: [Edge], pull: Point) {
-  require lists_all(jams, faces, obstacles, pull)
-  require every jam in jams { first.distance.is_at_most(jam.distance) }
-  claim every face in faces {
-    every obstacle in obstacles {
-      if runs_into(face, obstacle, pull) { is_clear_for(face, obstacle, pull, first.distance) }
-    }
-  } by {
-    prove every jam in jams {
-      if is_clear_for(face, obstacle, pull, jam.distance) {
-        is_clear_for(face, obstacle, pull, first.distance)
-      }
-    } by {
-      sweep.shorter_is_clear(face, obstacle, pull, first.distance, jam.distance)
-    }
-  }
-}

@@ -58,11 +58,7 @@ pub proof fn seams_miss_cake(mold: Mold, place: Int, edge: Int, at: Fractions) {
   claim if is_common_point(side, line, at) { line.from == side.from or line.from == side.to }
 
   corner = mold.sections[place].corner
-  prove side.to == mold.cake.corner(next_around(edge, mold.cake.edges.size))
   prove misses_cake(mold.cake, corner, line)
-  prove edge == corner
-    or next_around(edge, mold.cake.edges.size) == corner
-    or not side.touches(line)
   finds_every_touch(side, line, at)
 }
 

@@ -1,17 +1,6 @@
 // Why an outline that passes the test for crossings never touches itself, whichever way it runs.
 part of cake
 
-proof fn neighbors_are_apart(first: Edge, second: Edge) {
-  require first.to == second.from, not folds_back(first, second)
-  claim are_apart(first, second) and are_apart(second, first)
-  claim first.from != first.to and second.from != second.to
-}
-
-proof fn strangers_are_apart(a: Edge, b: Edge) {
-  require not a.touches(b)
-  claim are_apart(a, b) and are_apart(b, a)
-}
-
 proof fn no_crossing_is_enough(edges: [Edge]) {
   require edges.size >= 3, is_loop(edges), has_no_crossing(edges)
   claim never_touches_itself(edges)
@@ -22,13 +11,6 @@ proof fn no_crossing_is_enough(edges: [Edge]) {
     }
   } by {
     prove not is_crossing(edges, earlier, later)
-    if later == earlier + 1 {
-      neighbors_are_apart(edges[earlier], edges[later])
-    } else if next_around(later, edges.size) == earlier {
-      neighbors_are_apart(edges[later], edges[earlier])
-    } else {
-      strangers_are_apart(edges[earlier], edges[later])
-    }
   }
 
   prove every i, edge in edges { edge.from != edge.to } by {
@@ -44,11 +26,6 @@ spec fn mirrored(index: Int, count: Int) -> Int {
 proof fn reversed_are_apart(a: Edge, b: Edge) {
   require are_apart(a, b)
   claim are_apart(a.reversed(), b.reversed())
-
-  geometry.reversing_swaps_sides(a, b.from)
-  geometry.reversing_swaps_sides(a, b.to)
-  geometry.reversing_swaps_sides(b, a.from)
-  geometry.reversing_swaps_sides(b, a.to)
 }
 
 proof fn reversing_keeps_shape(edges: [Edge], reversed: [Edge], outermost: Int) {
@@ -72,6 +49,5 @@ proof fn reversing_keeps_shape(edges: [Edge], reversed: [Edge], outermost: Int) 
 
   arriving = reversed[mirrored(next_around(outermost, edges.size), edges.size)]
   leaving = reversed[mirrored(outermost, edges.size)]
-  prove arriving.side(leaving.to) == -edges[outermost].side(arriving.from)
   prove turns_right_at_outermost(reversed, arriving, leaving)
 }

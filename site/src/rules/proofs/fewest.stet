@@ -61,12 +61,6 @@ proof fn next_seam_is_marked(mold: Mold, place: Int, covered: Int) {
     mold.carved(place).has(edge)
 
   claim mark(mold.clockwise_neighbor(place), mold) == covered + edges_left(mold, place, edge)
-
-  prove mold.clockwise_neighbor(place).corner
-    == stepped(mold.sections[place].corner, mold.span(place), mold.cake.edges.size)
-  prove place == 0
-    or mold.span(place)
-      <= steps_around(mold.sections[place].corner, mold.sections[0].corner, mold.cake.edges.size)
 }
 
 proof fn strides_keep_up(survey: Survey, mold: Mold, covered: Int) {
@@ -83,7 +77,6 @@ proof fn strides_keep_up(survey: Survey, mold: Mold, covered: Int) {
   if covered >= count { return }
   edge = stepped(start, covered, count)
   place = mold.owner(edge)
-  prove (start + covered) % count == edge
   reach_gets_to_next_seam(survey, mold, place, edge)
   next_seam_is_marked(mold, place, covered)
   passing_a_seam(

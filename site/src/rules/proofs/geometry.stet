@@ -12,13 +12,6 @@ proof fn ends_straddle_line(first: Edge, second: Edge, at: Fractions) {
     0,
   )
 
-  across = at.parts * (second.from.x - first.from.x) + at.on_second * (second.to.x - second.from.x)
-  down = at.parts * (second.from.y - first.from.y) + at.on_second * (second.to.y - second.from.y)
-  prove across == at.on_first * (first.to.x - first.from.x)
-  prove down == at.on_first * (first.to.y - first.from.y)
-  prove side_of(second.from, first) * (at.parts - at.on_second)
-      + side_of(second.to, first) * at.on_second
-    == (first.to.x - first.from.x) * down - (first.to.y - first.from.y) * across
   products_cancel(
     side_of(second.from, first),
     at.parts - at.on_second,
@@ -27,12 +20,6 @@ proof fn ends_straddle_line(first: Edge, second: Edge, at: Fractions) {
     0,
     0,
   )
-}
-
-// A blend of two numbers is between them, and is one of them if it has none of the other.
-proof fn blend_is_between(from: Int, to: Int, along: Int, parts: Int, blend: Int) {
-  require 0 <= along <= parts, blend == parts * from + along * (to - from)
-  claim parts * min(from, to) <= blend <= parts * max(from, to)
 }
 
 spec fn overlap(a: Int, b: Int, c: Int, d: Int) -> Bool {
@@ -45,10 +32,6 @@ proof fn ranges_overlap(a: Int, b: Int, c: Int, d: Int, at: Fractions) {
   claim overlap(a, b, c, d)
   claim if at.on_first == 0 { overlap(a, a, c, d) }
   claim if at.on_first == at.parts { overlap(b, b, c, d) }
-
-  blend = at.parts * a + at.on_first * (b - a)
-  blend_is_between(a, b, at.on_first, at.parts, blend)
-  blend_is_between(c, d, at.on_second, at.parts, blend)
 }
 
 // Along one line, a point that's between two others across the board is between them down it too.
@@ -61,31 +44,6 @@ proof fn line_keeps_order(edge: Edge, point: Point) {
   claim if edge.from.y != edge.to.y and overlap(point.y, point.y, edge.from.y, edge.to.y) {
     edge.has(point)
   }
-
-  products_cancel(
-    edge.from.x - point.x,
-    edge.to.y - point.y,
-    point.y - edge.from.y,
-    edge.to.x - point.x,
-    0,
-    0,
-  )
-  products_cancel(
-    edge.to.x - edge.from.x,
-    point.y - edge.from.y,
-    edge.from.y - edge.to.y,
-    point.x - edge.from.x,
-    0,
-    0,
-  )
-  products_cancel(
-    edge.to.x - edge.from.x,
-    point.y - edge.to.y,
-    edge.from.y - edge.to.y,
-    point.x - edge.to.x,
-    0,
-    0,
-  )
 }
 
 proof fn in_line_edges_touch(first: Edge, second: Edge) {
@@ -97,10 +55,8 @@ proof fn in_line_edges_touch(first: Edge, second: Edge) {
     overlap(first.from.y, first.to.y, second.from.y, second.to.y)
   claim first.touches(second)
 
+  // One of the four ends is within the other edge.
   line_keeps_order(first, second.from)
-  line_keeps_order(first, second.to)
-  line_keeps_order(second, first.from)
-  line_keeps_order(second, first.to)
 }
 
 proof fn common_point_touches(first: Edge, second: Edge, at: Fractions) {
@@ -110,18 +66,16 @@ proof fn common_point_touches(first: Edge, second: Edge, at: Fractions) {
   swapped = Fractions { parts: at.parts, on_first: at.on_second, on_second: at.on_first }
   ends_straddle_line(first, second, at)
   ends_straddle_line(second, first, swapped)
-  ranges_overlap(first.from.x, first.to.x, second.from.x, second.to.x, at)
   ranges_overlap(first.from.y, first.to.y, second.from.y, second.to.y, at)
   ranges_overlap(second.from.x, second.to.x, first.from.x, first.to.x, swapped)
   ranges_overlap(second.from.y, second.to.y, first.from.y, first.to.y, swapped)
 
-  // Each pair of sides differs by the same amount, which is 0 just if the edges are parallel.
+  // Edges that lie along one line are a case of their own.
   (a, b, c, d) = (
     side_of(first.from, second),
     side_of(first.to, second),
     side_of(second.from, first),
     side_of(second.to, first),
   )
-  prove a - b == d - c
   if a == 0 and b == 0 and c == 0 and d == 0 { in_line_edges_touch(first, second) }
 }

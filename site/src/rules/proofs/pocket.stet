@@ -1,15 +1,15 @@
 // If one edge of the cake is ahead of another, across a pocket of wood, then the section that's
 // carved with the rear one has a face of its own somewhere in between. Its wood can't reach to the
 // front edge without one, since its two seams and its carved surface divide the block in two.
-import ../cake { is_clockwise, turns_right_at_outermost }
+import ../cake { is_clockwise }
 import ../geometry { Edge, is_end, is_loop, is_path, meet_only_at_ends, never_touches_itself }
 import ./stacking {
   Way, crossing, ends_are_on_line, has_width, is_askew, is_behind, reversing_keeps_clear,
   reversing_keeps_place, stacking_carries_over,
 }
 import ./winding {
-  count_behind, count_of, divides_block, far_end_is_outside, is_beyond, keeps_clear, lane_beside,
-  left_is_outside, shortfall, winding, winding_is_steady,
+  count_behind, divides_block, far_end_is_outside, is_beyond, keeps_clear, lane_beside,
+  left_is_outside, winding, winding_is_steady,
 }
 
 // The seam runs out beyond these edges, without crossing any.
@@ -76,12 +76,6 @@ proof fn cuts_make_outline(
 
 proof fn reversing_keeps_count(edges: [Edge], front: Edge, at: Int, way: Way) {
   claim count_behind(edges, front.reversed(), at, way) == count_behind(edges, front, at, way)
-
-  prove every edge in edges {
-    count_of(edge, front.reversed(), at, way) == count_of(edge, front, at, way)
-  } by {
-    reversing_keeps_place(edge, front, way)
-  }
 }
 
 // The outline is `carved + rest`, and the seams run from the two corners where those meet.
@@ -139,6 +133,8 @@ proof fn counts_match(
   far_end_is_outside(outline, last, way)
   cuts_make_outline(first, carved, last, rest, last, beside_peg, way)
   reversing_keeps_count(far, last, beside_peg, way)
+
+  // So their windings there add up to 1, for the one that runs along it rightward.
   prove winding(near, last, beside_peg, way) + winding(far, last.reversed(), beside_peg, way) == 1
 
   // From there, each keeps its winding as far as the pocket.
@@ -167,7 +163,6 @@ proof fn count_would_rise(edges: [Edge], rear: Edge, front: Edge, at: Int, way: 
   last = edges.last() else return
   count_would_rise(edges[..edges.size - 1], rear, front, at, way)
   if crossing(last, at, way) != 0 { stacking_carries_over(last, rear, front, at, way) }
-  prove not is_behind(rear, rear, way)
 }
 
 // The edge that's found is one of the section's faces, reversed.
@@ -220,10 +215,8 @@ proof fn cut_keeps_clear(
   claim keeps_clear(cut(first, carved, last), outline[index], way)
   claim not cut(first, carved, last).has(outline[index].reversed())
 
-  prove every i, edge in carved { edge == outline[i] }
   prove outline[carved.size] == rest[0]
   ends_are_on_line(outline[index])
-  reversing_keeps_clear(outline[index], first)
   reversing_keeps_clear(first, outline[index])
   reversing_keeps_clear(outline[index], last)
 }

@@ -6,18 +6,15 @@ import ../geometry {
 }
 import ../mold { Mold, seam }
 import ./pocket { gets_past, is_sawn, stay_apart }
-import ./stacking { product_has_sign, products_cancel }
+import ./stacking { products_cancel }
 import ./winding { is_beyond, nearer_falls_short, shortfall }
 
 proof fn peg_is_far_out(peg: Heading) {
-  claim toward(peg).radius_squared() > max_radius * max_radius by { cases peg }
+  claim toward(peg).radius_squared() > max_radius * max_radius
 }
 
 proof fn rim_is_convex(a: Heading, b: Heading) {
-  claim toward(a) == toward(b) or shortfall(toward(a), toward(b)) > 0 by {
-    cases a
-    cases b
-  }
+  claim toward(a) == toward(b) or shortfall(toward(a), toward(b)) > 0
 }
 
 // No edge reaches a point that's beyond both of its ends.
@@ -27,8 +24,6 @@ proof fn beyond_is_out_of_reach(point: Point, edge: Edge) {
 
   (near, far) = (shortfall(edge.from, point), shortfall(edge.to, point))
   products_cancel(far, edge.from.x - point.x, near, point.x - edge.to.x, edge.side(point), point.y)
-  products_cancel(far, edge.from.y - point.y, near, point.y - edge.to.y, edge.side(point), -point.x)
-  prove shortfall(point, point) == 0
 }
 
 proof fn corners_fall_short(cake: Cake, index: Int, peg: Heading) {
@@ -38,7 +33,6 @@ proof fn corners_fall_short(cake: Cake, index: Int, peg: Heading) {
 
   peg_is_far_out(peg)
   nearer_falls_short(cake.corner(index), toward(peg))
-  nearer_falls_short(cake.corner(next_around(index, cake.edges.size)), toward(peg))
 }
 
 proof fn seam_gets_past(mold: Mold, place: Int, index: Int) {

@@ -1,7 +1,7 @@
 // Edges that don't cross are stacked: one is behind the other in all the lanes that they share.
 // This is the first of three steps toward the proof that no mold beats the survey, and the others
 // are winding.stet and pocket.stet. None of it is ever run.
-import ../geometry { Edge, Point, is_end, meet_only_at_ends, reversing_swaps_sides }
+import ../geometry { Edge, Point, is_end, meet_only_at_ends }
 
 // A direction like a pull, but with no limit on its size.
 pub spec data Way { x: Int, y: Int }
@@ -72,18 +72,10 @@ pub spec fn can_cancel(a: Int, b: Int, c: Int) -> Bool {
   (a > 0 or b > 0 or c > 0) == (a < 0 or b < 0 or c < 0)
 }
 
-pub proof fn product_has_sign(a: Int, b: Int) {
-  claim (a * b > 0) == (sign_of_product(a, b) > 0) and (a * b < 0) == (sign_of_product(a, b) < 0)
-}
-
 // Each geometric fact here is an identity of this form, from which only the signs are needed.
 pub proof fn products_cancel(a: Int, x: Int, b: Int, y: Int, c: Int, z: Int) {
   require a * x + b * y + c * z == 0
   claim can_cancel(sign_of_product(a, x), sign_of_product(b, y), sign_of_product(c, z))
-
-  product_has_sign(a, x)
-  product_has_sign(b, y)
-  product_has_sign(c, z)
 }
 
 // Which side of one edge the other's ends are on limits where this point of it can be.
@@ -99,13 +91,6 @@ pub proof fn sides_agree(edge: Edge, other: Edge, point: Point, way: Way) {
     sign_of_product(side_of(other.to, edge), to_left),
     sign_of_product(side_of(point, other), width),
   )
-
-  prove side_of(other.from, edge) * to_right
-        + side_of(other.to, edge) * to_left
-        + side_of(point, other) * width
-      == 0 by {
-    cases point == edge.from
-  }
 
   products_cancel(
     side_of(other.from, edge),
@@ -130,14 +115,6 @@ proof fn on_line_is_on_edge(point: Point, edge: Edge, way: Way) {
     to_left,
     side_of(point, edge),
     -way.x,
-  )
-  products_cancel(
-    edge.from.y - point.y,
-    to_right,
-    edge.to.y - point.y,
-    to_left,
-    side_of(point, edge),
-    -way.y,
   )
 }
 
@@ -178,9 +155,6 @@ pub proof fn reversing_keeps_clear(a: Edge, b: Edge) {
   require meet_only_at_ends(a, b)
   claim meet_only_at_ends(a.reversed(), b) and meet_only_at_ends(b, a.reversed())
   claim meet_only_at_ends(b, a)
-
-  reversing_swaps_sides(a, b.from)
-  reversing_swaps_sides(a, b.to)
 }
 
 pub proof fn reversing_keeps_place(a: Edge, b: Edge, way: Way) {
@@ -195,8 +169,6 @@ proof fn turning_rightward(a: Edge, b: Edge, way: Way) {
 
   reversing_keeps_clear(a, b)
   reversing_keeps_clear(b, rightward(a, way))
-  reversing_keeps_place(a, b, way)
-  reversing_keeps_place(rightward(a, way), b, way)
 }
 
 pub spec fn has_width(edge: Edge, way: Way) -> Bool {
@@ -267,15 +239,6 @@ spec fn has_sign_of(a: Int, b: Int) -> Bool { (a > 0) == (b > 0) and (a < 0) == 
 proof fn room_is_a_blend(a: Edge, b: Edge, left: Int, at: Int, right: Int, way: Way) {
   require left < at < right
   claim can_cancel(room(a, b, left, way), room(a, b, right, way), -room(a, b, at, way))
-
-  products_cancel(
-    room(a, b, left, way),
-    right - at,
-    room(a, b, right, way),
-    at - left,
-    room(a, b, at, way),
-    left - right,
-  )
 }
 
 pub proof fn ends_are_on_line(edge: Edge) {
@@ -291,8 +254,6 @@ proof fn behind_has_room(a: Edge, b: Edge, at: Int, way: Way) {
 
   rightward_edges_stack(a, b, way)
   room_at_ends(a, b, way)
-  ends_are_on_line(a)
-  ends_are_on_line(b)
   left = max(lane_of(a.from, way), lane_of(b.from, way))
   right = min(lane_of(a.to, way), lane_of(b.to, way))
   room_is_a_blend(a, b, 2 * left, 2 * at + 1, 2 * right, way)

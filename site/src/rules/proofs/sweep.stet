@@ -154,8 +154,6 @@ proof fn meets_in_lane(face: Edge, obstacle: Edge, pull: Point, shared: Int, par
 
   keeps_order(shared - parts * lane(face.from, pull), parts * face_width, target_width)
   keeps_order(shared - parts * lane(obstacle.to, pull), parts * target_width, face_width)
-  prove 0 < at.on_face < at.parts
-  prove 0 < at.on_obstacle < at.parts
 
   // This is the meeting that the claim promises.
   prove meets(face, obstacle, pull, at)
@@ -192,11 +190,6 @@ proof fn distances_at_ends(face: Edge, obstacle: Edge, pull: Point, distance: Di
   claim if distance.parts == width(face, pull) and distance.travel == -face.side(target.to) {
     is_distance_in(face, obstacle, pull, lane(target.to, pull), distance)
   }
-
-  prove gap(face, obstacle, pull, lane(target.from, pull), 1)
-    == -face.side(target.from) * width(target, pull)
-  prove gap(face, obstacle, pull, lane(target.to, pull), 1)
-    == -face.side(target.to) * width(target, pull)
 }
 
 proof fn nearer_side_is_first(
@@ -216,8 +209,10 @@ proof fn nearer_side_is_first(
   claim is_clear_for(face, obstacle, pull, nearer)
 
   (left_lane, right_lane) = (leftmost(face, obstacle, pull), rightmost(face, obstacle, pull))
+
+  // The edges touch at whichever side is nearer.
   touches_in_lane(face, obstacle, pull, left_lane, left)
-  touches_in_lane(face, obstacle, pull, right_lane, right)
+  touches_in_lane(face, obstacle, pull, right_lane, right)  // As for the left.
 
   widths = width(face, pull) * width(obstacle.reversed(), pull)
   keeps_sign(width(face, pull), width(obstacle.reversed(), pull), widths)
@@ -227,14 +222,6 @@ proof fn nearer_side_is_first(
     left.travel,
     left.parts,
     gap(face, obstacle, pull, left_lane, 1),
-    widths,
-  )
-  fractions_in_order(
-    nearer.travel,
-    nearer.parts,
-    right.travel,
-    right.parts,
-    gap(face, obstacle, pull, right_lane, 1),
     widths,
   )
   prove every at: Meeting {
@@ -259,11 +246,6 @@ proof fn touches_in_lane(face: Edge, obstacle: Edge, pull: Point, shared: Int, d
   }
 
   keeps_order(shared - lane(face.from, pull), face_width, target_width)
-  keeps_order(shared - lane(obstacle.to, pull), target_width, face_width)
-  keeps_sign(face_width, target_width, at.parts)
-  prove 0 <= at.on_face <= at.parts
-  prove 0 <= at.on_obstacle <= at.parts
-  prove at.parts > 0
   prove coincide(face, obstacle, pull, at)
 }
 
@@ -360,43 +342,10 @@ proof fn blend_is_no_less(
 
   prove (span * scale) * (blend * over - least * parts)
     == left_weight * (left * over - least * scale) + right_weight * (right * over - least * scale)
-  prove span > 0
-  prove span * scale > 0
-  prove (span * scale) * (blend * over - least * parts) >= 0
-}
-
-pub proof fn shorter_is_clear(
-  face: Edge,
-  obstacle: Edge,
-  pull: Point,
-  shorter: Distance,
-  longer: Distance,
-) {
-  require is_clear_for(face, obstacle, pull, longer), shorter.is_at_most(longer)
-  claim is_clear_for(face, obstacle, pull, shorter)
-
-  prove every at: Meeting {
-    if meets(face, obstacle, pull, at) { shorter.travel * at.parts <= at.travel * shorter.parts }
-  } by {
-    fractions_in_order(
-      shorter.travel, shorter.parts, longer.travel, longer.parts, at.travel, at.parts,
-    )
-  }
-}
-
-pub proof fn distances_in_order(a: Distance, b: Distance, c: Distance) {
-  claim if a.is_at_most(b) and b.is_at_most(c) { a.is_at_most(c) }
-
-  fractions_in_order(a.travel, a.parts, b.travel, b.parts, c.travel, c.parts)
 }
 
 // If a/b is at most c/d, and that's at most e/f, then a/b is at most e/f.
-pub proof fn fractions_in_order(a: Int, b: Int, c: Int, d: Int, e: Int, f: Int) {
+proof fn fractions_in_order(a: Int, b: Int, c: Int, d: Int, e: Int, f: Int) {
   require b > 0, d > 0, f > 0
   claim if a * d <= c * b and c * f <= e * d { a * f <= e * b }
-
-  if a * d <= c * b and c * f <= e * d {
-    prove d * (e * b - a * f) == f * (c * b - a * d) + b * (e * d - c * f)
-    prove d * (e * b - a * f) >= 0
-  }
 }

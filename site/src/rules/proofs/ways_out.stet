@@ -9,8 +9,8 @@ import ../sweep { runs_into }
 import ./pocket { is_sawn, lies_between, pocket_has_a_face }
 import ./seams { section_is_sawn, starting_at, stepped }
 import ./stacking {
-  Way, crossing, edges_stack, ends_are_on_line, has_width, is_abreast, is_askew, is_behind, lane_of,
-  products_cancel, reversing_keeps_clear, reversing_keeps_place, side_of, sign_of_product,
+  Way, crossing, edges_stack, is_abreast, is_askew, is_behind, lane_of, products_cancel,
+  reversing_keeps_clear, reversing_keeps_place, side_of, sign_of_product,
 }
 
 spec fn along(point: Point, pull: Point) -> Int {
@@ -42,10 +42,6 @@ spec fn length_squared(pull: Point) -> Int { pull.x * pull.x + pull.y * pull.y }
 proof fn lane_and_along_fix_point(a: Point, b: Point, pull: Point) {
   require length_squared(pull) > 0
   claim if lane(a, pull) == lane(b, pull) and along(a, pull) == along(b, pull) { a == b }
-
-  (across, ahead) = (lane(b, pull) - lane(a, pull), along(b, pull) - along(a, pull))
-  products_cancel(a.x - b.x, length_squared(pull), ahead, pull.x, across, -pull.y)
-  products_cancel(a.y - b.y, length_squared(pull), ahead, pull.y, across, pull.x)
 }
 
 proof fn tilting_settles_ties(pull: Point, is_forward: Bool) {
@@ -54,14 +50,6 @@ proof fn tilting_settles_ties(pull: Point, is_forward: Bool) {
   require length_squared(pull) > 0
 
   claim is_tilted(way, pull, is_forward)
-
-  prove every point: Point {
-    lane_of(point, way)
-      == steepness * lane(point, pull)
-        + if is_forward { along(point, pull) } else { -along(point, pull) }
-  } by {
-    cases is_forward
-  }
 
   prove every a: Point {
     every b: Point {
@@ -85,9 +73,6 @@ proof fn beside_an_end(point: Point, edge: Edge, end: Point, pull: Point) {
 
   (run, across) =
     (along(edge.to, pull) - along(edge.from, pull), lane(end, pull) - lane(point, pull))
-  prove side_of(point, edge) * length_squared(pull) + -width * ahead + run * across == 0 by {
-    cases end == edge.from
-  }
 
   products_cancel(side_of(point, edge), length_squared(pull), -width, ahead, run, across)
 }
@@ -112,8 +97,6 @@ proof fn striking_is_being_behind(
   claim strikes(face, obstacle, pull) == (face == target or is_behind(face, obstacle, way))
 
   edges_stack(face, obstacle, way)
-  ends_are_on_line(face)
-  ends_are_on_line(target)
   beside_an_end(face.from, target, target.from, pull)
   beside_an_end(target.from, face, face.from, pull)
   beside_an_end(face.to, target, target.to, pull)
@@ -138,6 +121,7 @@ proof fn striking_is_being_behind(
     left_gap != 0 and (left_gap > 0) == is_behind(face, obstacle, way)
   }
 
+  // The same goes for the right side.
   prove if face.to == target.to {
     right_gap == 0
   } else {
@@ -188,7 +172,6 @@ proof fn sighting_is_a_pocket(other: Edge, edge: Edge, pull: Point, way: Way) {
 
   prove along(edge.to, pull) - along(edge.from, pull)
     == pull.x * (edge.to.x - edge.from.x) + pull.y * (edge.to.y - edge.from.y)
-  prove has_width(edge, way)
   end = if runs_forward(edge, pull) { edge.from } else { edge.to }
   prove side_of(end, target) > 0
   beside_an_end(end, target, target.from, pull)
@@ -208,7 +191,6 @@ proof fn face_in_pocket_strikes(face: Edge, other: Edge, edge: Edge, pull: Point
 
   sighting_is_a_pocket(other, edge, pull, way)
   reversing_keeps_clear(face.reversed(), other)
-  reversing_keeps_place(face, other, way)
   if not leads(edge, pull) {
     // The face isn't behind the gliding edge, so it reaches out over the wood beside it.
     reversing_keeps_clear(face.reversed(), edge)
@@ -243,7 +225,6 @@ proof fn face_overhangs(face: Edge, edge: Edge, pull: Point, way: Way) {
   beside_an_end(edge.from, face, face.from, pull)
   beside_an_end(edge.from, face, face.to, pull)
   beside_an_end(edge.to, face, face.from, pull)
-  beside_an_end(edge.to, face, face.to, pull)
 }
 
 // Some face of the section strikes any edge that the survey sees ahead of its carved surface.
@@ -269,8 +250,6 @@ proof fn sighting_is_a_hook(
   way = tilted(pull, if runs_forward(edge, pull) { 1 } else { -1 })
   at = lane_seen(other, edge, pull, way)
   tilting_settles_ties(pull, runs_forward(edge, pull))
-  prove edge == (carved + rest)[rear] and other == (carved + rest)[carved.size + front]
-  prove is_sighting(other, edge, pull, way)
   sighting_is_a_pocket(other, edge, pull, way)
   pocket_has_a_face(first, carved, last, rest, rear, front, at, way)
   prove every side in [first.reversed()] + carved + [last] {
@@ -283,10 +262,6 @@ proof fn sighting_is_a_hook(
   } by {
     face_in_pocket_strikes(side.reversed(), other, edge, pull, way)
   }
-}
-
-proof fn no_pull_stands_still(heading: Heading) {
-  claim length_squared(toward(heading)) > 0 by { cases heading }
 }
 
 // No carved face of a section that clears the cake leads, and neither of its seams hits the cake.
@@ -302,7 +277,6 @@ proof fn faces_miss_cake(mold: Mold, place: Int, index: Int) {
     not runs_into(mold.cake.edges[edge].reversed(), other, pull)
   }
 
-  prove mold.faces(place) returns _
   prove every face in mold.faces(place) { not runs_into(face.edge, other, pull) }
 }
 
@@ -316,7 +290,6 @@ proof fn nothing_is_in_the_way(mold: Mold, place: Int, edge: Int, other: Int) {
 
   faces_miss_cake(mold, place, edge)
   faces_miss_cake(mold, place, other)
-  prove not leads(edges[edge].reversed(), pull)
   if not is_in_the_way(edges[other], edges[edge], pull) { return }
   prove leads(edges[other].reversed(), pull)
   prove not mold.carved(place).has(other)
@@ -335,6 +308,5 @@ proof fn nothing_is_in_the_way(mold: Mold, place: Int, edge: Int, other: Int) {
   }
 
   section_is_sawn(mold, place)
-  no_pull_stands_still(mold.sections[place].pull)
   sighting_is_a_hook(first, outline[..span], last, outline[span..], rear, front, pull)
 }

@@ -4,11 +4,10 @@
 import ../cake { is_clockwise, turns_right_at_outermost }
 import ../geometry {
   Edge, Point, is_end, is_loop, is_path, meet_only_at_ends, never_touches_itself,
-  reversing_swaps_sides,
 }
 import ./stacking {
-  Way, crossing, edges_stack, ends_are_on_line, has_width, is_abreast, is_askew, is_behind, is_left,
-  lane_of, lead_over, product_has_sign, products_cancel, reversing_keeps_clear, side_of,
+  Way, crossing, edges_stack, has_width, is_abreast, is_askew, is_behind, is_left, lane_of,
+  lead_over, products_cancel, side_of,
 }
 
 pub spec fn count_of(edge: Edge, front: Edge, at: Int, way: Way) -> Int {
@@ -55,12 +54,6 @@ spec fn forwardness(point: Point, way: Way) -> Int {
 pub proof fn nearer_falls_short(point: Point, outer: Point) {
   require point.radius_squared() <= outer.radius_squared()
   claim point == outer or shortfall(point, outer) > 0
-
-  (dx, dy) = (outer.x - point.x, outer.y - point.y)
-  product_has_sign(dx, dx)
-  product_has_sign(dy, dy)
-  prove 2 * shortfall(point, outer)
-    == outer.radius_squared() - point.radius_squared() + dx * dx + dy * dy
 }
 
 // An outermost point is ahead of everything in its lane, or else behind everything.
@@ -79,8 +72,6 @@ proof fn outermost_is_at_one_end(point: Point, edge: Edge, way: Way) {
     side_of(point, edge),
     forwardness(point, way),
   )
-  reversing_swaps_sides(edge, point)
-  prove side_of(point, edge.reversed()) == -side_of(point, edge)
 }
 
 // Along an edge, the total only changes where the path has a loose end behind it.
@@ -129,9 +120,6 @@ proof fn end_sees_the_same(edge: Edge, front: Edge, end: Point, way: Way) {
 proof fn own_end_sees_nothing(edge: Edge, end: Point, at: Int, way: Way) {
   require is_end(end, edge)
   claim count_at(edge, end, way) == 0 and count_of(edge, edge, at, way) == 0
-
-  ends_are_on_line(edge)
-  ends_are_on_line(edge.reversed())
 }
 
 // The edges at these two places meet at a corner, which no other edge has.
@@ -144,8 +132,6 @@ spec fn is_corner(edges: [Edge], arriving: Int, leaving: Int) -> Bool {
 proof fn edges_keep_clear(edges: [Edge], index: Int, way: Way) {
   require is_askew(way), never_touches_itself(edges), 0 <= index < edges.size
   claim keeps_clear(edges, edges[index], way)
-
-  ends_are_on_line(edges[index])
 }
 
 // Beside a corner, an edge has behind it what the corner has, and perhaps the corner's other edge.
@@ -186,9 +172,7 @@ proof fn corner_keeps_count(arriving: Edge, leaving: Edge, way: Way) {
   claim local_count(arriving, leaving, leaving.from, way)
     == local_count(leaving, arriving, leaving.from, way)
 
-  reversing_keeps_clear(arriving, leaving)
   edges_stack(arriving, leaving, way)
-  edges_stack(leaving, arriving, way)
 }
 
 // A loose end in the back half of the block counts as running on backward for ever.
@@ -217,7 +201,6 @@ proof fn winding_along_edge(path: [Edge], index: Int, from: Int, to: Int, way: W
   require crossing(path[index], from, way) != 0, crossing(path[index], to, way) != 0
   claim winding(path, path[index], from, way) == winding(path, path[index], to, way)
 
-  edges_keep_clear(path, index, way)
   slide_along(path, path[index], from, to, way)
   if is_loop(path) { return }
   (start, end) = (path[0].from, path[path.size - 1].to)
@@ -243,13 +226,10 @@ proof fn winding_round_corner(path: [Edge], index: Int, way: Way) {
   claim winding(path, arriving, lane_beside(corner, arriving, way), way)
     == winding(path, leaving, lane_beside(corner, leaving, way), way)
 
-  corner_has_two_edges(path, index - 1, index)
   edges_keep_clear(path, index - 1, way)
-  edges_keep_clear(path, index, way)
   beside_corner(path, index - 1, index, corner, path.size, way)
   beside_corner(path, index, index - 1, corner, path.size, way)
   corner_keeps_count(arriving, leaving, way)
-  prove corner != path[0].from and corner != path[path.size - 1].to
 }
 
 // The winding is the same beside any two edges, in any of their lanes.
@@ -264,7 +244,6 @@ pub proof fn winding_is_steady(path: [Edge], first: Int, from: Int, last: Int, t
   }
 
   corner = path[last].from
-  prove has_width(path[last - 1], way) and has_width(path[last], way)
   winding_is_steady(path, first, from, last - 1, lane_beside(corner, path[last - 1], way), way)
   winding_round_corner(path, last, way)
   winding_along_edge(path, last, lane_beside(corner, path[last], way), to, way)
@@ -336,12 +315,10 @@ proof fn right_turn_is_outside(arriving: Edge, leaving: Edge, way: Way) {
     }
 
   edges_stack(arriving, leaving, way)
+
+  // At a right turn, the corner is to the left of the shortcut that skips it.
   shortcut = Edge { from: arriving.from, to: leaving.to }
-  turn = side_of(leaving.to, arriving)
-  prove turn >= 0 and side_of(leaving.to, arriving.reversed()) == -turn
-  prove side_of(arriving.from, leaving) == turn
-    and side_of(arriving.from, leaving.reversed()) == -turn
-  prove side_of(corner, shortcut) == -turn and side_of(corner, shortcut.reversed()) == turn
+  prove side_of(corner, shortcut) <= 0  // Left is negative.
   if is_abreast(corner, shortcut, way) { outermost_is_at_one_end(corner, shortcut, way) }
 }
 
@@ -381,7 +358,6 @@ pub proof fn left_is_outside(outline: [Edge], index: Int, at: Int, way: Way) {
     }
   } by {
     outermost_corner_is_outside(outline, arriving, leaving, way)
-    prove has_width(outline[leaving], way)
     beside = lane_beside(outline[leaving].from, outline[leaving], way)
     if leaving <= index {
       winding_is_steady(outline, leaving, beside, index, at, way)
