@@ -29,31 +29,60 @@ The brief left these open:
 - A fan is only about the carved surface. A section that's aimed within it can still jam, or hit the cake with a sawn side.
 - Pastry gives way and wood doesn't, so the opening goes on after a tear, and ends at a jam. A jammed section tears whatever it reaches before it stops.
 - If two faces have the same pastry in their path, the one that gets there first is blamed. Nothing is blamed for pastry that has already gone.
+- A tear that's too small to draw still counts. If nothing has gone wrong before it and the section doesn't jam, the first face to touch the cake is blamed for "a crumb".
+- A jam is blamed on the nearest wood in the way. In a tie, a seam that the section is leaning on comes before a corner.
 - "Needs at least" counts only what the cake's shape demands. All nine cakes can be done in that many. A drawn cake with a deep pocket may need more, or be impossible, and then there's no hint.
 - Hints are free, and a mold that they lead to counts like any other.
 
 ## What's proved
 
-The proofs are about site/src/rules, where every verdict is worked out in whole numbers.
+The files named here are in site/src/rules, where every verdict is worked out in whole numbers. The proofs are about calls that return, so they don't rule out a panic. None of them says what a view draws.
+
+**Cakes and molds**
+
+- A cake is a closed loop, in which only neighboring edges have a point in common (cake.stet). It turns right or goes straight on at its outermost corner, which puts the wood to the left of every edge.
+- A mold has 1 to 12 sections. No seam meets another, or any edge of the cake but the two at its corner (mold.stet). This holds because `Mold.of` checks every mold that's made, and that check is proved to miss no touch. That it doesn't refuse a sound mold, or `Cake.new` a sound outline, is only tested.
+
+**Rule 1**
 
 - Each of the cake's edges is carved into exactly one section, in every mold that can be made (mold.stet).
-- The quick test for whether one sliding edge runs into another is exact. It says yes just when the front of one meets the back of the other at some point along the way, however far off (sweep.stet).
-- A section is released just when none of its faces runs into the cake or a later section, and a cake comes out whole just when that's so for every section (opening.stet). That the faces really enclose a section's wood is only tested.
-- A direction is in a fan just when no carved face would push into the pastry against it (opening.stet).
-- A tear is only ever blamed on a face of the section being pulled, which really runs into the cake (damage.stet). Which of those faces took which pastry is only tested.
 
-Two more rules are checked on every call. A mold is refused if a seam crosses the cake or another seam, and a hint is offered only from a mold that comes out whole. The check for crossings is itself only tested.
+**Rule 2**
+
+- A section's outline is closed. It has the section's carved edges, both of its sawn sides and the rim between them, and nothing else (mold.stet).
+- The quick test for whether one sliding edge runs into another is exact. It says yes just when the front of one meets the back of the other at some point along the way, however far off (sweep.stet).
+- A section is released just when none of its faces runs into the cake or a later section, and a cake comes out whole just when that's so for every section (opening.stet). That going by edges agrees with going by areas is only tested.
+- A direction is in a fan just when no carved face would push into the pastry against it. The faces that are picked for the dashed marks are just those that would, for the section's own arrow (opening.stet).
+
+**Rule 3**
+
+- An opening pulls every section in turn, up to the first that jams and no further. It has a tear or a jam just when the cake doesn't come out whole, and has one by the end of the first pull that's at fault (damage.stet).
+- A section jams just when a later one is in its way. It stops at the exact distance where it first meets any of them, and the section and edge that are blamed are ones that it touches there (jam.stet). Turning that fraction into a length to draw, and the choice in a tie, are only tested.
+- A tear is only ever blamed on a face of the section being pulled, which really runs into the cake (damage.stet).
+- Each piece of torn pastry goes to the face that gets to its middle first (damage.stet). This one is in floating point, and shares the code's own measure of distance. For a section that jams, it's about a slice that the piece could have been cut from. That the measure is right, that one face is first across the whole piece, that no pastry is missed, and which face is blamed for a crumb, are only tested.
+
+**The goal**
+
+"No mold" means none that this game can make, with straight seams and 72 directions.
+
+- No mold frees a cake with fewer sections than "Needs at least". If the cake has no such figure, or it's over 12, then no mold frees it at all. Any section that has a trapped edge runs into the cake (fewest.stet, and site/src/words.stet).
+- Given that figure, "Perfect!" is only said of a mold that comes out whole, and that no other beats (site/src/verdict.stet).
+- Only tested: that the page passes on the figure for the right cake, that the figure is as high as the cake's shape demands, and that each of the nine cakes can be done in that many.
+
+A hint is offered only from a mold that comes out whole, which is checked on every call. That the search finds one is only tested.
 
 ## What's only tested
 
-- That going by edges agrees with going by areas. A separate, plain model checks that on random molds, and the sections are checked to fill the block.
-- The shapes and sizes of the scraps, and where a jammed section stops, which use floating point.
-- That no mold can beat "Needs at least". It's compared with trying every set of corners, on small random cakes.
-- That a cake's outline never touches itself, and how a hand-drawn line becomes one.
-- Everything on the page: gestures and their interruptions, Undo, saving, links, and the figures and drawings, which are compared with answers worked out by hand.
+- Whole openings, against a plain model that shares no geometry with the rules, on random molds. It checks which sections are stopped, where each jam is and against which edge, when the first tear begins, and which face takes each of a lattice of crumbs. The sections are also checked to fill the block.
+- The shapes and sizes of the scraps, and that the replay reaches every tear and jam.
+- "Needs at least", against trying every set of corners on small random cakes.
+- Sawing, sliding, swinging and joining, and how a hand-drawn line becomes an outline.
+- Everything on the page: gestures and their interruptions, Undo, saving, scores, links, the wording, when each mark appears, and the figures and drawings, which are compared with answers worked out by hand.
 
 ## The code
 
 site/src/rules has the geometry and the rules. Beside it are the page's state (bench, trial, studio, hints and pantry) and the plain functions that turn the pointer into changes (gesture and sketch). site/src/views draws it all.
+
+site/src/rules/proofs has the lemmas, none of which is ever run. The longest argument is the one for "Needs at least". Read it in the order stacking, winding, pocket, seams, ways_out and fewest.
 
 It uses Stet's look, icons, dialogs, toasts, shortcuts, extra/sortable and extra/undo. It leaves extra/zoomable and extra/gestures, since the board always fits its frame and every drag on it is an edit. It has no table for extra/data_table, as its one list is ordered by hand.
