@@ -1,4 +1,5 @@
 import ./rules/damage
+import ./rules/sawing
 import ./rules/shapes { boot, cup, grazing_mold, mold_of, random_aim, random_mold, square }
 
 fn verdict_on(mold: Mold) -> Text {
@@ -42,6 +43,13 @@ test "a section that passes where the cake was isn't named, and isn't called cle
 test "a tear that's too small to draw is still told as a tear" {
   expect verdict_on(grazing_mold()).starts_with("Torn! Maple tore off a crumb of the cake")
   expect standings(grazing_mold()) == [:released, :released, :released, :tore]
+}
+
+test "a tiny tear is told even if another section has torn the cake already" {
+  // Walnut takes the bottom left corner, which is nowhere near the needle that Maple clips.
+  mold = sawing.aim(grazing_mold(), 2, 32)
+  expect standings(mold) == [:released, :released, :tore, :tore]
+  expect verdict_on(mold).starts_with("Torn! Walnut and Maple tore off")
 }
 
 test "a cake is only hopeless if it's trapped, or needs more sections than there are woods" {
