@@ -2,7 +2,7 @@ import ./geometry { double_area }
 import ./model { Crumb, Touch }
 import ./mold { FaceKind }
 import ./opening { comes_out_whole }
-import ./shapes { boot, cup, mold_of, random_aim, random_mold, square }
+import ./shapes { boot, cup, mold_of, random_aim, random_mold, random_clipping, square }
 
 // Each face that tore something, with the area that it took.
 fn torn(pull: Pull) -> List<(FaceKind, Int)> {
@@ -176,6 +176,34 @@ test "each crumb goes to the first face that reaches it, or else stays in the ca
     opened = open(mold)
     for crumb in model.crumbs_in(mold.cake.edges) {
       expect fates_shown(crumb, opened) == [model_fate(crumb, mold, opened.pulls)]
+    }
+  }
+}
+
+test "the tip of a needle goes to the face that clips it, however little that takes" (seed: u32) {
+  (mold, arriving, leaving) = random_clipping(seed)
+  tip = Vector.of(arriving.to)
+  inward = (Vector.of(arriving.from) - tip).unit() + (Vector.of(leaving.to) - tip).unit()
+  crumb = Crumb { x: tip.x + inward.x * 0.0001, y: tip.y + inward.y * 0.0001 }
+
+  pulls = open(mold).pulls
+  if model_fate(crumb, mold, pulls) is :taken(place, face) {
+    expect pulls[place].tears.any(tear => {
+      tear.face.edge == face and tear.pieces.any(piece => piece.corners.has(tip))
+    })
+  }
+}
+
+test "a face is only blamed for pastry that it took, and never for a rounding error" (seed: u32) {
+  for mold in [random_aim(random_mold(seed), seed), random_mold(seed), random_clipping(seed).0] {
+    pulls = open(mold).pulls
+    for place, pull in pulls {
+      for tear in pull.tears {
+        for piece in tear.pieces {
+          crumb = Crumb { x: piece.middle().x, y: piece.middle().y }
+          expect model_fate(crumb, mold, pulls) == :taken(place, tear.face.edge)
+        }
+      }
     }
   }
 }

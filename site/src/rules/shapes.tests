@@ -1,9 +1,12 @@
 // Small shapes that the rules' tests share.
 import random
 import ./cake { Cake, Flaw }
+import ./compass { nearest_first, toward }
 import ./geometry { Edge, Point }
 import ./mold { Mold, Section, Wood }
+import ./opening { outcome }
 import ./sawing
+import ./sweep { lane }
 
 pub fn at(x: Int, y: Int) -> Point { Point { x, y } }
 
@@ -100,4 +103,68 @@ pub fn grazing_mold() -> Mold {
     (-300, 100), (0, 0), (300, 0), (630, -100), (40, -110), (640, -100), (600, 300), (-300, 300),
   ]))
   mold_of(needle, [(4, 70, 17), (1, 54, 54), (6, 22, 45), (0, 52, 4)])
+}
+
+// A mold with a section whose path takes in the very tip of a needle and no more of it, and the two
+// edges that meet at that tip. A player could make any of these.
+pub fn random_clipping(seed: u32) -> (Mold, Edge, Edge) {
+  var rng = random.new(seed)
+  loop {
+    (peg, heading) = (rng.below(72), rng.below(72))
+    pull = toward(heading)
+    tip = tip_beside(toward(peg), pull) else continue
+    for _ in 0..100 {
+      cake = with_needle(random_cake(u32(rng.below(1_000_000))), tip, edit rng) else continue
+      edge = cake.edges.find_where(each => each.to == tip) else panic("the tip is a corner")
+      (arriving, leaving) = (cake.edges[edge], cake.edges[edge + 1])
+      if lane(arriving.from, pull) < lane(toward(peg), pull) { continue }
+
+      var mold = sawing.solid(cake)
+      for corner in 0..cake.edges.size { mold = sawing.saw(mold, corner) else mold }
+      place = rng.below(mold.sections.size)
+      mold = sawing.aim(sawing.swing(mold, place, peg) else continue, place, heading)
+      if mold.outline(place).any(face => lane(face.from, pull) > lane(toward(peg), pull)) {
+        continue
+      }
+
+      turn = mold.sections.size - 1 - rng.below(2)
+      mold = unjammed(sawing.reorder(mold, place, turn), turn) else continue
+      return (mold, arriving, leaving)
+    }
+  }
+}
+
+// Aims the first few sections so that they get away, though they may tear the cake as they go.
+fn unjammed(take mold: Mold, count: Int) -> Mold? {
+  for place in 0..count {
+    heading = try nearest_first(mold.outward(place)).first_where(each => {
+      outcome(sawing.aim(mold, place, each), place).blockers.is_empty()
+    })
+
+    mold = sawing.aim(mold, place, heading)
+  }
+
+  mold
+}
+
+// A point of the studio's grid that a peg passes within 0.003 of, with the point on its left.
+fn tip_beside(peg: Point, pull: Point) -> Point? {
+  if pull.x == 0 or peg.x * pull.x + peg.y * pull.y >= 0 { return none }
+  for x in -700..=700 by 10 {
+    y = (F64(lane(peg, pull) + pull.y * x) / F64(pull.x * 10)).round().to_int_clamped() * 10
+    if y.abs() <= 700 and 0 < lane(peg, pull) - lane(at(x, y), pull) <= 3 { return at(x, y) }
+  }
+
+  none
+}
+
+fn with_needle(cake: Cake, tip: Point, edit rng: random.Rng) -> Cake? {
+  var corners = cake.corners()
+  root = rng.below(corners.size)
+  beside = at(corners[root].x + rng.below(3) * 10 - 10, corners[root].y + rng.below(3) * 10 - 10)
+  if (Edge { from: corners[root], to: tip }).side(beside) <= 0 { return none }
+  corners.insert(root + 1, tip)
+  corners.insert(root + 2, beside)
+  needled = Cake(corners) catch _ { return none }
+  if needled.corners() == corners { needled } else { none }
 }
