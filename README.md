@@ -29,7 +29,7 @@ The brief left these open:
 - A fan is only about the carved surface. A section that's aimed within it can still jam, or hit the cake with a sawn side.
 - Pastry gives way and wood doesn't, so the opening goes on after a tear, and ends at a jam. A jammed section tears whatever it reaches before it stops.
 - If two faces have the same pastry in their path, the one that gets there first is blamed. Nothing is blamed for pastry that has already gone.
-- A tear that's too small to draw still counts. If nothing has gone wrong before it and the section doesn't jam, the first face to touch the cake is blamed for "a crumb".
+- A tear that's too small to see still counts, and its face is marked like any other.
 - A jam is blamed on the nearest wood in the way. In a tie, a seam that the section is leaning on comes before a corner.
 - "Needs at least" counts only what the cake's shape demands. All nine cakes can be done in that many. A drawn cake with a deep pocket may need more, or be impossible, and then there's no hint.
 - Hints are free, and a mold that they lead to counts like any other.
@@ -59,7 +59,7 @@ The files named here are in site/src/rules, where every verdict is worked out in
 - An opening pulls every section in turn, up to the first that jams and no further. It has a tear or a jam just when the cake doesn't come out whole, and has one by the end of the first pull that's at fault (damage.stet).
 - A section jams just when a later one is in its way. It stops at the exact distance where it first meets any of them, and the section and edge that are blamed are ones that it touches there (jam.stet). Turning that fraction into a length to draw, and the choice in a tie, are only tested.
 - A tear is only ever blamed on a face of the section being pulled, which really runs into the cake (damage.stet).
-- Each piece of torn pastry goes to the face that gets to its middle first (damage.stet). This one is in floating point, and shares the code's own measure of distance. For a section that jams, it's about a slice that the piece could have been cut from. That the measure is right, that one face is first across the whole piece, that no pastry is missed, and which face is blamed for a crumb, are only tested.
+- Each piece of torn pastry goes to the face that gets to its middle first (damage.stet). This one is in floating point, and shares the code's own measure of distance. For a section that jams, it's about a slice that the piece could have been cut from. That the measure is right, that one face is first across the whole piece, and that no pastry is missed, are only tested.
 
 **The goal**
 
@@ -73,7 +73,7 @@ A hint is offered only from a mold that comes out whole, which is checked on eve
 
 ## What's only tested
 
-- Whole openings, against a plain model that shares no geometry with the rules, on random molds. It checks which sections are stopped, where each jam is and against which edge, when the first tear begins, and which face takes each of a lattice of crumbs. The sections are also checked to fill the block.
+- Whole openings, against a plain model that shares no geometry with the rules, on random molds. It checks which sections are stopped, where each jam is and against which edge, when the first tear begins, and which face takes each of a lattice of crumbs, and the very tip of a needle. The sections are also checked to fill the block.
 - The shapes and sizes of the scraps, and that the replay reaches every tear and jam.
 - "Needs at least", against trying every set of corners on small random cakes.
 - Sawing, sliding, swinging and joining, and how a hand-drawn line becomes an outline.

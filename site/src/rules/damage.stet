@@ -121,7 +121,8 @@ fn pull_away(edit remains: List<Piece>, is_cake_whole: Bool, mold: Mold, place: 
   jam = first_jam(mold, place, found.blockers)
   var tears = tear_off(edit remains, found.hooks, Vector.of(mold.pull(place)).unit(), jam?.gap)
 
-  // Nothing has gone from a cake that's whole, so a hook that took no piece has grazed it.
+  // Nothing has gone from a cake that's whole, so a hook that took no piece has grazed it. No mold
+  // is known to get here. It lets the proof that a mishap is shown do without floating point.
   if is_cake_whole and tears.is_empty() and jam is none and not found.hooks.is_empty() {
     tears.push(graze(mold, place, found.hooks))
   }
@@ -141,7 +142,7 @@ pub fn Opening.share_lost(self) -> F64 {
   lost / (lost + @remains.sum(piece => piece.area()))
 }
 
-// A tear that's too small to make a piece. It's blamed on the hook that touches the cake first.
+// A tear that rounding has left with no piece. It's blamed on the hook that touches the cake first.
 fn graze(mold: Mold, place: Int, hooks: [Face]) -> Tear {
   claim hooks.has(result.face) and result.pieces.is_empty()
 

@@ -6,8 +6,10 @@ import ./vector { Vector }
 // Its corners run clockwise.
 pub data Piece { corners: List<Vector> }
 
-// Anything smaller than this is a rounding error.
-const least_area = 0.0000001
+// A corner that's nearer than this to a cut is on it, but for a rounding error. A cake's own corners
+// miss a section's path by a thousandth of a unit or more, if they miss it at all. A piece's area
+// would be no guide, since the tip of a needle can have less than a sliver that's left by rounding.
+const rounding = 0.000000001
 
 // Slices the cake from top to bottom at each of its corners.
 pub fn pieces_of(cake: Cake) -> List<Piece> {
@@ -57,18 +59,25 @@ pub fn Piece.middle(self) -> Vector {
 
 // The part that's to the right of a line through `point`, if there is any.
 pub fn Piece.right_of(self, point: Vector, direction: Vector) -> Piece? {
+  ahead = direction.unit()
+  depths = @corners.map(corner => {
+    depth = ahead.cross(corner - point)
+    if depth.abs() < rounding { 0.0 } else { depth }
+  })
+
+  if not depths.any(depth => depth > 0.0) { return none }
+
   var corners = List<Vector>()
   for i, corner in @corners {
-    next = @corners[(i + 1) % @corners.size]
-    (here, there) = (direction.cross(corner - point), direction.cross(next - point))
+    next = (i + 1) % @corners.size
+    (here, there) = (depths[i], depths[next])
     if here >= 0.0 { corners.push(corner) }
     if here * there < 0.0 {
-      corners.push(corner + (next - corner) * (here / (here - there)))
+      corners.push(corner + (@corners[next] - corner) * (here / (here - there)))
     }
   }
 
-  part = Piece { corners }
-  if part.area() > least_area { part } else { none }
+  Piece { corners }
 }
 
 // Cuts along parallel lines through each of the points.
