@@ -58,6 +58,14 @@ test "two tabs that work on different cakes both keep their work" {
   expect section_count(first) == 3
 }
 
+test "a tab that was left open on a cake doesn't wipe out what another has made of it" {
+  (first, second) = (open_tab("/"), open_tab("/"))
+  click_times(first, "Split", 3)
+  second.click("Turn the arrow clockwise")
+  first.reload()
+  expect section_count(first) == 4
+}
+
 test "saved seams that don't fit the cake are dropped" {
   tab = open_blank_tab()
   (corner, count) = each((8, 2), (16, 1), (0, 1))
