@@ -1,3 +1,4 @@
+import random
 import test_tabs { BrowserTab, css, open_blank_tab, open_tab }
 import ./player { click_times, open_and_watch, rows, seam_of, section_count }
 
@@ -64,6 +65,56 @@ test "a tab that was left open on a cake doesn't wipe out what another has made 
   second.click("Turn the arrow clockwise")
   first.reload()
   expect section_count(first) == 4
+}
+
+type Move = split | start_over | undo | other_cake | reload
+
+// What one tab is looking at, and the numbers of sections that its Undo would bring back.
+data Visitor { cake: Int = 0, undoable: List<Int> = [] }
+
+test "every tab works on the latest mold, and undoes only its own changes" {
+  set_time_limit(120s)
+  tabs = [open_tab("/"), open_tab("/")]
+  var rng = random.new(each(0..4)), counts = [1, 1], visitors = [Visitor {}, Visitor {}]
+  for _ in 0..40 {
+    (mover, move) = (rng.below(2), Move.all[rng.below(Move.all.size)])
+    other = 1 - mover
+    (tab, cake) = (tabs[mover], visitors[mover].cake)
+    before = counts[cake]
+    match move {
+      :split => {
+        if tab.is_disabled("Split") { continue }
+        tab.click("Split")
+        counts[cake] += 1
+      }
+      :start_over => {
+        tab.click("Start over")
+        counts[cake] = 1
+      }
+      :undo => {
+        tab.press("ctrl+z")
+        counts[cake] = visitors[mover].undoable.pop() else before
+      }
+      :other_cake => {
+        tab.click(["Lotus", "Full Moon"][cake])
+        visitors[mover] = Visitor { cake: 1 - cake }
+      }
+      :reload => {
+        tab.reload()
+        visitors[mover] = Visitor { cake }
+      }
+    }
+
+    if counts[cake] != before {
+      if move != :undo { visitors[mover].undoable.push(before) }
+      if visitors[other].cake == cake { visitors[other].undoable.clear() }
+    }
+
+    for i, visitor in visitors {
+      expect section_count(tabs[i]) == counts[visitor.cake]
+      expect tabs[i].is_disabled("Undo") == visitor.undoable.is_empty()
+    }
+  }
 }
 
 test "saved seams that don't fit the cake are dropped" {
