@@ -32,6 +32,7 @@ The brief left these open:
 - A tear that's too small to see still counts, and its face is marked like any other.
 - A jam is blamed on the nearest wood in the way. In a tie, a seam that the section is leaning on comes before a corner.
 - "Needs at least" counts only what the cake's shape demands. All nine cakes can be done in that many. A drawn cake with a deep pocket may need more, or be impossible, and then there's no hint.
+- Tabs share each cake's mold. When one changes it, the others show that, and their Undo starts afresh.
 - Hints are free, and a mold that they lead to counts like any other.
 
 ## What's proved

@@ -60,7 +60,20 @@ task follow_address {
 
   @recipe = @asked_for else house_recipes[0]
   if @recipe.is_drawn { pantry.keep_drawn(@recipe) }
-  @settled = pantry.mold_for(@recipe)
+  take_up_kept()
+}
+
+live kept = pantry.mold_for(@recipe)
+
+// Undo would wipe out another tab's work, so it starts afresh from there.
+task follow_other_tabs {
+  restart on @kept
+
+  if @kept != @settled { take_up_kept() }
+}
+
+fn take_up_kept() {
+  @settled = @kept
   @held = none
   @history.clear()
 }

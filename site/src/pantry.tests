@@ -137,3 +137,12 @@ test "the game goes on when nothing can be saved" {
   open_and_watch(tab)
   expect rows(tab) == ["1 Pear came away clean", "2 Cherry came away clean"]
 }
+
+test "a mold that couldn't be saved stays on the bench when another tab saves something else" {
+  (first, second) = (open_tab("/"), open_tab("/?cake=star"))
+  first.set_storage_full(true)
+  first.click("Split")
+  first.set_storage_full(false)
+  second.click("Split")
+  expect section_count(first) == 2
+}
