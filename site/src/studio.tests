@@ -89,3 +89,22 @@ test "baking the same outline again renames the cake" {
   tab.click("Bake it")
   expect tab.texts(css("nav a"))[9..] == ["New"]
 }
+
+test "a drawing and its name outlast a reload" {
+  tab = open_studio()
+  for (x, y) in [(0, -300), (300, 300), (-300, 300)] { tap_at(tab, x, y) }
+  tab.type("Name", "Mine")
+  tab.reload()
+  expect outline(tab) == "0,-300 300,300 -300,300" and tab.value("Name") == "Mine"
+}
+
+test "Undo brings back the drawing that Reshape replaced, with its name" {
+  tab = open_tab("/?name=Old&outline=0,-30%2030,30%20-30,30")
+  tab.click("Draw a cake")
+  tap_at(tab, 100, 100)
+  tab.type("Name", "Mine")
+  tab.click("Old")
+  tab.click("Reshape")
+  tab.click("Undo")
+  expect outline(tab) == "100,100" and tab.value("Name") == "Mine"
+}
