@@ -1,3 +1,4 @@
+import random
 import test_tabs { BrowserTab, css, open_tab }
 import ./player {
   attribute, drag_along, message, move_to, open_and_watch, press_at, section_count, tap_at,
@@ -107,4 +108,50 @@ test "Undo brings back the drawing that Reshape replaced, with its name" {
   tab.click("Reshape")
   tab.click("Undo")
   expect outline(tab) == "100,100" and tab.value("Name") == "Mine"
+}
+
+type Move = tap | rename | clear | reshape | undo | reload | other_tab
+
+fn work_in(tab: BrowserTab) -> (Text, Text) { (tab.value("Name"), outline(tab)) }
+
+test "whatever is done in the studio is kept, and Undo brings back whatever it replaced" {
+  set_time_limit(120s)
+  tabs = [open_tab("/?name=Old&outline=0,-30%2030,30%20-30,30"), open_studio()]
+  tabs[0].click("Draw a cake")
+
+  var rng = random.new(each(0..4)), mover = 0, is_renaming = false
+  var undoable = [List<(Text, Text)>(), List<(Text, Text)>()]
+  for step in 0..40 {
+    (tab, move) = (tabs[mover], Move.all[rng.below(Move.all.size)])
+    before = work_in(tab)
+    match move {
+      :tap => tap_at(tab, rng.below(1000) - 500, rng.below(1000) - 500)
+      :rename => tab.type("Name", "Cake {step}")
+      :clear => tab.click("Clear")
+      :reshape => {
+        tab.click("Old")
+        tab.click("Reshape")
+      }
+      :undo => {
+        if tab.is_enabled("Undo") { tab.click("Undo") }
+        expect work_in(tab) == (undoable[mover].pop() else before)
+      }
+      :reload => {
+        tab.reload()
+        expect work_in(tab) == before
+        undoable[mover].clear()
+        is_renaming = false
+      }
+      :other_tab => mover = 1 - mover
+    }
+
+    expect work_in(tabs[0]) == work_in(tabs[1])
+    if work_in(tab) == before { continue }
+
+    // Typing a name is one step, however many letters it takes.
+    is_same_step = move == :rename and is_renaming and not undoable[mover].is_empty()
+    if move != :undo and not is_same_step { undoable[mover].push(before) }
+    undoable[1 - mover].clear()
+    is_renaming = move == :rename
+  }
 }
