@@ -7,7 +7,7 @@ A puzzle about getting a mooncake out of its wooden mold in one piece, with as f
 - **Order.** Drag the list to choose which section goes first.
 - **Open.** Hooked pastry tears off, and the edge that did it turns red. A slider replays the opening.
 
-The buttons beside the board do all of that from a keyboard, though drawing a cake needs a pointer. Molds, scores and drawn cakes are kept in the browser.
+The buttons beside the board do all of that from a keyboard, though drawing a cake needs a pointer. Molds, scores, drawn cakes and the drawing that's under way are kept in the browser.
 
 It's made of HTML and SVG, and written in Stet. Stet's pages are experimental, and this one has been tried only in Chromium.
 
@@ -32,7 +32,7 @@ The brief left these open:
 - A tear that's too small to see still counts, and its face is marked like any other.
 - A jam is blamed on the nearest wood in the way. In a tie, a seam that the section is leaning on comes before a corner.
 - "Needs at least" counts only what the cake's shape demands. All nine cakes can be done in that many. A drawn cake with a deep pocket may need more, or be impossible, and then there's no hint.
-- Tabs share each cake's mold. When one changes it, the others show that, and their Undo starts afresh.
+- Tabs share each cake's mold, and the studio's one drawing. When a tab changes either, the others show that, and their Undo starts afresh.
 - Hints are free, and a mold that they lead to counts like any other.
 
 ## What's proved

@@ -1,12 +1,13 @@
 // The cake that's being drawn.
 import router
+import storage
 import extra/undo
 import ./drawn { Drawn, recipe_of }
 import ./recipes { Recipe }
 import ./rules/cake { Cake, Flaw, max_corners }
 import ./rules/fewest { Survey }
 import ./rules/geometry { Edge, Point, edges_around }
-import ./rules/outline_text { write_outline }
+import ./rules/outline_text { read_outline, write_outline }
 import ./rules/vector { Vector }
 import ./sketch { Stroke }
 import ./words { Tone }
@@ -14,9 +15,20 @@ import ./words { Tone }
 pub const address: Href = "?draw=cake"
 pub live is_open = router.query("draw") is not none
 
-pub var name = ""
-pub var history = undo.History<List<Point>>.new(max_steps: 200)
-var settled = List<Point>()
+// The browser keeps the drawing, and every tab shows the same one.
+live draft = storage.slot(
+  "out-of-the-mold-draft",
+  Drawn { name: "", outline: "" },
+  on.outside_change: start_afresh(),
+)
+
+pub live name = @draft.value.name
+live settled: List<Point> = read_outline(@draft.value.outline) else []
+
+pub var history = undo.History<Drawn>.new(max_steps: 200)
+
+// Whether the last step for Undo is a name that's being typed.
+var is_renaming = false
 
 // The stroke that's under way, and the pointer that's making it.
 var held: (Stroke, Int)? = none
@@ -63,24 +75,46 @@ fn review_flaw(outline: [Point], flaw: Flaw) -> Review {
   }
 }
 
-pub fn rename(text: Str) { @name = text }
+// However many letters are typed in a row, they're one step for Undo.
+pub fn rename(text: Str) {
+  if not @is_renaming { @history.record(@draft.value) }
+  @draft.set(Drawn { ..@draft.value, name: text })
+  @is_renaming = true
+}
 
-// Every change to the outline comes through here, as one step for Undo.
-pub fn change_to(outline: [Point]) {
-  @held = none
-  if outline == @settled { return }
-  @history.record(@settled)
-  @settled = outline
+pub fn change_to(outline: [Point]) { replace_draft(@name, outline) }
+
+// This is one step for Undo.
+fn replace_draft(new_name: Str, outline: [Point]) {
+  cancel_stroke()
+  changed = Drawn { name: new_name, outline: write_outline(outline) }
+  if changed == @draft.value { return }
+  @history.record(@draft.value)
+  keep(changed)
 }
 
 pub fn undo_change() {
-  @held = none
-  @history.undo(edit @settled)
+  cancel_stroke()
+  var drawn = copy @draft.value
+  if @history.undo(edit drawn) { keep(drawn) }
 }
 
 pub fn redo_change() {
-  @held = none
-  @history.redo(edit @settled)
+  cancel_stroke()
+  var drawn = copy @draft.value
+  if @history.redo(edit drawn) { keep(drawn) }
+}
+
+fn keep(drawn: Drawn) {
+  @draft.set(drawn)
+  @is_renaming = false
+}
+
+// Undo, or a stroke that's under way, would wipe out what another tab has drawn.
+fn start_afresh() {
+  cancel_stroke()
+  @history.clear()
+  @is_renaming = false
 }
 
 pub fn press(at: Vector, pointer: Int) {
@@ -105,8 +139,7 @@ task drop_stroke {
 }
 
 pub fn reshape(recipe: Recipe) {
-  change_to(recipe.cake.corners())
-  @name = recipe.name
+  replace_draft(recipe.name, recipe.cake.corners())
   router.push(address)
 }
 

@@ -1,5 +1,5 @@
 import random
-import test_tabs { BrowserTab, css, open_tab }
+import test_tabs { BrowserTab, css, open_blank_tab, open_tab }
 import ./player {
   attribute, drag_along, message, move_to, open_and_watch, press_at, section_count, tap_at,
 }
@@ -110,6 +110,23 @@ test "Undo brings back the drawing that Reshape replaced, with its name" {
   expect outline(tab) == "100,100" and tab.value("Name") == "Mine"
 }
 
+test "a saved drawing that's beyond a cake's limits is dropped" {
+  tab = open_blank_tab()
+  (saved, count) = each(("0,0 76,0 0,9", 3), ("0,0 77,0 0,9", 0), ("1,1 ".repeat(81), 0), ("?", 0))
+  tab.store(:local, "out-of-the-mold-draft", `{"name":"Mine","outline":"` + saved + `"}`)
+  tab.visit("/?draw=cake")
+  expect tab.texts(css(".count")) == ["{count} of 80 corners"] and tab.value("Name") == "Mine"
+}
+
+test "a cake can be drawn and baked when nothing can be saved" {
+  tab = open_studio()
+  tab.set_storage_full(true)
+  for (x, y) in [(0, -300), (300, 300), (-300, 300)] { tap_at(tab, x, y) }
+  tab.type("Name", "Mine")
+  tab.click("Bake it")
+  expect tab.texts(css("h2")) == ["Mine"]
+}
+
 type Move = tap | rename | clear | reshape | undo | reload | other_tab
 
 fn work_in(tab: BrowserTab) -> (Text, Text) { (tab.value("Name"), outline(tab)) }
@@ -119,7 +136,7 @@ test "whatever is done in the studio is kept, and Undo brings back whatever it r
   tabs = [open_tab("/?name=Old&outline=0,-30%2030,30%20-30,30"), open_studio()]
   tabs[0].click("Draw a cake")
 
-  var rng = random.new(each(0..4)), mover = 0, is_renaming = false
+  var rng = random.new(each(0..4)), mover = 0, was_typing = false
   var undoable = [List<(Text, Text)>(), List<(Text, Text)>()]
   for step in 0..40 {
     (tab, move) = (tabs[mover], Move.all[rng.below(Move.all.size)])
@@ -140,7 +157,7 @@ test "whatever is done in the studio is kept, and Undo brings back whatever it r
         tab.reload()
         expect work_in(tab) == before
         undoable[mover].clear()
-        is_renaming = false
+        was_typing = false
       }
       :other_tab => mover = 1 - mover
     }
@@ -149,9 +166,9 @@ test "whatever is done in the studio is kept, and Undo brings back whatever it r
     if work_in(tab) == before { continue }
 
     // Typing a name is one step, however many letters it takes.
-    is_same_step = move == :rename and is_renaming and not undoable[mover].is_empty()
+    is_same_step = move == :rename and was_typing and not undoable[mover].is_empty()
     if move != :undo and not is_same_step { undoable[mover].push(before) }
     undoable[1 - mover].clear()
-    is_renaming = move == :rename
+    was_typing = move == :rename
   }
 }
