@@ -82,3 +82,13 @@ test "the largest cake, with the most sections, says why it can't be freed and s
   wait(6s)
   expect message(tab).starts_with("Torn!")
 }
+
+test "going Back past a rename doesn't take the new name away" with test_tabs {
+  tab = open_tab(brick)
+  tab.click("Reshape")
+  tab.type("Name", "Tile")
+  tab.click("Bake it")
+  tab.back()
+  tab.back()
+  expect drawn_on_shelf(tab) == ["Tile"]
+}
