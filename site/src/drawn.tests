@@ -1,3 +1,4 @@
+import random
 import test_tabs { BrowserTab, css, open_tab, wait }
 import ./player { message, open_and_watch, section_count }
 import ./rules/shapes { spiral, square }
@@ -91,4 +92,37 @@ test "going Back past a rename doesn't take the new name away" with test_tabs {
   tab.back()
   tab.back()
   expect drawn_on_shelf(tab) == ["Tile"]
+}
+
+type Move = bake | follow_link | follow_nameless_link | back | reload
+
+test "only baking changes a cake's name, wherever the player goes" with test_tabs {
+  set_time_limit(120s)
+  tab = open_tab(brick)
+  var rng = random.new(each(0..3)), name = "Brick", pages_behind = 0
+  for step in 0..20 {
+    match Move.all[rng.below(Move.all.size)] {
+      :bake => {
+        name = "Mine {step}"
+        tab.click(css("nav a:last-child"))
+        tab.click("Reshape")
+        tab.type("Name", name)
+        tab.click("Bake it")
+        pages_behind += 2
+      }
+      :follow_link => tab.visit(brick.replace("Brick", "Theirs"))
+      :follow_nameless_link => tab.visit(brick.replace("name=Brick&", ""))
+      :back => if pages_behind > 0 {
+        tab.back()
+        pages_behind -= 1
+      }
+      :reload => tab.reload()
+    }
+
+    expect drawn_on_shelf(tab) == [name]
+    if tab.is_visible("Bake it") { continue }
+    tab.click("Copy link")
+    expect tab.texts(css("h2")) == [name]
+      and (tab.copied() else "").contains("?name={name.replace(" ", "%20")}&")
+  }
 }
