@@ -59,8 +59,15 @@ task follow_address {
   }
 
   @recipe = @asked_for else house_recipes[0]
-  if @recipe.is_drawn { pantry.keep_drawn(@recipe) }
+  if @recipe.is_drawn { shelve() }
   take_up_kept()
+}
+
+// A link adds its cake to the shelf. If it's there already, it goes by the name that it has there.
+fn shelve() {
+  known = pantry.drawn_recipes.first_where(each => each.id == @recipe.id)
+    else return pantry.keep_drawn(@recipe)
+  if known.name != @recipe.name { router.replace(known.address()) }
 }
 
 live kept = pantry.mold_for(@recipe)

@@ -3,6 +3,7 @@ import router
 import storage
 import extra/undo
 import ./drawn { Drawn, recipe_of }
+import ./pantry
 import ./recipes { Recipe }
 import ./rules/cake { Cake, Flaw, max_corners }
 import ./rules/fewest { Survey }
@@ -143,8 +144,10 @@ pub fn reshape(recipe: Recipe) {
   router.push(address)
 }
 
-// Going to a drawn cake's address is what puts it on the shelf.
 pub fn bake() {
   cancel_stroke()
-  if @review.tone == :good and @preview is some(recipe) { router.push(recipe.address()) }
+  if @review.tone == :good and @preview is some(recipe) {
+    pantry.keep_drawn(recipe)
+    router.push(recipe.address())
+  }
 }
