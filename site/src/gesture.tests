@@ -99,3 +99,13 @@ test "a thirteenth section is refused, with the reason" {
 
   expect section_count(tab) == 12 and tab.is_visible("A mold can have at most 12 sections.")
 }
+
+test "going Back to the studio in the middle of a drag leaves nothing behind" {
+  tab = open_tab("/?draw=cake")
+  tab.click("Full Moon")
+  press_at(tab, 580, 0)
+  tab.back()
+  tab.pointer_up()
+  tab.forward()
+  expect section_count(tab) == 1
+}
