@@ -109,3 +109,27 @@ test "going Back to the studio in the middle of a drag leaves nothing behind" {
   tab.forward()
   expect section_count(tab) == 1
 }
+
+test "a drag on either board ends when the address changes, from wherever to wherever" {
+  addresses = [
+    ("Full Moon", "/?cake=moon"), ("Lotus", "/?cake=lotus"), ("Draw a cake", "/?draw=cake"),
+  ]
+  (here, there) = (each(addresses), each(addresses))
+  if here == there { return }
+  tab = open_tab(there.1)
+  tab.click(here.0)
+  untouched = tab.texts(css(".tally, .count"))
+
+  // The moon and the lotus both have a corner here.
+  press_at(tab, 420, 450)
+  move_to(tab, 420, 400)
+  tab.back()
+  tab.pointer_up()
+  tab.forward()
+  expect tab.texts(css(".tally, .count")) == untouched
+
+  // A drag that was still held would swallow this press, or be kept by it.
+  tap_at(tab, -420, 450)
+  tab.press("ctrl+z")
+  expect tab.texts(css(".tally, .count")) == untouched and tab.is_enabled("Redo")
+}
