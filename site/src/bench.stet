@@ -142,4 +142,11 @@ pub fn let_go(pointer: Int) {
 
 pub fn cancel_gesture() { @held = none }
 
+// A gesture's end is never heard if the studio takes the board's place in the middle of it.
+task drop_gesture {
+  restart on router.url
+
+  cancel_gesture()
+}
+
 pub fn hover(at: Vector?) { @mouse = at }
