@@ -1,8 +1,12 @@
-import ./shapes { cup, random_cake, spiral }
+import ./shapes { cup, points, random_cake, spiral }
 
 test "a cup is solved with two sections, and a spiral isn't solved" {
   expect solve(cup())?.sections.size == 2
   expect solve(spiral()) is none
+}
+
+test "a thin triangle is solved with two sections" {
+  expect solve(Cake(points([(-450, 0), (300, 450), (0, 300)])))?.sections.size == 2
 }
 
 test "a solution has the fewest sections" (seed: u32) {
