@@ -15,9 +15,11 @@ test "a solution has the fewest sections" (seed: u32) {
   expect mold.cake == cake and mold.sections.size == Survey(cake).fewest_sections()
 }
 
-test "nearly every random cake that could be solved is" {
-  cakes = List.filled_by(100, seed => random_cake(u32(seed)))
+// The search gives up on about one such cake in a thousand, which may truly need more sections.
+test "each of hundreds of random cakes is solved, unless it has a trapped edge" {
+  set_time_limit(120s)
+  cakes = List.filled_by(500, seed => random_cake(u32(seed)))
   possible = cakes.filter(cake => Survey(cake).fewest_sections() is not none)
-  expect possible.size >= 90
-  expect possible.count(cake => solve(cake) is none) <= 5
+  expect possible.size >= 450
+  expect possible.count(cake => solve(cake) is none) == 0
 }
