@@ -49,12 +49,14 @@ fn guess_corners(survey: Survey, edge_count: Int, count: Int, edit rng: random.R
   corners
 }
 
-// A seam should point roughly where the wood on each side of it could go.
+// A seam should point roughly where the wood on each side of it could go. At a sharp corner the two
+// sides have few such ways in common, or none, so half of the guesses go by one side alone.
 fn guess_seams(cake: Cake, survey: Survey, corners: [Int], edit rng: random.Rng) -> Mold? {
   var sections = List<Section>()
   for i, corner in corners {
-    ways = survey.shared_ways_out([corner, (corner - 1).floor_mod(cake.edges.size)])
-    if ways.is_empty() { return none }
+    sides = [corner, (corner - 1).floor_mod(cake.edges.size)]
+    var ways = survey.shared_ways_out(sides)
+    if ways.is_empty() or rng.below(2) == 0 { ways = survey.shared_ways_out([sides[rng.below(2)]]) }
     way = Vector.of(toward(ways[rng.below(ways.size)]))
     peg = sawing.peg_ahead(Vector.of(cake.corner(corner)), way)
     sections.push(Section { wood: Wood.all[i], corner, peg, pull: 0 })
