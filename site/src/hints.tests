@@ -29,6 +29,15 @@ test "a hint for one cake never shows on another" {
   expect tab.count(css(".hint")) == 1
 }
 
+test "Hint is heard while the search for another cake's is still going" {
+  tab = open_tab("/?cake=crab")
+  tab.click("Hint")
+  tab.click("Lotus")
+  tab.click("Hint")
+  wait(1s)
+  expect tab.count(css(".hint")) == 1
+}
+
 test "the chosen section's catching edges are marked" {
   tab = open_tab("/?cake=heart")
   tab.click("Split")
