@@ -24,7 +24,7 @@ pub live seams: List<Edge> = if @solution is some(mold) {
 pub live are_all_given = @solution?.sections.size == @given
 
 pub action ask() {
-  skip if running
+  restart if running
 
   if @solution is some(mold) {
     if @are_all_given { bench.change_to(mold) } else { @given += 1 }
