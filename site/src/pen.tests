@@ -1,5 +1,6 @@
+import random
 import test_tabs { BrowserTab, css, open_tab }
-import ./player { attribute }
+import ./player { attribute, drag_along }
 
 with test_tabs
 
@@ -21,4 +22,45 @@ test "a cake can be drawn and baked with the keyboard alone" {
   expect outline(tab) == "0,-100 110,50 -90,50"
   press_keys(tab, "tab enter")
   expect tab.texts(css("h2")) == ["My Cake"]
+}
+
+// Takes the pen from one point to another, in steps of 50.
+fn walk(tab: BrowserTab, from: (Int, Int), to: (Int, Int)) {
+  for _ in 0..(to.0 - from.0).abs() / 50 {
+    tab.press(if to.0 > from.0 { "right" } else { "left" })
+  }
+
+  for _ in 0..(to.1 - from.1).abs() / 50 {
+    tab.press(if to.1 > from.1 { "down" } else { "up" })
+  }
+}
+
+test "the keys make the same outline as a pointer does, in any run of taps and drags" {
+  set_time_limit(120s)
+  (by_keys, by_pointer) = (open_tab("/?draw=cake"), open_tab("/?draw=cake", browser: "mouse"))
+  by_keys.focus(css("#board"))
+
+  var rng = random.new(each(0..3)), at = (0, 0)
+  for _ in 0..14 {
+    // Each leg of a drag is level or upright, as the pen's are.
+    var path: List<(Int, Int)> = [(rng.below(3) * 200 - 200, rng.below(3) * 200 - 200)]
+    for leg in 0..[0, 0, 1, 3][rng.below(4)] {
+      (x, y) = path[leg]
+      other = ((if leg % 2 == 0 { x } else { y }) + 400 + rng.below(2) * 200) % 600 - 200
+      path.push(if leg % 2 == 0 { (other, y) } else { (x, other) })
+    }
+
+    drag_along(by_pointer, path)
+    walk(by_keys, at, path[0])
+    if path.size == 1 {
+      by_keys.press("enter")
+    } else {
+      by_keys.press("space")
+      for leg in 1..path.size { walk(by_keys, path[leg - 1], path[leg]) }
+      by_keys.press("space")
+    }
+
+    at = path[path.size - 1]
+    expect outline(by_keys) == outline(by_pointer)
+  }
 }
