@@ -7,7 +7,7 @@ A puzzle about getting a mooncake out of its wooden mold in one piece, with as f
 - **Order.** Drag the list to choose which section goes first.
 - **Open.** Hooked pastry tears off, and the edge that did it turns red. A slider replays the opening.
 
-The buttons beside the board do all of that from a keyboard, though drawing a cake needs a pointer. Molds, scores, drawn cakes and the drawing that's under way are kept in the browser.
+The buttons beside the board do all of that from a keyboard, and in the studio the arrow keys move a pen. Molds, scores, drawn cakes and the drawing that's under way are kept in the browser.
 
 It's made of HTML and SVG, and written in Stet. Stet's pages are experimental, and this one has been tried only in Chromium.
 
@@ -83,7 +83,7 @@ A hint is offered only from a mold that comes out whole, which is checked on eve
 
 ## The code
 
-site/src/rules has the geometry and the rules. Beside it are the page's state (bench, trial, studio, hints and pantry) and the plain functions that turn the pointer into changes (gesture and sketch). site/src/views draws it all.
+site/src/rules has the geometry and the rules. Beside it are the page's state (bench, trial, studio, pen, hints and pantry) and the plain functions that turn the pointer into changes (gesture and sketch). site/src/views draws it all.
 
 site/src/rules/proofs has the lemmas, none of which is ever run. The longest argument is the one for "Needs at least". Read it in the order stacking, winding, pocket, seams, ways_out and fewest.
 

@@ -1,6 +1,6 @@
 import random
 import test_tabs { BrowserTab, css, open_tab }
-import ./player { attribute, drag_along }
+import ./player { attribute, drag_along, tap_at }
 
 with test_tabs
 
@@ -22,6 +22,24 @@ test "a cake can be drawn and baked with the keyboard alone" {
   expect outline(tab) == "0,-100 110,50 -90,50"
   press_keys(tab, "tab enter")
   expect tab.texts(css("h2")) == ["My Cake"]
+}
+
+test "the pen stays where a cake may be" {
+  tab = open_tab("/?draw=cake")
+  tab.focus(css("#board"))
+  press_keys(tab, "right ".repeat(17) + "shift+right shift+right enter")
+  expect attribute(tab, ".pen", "transform") == "translate(760,0)" and outline(tab) == "750,0"
+}
+
+test "a drag by the pen is dropped by Escape, Tab or the mouse, and keeps no pointer out" {
+  tab = open_tab("/?draw=cake")
+  tab.focus(css("#board"))
+  press_keys(tab, "enter space up up")
+  expect outline(tab) == "0,-100" and tab.count(css(".pen.down")) == 1
+
+  press_keys(tab, each("escape", "tab", ""))
+  tap_at(tab, 300, 300)
+  expect outline(tab) == "0,0 300,300" and tab.count(css(".pen.down")) == 0
 }
 
 // Takes the pen from one point to another, in steps of 50.

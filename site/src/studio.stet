@@ -33,6 +33,7 @@ var is_renaming = false
 
 // The stroke that's under way, and the pointer that's making it.
 var held: (Stroke, Int)? = none
+pub live holder: Int? = @held.map(((_, pointer)) => pointer)
 
 pub live corners: List<Point> = if @held is some((stroke, _)) { stroke.corners() } else { @settled }
 pub live trail: List<Vector> = if @held is some((stroke, _)) { stroke.trail() } else { [] }
@@ -123,11 +124,11 @@ pub fn press(at: Vector, pointer: Int) {
 }
 
 pub fn drag(at: Vector, pointer: Int) {
-  if edit @held is some((stroke, holder)) and holder == pointer { stroke.drag_to(at) }
+  if @holder == pointer and edit @held is some((stroke, _)) { stroke.drag_to(at) }
 }
 
 pub fn let_go(pointer: Int) {
-  if @held is some((stroke, holder)) and holder == pointer { change_to(stroke.finish()) }
+  if @holder == pointer and @held is some((stroke, _)) { change_to(stroke.finish()) }
 }
 
 pub fn cancel_stroke() { @held = none }

@@ -34,6 +34,18 @@ text {
   cursor: pointer;
 }
 
+/* The pen is only shown to someone who is using the keyboard. */
+.pen {
+  visibility: hidden;
+  fill: none;
+  stroke: #1b56c4;
+  stroke-width: 10;
+}
+
+.easel:focus-visible .pen { visibility: visible }
+.easel:focus:not(:focus-visible) { outline: none }
+.pen.down circle { fill: #1b56c480 }
+
 ul {
   display: grid;
   flex: 1;

@@ -1,6 +1,7 @@
 // The studio, where players draw their own cakes.
 import ../drawn { max_name_length }
 import ../layout { pointed_at }
+import ../pen
 import ../rules/cake { max_corners, max_radius }
 import ../studio
 import ./cake_art { CakeDefinition }
@@ -13,9 +14,16 @@ pub view Easel() {
     id="board"
     class="board easel"
     viewBox={paths.view_box}
-    role="img"
+    role="application"
     aria-label="Your drawing"
-    on.pointerdown={if event.button == 0 { studio.press(pointed_at(event), event.id) }}
+    aria-describedby="pen-keys"
+    tabindex="0"
+    on.keydown={pen.press_key(event)}
+    on.blur={pen.put_away()}
+    on.pointerdown={
+      pen.put_away()
+      if event.button == 0 { studio.press(pointed_at(event), event.id) }
+    }
     on.pointermove={studio.drag(pointed_at(event), event.id)}
     on.pointerup={studio.let_go(event.id)}
     on.pointercancel={studio.cancel_stroke()}
@@ -31,6 +39,10 @@ pub view Easel() {
     }
     <g class.replaced={studio.trail.size > 1}><Outline/></g>
     <polyline class="trail" points={studio.trail.map(point => paths.pair(point)).join(" ")}/>
+    <g class="pen" class.down={pen.is_down} transform={paths.moved_to(pen.position)}>
+      <circle r="34"/>
+      <path d="M-70,0 h36 M70,0 h-36 M0,-70 v36 M0,70 v-36"/>
+    </g>
   </svg>
 }
 
@@ -51,6 +63,9 @@ pub view EaselPanel() {
       <li>"Drag in the open to draw a whole new outline."</li>
       <li>"Tap to add a corner, or tap one to take it away."</li>
       <li>"Drag a corner or an edge to reshape it."</li>
+      <li id="pen-keys">
+        "Or Tab to the moon, and move the pen with the arrow keys, or a little with Shift. Enter taps, and Space starts and ends a drag."
+      </li>
     </ul>
     <label>
       "Name"
