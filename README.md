@@ -16,6 +16,11 @@ It's made of HTML and SVG, and written in Stet. Stet's pages are experimental, a
     stet prove
     stet release        # writes the site to site/dist
 
+## Questions for the owner
+
+1. **Should the studio bake a cake that it hasn't found a mold for?** It goes by "Needs at least", which ignores the seams and the order. So it can call a cake ready that no mold frees, and "Can you get it down to 4?" can ask for the impossible. That's rare: of some 15,000 random cakes that it passes, the search for hints found no mold for about 1 in 1,000. One that can't be freed is `?outline=45,-30 30,-15 0,45 15,0 0,30 -15,30 -30,0 -15,45 -45,-30 -30,-15 30,-45`. The studio could run that search and warn, or refuse, but it would then doubt some cakes that can be done.
+2. **Should a fan leave out the directions that run into the cake further on?** It shows what the carved surface permits where it lies. So a section on the toe of a boot can be "aimed within its fan", and still tear the leg with a sawn side. A narrower fan would never mislead about the cake, but would give away more of the puzzle.
+
 ## The rules
 
 1. **Every edge of the cake belongs to exactly one section.**
@@ -31,14 +36,14 @@ The brief left these open:
 - If two faces have the same pastry in their path, the one that gets there first is blamed. Nothing is blamed for pastry that has already gone.
 - A tear that's too small to see still counts, and its face is marked like any other.
 - A jam is blamed on the nearest wood in the way. In a tie, a seam that the section is leaning on comes before a corner.
-- "Needs at least" counts only what the cake's shape demands. All nine cakes can be done in that many. A drawn cake with a deep pocket may need more, or be impossible, and then there's no hint.
+- "Needs at least" counts only what the cake's shape demands. All nine cakes can be done in that many. A drawn cake may need more, or be impossible, and then there's no hint.
 - Tabs share each cake's mold, and the studio's one drawing. When a tab changes either, the others show that, and their Undo starts afresh.
 - A drawn cake is known by its outline. Any visit to its link puts it on the shelf, even by Back after it was thrown away, but only baking it again renames it.
 - Hints are free, and a mold that they lead to counts like any other.
 
 ## What's proved
 
-The files named here are in site/src/rules, where every verdict is worked out in whole numbers. The proofs are about calls that return, so they don't rule out a panic. None of them says what a view draws.
+The files named here are in site/src/rules, where every verdict is worked out in whole numbers. The proofs are about calls that return, so they don't rule out a panic. None of them says what a view draws. They take the 72 directions from the code's own table, and that those are 5° apart is only tested.
 
 **Cakes and molds**
 
@@ -69,17 +74,17 @@ The files named here are in site/src/rules, where every verdict is worked out in
 
 - No mold frees a cake with fewer sections than "Needs at least". If the cake has no such figure, or it's over 12, then no mold frees it at all. Any section that has a trapped edge runs into the cake (fewest.stet, and site/src/words.stet).
 - Given that figure, "Perfect!" is only said of a mold that comes out whole, and that no other beats (site/src/verdict.stet).
-- Only tested: that the page passes on the figure for the right cake, that the figure is as high as the cake's shape demands, and that each of the nine cakes can be done in that many.
+- Only tested: that the page passes on the figure for the right cake, that the figure is as high as the cake's shape demands, that every trapped edge is found, and that each of the nine cakes can be done in that many.
 
 A hint is offered only from a mold that comes out whole, which is checked on every call. That the search finds one is only tested.
 
 ## What's only tested
 
-- Whole openings, against a plain model that shares no geometry with the rules, on random molds. It checks which sections are stopped, where each jam is and against which edge, when the first tear begins, and which face takes each of a lattice of crumbs, and the very tip of a needle. The sections are also checked to fill the block.
+- Whole openings, against a plain model that shares no geometry with the rules, on random molds. It checks which sections are stopped, where each jam is and against which edge, when the first tear begins, and which face takes each of a lattice of crumbs, or the very tip of a needle. The sections are also checked to fill the block.
 - The shapes and sizes of the scraps, and that the replay reaches every tear and jam.
 - "Needs at least", against trying every set of corners on small random cakes.
 - Sawing, sliding, swinging and joining, and how a hand-drawn line becomes an outline.
-- Everything on the page: gestures and their interruptions, Undo, saving, scores, links, the wording, when each mark appears, and the figures and drawings, which are compared with answers worked out by hand.
+- Everything on the page: gestures and their interruptions, the pen, Undo, saving, two tabs at once, scores, the shelf's stars, links, the wording, when each mark appears, and the figures and drawings, which are compared with answers worked out by hand.
 
 ## The code
 
