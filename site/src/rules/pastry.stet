@@ -6,9 +6,10 @@ import ./vector { Vector }
 // Its corners run clockwise.
 pub data Piece { corners: List<Vector> }
 
-// A corner that's nearer than this to a cut is on it, but for a rounding error. A cake's own corners
-// miss a section's path by a thousandth of a unit or more, if they miss it at all. A piece's area
-// would be no guide, since the tip of a needle can have less than a sliver that's left by rounding.
+// A corner that's nearer than this to a cut is on it, but for a rounding error. A cake's own
+// corners miss a section's path by a thousandth of a unit or more, if they miss it at all. A
+// piece's area would be no guide, since the tip of a needle can have less than a sliver that's left
+// by rounding.
 const rounding = 0.000000001
 
 // Slices the cake from top to bottom at each of its corners.
