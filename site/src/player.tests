@@ -63,3 +63,8 @@ pub fn blamed_edges(tab: BrowserTab) -> List<Text> {
     i => attribute(tab, "#board > :nth-child({i + 1} of .blame)", "d"),
   )
 }
+
+// The wood of the section that's shown as chosen.
+pub fn chosen_wood(tab: BrowserTab) -> Text {
+  attribute(tab, ".section[aria-pressed=true]", "data-wood")
+}
