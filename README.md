@@ -37,6 +37,7 @@ The brief left these open:
 - A tear that's too small to see still counts, and its face is marked like any other.
 - A jam is blamed on the nearest wood in the way. In a tie, a seam that the section is leaning on comes before a corner.
 - "Needs at least" counts only what the cake's shape demands. All nine cakes can be done in that many. A drawn cake may need more, or be impossible, and then there's no hint.
+- An edit, in this tab or another, leaves the choice on the section that's shown as chosen. If that section goes, the first stands in for it, until the next edit or until Undo or Redo brings it back.
 - Tabs share each cake's mold, and the studio's one drawing. When a tab changes either, the others show that, and their Undo starts afresh.
 - A drawn cake is known by its outline. Any visit to its link puts it on the shelf, even by Back after it was thrown away, but only baking it again renames it.
 - Hints are free, and a mold that they lead to counts like any other.
@@ -84,7 +85,7 @@ A hint is offered only from a mold that comes out whole, which is checked on eve
 - The shapes and sizes of the scraps, and that the replay reaches every tear and jam.
 - "Needs at least", against trying every set of corners on small random cakes.
 - Sawing, sliding, swinging and joining, and how a hand-drawn line becomes an outline.
-- Everything on the page: gestures and their interruptions, the pen, Undo, saving, two tabs at once, scores, the shelf's stars, links, the wording, when each mark appears, and the figures and drawings, which are compared with answers worked out by hand.
+- Everything on the page: gestures and their interruptions, the pen, which section is chosen, Undo, saving, two tabs at once, scores, the shelf's stars, links, the wording, when each mark appears, and the figures and drawings, which are compared with answers worked out by hand.
 
 ## The code
 

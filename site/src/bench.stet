@@ -76,7 +76,9 @@ live kept = pantry.mold_for(@recipe)
 task follow_other_tabs {
   restart on @kept
 
-  if @kept != @settled { take_up_kept() }
+  if @kept == @settled { return }
+  pin_choice()
+  take_up_kept()
 }
 
 fn take_up_kept() {
@@ -87,8 +89,13 @@ fn take_up_kept() {
 
 pub fn choose(place: Int) { @chosen_wood = @mold.sections[place].wood }
 
+// A stand-in becomes the choice before the mold changes. Otherwise a new section that reused the
+// lost one's wood, or another that came to be first, would take its place.
+fn pin_choice() { choose(@chosen) }
+
 // Every change to the mold comes through here, as one step for Undo.
 pub fn change_to(changed: Mold) {
+  pin_choice()
   @held = none
   if changed == @settled { return }
   @history.record(@settled)
