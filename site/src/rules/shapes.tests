@@ -60,6 +60,23 @@ pub fn random_cake(seed: u32) -> Cake {
   }
 }
 
+// A letter C. The narrower its mouth, the likelier that it needs more sections than its shape alone
+// demands, or can't be freed.
+pub fn random_crescent(seed: u32) -> Cake {
+  var rng = random.new(seed)
+  (count, mouth, hollow) = (5 + rng.below(6), F64(25 + rng.below(35)), F64(28 + rng.below(20)))
+  angles = List.filled_by(count, i => mouth + (360.0 - 2.0 * mouth) * F64(i) / F64(count - 1))
+  back = angles.map(angle => on_circle(60.0, angle))
+  Cake(back + angles.reversed().map(angle => on_circle(hollow, angle)))
+    catch _ { panic("a crescent never touches itself") }
+}
+
+// The radius is in steps of the studio's grid.
+fn on_circle(radius: F64, degrees: F64) -> Point {
+  (x, y) = (radius * degrees.to_radians().cos(), radius * degrees.to_radians().sin())
+  at(x.round().to_int_clamped() * 10, y.round().to_int_clamped() * 10)
+}
+
 // Seams and pulls of every kind, with about half of the pulls on an axis or a diagonal.
 pub fn random_mold(seed: u32) -> Mold {
   var rng = random.new(seed)
