@@ -16,11 +16,6 @@ It's made of HTML and SVG, and written in Stet. Stet's pages are experimental, a
     stet prove
     stet release        # writes the site to site/dist
 
-## Questions for the owner
-
-1. **Should the studio bake a cake that it hasn't found a mold for?** It goes by "Needs at least", which ignores the seams and the order. So it can call a cake ready that no mold frees, and "Can you get it down to 4?" can ask for the impossible. That's rare: of some 15,000 random cakes that it passes, the search for hints found no mold for about 1 in 1,000. One that can't be freed is `?outline=45,-30 30,-15 0,45 15,0 0,30 -15,30 -30,0 -15,45 -45,-30 -30,-15 30,-45`. The studio could run that search and warn, or refuse, but it would then doubt some cakes that can be done.
-2. **Should a fan leave out the directions that run into the cake further on?** It shows what the carved surface permits where it lies. So a section on the toe of a boot can be "aimed within its fan", and still tear the leg with a sawn side. A narrower fan would never mislead about the cake, but would give away more of the puzzle.
-
 ## The rules
 
 1. **Every edge of the cake belongs to exactly one section.**
@@ -37,6 +32,9 @@ The brief left these open:
 - A tear that's too small to see still counts, and its face is marked like any other.
 - A jam is blamed on the nearest wood in the way. In a tie, a seam that the section is leaning on comes before a corner.
 - "Needs at least" counts only what the cake's shape demands. All nine cakes can be done in that many. A drawn cake may need more, or be impossible, and then there's no hint.
+- A drawn cake is *confirmed* if the search behind Hint finds a mold for it, or the player's best on that outline is its "Needs at least". Only a confirmed cake, or one of the nine, is called "Ready to bake" or asked "Can you get it down to 4?". The search runs by itself, in the studio and on the workbench, and gives no seam away.
+- If the search finds nothing, a cake that isn't confirmed has a caution, and can still be baked. **A caution doesn't mean that the cake can't be done,** even in that many sections, since the search only makes guesses. Once the player has freed the cake, the caution no longer says that it may be impossible.
+- Until its search ends, an unconfirmed cake has neither a promise nor a caution. The studio says "Looking for a mold…" then, and while a drag is changing an outline that could be baked.
 - An edit, in this tab or another, leaves the choice on the section that's shown as chosen. If that section goes, the first stands in for it, until the next edit or until Undo or Redo brings it back.
 - Tabs share each cake's mold, and the studio's one drawing. When a tab changes either, the others show that, and their Undo starts afresh.
 - A drawn cake is known by its outline. Any visit to its link puts it on the shelf, even by Back after it was thrown away, but only baking it again renames it.
@@ -75,9 +73,10 @@ The files named here are in site/src/rules, where every verdict is worked out in
 
 - No mold frees a cake with fewer sections than "Needs at least". If the cake has no such figure, or it's over 12, then no mold frees it at all. Any section that has a trapped edge runs into the cake (fewest.stet, and site/src/words.stet).
 - Given that figure, "Perfect!" is only said of a mold that comes out whole, and that no other beats (site/src/verdict.stet).
-- Only tested: that the page passes on the figure for the right cake, that the figure is as high as the cake's shape demands, that every trapped edge is found, and that each of the nine cakes can be done in that many.
+- A drawn cake is confirmed only if its saved best is that figure, or some mold of that very cake comes out whole with that many sections. A search of another cake neither confirms it nor gives it a caution (site/src/prospect.stet). Told that a cake isn't confirmed, the verdict asks for no smaller number (site/src/verdict.stet).
+- Only tested: that a cake is confirmed whenever it should be, that the saved best is right and is that cake's, that the studio and the workbench go by whether it's confirmed, that the page passes on the figure for the right cake, that the figure is as high as the cake's shape demands, that every trapped edge is found, and that each of the nine cakes can be done in that many.
 
-A hint is offered only from a mold that comes out whole, which is checked on every call. That the search finds one is only tested.
+The search gives only a mold that comes out whole, for a hint or to confirm a cake, which is checked on every call. That the search finds one is only tested.
 
 ## What's only tested
 
@@ -89,7 +88,7 @@ A hint is offered only from a mold that comes out whole, which is checked on eve
 
 ## The code
 
-site/src/rules has the geometry and the rules. Beside it are the page's state (bench, trial, studio, pen, hints and pantry) and the plain functions that turn the pointer into changes (gesture and sketch). site/src/views draws it all.
+site/src/rules has the geometry and the rules. Beside it are the page's state (bench, trial, studio, pen, search, hints and pantry) and the plain functions that turn the pointer into changes (gesture and sketch) or decide what's said (verdict, prospect and words). site/src/views draws it all.
 
 site/src/rules/proofs has the lemmas, none of which is ever run. The longest argument is the one for "Needs at least". Read it in the order stacking, winding, pocket, seams, ways_out and fewest.
 

@@ -121,7 +121,8 @@ main {
 }
 
 /* What the page has to say just now. */
-.message {
+.message,
+.caution {
   padding: 0.65rem 0.8rem;
   border-radius: var(--radius);
   background: #ffffff12;
@@ -131,6 +132,10 @@ main {
 
 .message[data-tone="good"] { background: #1fa87440 }
 .message[data-tone="bad"] { background: #ff4d4d30 }
+
+.message[data-tone="caution"],
+.caution { background: #ffd27a1f; box-shadow: inset 0 0 0 1px var(--gold); color: var(--gold) }
+
 .message strong { display: block; font-size: 1.05rem }
 
 .toolbar { display: flex; align-items: center; gap: 0.25rem }

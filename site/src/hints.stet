@@ -1,10 +1,9 @@
 // Hints give away one seam of a best mold at a time, and then the whole of it.
-import worker
 import widgets/toasts
 import ./bench
 import ./rules/geometry { Edge }
 import ./rules/mold { Mold, seam }
-import ./rules/solver
+import ./search
 
 var found: Mold? = none
 var given = 0
@@ -33,7 +32,7 @@ pub action ask() {
 
   // A hard cake can take a moment, in which the player may move on to another.
   cake = bench.recipe.cake
-  @found = await worker.run(() => solver.solve(cake)) else none
+  @found = await search.find_mold(cake)
   @given = 1
   if @found is none and cake == bench.recipe.cake {
     toasts.show("No hint turned up for this cake. It may need more sections than the least.")

@@ -4,12 +4,14 @@ import storage
 import extra/undo
 import ./drawn { Drawn, recipe_of }
 import ./pantry
+import ./prospect { Prospect, Puzzle, caution }
 import ./recipes { Recipe }
 import ./rules/cake { Cake, Flaw, max_corners }
 import ./rules/fewest { Survey }
 import ./rules/geometry { Edge, Point, edges_around }
 import ./rules/outline_text { read_outline, write_outline }
 import ./rules/vector { Vector }
+import ./search
 import ./sketch { Stroke }
 import ./words { Tone }
 
@@ -38,15 +40,30 @@ pub live holder: Int? = @held.map(((_, pointer)) => pointer)
 pub live corners: List<Point> = if @held is some((stroke, _)) { stroke.corners() } else { @settled }
 pub live trail: List<Vector> = if @held is some((stroke, _)) { stroke.trail() } else { [] }
 
+// Whether a line is being drawn by hand, to replace the outline.
+pub live is_tracing = @trail.size > 1
+
 // The cake as it would be baked, if its outline is sound.
 pub live preview: Recipe? = recipe_of(Drawn { name: @name, outline: write_outline(@corners) })
 
-// This takes too long to redo at every move of the pointer, so it waits for the stroke to end.
-pub live review = review_of(@settled)
-pub live faults: List<Edge> = if @corners == @settled { @review.faults } else { [] }
+// The review before any search. This takes too long to redo at every move of the pointer, so it
+// waits for the stroke to end.
+live shape_review = review_of(@settled)
+pub live faults: List<Edge> = if @corners == @settled { @shape_review.faults } else { [] }
 
-// Whether an outline is ready to bake, and if it isn't, which edges are to blame.
-pub data Review { tone: Tone, text: Text, faults: List<Edge> = [] }
+// It's none unless the outline can be baked.
+pub live puzzle: Puzzle? = @shape_review.puzzle
+
+// A search speaks only for the settled outline, and not for what a stroke is making of it.
+pub live review: Review = if @puzzle is some(puzzle) and @corners == @settled and not @is_tracing {
+  review_prospect(puzzle, search.prospect_for(puzzle))
+} else {
+  @shape_review
+}
+
+// What's said of an outline. It has a puzzle if it can be baked, and otherwise any edges that are
+// to blame.
+pub data Review { tone: Tone, text: Text, faults: List<Edge> = [], puzzle: Puzzle? = none }
 
 fn review_of(outline: [Point]) -> Review {
   cake = Cake(outline) catch flaw { return review_flaw(outline, flaw) }
@@ -56,7 +73,18 @@ fn review_of(outline: [Point]) -> Review {
     return Review { tone: :bad, text, faults: survey.trapped_edges().map(edge => cake.edges[edge]) }
   }
 
-  Review { tone: :good, text: "Ready to bake. It will need at least {goal else 0} sections." }
+  count = goal else panic("a cake with no goal is hopeless")
+  review_prospect(Puzzle { cake, goal: count }, :searching)
+}
+
+fn review_prospect(puzzle: Puzzle, prospect: Prospect) -> Review {
+  if prospect == :confirmed {
+    text = "Ready to bake. It will need at least {puzzle.goal} sections."
+    return Review { tone: :good, text, puzzle }
+  }
+
+  if caution(prospect, puzzle.goal) is some(text) { return Review { tone: :caution, text, puzzle } }
+  Review { tone: :plain, text: "Looking for a mold…", puzzle }
 }
 
 fn review_flaw(outline: [Point], flaw: Flaw) -> Review {
@@ -147,7 +175,7 @@ pub fn reshape(recipe: Recipe) {
 
 pub fn bake() {
   cancel_stroke()
-  if @review.tone == :good and @preview is some(recipe) {
+  if @puzzle is not none and @preview is some(recipe) {
     pantry.keep_drawn(recipe)
     router.push(recipe.address())
   }

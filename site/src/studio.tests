@@ -1,5 +1,5 @@
 import random
-import test_tabs { BrowserTab, css, open_blank_tab, open_tab }
+import test_tabs { BrowserTab, css, open_blank_tab, open_tab, wait }
 import ./player {
   attribute, drag_along, message, move_to, open_and_watch, press_at, section_count, tap_at,
 }
@@ -20,6 +20,7 @@ test "a cake can be drawn by hand, named, baked and freed" {
   expect tab.is_disabled("Bake it")
   drag_along(tab, [(-300, -300), (0, -305), (300, -300), (300, 300), (-300, 300), (-300, -280)])
   expect outline(tab) == "-300,-300 300,-300 300,300 -300,300"
+  wait(1s)
   expect message(tab) == "Ready to bake. It will need at least 2 sections."
   expect tab.texts(css(".count")) == ["4 of 80 corners"]
 
@@ -56,8 +57,12 @@ test "the same edges are marked as trapped, whichever way round the cake was dra
 }
 
 test "the studio gives the same goal as the bench" {
-  crab = recipes.house_recipes[8].cake
-  expect review_of(crab.corners()).text == "Ready to bake. It will need at least 7 sections."
+  tab = open_tab(
+    "/?outline=" + write_outline(recipes.house_recipes[8].cake.corners()).replace(" ", "%20")
+  )
+  tab.click("Reshape")
+  wait(1s)
+  expect message(tab) == "Ready to bake. It will need at least 7 sections."
 }
 
 test "Undo and Escape act on the drawing, and the keys leave the mold alone" {

@@ -7,8 +7,14 @@ import ./words { Standing, section_name }
 
 pub data Verdict { is_whole: Bool, title: Text, detail: Text }
 
-pub fn judge(mold: Mold, opened: Opening, goal: Int?) -> Verdict {
+// `is_confirmed` says whether a mold that meets the goal is known to come out whole.
+pub fn judge(mold: Mold, opened: Opening, goal: Int?, is_confirmed: Bool) -> Verdict {
   claim result.is_whole == comes_out_whole(mold)
+
+  // Nobody is asked to get down to a number that may be out of reach.
+  claim if result.title == "Unbroken!" and not is_confirmed {
+    result.detail == "That took {mold.sections.size} sections."
+  }
 
   // A mold is only called perfect if it frees the cake, and no other does so with fewer sections.
   claim if result.title == "Perfect!" and is_unbeatable(goal, mold.cake) {
@@ -19,7 +25,7 @@ pub fn judge(mold: Mold, opened: Opening, goal: Int?) -> Verdict {
     }
   }
 
-  if comes_out_whole(mold) { return praise(mold.sections.size, goal else 0) }
+  if comes_out_whole(mold) { return praise(mold.sections.size, goal else 0, is_confirmed) }
 
   mishaps = [tearing(mold, opened), jamming(mold, opened)].filter_map(sentence => sentence)
   is_torn = opened.pulls.any(pull => not pull.tears.is_empty())
@@ -30,7 +36,7 @@ pub fn judge(mold: Mold, opened: Opening, goal: Int?) -> Verdict {
   }
 }
 
-fn praise(count: Int, goal: Int) -> Verdict {
+fn praise(count: Int, goal: Int, is_confirmed: Bool) -> Verdict {
   if count <= goal {
     return Verdict {
       is_whole: true,
@@ -39,10 +45,11 @@ fn praise(count: Int, goal: Int) -> Verdict {
     }
   }
 
+  took = "That took {count} sections."
   Verdict {
     is_whole: true,
     title: "Unbroken!",
-    detail: "That took {count} sections. Can you get it down to {goal}?",
+    detail: if is_confirmed { "{took} Can you get it down to {goal}?" } else { took },
   }
 }
 

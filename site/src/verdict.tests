@@ -3,7 +3,7 @@ import ./rules/sawing
 import ./rules/shapes { boot, cup, grazing_mold, mold_of, random_aim, random_mold, square }
 
 fn verdict_on(mold: Mold) -> Text {
-  said = judge(mold, damage.open(mold), none)
+  said = judge(mold, damage.open(mold), none, false)
   "{said.title} {said.detail}"
 }
 
@@ -63,7 +63,7 @@ test "a cake is only hopeless if it's trapped, or needs more sections than there
 test "a mold that fails is always given a reason" (seed: u32) {
   mold = random_aim(random_mold(seed), seed)
   opened = damage.open(mold)
-  said = judge(mold, opened, none)
+  said = judge(mold, opened, none, false)
   if said.is_whole { return }
   expect said.detail.contains("tore off") == (said.title == "Torn!")
   expect said.detail.contains("ran into") == opened.pulls.any(pull => pull.jam is not none)

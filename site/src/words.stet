@@ -12,7 +12,7 @@ pub fn sections(count: Int) -> Text { count.with_noun("section") }
 
 pub fn degrees(heading: Heading) -> Text { "{heading * degrees_apart}°" }
 
-pub type Tone = plain | good | bad
+pub type Tone = plain | good | caution | bad
 
 // How a section stands, for its row in the list.
 pub table Standing | label: Str                | tone: Tone {

@@ -67,8 +67,9 @@ pub fn random_crescent(seed: u32) -> Cake {
   (count, mouth, hollow) = (5 + rng.below(6), F64(25 + rng.below(35)), F64(28 + rng.below(20)))
   angles = List.filled_by(count, i => mouth + (360.0 - 2.0 * mouth) * F64(i) / F64(count - 1))
   back = angles.map(angle => on_circle(60.0, angle))
-  Cake(back + angles.reversed().map(angle => on_circle(hollow, angle)))
-    catch _ { panic("a crescent never touches itself") }
+  Cake(back + angles.reversed().map(angle => on_circle(hollow, angle))) catch _ {
+    panic("a crescent never touches itself")
+  }
 }
 
 // The radius is in steps of the studio's grid.

@@ -12,7 +12,7 @@ const max_attempts = 200
 
 // It's none if the search gives up, which doesn't mean that there's no such mold.
 pub fn solve(cake: Cake) -> Mold? {
-  claim if result is some(mold) { comes_out_whole(mold) }
+  claim if result is some(mold) { mold.cake == cake and comes_out_whole(mold) }
 
   survey = Survey(cake)
   count = try survey.fewest_sections()
@@ -68,6 +68,8 @@ fn guess_seams(cake: Cake, survey: Survey, corners: [Int], edit rng: random.Rng)
 
 // Taking a section away never traps another, so any that can go next may as well.
 fn find_order(take mold: Mold, survey: Survey) -> Mold? {
+  claim if result is some(ordered) { ordered.cake == old mold.cake }
+
   for place in 0..mold.sections.size { mold = try with_next_released(mold, place, survey) }
   mold
 }

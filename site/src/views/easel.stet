@@ -37,7 +37,7 @@ pub view Easel() {
     if studio.corners.is_empty() and studio.trail.is_empty() {
       <text y="20">"Draw your cake here"</text>
     }
-    <g class.replaced={studio.trail.size > 1}><Outline/></g>
+    <g class.replaced={studio.is_tracing}><Outline/></g>
     <polyline class="trail" points={studio.trail.map(point => paths.pair(point)).join(" ")}/>
     <g class="pen" class.down={pen.is_down} transform={paths.moved_to(pen.position)}>
       <circle r="34"/>
@@ -86,7 +86,7 @@ pub view EaselPanel() {
       <small class="count muted end">"{studio.corners.size} of {max_corners} corners"</small>
     </div>
     <div class="actions">
-      <button class="primary" disabled={studio.review.tone != :good}>"Bake it"</button>
+      <button class="primary" disabled={studio.puzzle is none}>"Bake it"</button>
     </div>
   </form>
 }

@@ -3,6 +3,7 @@ import icons { Icon }
 import ../bench
 import ../hints
 import ../recipes
+import ../search
 import ../trial
 import ../verdict
 import ../words
@@ -25,14 +26,21 @@ pub view Panel() {
 }
 
 view Tally() {
-  <dl class="tally">
-    <div><dt>"Sections"</dt><dd>{bench.mold.sections.size}</dd></div>
-    if bench.goal is some(goal) { <div><dt>"Needs at least"</dt><dd>{goal}</dd></div> }
-  </dl>
+  <div>
+    <dl class="tally">
+      <div><dt>"Sections"</dt><dd>{bench.mold.sections.size}</dd></div>
+      if bench.goal is some(goal) { <div><dt>"Needs at least"</dt><dd>{goal}</dd></div> }
+    </dl>
+    <div role="status">
+      if search.bench_caution is some(text) { <p class="caution">{text}</p> }
+    </div>
+  </div>
 }
 
 view Message() {
-  live said = trial.finished.map(tried => verdict.judge(tried.mold, tried.opening, bench.goal))
+  live said = trial.finished.map(
+    tried => verdict.judge(tried.mold, tried.opening, bench.goal, search.is_bench_confirmed)
+  )
   live tone = @said.map(it => if it.is_whole { words.Tone.good } else { words.Tone.bad })
 
   <p class="message" role="status" data-tone={@tone}>
