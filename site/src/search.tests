@@ -1,7 +1,7 @@
 import json
 import random
 import test_tabs { BrowserTab, css, open_blank_tab, open_tab, wait }
-import ./player { message, open_and_watch }
+import ./player { click_times, message, move_to, open_and_watch, press_at, tap_at }
 import ./rules/fewest { Survey }
 import ./rules/opening { comes_out_whole }
 import ./rules/outline_text { read_cake, write_outline }
@@ -86,6 +86,146 @@ fn ready_for(goal: Int) -> Text { "Ready to bake. It will need at least {goal} s
 
 fn caution_for(goal: Int) -> Text {
   "No mold with {goal} sections has turned up. It may need more, or be impossible."
+}
+
+test "a square comes to be ready, and is asked for fewer sections with no seam given away" {
+  tab = open_tab("/?draw=cake")
+  for (x, y) in [(-300, -300), (300, -300), (300, 300), (-300, 300)] { tap_at(tab, x, y) }
+  expect message(tab) == looking and tab.is_enabled("Bake it")
+  wait(1s)
+  expect message(tab) == "Ready to bake. It will need at least 2 sections."
+
+  tab.click("Bake it")
+  wait(1s)
+  expect caution(tab) == "" and tab.count(css(".hint")) == 0
+  click_times(tab, "Split", 2)
+  open_and_watch(tab)
+  expect message(tab) == "Unbroken! That took 3 sections. Can you get it down to 2?"
+  tab.click("Hint")
+  expect tab.count(css(".hint")) == 1
+}
+
+test "only one of the nine cakes is asked for fewer sections before any search has ended" {
+  (address, question) = each(("/", " Can you get it down to 2?"), (link_to(square), ""))
+  tab = open_tab(address)
+  click_times(tab, "Split", 2)
+  tab.click("Open the mold")
+  tab.type("Replay", "3")
+  expect message(tab) == "Unbroken! That took 3 sections.{question}" and caution(tab) == ""
+  wait(1s)
+  expect message(tab) == "Unbroken! That took 3 sections. Can you get it down to 2?"
+}
+
+fn open_tight_c_with_best_mold() -> BrowserTab {
+  open_with_mold(tight_c, [
+    (-53, -27, 240, 290), (-36, -18, 70, 85), (-36, 18, 110, 70), (42, 42, 175, 180),
+    (42, -42, 20, 110),
+  ])
+}
+
+test "a player who meets the goal confirms the cake, even if nothing can be saved" {
+  tab = open_tight_c_with_best_mold()
+  tab.set_storage_full(each(false, true))
+  wait(1s)
+  expect caution(tab) == caution_for(5)
+  open_and_watch(tab)
+  expect message(tab).starts_with("Perfect!") and caution(tab) == ""
+  tab.click("Reshape")
+  wait(1s)
+  expect message(tab) == "Ready to bake. It will need at least 5 sections."
+}
+
+test "a player's best counts in every tab, whichever way round it's drawn, until it's thrown away" {
+  tab = open_tight_c_with_best_mold()
+  backward = tight_c.words().list().reversed().join(" ")
+  tab.store(
+    :local,
+    "out-of-the-mold-draft",
+    `{"name":"","outline":"` + each(tight_c, backward) + `"}`,
+  )
+  drawing = open_tab("/?draw=cake")
+  wait(1s)
+  expect message(drawing) == caution_for(5)
+  open_and_watch(tab)
+  expect message(drawing) == ready_for(5)
+
+  tab.click("Throw away")
+  tab.click("Yes, throw it away")
+  expect message(drawing) == caution_for(5)
+}
+
+test "a dovetail is refused at once, and never has a caution" {
+  refusal = "No mold can free this cake. Some of the wood has no straight way out."
+  tab = open_tab(link_to("-40,-40 -10,-40 -22,10 22,10 10,-40 40,-40 40,40 -40,40"))
+  wait(1s)
+  expect message(tab) == refusal and caution(tab) == ""
+  tab.click("Reshape")
+  for pause in [0s, 1s] {
+    wait(pause)
+    expect message(tab) == refusal and tab.is_disabled("Bake it")
+  }
+}
+
+test "Undo, Redo and the shelf never carry the square's promise to the C, or its caution back" {
+  tab = open_tab(link_to(square) + "&name=Square")
+  tab.click("Reshape")
+  tab.click("Square")
+  tab.visit(link_to(letter_c) + "&name=C")
+  tab.click("Reshape")
+
+  // In a test, a search takes 10 ms.
+  pause = each(0ms, 6ms, 1s)
+  for (step, right) in [("Undo", ready_for(2)), ("Redo", caution_for_c), ("Undo", ready_for(2))] {
+    wait(pause)
+    tab.click(step)
+    always(() => message(tab) == looking or message(tab) == right, () => wait(pause))
+  }
+
+  for (name, right) in [
+    ("C", caution_for_c),
+    ("Square", ""),
+    ("C", caution_for_c),
+    ("Square", ""),
+  ] {
+    tab.click(name)
+    always(() => caution(tab) == "" or caution(tab) == right, () => wait(pause))
+    if pause == 1s { expect caution(tab) == right }
+  }
+}
+
+test "an outline that a drag is changing has neither a promise nor a caution" {
+  (outline, x, y, said) =
+    each((square, 300, 300, ready_for(2)), (letter_c, 490, 340, caution_for_c))
+  tab = open_tab(link_to(outline))
+  tab.click("Reshape")
+  wait(1s)
+
+  // One drag takes hold of a corner, and the other draws by hand.
+  for (from_x, from_y) in [(x, y), (700, 0)] {
+    press_at(tab, from_x, from_y)
+    expect message(tab) == said
+    move_to(tab, 500, 500)
+    expect message(tab) == looking and tab.is_enabled("Bake it")
+    tab.press("escape")
+    tab.pointer_up()
+    expect message(tab) == said
+  }
+}
+
+test "a search for a hint that ends late doesn't take away the next cake's caution" {
+  tab = open_tab(link_to(letter_c) + "&name=C")
+  wait(1s)
+  tab.click("Lotus")
+  tab.click("Hint")
+  tab.click("C")
+  always(() => caution(tab) == caution_for_c, () => wait(1s))
+
+  tab.click("Hint")
+  wait(1s)
+  expect tab.is_visible(
+    "No hint turned up for this cake. It may need more sections than the least."
+  )
+  expect caution(tab) == caution_for_c and tab.count(css(".hint")) == 0
 }
 
 test "a cake is ready just when a mold of that many sections frees it, and else has a caution" {
