@@ -173,6 +173,6 @@ main {
   main { display: block }
   .stage { aspect-ratio: 1 }
   .panel { position: relative; margin: 0 0.6rem 0.6rem; padding: 1rem; overflow: visible }
-  .panel .message { order: -1 }
+  .panel .message, .panel > :has(.caution) { order: -1 }
   .actions { bottom: 0.6rem }
 }

@@ -228,6 +228,15 @@ test "a search for a hint that ends late doesn't take away the next cake's cauti
   expect caution(tab) == caution_for_c and tab.count(css(".hint")) == 0
 }
 
+test "on a phone, the caution is in view, under the goal and clear of the main button" {
+  tab = open_tab(link_to(letter_c))
+  tab.resize(360, 700)
+  wait(1s)
+  (goal, note) = (tab.bounding_box(css(".tally")), tab.bounding_box(css(".caution")))
+  button = tab.bounding_box(css(".actions"))
+  expect goal.y < note.y and note.y + note.height <= button.y and button.y < 700.0
+}
+
 test "a cake is ready just when a mold of that many sections frees it, and else has a caution" {
   set_time_limit(120s)
   var tones = Set<Text>()
