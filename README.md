@@ -73,8 +73,8 @@ The files named here are in site/src/rules, where every verdict is worked out in
 
 - No mold frees a cake with fewer sections than "Needs at least". If the cake has no such figure, or it's over 12, then no mold frees it at all. Any section that has a trapped edge runs into the cake (fewest.stet, and site/src/words.stet).
 - Given that figure, "Perfect!" is only said of a mold that comes out whole, and that no other beats (site/src/verdict.stet).
-- A drawn cake is confirmed only if its saved best is that figure, or some mold of that very cake comes out whole with that many sections. A search of another cake neither confirms it nor gives it a caution (site/src/prospect.stet). Told that a cake isn't confirmed, the verdict asks for no smaller number (site/src/verdict.stet).
-- Only tested: that a cake is confirmed whenever it should be, that the saved best is right and is that cake's, that the studio and the workbench go by whether it's confirmed, that the page passes on the figure for the right cake, that the figure is as high as the cake's shape demands, that every trapped edge is found, and that each of the nine cakes can be done in that many.
+- A drawn cake is confirmed only if its saved best is that figure, or some mold of that very cake comes out whole with that many sections. A search of another cake counts neither for it nor against it (site/src/prospect.stet). Told that a cake isn't confirmed, the verdict on a whole cake with sections to spare only says how many it took (site/src/verdict.stet).
+- Only tested: that a cake is confirmed whenever it should be, that the saved best is right and is that cake's, that the promises and cautions on the page go by that, that the page passes on the figure for the right cake, that the figure is as high as the cake's shape demands, that every trapped edge is found, and that each of the nine cakes can be done in that many.
 
 The search gives only a mold that comes out whole, for a hint or to confirm a cake, which is checked on every call. That the search finds one is only tested.
 
@@ -84,7 +84,7 @@ The search gives only a mold that comes out whole, for a hint or to confirm a ca
 - The shapes and sizes of the scraps, and that the replay reaches every tear and jam.
 - "Needs at least", against trying every set of corners on small random cakes.
 - Sawing, sliding, swinging and joining, and how a hand-drawn line becomes an outline.
-- Everything on the page: gestures and their interruptions, the pen, which section is chosen, Undo, saving, two tabs at once, scores, the shelf's stars, links, the wording, when each mark appears, and the figures and drawings, which are compared with answers worked out by hand.
+- Everything on the page: gestures and their interruptions, the pen, which section is chosen, Undo, saving, two tabs at once, scores, the shelf's stars, links, when the search runs, the wording, when each mark appears, and the figures and drawings, which are compared with answers worked out by hand.
 
 ## The code
 

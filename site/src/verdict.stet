@@ -12,7 +12,7 @@ pub fn judge(mold: Mold, opened: Opening, goal: Int?, is_confirmed: Bool) -> Ver
   claim result.is_whole == comes_out_whole(mold)
 
   // Nobody is asked to get down to a number that may be out of reach.
-  claim if result.title == "Unbroken!" and not is_confirmed {
+  claim if result.is_whole and mold.sections.size > (goal else 0) and not is_confirmed {
     result.detail == "That took {mold.sections.size} sections."
   }
 
