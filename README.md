@@ -6,6 +6,7 @@ A puzzle about getting a mooncake out of its wooden mold in one piece, with as f
 - **Aim.** A section's fan shows the directions that its carved surface permits. Drag the arrow into it.
 - **Order.** Drag the list to choose which section goes first.
 - **Open.** Hooked pastry tears off, and the edge that did it turns red. A slider replays the opening.
+- **Ask.** "What next?" offers one step for your own mold, and "Do it" takes it. Hint gives away the seams of another.
 
 The buttons beside the board do all of that from a keyboard, and in the studio the arrow keys move a pen. Molds, scores, drawn cakes and the drawing that's under way are kept in the browser.
 
@@ -21,6 +22,9 @@ It's made of HTML and SVG, and written in Stet. Stet's pages are experimental, a
 1. **Every edge of the cake belongs to exactly one section.**
 2. **A section releases only if its whole path clears the cake and the sections still in place.**
 3. **Any damage is shown at the edge that actually caused it.**
+4. **"Your seams will do" is said only if some order and arrows bring the cake out whole, and a section is called stuck only if it is.**
+5. **Following the steps of "What next?" never goes in circles.**
+6. **A step is only ever shown or taken on the mold that it was worked out for.**
 
 The brief left these open:
 
@@ -38,7 +42,23 @@ The brief left these open:
 - An edit, in this tab or another, leaves the choice on the section that's shown as chosen. If that section goes, the first stands in for it, until the next edit or until Undo or Redo brings it back.
 - Tabs share each cake's mold, and the studio's one drawing. When a tab changes either, the others show that, and their Undo starts afresh.
 - A drawn cake is known by its outline. Any visit to its link puts it on the shelf, even by Back after it was thrown away, but only baking it again renames it.
-- Hints are free, and a mold that they lead to counts like any other.
+- Hints and steps are free, and a mold that they lead to counts like any other, once it's opened.
+- If Hint finds nothing, it adds that the cake may need more sections, unless the cake is confirmed.
+
+### What next?
+
+A section is *stuck* if, whatever the order and arrows, it or one before it doesn't release. "Earliest" means in the player's opening order.
+
+| If | The step |
+|-|-|
+| the cake comes out whole | removes the earliest seam whose going leaves nothing stuck. If there's none, the answer is to open the mold. |
+| it doesn't, but nothing is stuck | gives the earliest section that doesn't release the smallest turn that frees it there, clockwise in a tie. If there's none, it moves up the earliest later section that some arrow would release in that place. |
+| something is stuck | is the smallest swing of one seam that leaves nothing stuck. Ties go to the earliest section, then clockwise. |
+| there's no such swing | moves or saws one seam, so that fewer of the cake's edges are in stuck sections. |
+
+- **That last search may miss.** "No small change turned up." doesn't mean that no seam would help, or that the cake can't be done. From Start over the steps free each of the nine cakes, though not always perfectly.
+- The answer names every stuck section, and goes once the mold or the cake changes. Asking changes nothing, except that it closes an open mold. "Do it" is one ordinary edit.
+- A "Torn!" or "Jammed!" verdict ends by saying whether the seams will do. A cake that's called hopeless has no such ending, and "What next?" is off.
 
 ## What's proved
 
