@@ -35,6 +35,12 @@ pub action ask() {
   @found = await search.find_mold(cake)
   @given = 1
   if @found is none and cake == bench.recipe.cake {
-    toasts.show("No hint turned up for this cake. It may need more sections than the least.")
+    doubt = if search.is_bench_confirmed {
+      ""
+    } else {
+      " It may need more sections than the least."
+    }
+
+    toasts.show("No hint turned up for this cake.{doubt}")
   }
 }

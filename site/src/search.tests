@@ -135,6 +135,20 @@ test "a player who meets the goal confirms the cake, even if nothing can be save
   expect message(tab) == "Ready to bake. It will need at least 5 sections."
 }
 
+test "Hint casts no doubt on a cake that the player has confirmed" {
+  tab = open_tight_c_with_best_mold()
+  doubt = "No hint turned up for this cake. It may need more sections than the least."
+  tab.click("Hint")
+  wait(1s)
+  expect tab.is_visible(doubt)
+
+  open_and_watch(tab)
+  tab.reload()
+  tab.click("Hint")
+  wait(1s)
+  expect tab.is_visible("No hint turned up for this cake.") and not tab.is_visible(doubt)
+}
+
 test "a player's best counts in every tab, whichever way round it's drawn, until it's thrown away" {
   tab = open_tight_c_with_best_mold()
   backward = tight_c.words().list().reversed().join(" ")
