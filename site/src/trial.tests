@@ -32,7 +32,8 @@ test "an extra section works, but isn't perfect" {
 test "a solid mold carries off the whole cake" {
   tab = open_tab("/")
   open_and_watch(tab)
-  expect message(tab) == "Torn! Pear tore off the whole of the cake, with the edges marked in red."
+  expect message(tab)
+    == "Torn! Pear tore off the whole of the cake, with the edges marked in red. No order or arrows will do. Change a seam."
   expect attribute(tab, ".scrap", "transform") == "translate(260,0)"
 }
 
@@ -43,7 +44,7 @@ test "a heart that's split down the middle loses its lobes to the edges in its d
 
   // By hand, the lobes above the dimple are 862 of the 4,583 square units in each half.
   expect message(tab)
-    == "Torn! Pear and Cherry tore off 19% of the cake, with the edges marked in red."
+    == "Torn! Pear and Cherry tore off 19% of the cake, with the edges marked in red. No order or arrows will do. Change a seam."
   expect rows(tab) == ["1 Pear tore the cake", "2 Cherry tore the cake"]
   dimple: List<Text> = [
     "M260,-520 100,-440",

@@ -3,6 +3,7 @@ import ./rules/damage { Opening, Pull }
 import ./rules/fewest { is_unbeatable, spares_cake }
 import ./rules/mold { Mold }
 import ./rules/opening { comes_out_whole }
+import ./rules/stuck { stuck_places }
 import ./words { Standing, section_name }
 
 pub data Verdict { is_whole: Bool, title: Text, detail: Text }
@@ -27,12 +28,14 @@ pub fn judge(mold: Mold, opened: Opening, goal: Int?, is_confirmed: Bool) -> Ver
 
   if comes_out_whole(mold) { return praise(mold.sections.size, goal else 0, is_confirmed) }
 
-  mishaps = [tearing(mold, opened), jamming(mold, opened)].filter_map(sentence => sentence)
+  sentences = [tearing(mold, opened), jamming(mold, opened), remedy(mold, goal)].filter_map(
+    sentence => sentence
+  )
   is_torn = opened.pulls.any(pull => not pull.tears.is_empty())
   Verdict {
     is_whole: false,
     title: if is_torn { "Torn!" } else { "Jammed!" },
-    detail: mishaps.join(" "),
+    detail: sentences.join(" "),
   }
 }
 
@@ -68,7 +71,17 @@ fn tearing(mold: Mold, opened: Opening) -> Text? {
 fn jamming(mold: Mold, opened: Opening) -> Text? {
   place = opened.pulls.size - 1
   jam = try opened.pulls[place].jam
-  "{section_name(mold, place)} ran into {section_name(mold, jam.against)}, which was still in place. Change the order, turn an arrow or swing a seam."
+  "{section_name(mold, place)} ran into {section_name(mold, jam.against)}, which was still in place."
+}
+
+// A hopeless cake has no remedy.
+fn remedy(mold: Mold, goal: Int?) -> Text? {
+  if words.why_hopeless(goal) is not none { return none }
+  if stuck_places(mold).is_empty() {
+    "Your seams will do. Change the order or turn an arrow."
+  } else {
+    "No order or arrows will do. Change a seam."
+  }
 }
 
 fn listed(names: [Text]) -> Text {

@@ -52,6 +52,23 @@ test "a tiny tear is told even if another section has torn the cake already" {
   expect verdict_on(mold).starts_with("Torn! Walnut and Maple tore off")
 }
 
+test "a tear or a jam ends by saying whether the seams will do, unless the cake is hopeless" {
+  will_do = " Your seams will do. Change the order or turn an arrow."
+  wont_do = " No order or arrows will do. Change a seam."
+  jam = "Pear ran into Cherry, which was still in place."
+  (mold, mishap, ending) = each(
+    (mold_of(square(), [(0, 68, 28), (1, 9, 18), (2, 27, 36)]), jam, will_do),
+    (mold_of(cup(), [(1, 71, 0), (4, 1, 36)]), jam, wont_do),
+    (mold_of(square(), [(0, 63, 9), (2, 27, 9)]), "with the edges marked in red.", will_do),
+    (sawing.solid(square()), "with the edges marked in red.", wont_do),
+  )
+
+  opened = damage.open(mold)
+  expect judge(mold, opened, 12, false).detail.ends_with(mishap + ending)
+  expect judge(mold, opened, 13, false).detail.ends_with(mishap)
+  expect judge(mold, opened, none, false).detail.ends_with(mishap)
+}
+
 test "a cake is only hopeless if it's trapped, or needs more sections than there are woods" {
   expect words.why_hopeless(12) is none
   expect words.why_hopeless(13)
