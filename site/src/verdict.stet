@@ -4,7 +4,7 @@ import ./rules/fewest { is_unbeatable, spares_cake }
 import ./rules/mold { Mold }
 import ./rules/opening { comes_out_whole }
 import ./rules/stuck { stuck_places }
-import ./words { Standing, section_name }
+import ./words { Standing, listed, section_name }
 
 pub data Verdict { is_whole: Bool, title: Text, detail: Text }
 
@@ -82,11 +82,6 @@ fn remedy(mold: Mold, goal: Int?) -> Text? {
   } else {
     "No order or arrows will do. Change a seam."
   }
-}
-
-fn listed(names: [Text]) -> Text {
-  last = names.size - 1
-  if last == 0 { names[0] } else { "{names[..last].join(", ")} and {names[last]}" }
 }
 
 fn share(fraction: F64) -> Text {

@@ -88,4 +88,4 @@ test "a mold that fails is always given a reason" (seed: u32) {
 }
 
 expect share(0.004) == "a crumb of" and share(0.006) == "1% of"
-expect listed(["Pear", "Elm", "Oak"]) == "Pear, Elm and Oak"
+expect words.listed(["Pear", "Elm", "Oak"]) == "Pear, Elm and Oak"

@@ -3,6 +3,7 @@ import ./rules/compass { Heading, degrees_apart }
 import ./rules/fewest { is_unbeatable, spares_cake }
 import ./rules/mold { Mold, Wood, has_no_more_sections_than_woods }
 import ./rules/opening { fan }
+import ./rules/steps { Answer, Step }
 
 pub fn wood_name(wood: Wood) -> Text { wood.name[..1].upper_ascii() + wood.name[1..] }
 
@@ -11,6 +12,11 @@ pub fn section_name(mold: Mold, place: Int) -> Text { wood_name(mold.sections[pl
 pub fn sections(count: Int) -> Text { count.with_noun("section") }
 
 pub fn degrees(heading: Heading) -> Text { "{heading * degrees_apart}°" }
+
+pub fn listed(names: [Text]) -> Text {
+  last = names.size - 1
+  if last == 0 { names[0] } else { "{names[..last].join(", ")} and {names[last]}" }
+}
 
 pub type Tone = plain | good | caution | bad
 
@@ -62,4 +68,32 @@ pub fn why_hopeless(goal: Int?) -> Text? {
   count = goal else return "No mold can free this cake. Some of the wood has no straight way out."
   if count <= Wood.all.size { return none }
   "This cake needs {count} sections or more, and a mold can have only {Wood.all.size}."
+}
+
+// What "What next?" says.
+pub fn reply(answer: Answer) -> Text {
+  told = answer.step.map(step => instruction(answer.mold, step))
+  if answer.is_whole { return told else "This mold works. Open it." }
+
+  names = answer.stuck.map(place => section_name(answer.mold, place))
+  finding = if names.is_empty() {
+    "Your seams will do."
+  } else {
+    "No order or arrows can release {listed(names)}."
+  }
+
+  "{finding} {told else "No small change turned up."}"
+}
+
+fn instruction(mold: Mold, step: Step) -> Text {
+  match step.change {
+    :remove_seam(place) => "This mold works, but {section_name(mold, place)}'s seam can go."
+    :turn(place) =>
+      "Turn {section_name(mold, place)} to {degrees(step.leads_to.sections[place].pull)}."
+    :move_up(place, to) => "Move {section_name(mold, place)} to place {to + 1}."
+    :swing(place, pegs) => {
+      way = if pegs > 0 { "clockwise" } else { "counterclockwise" }
+      "Swing {section_name(mold, place)}'s seam {pegs.abs() * degrees_apart}° {way}."
+    }
+  }
 }

@@ -1,0 +1,37 @@
+// Molds that the tests of "What next?" share.
+import ./drawn { Drawn, recipe_of }
+import ./recipes { Recipe, house_recipes }
+import ./rules/mold { Mold }
+import ./rules/shapes { at, mold_of }
+
+// A cake is one of the nine, by its id, or else an outline.
+pub fn recipe_for(cake: Str) -> Recipe {
+  if house_recipes.first_where(recipe => recipe.id == cake) is some(recipe) { return recipe }
+  recipe_of(Drawn { name: "", outline: cake }) else panic("the outline isn't sound")
+}
+
+// Each row has a seam's corner, its peg in degrees and its pull in degrees.
+pub fn mold_on(cake: Str, rows: [(Int, Int, Int, Int)]) -> Mold {
+  shape = recipe_for(cake).cake
+  mold_of(shape, rows.map(((x, y, peg, pull)) => {
+    (shape.corners().find(at(x * 10, y * 10)) else panic("there's no such corner"), peg / 5, pull / 5)
+  }))
+}
+
+pub const square_outline = "-30,-30 30,-30 30,30 -30,30"
+
+pub fn misaimed_square() -> Mold { mold_on(square_outline, [(-30, -30, 315, 225), (30, 30, 135, 225)]) }
+
+pub fn misordered_rabbit() -> Mold {
+  mold_on("rabbit", [(-42, 56, 215, 270), (13, -47, 80, 50), (-32, -68, 340, 20), (68, 29, 110, 200)])
+}
+
+pub fn wedged_fish() -> Mold {
+  mold_on("fish", [
+    (63, -16, 90, 150), (-12, -45, 335, 55), (24, -17, 40, 20), (-4, 46, 195, 270), (22, 18, 145, 120),
+  ])
+}
+
+pub fn moon_with_spare_seam() -> Mold {
+  mold_on("moon", [(0, -58, 0, 45), (58, 0, 90, 135), (0, 58, 180, 270)])
+}
