@@ -35,3 +35,11 @@ pub fn wedged_fish() -> Mold {
 pub fn moon_with_spare_seam() -> Mold {
   mold_on("moon", [(0, -58, 0, 45), (58, 0, 90, 135), (0, 58, 180, 270)])
 }
+
+pub fn interlocked_cat() -> Mold {
+  mold_on("cat", [(-42, -62, 330, 45), (28, 30, 50, 355), (70, -16, 80, 135), (20, 61, 165, 255)])
+}
+
+// It needs at least 6 sections, and no mold frees it.
+pub const letter_c =
+  "49,34 7,60 -40,45 -60,0 -40,-45 7,-60 49,-34 26,-18 4,-32 -21,-24 -32,0 -21,24 4,32 26,18"

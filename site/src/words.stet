@@ -95,5 +95,7 @@ fn instruction(mold: Mold, step: Step) -> Text {
       way = if pegs > 0 { "clockwise" } else { "counterclockwise" }
       "Swing {section_name(mold, place)}'s seam {pegs.abs() * degrees_apart}° {way}."
     }
+    :move_seam(place) => "Move {section_name(mold, place)}'s seam as marked."
+    :saw => "Saw the marked seam."
   }
 }

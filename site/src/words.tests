@@ -1,4 +1,10 @@
-import ./cases { misaimed_square, misordered_rabbit, mold_on, moon_with_spare_seam, wedged_fish }
+import ./cases {
+  interlocked_cat, letter_c, recipe_for, misaimed_square, misordered_rabbit, mold_on,
+  moon_with_spare_seam, wedged_fish,
+}
+import ./recipes { house_recipes }
+import ./rules/sawing
+import ./rules/stuck { stuck_edge_count }
 
 // What's said at each step, until there's none left to take.
 fn replies_from(take mold: Mold) -> List<Text> {
@@ -38,4 +44,25 @@ test "a seam is only said to be spare if nothing is stuck without it" {
 
   thirds = mold_on("moon", [(0, -58, 0, 55), (54, 22, 115, 180), (-54, 22, 245, 305)])
   expect replies_from(thirds) == [works]
+}
+
+test "if no swing frees everything, a seam is recut so that fewer edges are stuck" {
+  cat = interlocked_cat()
+  expect advice(cat).starts_with("Every arrow is in its fan.") and stuck_edge_count(cat) == 17
+  answer = Answer(cat)
+  expect reply(answer)
+    == "No order or arrows can release Pear and Cherry. Move Cherry's seam as marked."
+  expect stuck_edge_count(answer.step?.leads_to else cat) < 17
+}
+
+test "from a solid mold, the steps free each of the nine cakes" {
+  replies = replies_from(sawing.solid(house_recipes[each(0..9)].cake))
+  expect replies[0] == "No order or arrows can release Pear. Saw the marked seam."
+  expect replies.last() == works
+}
+
+test "the steps run out on a cake that no mold frees, and never promise anything" {
+  replies = replies_from(sawing.solid(recipe_for(letter_c).cake))
+  expect replies.all(it => it.starts_with("No order or arrows can release "))
+  expect replies[replies.size - 1].ends_with(". No small change turned up.")
 }

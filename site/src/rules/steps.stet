@@ -1,5 +1,6 @@
 // The one step that "What next?" offers for a mold.
 import ./compass { heading_count, turned }
+import ./loosening { loosen }
 import ./mold { Mold }
 import ./opening { outcome }
 import ./sawing
@@ -11,6 +12,8 @@ pub type Change =
   | turn(place: Int)
   | move_up(place: Int, to: Int)
   | swing(place: Int, pegs: Int)  // It's clockwise if `pegs` is positive.
+  | move_seam(place: Int)
+  | saw
 
 pub data Step { change: Change, leads_to: Mold }
 
@@ -28,7 +31,7 @@ pub fn Answer.new(mold: Mold) -> Answer {
   step = match failing {
     none => spare_seam(mold)
     some(place) if stuck.is_empty() => some(rearrangement(mold, place))
-    some(_) => smallest_swing(mold)
+    some(_) => smallest_swing(mold) else loosening_step(mold)
   }
 
   Answer { mold: copy mold, is_whole: failing is none, stuck, step }
@@ -46,7 +49,9 @@ fn first_to_fail(mold: Mold) -> Int? {
 fn spare_seam(mold: Mold) -> Step? {
   for place in 0..mold.sections.size {
     joined = sawing.join(mold, place) else continue
-    if stuck_places(joined).is_empty() { return Step { change: :remove_seam(place), leads_to: joined } }
+    if stuck_places(joined).is_empty() {
+      return Step { change: :remove_seam(place), leads_to: joined }
+    }
   }
 
   none
@@ -75,4 +80,10 @@ fn smallest_swing(mold: Mold) -> Step? {
   }
 
   none
+}
+
+fn loosening_step(mold: Mold) -> Step? {
+  recut = try loosen(mold)
+  is_new = recut.place == mold.sections.size
+  Step { change: if is_new { :saw } else { :move_seam(recut.place) }, leads_to: recut.mold }
 }
