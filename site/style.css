@@ -8,6 +8,7 @@
   --jade: #1fa874;
   --hurt: #ff4d4d;
   --gold: #ffd27a;
+  --step: #cfa8ff;
   background: #121433;
 }
 
@@ -145,10 +146,11 @@ main {
   position: sticky;
   bottom: 0;
   display: flex;
+  flex-wrap: wrap;
   gap: 0.5rem;
 }
 
-.actions > * { flex: 1; min-height: 2.8rem; font-size: 1rem }
+.actions > :is(a, button) { flex: 1; min-height: 2.8rem; font-size: 1rem }
 
 @media (max-width: 1099px) {
   .page { grid-template: auto minmax(0, 1fr) / minmax(0, 1fr) }

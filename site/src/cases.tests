@@ -1,4 +1,6 @@
-// Molds that the tests of "What next?" share.
+// Molds and steps that the tests of "What next?" share.
+import json
+import test_tabs { BrowserTab, css, open_blank_tab, wait }
 import ./drawn { Drawn, recipe_of }
 import ./recipes { Recipe, house_recipes }
 import ./rules/mold { Mold }
@@ -16,6 +18,26 @@ pub fn mold_on(cake: Str, rows: [(Int, Int, Int, Int)]) -> Mold {
   mold_of(shape, rows.map(((x, y, peg, pull)) => {
     (shape.corners().find(at(x * 10, y * 10)) else panic("there's no such corner"), peg / 5, pull / 5)
   }))
+}
+
+pub fn address_of(cake: Str) -> Text {
+  if recipe_for(cake).is_drawn { "/?outline=" + cake.replace(" ", "%20") } else { "/?cake={cake}" }
+}
+
+pub fn open_on(cake: Str, mold: Mold) -> BrowserTab {
+  tab = open_blank_tab()
+  progress = `{"` + recipe_for(cake).id + `":{"sections":` + json.encode(mold.sections) + "}}"
+  tab.store(:local, "out-of-the-mold", `{"progress":` + progress + "}")
+  tab.visit(address_of(cake))
+  tab
+}
+
+pub fn answer_in(tab: BrowserTab) -> Text { tab.texts(css(".answer p")).join(" ") }
+
+pub fn what_next(tab: BrowserTab) -> Text {
+  tab.click("What next?")
+  wait(1s)
+  answer_in(tab)
 }
 
 pub const square_outline = "-30,-30 30,-30 30,30 -30,30"

@@ -1,10 +1,8 @@
 import random
 import test_tabs { BrowserTab, css, open_blank_tab, open_tab }
-import ./player { click_times, open_and_watch, rows, seam_of, section_count }
+import ./player { click_times, open_and_watch, rows, scores, seam_of, section_count }
 
 with test_tabs
-
-fn scores(tab: BrowserTab) -> List<Text> { tab.texts(css("nav a:has(small)")) }
 
 test "each cake keeps its own mold, across a reload" {
   tab = open_tab("/")

@@ -68,3 +68,5 @@ pub fn blamed_edges(tab: BrowserTab) -> List<Text> {
 pub fn chosen_wood(tab: BrowserTab) -> Text {
   attribute(tab, ".section[aria-pressed=true]", "data-wood")
 }
+
+pub fn scores(tab: BrowserTab) -> List<Text> { tab.texts(css("nav a:has(small)")) }

@@ -7,6 +7,7 @@ import ../search
 import ../trial
 import ../verdict
 import ../words
+import ./next_step { NextStep }
 import ./order { Order }
 import ./sharing { Sharing }
 import ./tools { Tools }
@@ -96,6 +97,7 @@ view Actions() {
   live next = if trial.is_open and trial.has_succeeded { recipes.after(bench.recipe) } else { none }
 
   <div class="actions">
+    <NextStep/>
     <button class.primary={@next is none} on.click={trial.toggle()}>
       if trial.is_open { "Close the mold" } else { "Open the mold" }
     </button>

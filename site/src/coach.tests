@@ -1,0 +1,108 @@
+import test_tabs { BrowserTab, css, open_tab, wait }
+import ./cases {
+  address_of, answer_in, letter_c, misaimed_square, misordered_rabbit, moon_with_spare_seam,
+  open_on, square_outline, wedged_fish, what_next,
+}
+import ./player { arrow_of, chosen_wood, message, open_and_watch, scores, seam_of }
+import ./recipes { house_recipes }
+
+with test_tabs
+
+const works = "This mold works. Open it."
+
+fn then(tab: BrowserTab) -> Text {
+  tab.click("Do it")
+  what_next(tab)
+}
+
+fn order(tab: BrowserTab) -> Text { tab.texts(css(".order .name")).join(" ") }
+
+test "a step is one edit, which is saved and can be undone, and earns no score" {
+  tab = open_on(square_outline, misaimed_square())
+  wait(1s)
+  saved = tab.stored(:local, "out-of-the-mold")
+  expect what_next(tab) == "Your seams will do. Turn Pear to 0°."
+  expect tab.stored(:local, "out-of-the-mold") == saved and tab.is_disabled("Undo")
+
+  tab.click("Do it")
+  wait(1s)
+  expect answer_in(tab) == "" and arrow_of(tab, "pear") == "rotate(0)"
+  expect arrow_of(open_tab(address_of(square_outline)), "pear") == "rotate(0)"
+  expect what_next(tab) == works and not tab.is_visible("Do it") and scores(tab) == []
+
+  tab.click("Undo")
+  expect arrow_of(tab, "pear") == "rotate(225)" and answer_in(tab) == "" and tab.is_disabled("Undo")
+  tab.click("Redo")
+  wait(1s)
+  expect answer_in(tab) == ""
+}
+
+test "asking closes the mold, and a move keeps the choice and leads to the star" {
+  tab = open_on("rabbit", misordered_rabbit())
+  chosen = each("pear", "cherry", "walnut")
+  tab.click(css(".section[data-wood={chosen}]"))
+  open_and_watch(tab)
+  expect message(tab)
+    == "Jammed! Cherry ran into Walnut, which was still in place. Your seams will do. Change the order or turn an arrow."
+
+  expect what_next(tab) == "Your seams will do. Move Walnut to place 2."
+  expect tab.is_visible("Open the mold") and chosen_wood(tab) == chosen
+  tab.click("Do it")
+  expect order(tab) == "Pear Walnut Cherry Maple" and chosen_wood(tab) == chosen
+  open_and_watch(tab)
+  expect message(tab).starts_with("Perfect!") and scores(tab) == ["Jade Rabbit ★ 4 sections"]
+}
+
+test "the wedged fish takes a swing, a move and a turn" {
+  tab = open_on("fish", wedged_fish())
+  open_and_watch(tab)
+  expect message(tab)
+    == "Jammed! Cherry ran into Walnut, which was still in place. No order or arrows will do. Change a seam."
+  expect what_next(tab)
+    == "No order or arrows can release Cherry and Walnut. Swing Walnut's seam 5° counterclockwise."
+  expect then(tab) == "Your seams will do. Move Walnut to place 2."
+  expect seam_of(tab, "walnut") == "240,-170 574,-819"
+  expect then(tab) == "Your seams will do. Turn Walnut to 30°."
+  expect then(tab) == works
+}
+
+test "a spare seam goes" {
+  tab = open_on("moon", moon_with_spare_seam())
+  expect what_next(tab) == "This mold works, but Cherry's seam can go."
+  expect then(tab) == "Your seams will do. Turn Pear to 80°." and order(tab) == "Pear Walnut"
+  expect then(tab) == works
+}
+
+// Starts over and takes every step. It gives all that was said.
+fn follow_from_start(tab: BrowserTab) -> List<Text> {
+  tab.click("Start over")
+  var said: List<Text> = [what_next(tab)]
+  while tab.is_visible("Do it") { said.push(then(tab)) }
+  said
+}
+
+test "from Start over, the steps free each of the nine cakes" {
+  set_time_limit(120s)
+  tab = open_tab(address_of(house_recipes[each(0..9)].id))
+  said = follow_from_start(tab)
+  expect said[0].starts_with("No order or arrows can release Pear. ") and said.last() == works
+  tab.click("Open the mold")
+  tab.type("Replay", "{tab.count(css(".sliding"))}")
+  expect message(tab).starts_with("Perfect!") or message(tab).starts_with("Unbroken!")
+}
+
+test "on a cake that no mold frees, the steps run out and the caution stays" {
+  tab = open_tab(address_of(letter_c))
+  said = follow_from_start(tab)
+  expect said[said.size - 1].ends_with(" No small change turned up.")
+  expect not said.any(it => it.contains("Your seams will do"))
+  expect tab.texts(css(".caution"))
+    == ["No mold with 6 sections has turned up. It may need more, or be impossible."]
+}
+
+test "a hopeless cake has the button off, and no ending to its verdict" {
+  tab = open_tab(address_of("-40,-40 -10,-40 -22,10 22,10 10,-40 40,-40 40,40 -40,40"))
+  expect tab.is_disabled("What next?")
+  open_and_watch(tab)
+  expect message(tab) == "Torn! Pear tore off the whole of the cake, with the edges marked in red."
+}
