@@ -9,6 +9,7 @@
   --hurt: #ff4d4d;
   --gold: #ffd27a;
   --step: #cfa8ff;
+  --on-step: #1c1240;
   background: #121433;
 }
 
@@ -148,9 +149,14 @@ main {
   display: flex;
   flex-wrap: wrap;
   gap: 0.5rem;
+  background: #1d2149;
+  box-shadow: 0 0.25rem 0 0.5rem #1d2149;
 }
 
 .actions > :is(a, button) { flex: 1; min-height: 2.8rem; font-size: 1rem }
+
+/* "Next cake" makes a third button, and they still have to share a row on a phone. */
+.actions:has(> a) > :is(a, button) { padding-inline: 0.2rem; font-size: 0.85rem }
 
 @media (max-width: 1099px) {
   .page { grid-template: auto minmax(0, 1fr) / minmax(0, 1fr) }
@@ -174,6 +180,10 @@ main {
   .sidebar footer span { display: none }
   main { display: block }
   .stage { aspect-ratio: 1 }
+
+  /* Asking scrolls the board clear of the longest answer, and the buttons below that. */
+  main:has(.answer) .board { scroll-margin-bottom: 13.5rem }
+
   .panel { position: relative; margin: 0 0.6rem 0.6rem; padding: 1rem; overflow: visible }
   .panel .message, .panel > :has(.caution) { order: -1 }
   .actions { bottom: 0.6rem }

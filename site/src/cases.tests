@@ -16,7 +16,11 @@ pub fn recipe_for(cake: Str) -> Recipe {
 pub fn mold_on(cake: Str, rows: [(Int, Int, Int, Int)]) -> Mold {
   shape = recipe_for(cake).cake
   mold_of(shape, rows.map(((x, y, peg, pull)) => {
-    (shape.corners().find(at(x * 10, y * 10)) else panic("there's no such corner"), peg / 5, pull / 5)
+    (
+      shape.corners().find(at(x * 10, y * 10)) else panic("there's no such corner"),
+      peg / 5,
+      pull / 5,
+    )
   }))
 }
 
@@ -42,15 +46,20 @@ pub fn what_next(tab: BrowserTab) -> Text {
 
 pub const square_outline = "-30,-30 30,-30 30,30 -30,30"
 
-pub fn misaimed_square() -> Mold { mold_on(square_outline, [(-30, -30, 315, 225), (30, 30, 135, 225)]) }
+pub fn misaimed_square() -> Mold {
+  mold_on(square_outline, [(-30, -30, 315, 225), (30, 30, 135, 225)])
+}
 
 pub fn misordered_rabbit() -> Mold {
-  mold_on("rabbit", [(-42, 56, 215, 270), (13, -47, 80, 50), (-32, -68, 340, 20), (68, 29, 110, 200)])
+  mold_on("rabbit", [
+    (-42, 56, 215, 270), (13, -47, 80, 50), (-32, -68, 340, 20), (68, 29, 110, 200),
+  ])
 }
 
 pub fn wedged_fish() -> Mold {
   mold_on("fish", [
-    (63, -16, 90, 150), (-12, -45, 335, 55), (24, -17, 40, 20), (-4, 46, 195, 270), (22, 18, 145, 120),
+    (63, -16, 90, 150), (-12, -45, 335, 55), (24, -17, 40, 20), (-4, 46, 195, 270),
+    (22, 18, 145, 120),
   ])
 }
 
@@ -65,3 +74,16 @@ pub fn interlocked_cat() -> Mold {
 // It needs at least 6 sections, and no mold frees it.
 pub const letter_c =
   "49,34 7,60 -40,45 -60,0 -40,-45 7,-60 49,-34 26,-18 4,-32 -21,-24 -32,0 -21,24 4,32 26,18"
+
+// A cake of 80 corners, with 40 teeth.
+pub fn saw_blade() -> Text {
+  List.filled_by(80, i => {
+    (radius, angle) = (if i % 2 == 0 { 74.0 } else { 62.0 }, (F64(i) * 4.5).to_radians())
+    "{(radius * angle.sin()).round().to_int_clamped()},{(-radius * angle.cos()).round().to_int_clamped()}"
+  }).join(" ")
+}
+
+// Its twelve seams lean so far over that each section pins the next.
+pub fn pinwheel() -> Mold {
+  mold_of(recipe_for(saw_blade()).cake, List.filled_by(12, i => (i * 40 / 12 * 2, (i * 6 + 6) % 72, 0)))
+}

@@ -37,7 +37,7 @@ pub fn loosen(mold: Mold) -> Recut? {
 fn recuts(mold: Mold) -> List<Recut> {
   var found = List<Recut>()
   for place in 0..mold.sections.size {
-    for slid in [mold] + slides(mold, place, 1) + slides(mold, place, -1) {
+    for slid in [copy mold] + slides(mold, place, 1) + slides(mold, place, -1) {
       found.push(Recut { mold: slid, place })
     }
   }
@@ -59,7 +59,8 @@ fn slides(mold: Mold, place: Int, step: Int) -> List<Mold> {
 
 // The edges of the sections that grip the cake, which are stuck wherever the seams meet the rim.
 fn gripped_edge_count(mold: Mold, survey: Survey) -> Int {
-  List.filled_by(mold.sections.size, place => mold.carved(place))
+  List
+    .filled_by(mold.sections.size, place => mold.carved(place))
     .filter(edges => survey.shared_ways_out(edges).is_empty())
     .sum(edges => edges.size)
 }

@@ -1,5 +1,6 @@
 // The mold, seen from above.
 import ../bench
+import ../coach
 import ../hints
 import ../layout { pointed_at }
 import ../trial
@@ -9,6 +10,7 @@ import ./handles { Catches, Handles, HintedSeams, Pathway }
 import ./lanterns { Lanterns }
 import ./opened { Blame, OpenMold }
 import ./paths
+import ./step_marks { StepMark, StuckMarks }
 import ./wood { Moon, WoodDefinitions, WoodSection }
 
 pub view Board() {
@@ -54,6 +56,7 @@ view ClosedMold() {
   for place, section in bench.mold.sections key section.wood {
     <WoodSection mold={bench.mold} place={place}/>
   }
+  if coach.answer is some(answer) { <StuckMarks answer={answer}/> }
   if bench.mold.sections.size > 1 {
     <Pathway mold={bench.mold} place={bench.chosen}/>
     if trial.finished is none { <Catches mold={bench.mold} place={bench.chosen}/> }
@@ -66,4 +69,5 @@ view ClosedMold() {
   }
   <HintedSeams seams={hints.seams}/>
   <Handles mold={bench.mold} hovered={bench.hovered}/>
+  if coach.answer?.step is some(step) { <StepMark mold={bench.mold} step={step}/> }
 }

@@ -36,4 +36,4 @@ pub view Fan(mold: Mold, place: Int, is_chosen: Bool) {
 // A rib that points up, and is just wide enough to meet its neighbors.
 const rib = "M0,0 L-9.6,{-fan_radius} Q0,{-fan_radius - 9.0} 9.6,{-fan_radius}Z"
 
-const arrowhead = "M0,{-arrow_length - 42.0} l38,72 l-38,-16 l-38,16Z"
+pub const arrowhead = "M0,{-arrow_length - 42.0} l38,72 l-38,-16 l-38,16Z"

@@ -8,7 +8,7 @@
   padding: 0.5rem 0.6rem 0.5rem 0.8rem;
   border-radius: var(--radius);
   background: #37306e;
-  box-shadow: inset 0 0 0 1px var(--step), 0 0 0.6rem 0.3rem #1d2149;
+  box-shadow: inset 0 0 0 1px var(--step);
 }
 
 p { flex: 1; margin: 0; font-size: 0.9rem; line-height: 1.4 }
@@ -16,6 +16,6 @@ p { flex: 1; margin: 0; font-size: 0.9rem; line-height: 1.4 }
 .answer button {
   min-height: 2.5rem;
   background: var(--step);
-  color: #1c1240;
+  color: var(--on-step);
   font-weight: 700;
 }

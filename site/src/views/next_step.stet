@@ -3,7 +3,11 @@ import ../coach
 import ../words
 
 pub view NextStep() {
-  live text = if coach.is_thinking { "Thinking…" } else { coach.answer.map(it => words.reply(it)) else "" }
+  live text = if coach.is_thinking {
+    "Thinking…"
+  } else {
+    coach.answer.map(it => words.reply(it)) else ""
+  }
 
   <button id="what-next" disabled={not coach.can_ask} on.click={coach.ask()}>"What next?"</button>
 

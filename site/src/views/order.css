@@ -48,6 +48,15 @@ h3 { margin-bottom: 0.4rem }
 
 .name { font-weight: 600 }
 
+.stuck {
+  padding: 0 0.35rem;
+  border-radius: 1rem;
+  background: var(--step);
+  color: var(--on-step);
+  font-size: 0.72rem;
+  font-weight: 700;
+}
+
 .standing {
   margin-inline-start: auto;
   color: var(--muted-foreground);
@@ -57,3 +66,4 @@ h3 { margin-bottom: 0.4rem }
 
 .standing[data-tone="good"] { color: #8fdcb9 }
 .standing[data-tone="bad"] { color: #ff9d94 }
+.stuck + .standing { line-height: 1; text-align: end; white-space: normal }

@@ -1,6 +1,7 @@
 // The sections, in the order that they'll come away.
 import extra/sortable { Sortable }
 import ../bench
+import ../coach
 import ../rules/sawing
 import ../trial
 import ../verdict
@@ -37,6 +38,9 @@ view Row(place: Int) {
     " "
     <span class="name">{words.wood_name(section.wood)}</span>
     " "
+    if coach.answer is some(answer) and answer.stuck.has(place) {
+      <span class="stuck">"stuck"</span> " "
+    }
     <span class="standing" data-tone={standing.tone}>{standing.label}</span>
   </button>
 }

@@ -1,6 +1,7 @@
 // Everything beside the board: the cake's name, its sections, and the buttons.
 import icons { Icon }
 import ../bench
+import ../coach
 import ../hints
 import ../recipes
 import ../search
@@ -44,7 +45,8 @@ view Message() {
   )
   live tone = @said.map(it => if it.is_whole { words.Tone.good } else { words.Tone.bad })
 
-  <p class="message" role="status" data-tone={@tone}>
+  // The general advice makes way for an answer, which it could contradict.
+  <p class="message" role="status" data-tone={@tone} hidden={@said is none and coach.answer is not none}>
     if @said is some(said) {
       <strong>{said.title}</strong>
       {said.detail}
