@@ -103,6 +103,41 @@ test "on a cake that no mold frees, the steps run out and the caution stays" {
 test "a hopeless cake has the button off, and no ending to its verdict" {
   tab = open_tab(address_of("-40,-40 -10,-40 -22,10 22,10 10,-40 40,-40 40,40 -40,40"))
   expect tab.is_disabled("What next?")
+  tab.press("n")
+  wait(1s)
+  expect answer_in(tab) == ""
   open_and_watch(tab)
   expect message(tab) == "Torn! Pear tore off the whole of the cake, with the edges marked in red."
+}
+
+test "the buttons work from the keyboard, and Do it hands the focus back" {
+  tab = open_on("fish", wedged_fish())
+  tab.focus("What next?")
+  for _ in 0..3 {
+    tab.press("enter")
+    wait(1s)
+    tab.press("tab")
+    expect tab.is_focused("Do it")
+    tab.press("enter")
+    expect tab.is_focused("What next?")
+  }
+
+  expect what_next(tab) == works
+}
+
+test "each has a shortcut, which takes only a step that's on show" {
+  tab = open_on(square_outline, misaimed_square())
+  tab.press("t")
+  tab.press("n")
+  tab.press("t")
+  wait(1s)
+  tab.press("o")
+  tab.press("t")
+  tab.press("o")
+  expect arrow_of(tab, "pear") == "rotate(225)"
+  tab.press("t")
+  expect arrow_of(tab, "pear") == "rotate(0)"
+
+  tab.click("How to play")
+  expect tab.has_text(css("dialog"), "What next?") and tab.has_text(css("dialog"), "Do it")
 }

@@ -26,6 +26,10 @@ pub view Help(on.close) {
         <strong>"Open. "</strong>
         "Any pastry in a section's path is torn off, and the edge that did it turns red."
       </li>
+      <li>
+        <strong>"Ask. "</strong>
+        "“What next?” offers one step for your own mold, and marks it in violet. A section with a mesh over it is stuck: no order or arrows can release it. “Do it” takes the step, and Undo takes it back. Steps are free, like hints."
+      </li>
     </ol>
     <shortcuts.Sheet class="wide-only" commands={keys.commands}/>
     <button class="primary" on.click={on.close()}>"Got it"</button>
