@@ -1,10 +1,16 @@
+import json { Json }
+import random
 import test_tabs { BrowserTab, css, open_tab, wait }
 import ./cases {
   address_of, answer_in, letter_c, misaimed_square, misordered_rabbit, moon_with_spare_seam,
   open_on, square_outline, wedged_fish, what_next,
 }
-import ./player { arrow_of, chosen_wood, message, open_and_watch, scores, seam_of }
+import ./player {
+  arrow_of, chosen_wood, message, move_to, open_and_watch, press_at, scores, seam_of, tap_at,
+}
 import ./recipes { house_recipes }
+import ./rules/mold { Mold, Section }
+import ./rules/sawing
 
 with test_tabs
 
@@ -140,4 +146,96 @@ test "each has a shortcut, which takes only a step that's on show" {
 
   tab.click("How to play")
   expect tab.has_text(css("dialog"), "What next?") and tab.has_text(css("dialog"), "Do it")
+}
+
+fn is_silent(tab: BrowserTab) -> Bool {
+  answer_in(tab) == "" and not tab.is_visible("Do it") and tab.count(css(".stuck, .step")) == 0
+}
+
+type Interruption = arrow | arrow_and_back | rabbit | rabbit_and_back | studio_and_back | other_tab
+
+test "an answer goes when the mold or the cake changes, and none turns up later" {
+  (tab, other) = (open_on("fish", wedged_fish()), open_tab("/?cake=fish"))
+  tab.click("What next?")
+  expect answer_in(tab) == "Thinking…" and not tab.is_visible("Do it")
+
+  // In a test, an answer takes 10 ms.
+  wait(each(0ms, 6ms, 1s))
+  interruption = Interruption.all[each(0..Interruption.all.size)]
+  match interruption {
+    :arrow | :arrow_and_back => tab.press("d")
+    :rabbit | :rabbit_and_back => tab.click("Jade Rabbit")
+    :studio_and_back => tab.click("Draw a cake")
+    :other_tab => other.press("d")
+  }
+
+  if interruption == :arrow_and_back { tab.click("Undo") }
+  if interruption is :rabbit_and_back | :studio_and_back { tab.back() }
+  always(() => is_silent(tab), () => wait(2s))
+  expect what_next(tab).starts_with("No order or arrows can release ") and tab.is_visible("Do it")
+}
+
+test "an answer goes as soon as a drag moves a seam, and stays gone if that's canceled" {
+  tab = open_on("fish", wedged_fish())
+  press_at(tab, 643, -766)
+  tab.press("n")
+  wait(each(0ms, 1s))
+  expect not is_silent(tab)
+  move_to(tab, 500, -866)
+  expect is_silent(tab)
+  if each(false, true) { tab.press("escape") }
+  tab.pointer_up()
+  always(() => is_silent(tab), () => wait(2s))
+}
+
+test "an answer stays while the mold does" {
+  (tab, other) = (open_on("fish", wedged_fish()), open_tab("/?cake=star"))
+  said = what_next(tab)
+  tap_at(tab, -700, 500)
+  expect chosen_wood(tab) == "maple"
+  other.click("Split")
+  tab.click("Hint")
+  wait(1s)
+  tab.click("What next?")
+  expect answer_in(tab) == said and tab.is_visible("Do it")
+}
+
+data Kept { sections: List<Section> }
+Kept is Json
+
+data Shelf { progress: Map<Text, Kept> }
+Shelf is Json
+
+// The mold that's saved for the cake that a tab shows.
+fn saved_mold(tab: BrowserTab) -> Mold {
+  recipe = house_recipes.first_where(it => tab.texts(css("h2")) == [it.name])
+    else panic("no cake is shown")
+  shelf = json.decode<Shelf>(tab.stored(:local, "out-of-the-mold") else panic("nothing is saved"))
+  Mold.of(recipe.cake, shelf.progress.get(recipe.id)?.sections else [])
+    else sawing.solid(recipe.cake)
+}
+
+test "a step is only shown or taken on its own mold, however two tabs hurry" {
+  set_time_limit(120s)
+  tabs = [open_on("fish", wedged_fish()), open_tab("/?cake=fish")]
+  var rng = random.new(each(0..3)), taken = 0
+  for _ in 0..80 {
+    tab = tabs[rng.below(2)]
+    (before, is_offered) = (saved_mold(tab), tab.is_visible("Do it"))
+    key = ["n", "n", "n", "t", "t", "t", "d", "o", "ctrl+z", ""][rng.below(10)]
+    if key == "" { tab.click(["Lucky Fish", "Sweetheart"][rng.below(2)]) } else { tab.press(key) }
+    if key == "t" {
+      expect saved_mold(tab)
+        == if is_offered { Answer(before).step?.leads_to } else { some(before) }
+      if is_offered { taken += 1 }
+    }
+
+    wait([0ms, 6ms, 20ms][rng.below(3)])
+    for it in tabs {
+      if is_silent(it) or answer_in(it) == "Thinking…" { continue }
+      expect answer_in(it) == words.reply(Answer(saved_mold(it)))
+    }
+  }
+
+  expect taken > 0
 }
