@@ -3,7 +3,7 @@ import ./compass { nearest_first }
 import ./fewest { Survey }
 import ./mold { Mold }
 import ./sawing
-import ./stuck { stuck_edge_count }
+import ./stuck { stuck_edge_count, stuck_places }
 
 // A mold in which the seam at `place` has been moved or sawn.
 pub data Recut { mold: Mold, place: Int }
@@ -33,16 +33,18 @@ pub fn loosen(mold: Mold) -> Recut? {
 }
 
 // Each seam at each corner that it can slide to, and then a new seam at each corner. The moves come
-// first, so that they win a tie.
+// first, so that they win a tie. Only a seam that's in or beside a stuck section can help.
 fn recuts(mold: Mold) -> List<Recut> {
+  (count, stuck) = (mold.cake.edges.size, stuck_places(mold).flat_map(place => mold.carved(place)))
   var found = List<Recut>()
-  for place in 0..mold.sections.size {
+  for place, section in mold.sections {
+    if not (stuck.has(section.corner) or stuck.has((section.corner - 1).floor_mod(count))) { continue }
     for slid in [copy mold] + slides(mold, place, 1) + slides(mold, place, -1) {
       found.push(Recut { mold: slid, place })
     }
   }
 
-  for corner in 0..mold.cake.edges.size {
+  for corner in stuck {
     sawn = sawing.saw(mold, corner) else continue
     found.push(Recut { mold: sawn, place: mold.sections.size })
   }

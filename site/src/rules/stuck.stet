@@ -48,7 +48,12 @@ fn way_out(mold: Mold, outlines: [List<Edge>], place: Int, standing: [Int]) -> H
 }
 
 fn slides_past(outline: [Edge], obstacles: [Edge], pull: Point) -> Bool {
-  outline.all(face => {
-    not leads(face, pull) or obstacles.all(obstacle => not strikes(face, obstacle, pull))
-  })
+  // An outline ends with its carved faces, which are the likeliest to catch.
+  for face in reverse outline {
+    if leads(face, pull) and obstacles.any(obstacle => strikes(face, obstacle, pull)) {
+      return false
+    }
+  }
+
+  true
 }
