@@ -77,13 +77,18 @@ pub const letter_c =
 
 // A cake of 80 corners, with 40 teeth.
 pub fn saw_blade() -> Text {
-  List.filled_by(80, i => {
-    (radius, angle) = (if i % 2 == 0 { 74.0 } else { 62.0 }, (F64(i) * 4.5).to_radians())
-    "{(radius * angle.sin()).round().to_int_clamped()},{(-radius * angle.cos()).round().to_int_clamped()}"
-  }).join(" ")
+  List
+    .filled_by(80, i => {
+      (radius, angle) = (if i % 2 == 0 { 74.0 } else { 62.0 }, (F64(i) * 4.5).to_radians())
+      "{(radius * angle.sin()).round().to_int_clamped()},{(-radius * angle.cos()).round().to_int_clamped()}"
+    })
+    .join(" ")
 }
 
 // Its twelve seams lean so far over that each section pins the next.
 pub fn pinwheel() -> Mold {
-  mold_of(recipe_for(saw_blade()).cake, List.filled_by(12, i => (i * 40 / 12 * 2, (i * 6 + 6) % 72, 0)))
+  mold_of(
+    recipe_for(saw_blade()).cake,
+    List.filled_by(12, i => (i * 40 / 12 * 2, (i * 6 + 6) % 72, 0)),
+  )
 }

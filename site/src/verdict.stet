@@ -3,7 +3,7 @@ import ./rules/damage { Opening, Pull }
 import ./rules/fewest { is_unbeatable, spares_cake }
 import ./rules/mold { Mold }
 import ./rules/opening { comes_out_whole }
-import ./rules/stuck { stuck_places }
+import ./rules/stuck { seams_will_do, stuck_places }
 import ./words { Standing, listed, section_name }
 
 pub data Verdict { is_whole: Bool, title: Text, detail: Text }
@@ -76,6 +76,11 @@ fn jamming(mold: Mold, opened: Opening) -> Text? {
 
 // A hopeless cake has no remedy.
 fn remedy(mold: Mold, goal: Int?) -> Text? {
+  claim (result is none) == (words.why_hopeless(goal) is not none)
+  claim if result is some(text) {
+    text.starts_with("Your seams will do.") == seams_will_do(mold)
+  }
+
   if words.why_hopeless(goal) is not none { return none }
   if stuck_places(mold).is_empty() {
     "Your seams will do. Change the order or turn an arrow."

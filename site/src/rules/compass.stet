@@ -37,5 +37,14 @@ pub fn nearest_heading(x: F64, y: F64) -> Heading {
 
 // Every heading, starting with this one and fanning out to both sides.
 pub fn nearest_first(heading: Heading) -> List<Heading> {
-  List.filled_by(heading_count, i => turned(heading, if i % 2 == 0 { -i / 2 } else { i / 2 + 1 }))
+  claim every other: Heading { result.has(other) }
+
+  headings =
+    List.filled_by(heading_count, i => turned(heading, if i % 2 == 0 { -i / 2 } else { i / 2 + 1 }))
+  prove every other: Heading {
+    steps = (other - heading).floor_mod(heading_count)
+    headings[if 1 <= steps <= 36 { 2 * steps - 1 } else { 2 * (72 - steps) % 144 }] == other
+  }
+
+  headings
 }

@@ -38,7 +38,10 @@ fn recuts(mold: Mold) -> List<Recut> {
   (count, stuck) = (mold.cake.edges.size, stuck_places(mold).flat_map(place => mold.carved(place)))
   var found = List<Recut>()
   for place, section in mold.sections {
-    if not (stuck.has(section.corner) or stuck.has((section.corner - 1).floor_mod(count))) { continue }
+    if not (stuck.has(section.corner) or stuck.has((section.corner - 1).floor_mod(count))) {
+      continue
+    }
+
     for slid in [copy mold] + slides(mold, place, 1) + slides(mold, place, -1) {
       found.push(Recut { mold: slid, place })
     }

@@ -7,6 +7,8 @@ import ./geometry {
   Edge, Fractions, Point, finds_every_touch, is_common_point, is_loop, next_around, steps_around,
 }
 
+part proofs/mold
+
 // Each section is a different wood, which is how the page names it.
 pub type Wood =
   | pear
@@ -64,6 +66,7 @@ pub proof fn seams_miss_cake(mold: Mold, place: Int, edge: Int, at: Fractions) {
 
 // This is the only way to make a mold, or to change one.
 pub fn Mold.of(cake: Cake, sections: [Section]) -> Mold? {
+  claim never panics
   claim (result is not none)
     == (are_distinct(sections, cake.edges.size) and are_seams_clear(cake, sections))
   claim if result is some(mold) { mold.cake == cake and mold.sections == sections }
@@ -76,6 +79,16 @@ pub fn Mold.of(cake: Cake, sections: [Section]) -> Mold? {
 }
 
 fn are_distinct(sections: [Section], corner_count: Int) -> Bool {
+  claim result
+    == (not sections.is_empty()
+      and (every section in sections { 0 <= section.corner < corner_count })
+      and every later in 0..sections.size {
+        every earlier in 0..later {
+          sections[earlier].corner != sections[later].corner
+            and sections[earlier].wood != sections[later].wood
+        }
+      })
+
   not sections.is_empty()
     and sections.all(section => 0 <= section.corner < corner_count)
     and sections.size.all_below(later => later.all_below(earlier => {
@@ -86,11 +99,23 @@ fn are_distinct(sections: [Section], corner_count: Int) -> Bool {
 
 // No seam touches another, and each touches the cake only at its own corner.
 fn are_seams_clear(cake: Cake, sections: [Section]) -> Bool {
-  sections.size.all_below(later => {
-    line = seam(cake, sections[later])
-    misses_cake(cake, sections[later].corner, line)
-      and sections[..later].all(earlier => not seam(cake, earlier).touches(line))
-  })
+  proved require every section in sections { 0 <= section.corner < cake.edges.size }
+  claim never panics
+  claim terminates
+  claim result == every later in 0..sections.size {
+    misses_cake(cake, sections[later].corner, seam(cake, sections[later]))
+      and every earlier in 0..later {
+        not seam(cake, sections[earlier]).touches(seam(cake, sections[later]))
+      }
+  }
+
+  for later, section in sections {
+    line = seam(cake, section)
+    if not misses_cake(cake, section.corner, line) { return false }
+    if sections[..later].any(earlier => seam(cake, earlier).touches(line)) { return false }
+  }
+
+  true
 }
 
 pub fn seam(cake: Cake, section: Section) -> Edge {

@@ -3,7 +3,7 @@
 import ./cake { Cake }
 import ./compass { Heading, nearest_first, nearest_heading }
 import ./geometry { block_radius }
-import ./mold { Mold, Section, Wood }
+import ./mold { Mold, Section, Wood, order_and_arrows_are_free }
 import ./vector { Vector }
 
 // A mold that hasn't been split yet. Some corner can always be reached, such as the outermost.
@@ -69,15 +69,41 @@ pub fn swing(mold: Mold, place: Int, peg: Heading) -> Mold? {
 }
 
 pub fn aim(mold: Mold, place: Int, pull: Heading) -> Mold {
+  require 0 <= place < mold.sections.size
+  claim never panics
+  claim terminates
+  claim result.cake == mold.cake and result.sections.size == mold.sections.size
+  claim every i, section in mold.sections {
+    result.sections[i] == if i == place { Section { ..section, pull } } else { section }
+  }
+
   var sections = copy mold.sections
   sections[place].pull = pull
+  proof order_and_arrows_are_free(mold, sections, range_list(0, sections.size))
   Mold.of(mold.cake, sections) else panic("aiming moves no seam")
 }
 
+// Where the section that's now at a place was, before one was moved.
+pub spec fn came_from(place: Int, from: Int, to: Int) -> Int {
+  if place == to { return from }
+  if to < place <= from { place - 1 } else if from <= place < to { place + 1 } else { place }
+}
+
 pub fn reorder(mold: Mold, from: Int, to: Int) -> Mold {
+  require 0 <= from < mold.sections.size, 0 <= to < mold.sections.size
+  claim never panics
+  claim terminates
+  claim result.cake == mold.cake and result.sections.size == mold.sections.size
+  claim every i, section in result.sections { section == mold.sections[came_from(i, from, to)] }
+
   var sections = copy mold.sections
   section = sections.remove(from)
   sections.insert(to, section)
+  proof order_and_arrows_are_free(
+    mold,
+    sections,
+    range_list(0, sections.size).map(place => came_from(place, from, to)),
+  )
   Mold.of(mold.cake, sections) else panic("reordering moves no seam")
 }
 

@@ -46,7 +46,12 @@ view Message() {
   live tone = @said.map(it => if it.is_whole { words.Tone.good } else { words.Tone.bad })
 
   // The general advice makes way for an answer, which it could contradict.
-  <p class="message" role="status" data-tone={@tone} hidden={@said is none and coach.answer is not none}>
+  <p
+    class="message"
+    role="status"
+    data-tone={@tone}
+    hidden={@said is none and coach.answer is not none}
+  >
     if @said is some(said) {
       <strong>{said.title}</strong>
       {said.detail}
