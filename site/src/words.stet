@@ -4,6 +4,7 @@ import ./rules/fewest { is_unbeatable, spares_cake }
 import ./rules/mold { Mold, Wood, has_no_more_sections_than_woods }
 import ./rules/opening { fan }
 import ./rules/steps { Answer, Step }
+import ./rules/stuck { seams_will_do }
 
 pub fn wood_name(wood: Wood) -> Text { wood.name[..1].upper_ascii() + wood.name[1..] }
 
@@ -72,17 +73,15 @@ pub fn why_hopeless(goal: Int?) -> Text? {
 
 // What "What next?" says.
 pub fn reply(answer: Answer) -> Text {
+  claim if result.starts_with("Your seams will do.") { seams_will_do(answer.mold) }
+
   told = answer.step.map(step => instruction(answer.mold, step))
   if answer.is_whole { return told else "This mold works. Open it." }
 
   names = answer.stuck.map(place => section_name(answer.mold, place))
-  finding = if names.is_empty() {
-    "Your seams will do."
-  } else {
-    "No order or arrows can release {listed(names)}."
-  }
-
-  "{finding} {told else "No small change turned up."}"
+  ending = told else "No small change turned up."
+  if names.is_empty() { return "Your seams will do. {ending}" }
+  "No order or arrows can release {listed(names)}. {ending}"
 }
 
 fn instruction(mold: Mold, step: Step) -> Text {

@@ -3,7 +3,7 @@ import ./compass { nearest_first }
 import ./fewest { Survey }
 import ./mold { Mold }
 import ./sawing
-import ./stuck { stuck_edge_count, stuck_places }
+import ./stuck { edges_stuck, stuck_edge_count, stuck_places }
 
 // A mold in which the seam at `place` has been moved or sawn.
 pub data Recut { mold: Mold, place: Int }
@@ -11,6 +11,8 @@ pub data Recut { mold: Mold, place: Int }
 // It gives the best that it finds. It's none if it finds nothing, though a seam that was moved past
 // its neighbors might have helped.
 pub fn loosen(mold: Mold) -> Recut? {
+  claim if result is some(found) { edges_stuck(found.mold) < edges_stuck(mold) }
+
   survey = Survey(mold.cake)
   ranked = recuts(mold)
     .map(recut => (gripped_edge_count(recut.mold, survey), recut))
@@ -18,7 +20,13 @@ pub fn loosen(mold: Mold) -> Recut? {
 
   var best: Recut? = none, fewest = stuck_edge_count(mold)
   for (gripped, recut) in ranked {
+    invariant fewest <= edges_stuck(mold)
+    invariant if best is some(found) { edges_stuck(found.mold) < edges_stuck(mold) }
+
     for peg in nearest_first(recut.mold.sections[recut.place].peg) {
+      invariant fewest <= edges_stuck(mold)
+      invariant if best is some(found) { edges_stuck(found.mold) < edges_stuck(mold) }
+
       if gripped >= fewest { return best }
       swung = sawing.swing(recut.mold, recut.place, peg) else continue
       count = stuck_edge_count(swung)

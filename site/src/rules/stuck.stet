@@ -38,6 +38,8 @@ pub spec fn seams_will_do(mold: Mold) -> Bool {
 
 // Whatever the order and arrows, the section of this wood, or one before it, doesn't release.
 pub spec fn is_stuck(wood: Wood, mold: Mold) -> Bool {
+  opaque
+
   every other: Mold {
     every place, section in other.sections {
       if has_same_seams(mold, other) and section.wood == wood {
@@ -50,6 +52,20 @@ pub spec fn is_stuck(wood: Wood, mold: Mold) -> Bool {
 pub spec fn lists_the_stuck(places: [Int], mold: Mold) -> Bool {
   (every place in places { 0 <= place < mold.sections.size })
     and every place, section in mold.sections { places.has(place) == is_stuck(section.wood, mold) }
+}
+
+pub spec fn edges_stuck(mold: Mold) -> Int { edges_stuck_before(mold.sections.size, mold) }
+
+pub spec fn edges_stuck_before(place: Int, mold: Mold) -> Int {
+  require 0 <= place <= mold.sections.size
+  decreases place
+  claim result >= 0
+  claim (result == 0)
+    == every earlier in 0..place { not is_stuck(mold.sections[earlier].wood, mold) }
+
+  if place == 0 { return 0 }
+  own = if is_stuck(mold.sections[place - 1].wood, mold) { mold.span(place - 1) } else { 0 }
+  edges_stuck_before(place - 1, mold) + own
 }
 
 // The places of the stuck sections, in order. Taking a section away never traps another, so any
@@ -81,7 +97,20 @@ pub fn stuck_places(mold: Mold) -> List<Int> {
 }
 
 // How many of the cake's edges are in stuck sections.
-pub fn stuck_edge_count(mold: Mold) -> Int { stuck_places(mold).sum(place => mold.span(place)) }
+pub fn stuck_edge_count(mold: Mold) -> Int {
+  claim result == edges_stuck(mold)
+
+  stuck = stuck_places(mold)
+  var count = 0
+  for place in 0..mold.sections.size {
+    invariant count == edges_stuck_before(place, mold)
+
+    prove stuck.has(place) == is_stuck(mold.sections[place].wood, mold)
+    if stuck.has(place) { count += mold.span(place) }
+  }
+
+  count
+}
 
 // The earliest section, from this place on, that some arrow would release here, and the smallest
 // turn of its arrow that does so.

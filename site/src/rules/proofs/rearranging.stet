@@ -6,7 +6,8 @@ import ../mold { Mold, woods_differ }
 import ../opening { clears, clears_everything }
 import ../sawing { came_from }
 import ../stuck {
-  has_same_seams, is_stuck, lists_the_stuck, places_from, releases_first, seams_will_do,
+  edges_stuck, has_same_seams, is_stuck, lists_the_stuck, places_from, releases_first,
+  seams_will_do,
 }
 import ../sweep { runs_into }
 
@@ -392,5 +393,21 @@ pub proof fn rest_are_stuck(peeled: Mold, gone: Int, mold: Mold, standing: [Int]
     prove gone == peeled.sections.size
   } else {
     held_is_stuck(mold, standing, standing[0])
+  }
+}
+
+pub proof fn no_edge_is_stuck_if_seams_do(mold: Mold) {
+  claim edges_stuck(mold) >= 0
+  claim if seams_will_do(mold) { edges_stuck(mold) == 0 }
+
+  prove every other: Mold {
+    every place, section in mold.sections {
+      if has_same_seams(mold, other) and releases_first(other, other.sections.size) {
+        not is_stuck(section.wood, mold)
+      }
+    }
+  } by {
+    finds_its_place(other, mold, place)
+    prove releases_first(other, place_in(other, mold, place) + 1)
   }
 }
