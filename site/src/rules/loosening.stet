@@ -21,12 +21,8 @@ pub fn loosen(mold: Mold) -> Recut? {
   var best: Recut? = none, fewest = stuck_edge_count(mold)
   for (gripped, recut) in ranked {
     invariant fewest <= edges_stuck(mold)
-    invariant if best is some(found) { edges_stuck(found.mold) < edges_stuck(mold) }
 
     for peg in nearest_first(recut.mold.sections[recut.place].peg) {
-      invariant fewest <= edges_stuck(mold)
-      invariant if best is some(found) { edges_stuck(found.mold) < edges_stuck(mold) }
-
       if gripped >= fewest { return best }
       swung = sawing.swing(recut.mold, recut.place, peg) else continue
       count = stuck_edge_count(swung)

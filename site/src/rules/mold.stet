@@ -48,7 +48,6 @@ pub proof fn seams_never_meet(mold: Mold, earlier: Int, later: Int, at: Fraction
   spec (a, b) = (seam(mold.cake, mold.sections[earlier]), seam(mold.cake, mold.sections[later]))
   claim not is_common_point(a, b, at)
 
-  prove mold.sections[..later][earlier] == mold.sections[earlier]
   finds_every_touch(a, b, at)
 }
 

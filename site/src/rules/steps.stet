@@ -4,13 +4,12 @@ import ./loosening { loosen }
 import ./mold { Mold }
 import ./opening { clears_everything, comes_out_whole, outcome }
 import ./proofs/rearranging {
-  aiming_releases, can_leave, carries_over, is_held, is_mutual, moving_up_helps,
-  no_edge_is_stuck_if_seams_do,
+  aiming_releases, can_leave, is_held, moving_up_helps, no_edge_is_stuck_if_seams_do,
 }
 import ./sawing
 import ./stuck {
-  has_same_seams, is_stuck, lists_the_stuck, next_to_go, places_from, releases_first, seams_will_do,
-  edges_stuck, stuck_places,
+  edges_stuck, has_same_seams, is_stuck, lists_the_stuck, next_to_go, places_from, releases_first,
+  seams_will_do, stuck_places,
 }
 
 part proofs/steps
@@ -78,20 +77,17 @@ pub fn Answer.new(mold: Mold) -> Answer {
 
   stuck = stuck_places(mold)
   failing = first_to_fail(mold)
-  proof is_mutual(mold, mold)
   step = match failing {
     none => spare_seam(mold)
     some(place) if stuck.is_empty() => some(rearrangement(mold, place))
     some(_) => smallest_swing(mold) else loosening_step(mold)
   }
 
-  proof no_edge_is_stuck_if_seams_do(mold)
   proof no_edge_is_stuck_if_seams_do(step?.leads_to else mold)
   prove if not stuck.is_empty() {
     stuck.has(stuck[0]) and is_stuck(mold.sections[stuck[0]].wood, mold)
   }
 
-  prove if not stuck.is_empty() { edges_stuck(mold) > 0 }
   Answer { mold: copy mold, is_whole: failing is none, stuck, step }
 }
 

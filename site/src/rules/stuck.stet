@@ -4,8 +4,7 @@ import ./geometry { Edge, Point }
 import ./mold { Mold, Wood }
 import ./opening { clears_everything }
 import ./proofs/rearranging {
-  brought_forward, can_leave, has_peeled, is_held, passes, peels_none, peels_one_more, place_in,
-  rest_are_stuck,
+  brought_forward, can_leave, has_peeled, is_held, passes, peels_one_more, place_in, rest_are_stuck,
 }
 import ./sweep { leads, strikes }
 
@@ -80,8 +79,8 @@ pub fn stuck_places(mold: Mold) -> List<Int> {
   // For the proof, `peeled` has those that have gone at the start of its order.
   spec var peeled = mold
   spec var gone = 0
-  proof peels_none(mold)
   loop {
+    // Those that have gone all release, in the order that they went.
     invariant has_peeled(peeled, gone, mold, standing)
 
     (free, heading) = first_free(mold, outlines, standing) else break
@@ -103,9 +102,6 @@ pub fn stuck_edge_count(mold: Mold) -> Int {
   stuck = stuck_places(mold)
   var count = 0
   for place in 0..mold.sections.size {
-    invariant count == edges_stuck_before(place, mold)
-
-    prove stuck.has(place) == is_stuck(mold.sections[place].wood, mold)
     if stuck.has(place) { count += mold.span(place) }
   }
 

@@ -4,8 +4,6 @@ part of mold
 pub proof fn woods_differ(mold: Mold, a: Int, b: Int) {
   require 0 <= a < mold.sections.size, 0 <= b < mold.sections.size
   claim (mold.sections[a].wood == mold.sections[b].wood) == (a == b)
-
-  if a != b { pair_is_sound(mold, a, b) }
 }
 
 spec fn keep_apart(a: Section, b: Section, cake: Cake) -> Bool {
@@ -47,7 +45,5 @@ pub proof fn order_and_arrows_are_free(mold: Mold, sections: [Section], origins:
     every earlier in 0..later { keep_apart(sections[earlier], sections[later], mold.cake) }
   } by {
     pair_is_sound(mold, origins[earlier], origins[later])
-    prove seam(mold.cake, sections[earlier]) == seam(mold.cake, mold.sections[origins[earlier]])
-    prove seam(mold.cake, sections[later]) == seam(mold.cake, mold.sections[origins[later]])
   }
 }

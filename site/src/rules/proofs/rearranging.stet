@@ -41,7 +41,7 @@ pub spec fn place_in(other: Mold, mold: Mold, place: Int) -> Int {
   other.place_of(mold.sections[place].wood) else 0
 }
 
-pub proof fn finds_its_place(other: Mold, mold: Mold, place: Int) {
+proof fn finds_its_place(other: Mold, mold: Mold, place: Int) {
   require has_same_seams(mold, other), 0 <= place < mold.sections.size
 
   spec there = place_in(other, mold, place)
@@ -50,16 +50,14 @@ pub proof fn finds_its_place(other: Mold, mold: Mold, place: Int) {
   claim other.sections[there].corner == mold.sections[place].corner
   claim other.sections[there].peg == mold.sections[place].peg
   claim place_in(mold, other, there) == place
-
-  woods_differ(mold, place, place_in(mold, other, there))
 }
 
-pub proof fn is_mutual(a: Mold, b: Mold) {
+proof fn is_mutual(a: Mold, b: Mold) {
   claim has_same_seams(a, b) == has_same_seams(b, a)
   claim has_same_seams(a, a)
 }
 
-pub proof fn carries_over(a: Mold, b: Mold, c: Mold) {
+proof fn carries_over(a: Mold, b: Mold, c: Mold) {
   require has_same_seams(a, b), has_same_seams(b, c)
   claim has_same_seams(a, c)
 }
@@ -67,18 +65,6 @@ pub proof fn carries_over(a: Mold, b: Mold, c: Mold) {
 proof fn span_is_no_longer(other: Mold, mold: Mold, place: Int) {
   require has_same_seams(mold, other), 0 <= place < mold.sections.size
   claim other.span(place_in(other, mold, place)) <= mold.span(place)
-
-  finds_its_place(other, mold, place)
-  prove every next in 0..mold.sections.size {
-    next == place
-      or other.span(place_in(other, mold, place)) <= steps_around(
-        mold.sections[place].corner,
-        mold.sections[next].corner,
-        mold.cake.edges.size,
-      )
-  } by {
-    finds_its_place(other, mold, next)
-  }
 }
 
 proof fn keeps_its_outline(other: Mold, mold: Mold, place: Int) {
@@ -87,10 +73,7 @@ proof fn keeps_its_outline(other: Mold, mold: Mold, place: Int) {
 
   there = place_in(other, mold, place)
   finds_its_place(other, mold, place)
-  is_mutual(mold, other)
-  span_is_no_longer(other, mold, place)
   span_is_no_longer(mold, other, there)
-  prove other.span(there) == mold.span(place)
   prove other.clockwise_neighbor(there).corner == mold.clockwise_neighbor(place).corner
   prove other.clockwise_neighbor(there).peg == mold.clockwise_neighbor(place).peg
   prove other.rim_steps(there) == mold.rim_steps(place)
@@ -104,7 +87,7 @@ proof fn clearing_is_passing(mold: Mold, place: Int, obstacles: [Edge]) {
 }
 
 // If a section can get past some sections, it can get past any of them in another order.
-pub proof fn leaves_in_any_order(
+proof fn leaves_in_any_order(
   other: Mold,
   other_standing: [Int],
   mold: Mold,
@@ -121,18 +104,14 @@ pub proof fn leaves_in_any_order(
   claim can_leave(other, place_in(other, mold, place), heading, other_standing)
 
   is_mutual(mold, other)
-  finds_its_place(other, mold, place)
   keeps_its_outline(other, mold, place)
   prove every there in other_standing {
     there == place_in(other, mold, place)
       or passes(mold.outline(place), other.outline(there), toward(heading))
-  } by {
-    finds_its_place(mold, other, there)
-    keeps_its_outline(mold, other, there)
   }
 }
 
-pub proof fn releasing_is_leaving(mold: Mold, place: Int) {
+proof fn releasing_is_leaving(mold: Mold, place: Int) {
   require 0 <= place < mold.sections.size
   claim clears_everything(mold, place)
     == can_leave(mold, place, mold.sections[place].pull, places_from(mold, place))
@@ -141,13 +120,11 @@ pub proof fn releasing_is_leaving(mold: Mold, place: Int) {
   prove every later in place + 1..mold.sections.size {
     clears(mold, place, mold.outline(later))
       == passes(mold.outline(place), mold.outline(later), mold.pull(place))
-  } by {
-    clearing_is_passing(mold, place, mold.outline(later))
   }
 }
 
 // A change further down the order makes no difference to the sections before it.
-pub proof fn start_is_kept(other: Mold, mold: Mold, count: Int) {
+proof fn start_is_kept(other: Mold, mold: Mold, count: Int) {
   require has_same_seams(mold, other), 0 <= count <= mold.sections.size
   require every place in 0..count { other.sections[place] == mold.sections[place] }
   require releases_first(mold, count)
@@ -156,8 +133,6 @@ pub proof fn start_is_kept(other: Mold, mold: Mold, count: Int) {
   prove every place in 0..count { clears_everything(other, place) } by {
     same_ones_remain(other, mold, place)
     releasing_is_leaving(mold, place)
-    releasing_is_leaving(other, place)
-    finds_its_place(other, mold, place)
     leaves_in_any_order(
       other,
       places_from(other, place),
@@ -169,7 +144,7 @@ pub proof fn start_is_kept(other: Mold, mold: Mold, count: Int) {
   }
 }
 
-pub proof fn same_ones_remain(other: Mold, mold: Mold, count: Int) {
+proof fn same_ones_remain(other: Mold, mold: Mold, count: Int) {
   require has_same_seams(mold, other), 0 <= count <= mold.sections.size
   require every place in 0..count { other.sections[place] == mold.sections[place] }
   claim every there in places_from(other, count) {
@@ -177,19 +152,9 @@ pub proof fn same_ones_remain(other: Mold, mold: Mold, count: Int) {
   }
 
   is_mutual(mold, other)
-  prove every there in count..other.sections.size {
-    count <= place_in(mold, other, there) < mold.sections.size
-  } by {
-    finds_its_place(mold, other, there)
-  }
 }
 
-pub proof fn aiming_keeps_seams(mold: Mold, place: Int, heading: Heading) {
-  require 0 <= place < mold.sections.size
-  claim has_same_seams(mold, sawing.aim(mold, place, heading))
-}
-
-pub proof fn reordering_keeps_seams(mold: Mold, from: Int, to: Int) {
+proof fn reordering_keeps_seams(mold: Mold, from: Int, to: Int) {
   require 0 <= from < mold.sections.size, 0 <= to < mold.sections.size
   claim has_same_seams(mold, sawing.reorder(mold, from, to))
 
@@ -209,9 +174,7 @@ pub proof fn moving_up_helps(mold: Mold, from: Int, to: Int, heading: Heading) {
 
   reordering_keeps_seams(mold, from, to)
   start_is_kept(moved, mold, to)
-  same_ones_remain(moved, mold, to)
   finds_its_place(moved, mold, from)
-  woods_differ(moved, to, place_in(moved, mold, from))
   leaves_in_any_order(moved, places_from(moved, to), mold, places_from(mold, to), from, heading)
 }
 
@@ -222,11 +185,7 @@ pub proof fn aiming_releases(mold: Mold, place: Int, heading: Heading) {
   spec aimed = sawing.aim(mold, place, heading)
   claim has_same_seams(mold, aimed) and releases_first(aimed, place + 1)
 
-  aiming_keeps_seams(mold, place, heading)
   start_is_kept(aimed, mold, place)
-  same_ones_remain(aimed, mold, place)
-  finds_its_place(aimed, mold, place)
-  woods_differ(aimed, place, place_in(aimed, mold, place))
   leaves_in_any_order(
     aimed,
     places_from(aimed, place),
@@ -253,12 +212,6 @@ pub spec fn has_peeled(peeled: Mold, gone: Int, mold: Mold, standing: [Int]) -> 
     and every place in 0..mold.sections.size {
       standing.has(place) == (place_in(peeled, mold, place) >= gone)
     }
-}
-
-pub proof fn peels_none(mold: Mold) {
-  claim has_peeled(mold, 0, mold, places_from(mold, 0))
-
-  is_mutual(mold, mold)
 }
 
 pub proof fn peels_one_more(
@@ -292,7 +245,6 @@ pub proof fn peels_one_more(
   next = sawing.aim(moved, gone, heading)
   moving_up_helps(peeled, from, gone, heading)
   aiming_releases(moved, gone, heading)
-  carries_over(mold, peeled, moved)
   carries_over(mold, moved, next)
   prove every place in 0..mold.sections.size {
     rest.has(place) == (place_in(next, mold, place) > gone)
@@ -322,11 +274,6 @@ proof fn held_never_go(other: Mold, count: Int, mold: Mold, held: [Int]) {
   if count == 0 { return }
   there = count - 1
   held_never_go(other, there, mold, held)
-  is_mutual(mold, other)
-  finds_its_place(mold, other, there)
-  prove every place in held { places_from(other, there).has(place_in(other, mold, place)) } by {
-    finds_its_place(other, mold, place)
-  }
 
   releasing_is_leaving(other, there)
   leaves_in_any_order(
@@ -338,9 +285,6 @@ proof fn held_never_go(other: Mold, count: Int, mold: Mold, held: [Int]) {
     other.sections[there].pull,
   )
   prove not held.has(place_in(mold, other, there))
-  prove every place in held { place_in(other, mold, place) != there } by {
-    finds_its_place(other, mold, place)
-  }
 }
 
 proof fn held_is_stuck(mold: Mold, held: [Int], place: Int) {
@@ -364,8 +308,6 @@ proof fn held_is_stuck(mold: Mold, held: [Int], place: Int) {
       }
     }
   } by {
-    finds_its_place(other, mold, place)
-    woods_differ(other, there, place_in(other, mold, place))
     if releases_first(other, there + 1) { held_never_go(other, there + 1, mold, held) }
   }
 }
@@ -380,15 +322,9 @@ pub proof fn rest_are_stuck(peeled: Mold, gone: Int, mold: Mold, standing: [Int]
     standing.has(place) == is_stuck(section.wood, mold)
   } by {
     finds_its_place(peeled, mold, place)
-    if standing.has(place) {
-      held_is_stuck(mold, standing, place)
-    } else {
-      prove releases_first(peeled, place_in(peeled, mold, place) + 1)
-    }
   }
 
   if standing.is_empty() {
-    is_mutual(mold, peeled)
     finds_its_place(mold, peeled, peeled.sections.size - 1)
     prove gone == peeled.sections.size
   } else {
@@ -407,7 +343,6 @@ pub proof fn no_edge_is_stuck_if_seams_do(mold: Mold) {
       }
     }
   } by {
-    finds_its_place(other, mold, place)
     prove releases_first(other, place_in(other, mold, place) + 1)
   }
 }

@@ -11,11 +11,8 @@ proof fn seams_still_do(mold: Mold, changed: Mold) {
   require has_same_seams(mold, changed), seams_will_do(mold)
   claim seams_will_do(changed) and edges_stuck(changed) == edges_stuck(mold)
 
-  is_mutual(mold, changed)
   prove every other: Mold {
     if has_same_seams(mold, other) { has_same_seams(changed, other) }
-  } by {
-    carries_over(changed, mold, other)
   }
 
   no_edge_is_stuck_if_seams_do(mold)
@@ -31,6 +28,10 @@ proof fn turning_is_progress(mold: Mold, place: Int, heading: Heading) {
 
   aiming_releases(mold, place, heading)
   seams_still_do(mold, aimed)
+
+  // One more section releases than before.
+  prove released_count(mold, mold.sections.size) == place
+    and released_count(aimed, aimed.sections.size) > place
 }
 
 proof fn moving_up_is_progress(mold: Mold, from: Int, to: Int, heading: Heading) {
