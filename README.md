@@ -56,8 +56,12 @@ A section is *stuck* if, whatever the order and arrows, it or one before it does
 | something is stuck | is the smallest swing of one seam that leaves nothing stuck. Ties go to the earliest section, then clockwise. |
 | there's no such swing | moves or saws one seam, so that fewer of the cake's edges are in stuck sections. |
 
-- **That last search may miss.** "No small change turned up." doesn't mean that no seam would help, or that the cake can't be done. From Start over the steps free each of the nine cakes, though not always perfectly.
+- **That last search may miss.** "No small change turned up." doesn't mean that the cake can't be done. The search takes the best single change that it finds, never looks two changes ahead, and never moves a seam past its neighbors. From Start over the steps free each of the nine cakes, though not always perfectly. On a letter C they often run out, even where Hint has a mold.
+- A swing is measured the short way round the rim. Once in a while that takes the peg past another seam, as a drag can and the buttons can't.
+- A seam that a step saws is like any other: the new section goes last, and both halves point outward.
 - The answer names every stuck section, and goes once the mold or the cake changes. Asking changes nothing, except that it closes an open mold. "Do it" is one ordinary edit.
+- An answer takes the place of the panel's general advice, but not of a verdict. It's put away while the mold is open, and comes back when it's closed.
+- Steps are marked in solid violet, and stuck sections with a violet mesh. N asks, and T takes the step.
 - A "Torn!" or "Jammed!" verdict ends by saying whether the seams will do. A cake that's called hopeless has no such ending, and "What next?" is off.
 
 ## What's proved
@@ -87,6 +91,13 @@ The files named here are in site/src/rules, where every verdict is worked out in
 - A tear is only ever blamed on a face of the section being pulled, which really runs into the cake (damage.stet).
 - Each piece of torn pastry goes to the face that gets to its middle first (damage.stet). This one is in floating point, and shares the code's own measure of distance. For a section that jams, it's about a slice that the piece could have been cut from. That the measure is right, that one face is first across the whole piece, and that no pastry is missed, are only tested.
 
+**Rules 4 and 5**
+
+- The sections that an answer lists as stuck are just those that no order or arrows release. It lists none just when some order and arrows bring the cake out whole (stuck.stet and steps.stet).
+- The words "Your seams will do" begin an answer, or the ending that's picked for a verdict, only if that's so (site/src/words.stet and site/src/verdict.stet).
+- No run of steps leads back to a mold that it has been through. No step leaves more edges in stuck sections. Once the seams will do, they go on doing so, and there's always another step until the cake comes out whole (steps.stet).
+- Only tested: that the names and marks on the page are those of the listed sections, that a step is the smallest or earliest one and does what its words say, and that the steps free the nine cakes. So is all of rule 6, for which each answer carries its mold, and the page shows it only while that mold is on the bench.
+
 **The goal**
 
 "No mold" means none that this game can make, with straight seams and 72 directions.
@@ -103,12 +114,13 @@ The search gives only a mold that comes out whole, for a hint or to confirm a ca
 - Whole openings, against a plain model that shares no geometry with the rules, on random molds. It checks which sections are stopped, where each jam is and against which edge, when the first tear begins, and which face takes each of a lattice of crumbs, or the very tip of a needle. The sections are also checked to fill the block.
 - The shapes and sizes of the scraps, and that the replay reaches every tear and jam.
 - "Needs at least", against trying every set of corners on small random cakes.
+- Stuck sections, against trying every order and arrow on small random molds, and each step, against a slow model of the table above.
 - Sawing, sliding, swinging and joining, and how a hand-drawn line becomes an outline.
-- Everything on the page: gestures and their interruptions, the pen, which section is chosen, Undo, saving, two tabs at once, scores, the shelf's stars, links, when the search runs, the wording, when each mark appears, and the figures and drawings, which are compared with answers worked out by hand.
+- Everything on the page: gestures and their interruptions, the pen, which section is chosen, Undo, saving, two tabs at once, scores, the shelf's stars, links, when the search runs, when an answer comes and goes, the wording, when each mark appears, and the figures and drawings, which are compared with answers worked out by hand.
 
 ## The code
 
-site/src/rules has the geometry and the rules. Beside it are the page's state (bench, trial, studio, pen, search, hints and pantry) and the plain functions that turn the pointer into changes (gesture and sketch) or decide what's said (verdict, prospect and words). site/src/views draws it all.
+site/src/rules has the geometry and the rules. Beside it are the page's state (bench, trial, studio, pen, search, hints, coach and pantry) and the plain functions that turn the pointer into changes (gesture and sketch) or decide what's said (verdict, prospect and words). site/src/views draws it all.
 
 site/src/rules/proofs has the lemmas, none of which is ever run. The longest argument is the one for "Needs at least". Read it in the order stacking, winding, pocket, seams, ways_out and fewest.
 
