@@ -181,8 +181,9 @@ main {
   main { display: block }
   .stage { aspect-ratio: 1 }
 
-  /* Asking scrolls the board clear of the longest answer, and the buttons below that. */
+  /* Asking scrolls the board clear of the longest answer, the buttons, and any caution. */
   main:has(.answer) .board { scroll-margin-bottom: 13.5rem }
+  main:has(.answer):has(.caution) .board { scroll-margin-bottom: 20rem }
 
   .panel { position: relative; margin: 0 0.6rem 0.6rem; padding: 1rem; overflow: visible }
   .panel .message, .panel > :has(.caution) { order: -1 }

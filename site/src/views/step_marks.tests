@@ -1,7 +1,7 @@
-import test_tabs { css }
+import test_tabs { css, open_tab, wait }
 import ../cases {
-  answer_in, pinwheel, saw_blade, interlocked_cat, misaimed_square, misordered_rabbit,
-  moon_with_spare_seam, open_on, square_outline, wedged_fish, what_next,
+  address_of, answer_in, letter_c, pinwheel, saw_blade, interlocked_cat, misaimed_square,
+  misordered_rabbit, moon_with_spare_seam, open_on, square_outline, wedged_fish, what_next,
 }
 import ../player { arrow_of, attribute, blamed_edges, message, open_and_watch, rows, seam_of }
 
@@ -85,4 +85,14 @@ test "on a phone, the longest answer and the board are in view together" {
   }
 
   expect not board.overlaps(answer) and not tab.overflows_horizontally(css("html"))
+}
+
+test "on a phone, an answer leaves the caution in view" {
+  tab = open_tab(address_of(letter_c))
+  tab.resize(360, 640)
+  wait(1s)
+  _ = what_next(tab)
+  caution = tab.bounding_box(css(".caution"))
+  expect tab.bounding_box(css("#board")).y >= -1.0
+  expect caution.y + caution.height <= tab.bounding_box(css(".answer")).y
 }
