@@ -61,6 +61,7 @@ A section is *stuck* if, whatever the order and arrows, it or one before it does
 - A seam that a step saws is like any other: the new section goes last, and both halves point outward.
 - The answer names every stuck section, and goes once the mold or the cake changes. Asking changes nothing, except that it closes an open mold. "Do it" is one ordinary edit.
 - An answer takes the place of the panel's general advice, but not of a verdict. It's put away while the mold is open, and comes back when it's closed.
+- An answer is worked out in a worker. If that can't be loaded, the page says so and offers no step.
 - Steps are marked in solid violet, and stuck sections with a violet mesh. N asks, and T takes the step.
 - A "Torn!" or "Jammed!" verdict ends by saying whether the seams will do. A cake that's called hopeless has no such ending, and "What next?" is off.
 
