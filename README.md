@@ -5,7 +5,7 @@ A puzzle about getting a mooncake out of its wooden mold in one piece, with as f
 - **Saw.** Tap a corner of the cake to cut a seam from there to the rim. Drag either end to move it, or tap its corner again to take it away.
 - **Aim.** A section's fan shows the directions that its carved surface permits. Drag the arrow into it.
 - **Order.** Drag the list to choose which section goes first.
-- **Open.** Hooked pastry tears off, and the edge that did it turns red. A slider replays the opening.
+- **Open.** Hooked pastry tears off, and the edge that did it turns red. A section that jams slides back, and the opening goes on. A slider replays it all.
 - **Ask.** "What next?" offers one step for your own mold, and "Do it" takes it. Hint gives away the seams of another.
 
 The buttons beside the board do all of that from a keyboard, and in the studio the arrow keys move a pen. Molds, scores, drawn cakes and the drawing that's under way are kept in the browser.
@@ -25,13 +25,14 @@ It's made of HTML and SVG, and written in Stet. Stet's pages are experimental, a
 4. **"Your seams will do" is said only if some order and arrows bring the cake out whole, and a section is called stuck only if it is.**
 5. **Following the steps of "What next?" never goes in circles.**
 6. **A step is only ever shown or taken on the mold that it was worked out for.**
+7. **Every section is pulled exactly once, in the player's order.**
+8. **A mold that jams never counts as unbroken, and earns no score.**
 
 The brief left these open:
 
 - A seam is straight, and ends at one of 72 pegs on the rim. A pull is one of the same 72 directions, 5° apart. A mold has 1 to 12 sections, and always keeps one seam. A cake has 3 to 80 corners.
 - Gliding along an edge or brushing past a corner does no harm.
 - A fan is only about the carved surface. A section that's aimed within it can still jam, or hit the cake with a sawn side.
-- Pastry gives way and wood doesn't, so the opening goes on after a tear, and ends at a jam. A jammed section tears whatever it reaches before it stops.
 - If two faces have the same pastry in their path, the one that gets there first is blamed. Nothing is blamed for pastry that has already gone.
 - A tear that's too small to see still counts, and its face is marked like any other.
 - A jam is blamed on the nearest wood in the way. In a tie, a seam that the section is leaning on comes before a corner.
@@ -44,6 +45,16 @@ The brief left these open:
 - A drawn cake is known by its outline. Any visit to its link puts it on the shelf, even by Back after it was thrown away, but only baking it again renames it.
 - Hints and steps are free, and a mold that they lead to counts like any other, once it's opened.
 - If Hint finds nothing, it adds that the cake may need more sections, unless the cake is confirmed.
+
+### Jams
+
+The opening goes on after a jam, as it does after a tear, until every section has had its turn.
+
+- A section that jams is tugged three times, and slides back to where it started, all within its turn. It isn't tried again.
+- **It's then still in place, so by rule 2 a later section can jam on it.** Mending the first jam may mend those too.
+- It tears whatever it reaches before it stops. That pastry stays torn off, and its scraps lie where they were pushed, in nobody's way.
+- A jam is marked in red from the moment that it happens, and the mark stays on the closed mold. If the mold is closed before the last turn is over, it has no verdict, and keeps the marks made so far only if something has jammed by then.
+- The verdict is "Torn!" if any section tore the cake, and otherwise "Jammed!". It tells the tears, then the first jam, and then names the other sections that jammed, in opening order.
 
 ### What next?
 
