@@ -6,19 +6,35 @@ import ./rules/damage { Pull }
 // Torn pastry is carried this far, and then dropped where it can be seen.
 const carry = 260.0
 
+// A section that jams gets there at the first of these points in its pull, and is tugged until the
+// second. It spends the rest sliding back.
+const jams_at = 0.5
+const let_go_at = 0.8
+
 // How much of its pull a section has had, from 0 to 1.
 pub fn progress(time: F64, place: Int) -> F64 { (time - F64(place)).clamp(0.0, 1.0) }
 
-// How far a section has slid. It always reaches the furthest thing that it hits.
+// How far a section is from where it started.
 pub fn travel(pull: Pull, progress: F64) -> F64 {
-  if pull.jam is some(jam) { return jam.gap * min(progress * 2.0, 1.0) + rattle(progress) }
+  if pull.jam is none or progress <= let_go_at { return reach(pull, progress) }
+  reach(pull, progress) * (1.0 - progress) / (1.0 - let_go_at)
+}
+
+// How far a section has got, even if it has slid back since. It always reaches the furthest thing
+// that it hits.
+pub fn reach(pull: Pull, progress: F64) -> F64 {
+  if pull.jam is some(jam) {
+    return jam.gap * min(progress / jams_at, 1.0) + rattle(progress)
+  }
+
   furthest = pull.tears.map(tear => tear.gap).max() else 0.0
   (800.0 + 1.6 * furthest) * progress * progress
 }
 
 // A jammed section is tugged three times.
 fn rattle(progress: F64) -> F64 {
-  if 0.5 < progress < 1.0 { 16.0 * (progress * 6.0 * pi).sin().abs() } else { 0.0 }
+  tugs = 3.0 * (progress - jams_at) / (let_go_at - jams_at)
+  if jams_at < progress < let_go_at { 16.0 * (tugs * pi).sin().abs() } else { 0.0 }
 }
 
 // A section that gets away fades, to make room for the next.
@@ -28,5 +44,5 @@ pub fn opacity(pull: Pull, progress: F64) -> F64 {
 
 // How far the pastry that's `gap` ahead of a section has been pushed.
 pub fn pushed(pull: Pull, gap: F64, progress: F64) -> F64 {
-  (travel(pull, progress) - gap).clamp(0.0, carry)
+  (reach(pull, progress) - gap).clamp(0.0, carry)
 }

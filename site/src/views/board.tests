@@ -31,13 +31,13 @@ fn area(path: Str) -> F64 {
   (doubled / 20_000.0).round_to(2)
 }
 
-test "a plug that's pulled sideways takes the cup's arm, and stops at the wood beyond" {
+test "a plug that's pulled sideways takes the cup's arm, and goes back without it" {
   tab = open_with(mold_of(cup(), [(4, 0, 9), (1, 68, 18), (5, 18, 54)]))
   open_and_watch(tab)
   expect area(attribute(tab, ".wound", "d")) == 8.0
   expect area(attribute(tab, ".scrap mask path", "d")) == 8.0
   expect area(attribute(tab, "#board > mask path", "d")) == 20.0
-  expect attribute(tab, ".sliding[data-wood=cherry]", "transform") == "translate(200,0)"
+  expect attribute(tab, ".sliding[data-wood=cherry]", "transform") == "translate(0,0)"
   expect attribute(tab, ".sliding[data-wood=cherry]", "opacity") == "1"
   expect attribute(tab, ".scrap", "transform") == "translate(200,0)"
   expect blamed_edges(tab) == ["M100,-300 100,100", "M300,300 300,-300"]
@@ -87,7 +87,7 @@ test "the dashed marks and the path follow the chosen section, and its own arrow
   expect attribute(tab, ".catches", "d") == ""
 }
 
-test "a jam's mark waits for the section to get there" {
+test "a jam's mark waits for the section to get there, and stays as it slides back" {
   // The plug has 200 to go, and gets there halfway through the second pull.
   tab = open_with(mold_of(cup(), [(4, 0, 9), (1, 68, 18), (5, 18, 54)]))
   open_and_watch(tab)
@@ -100,6 +100,9 @@ test "a jam's mark waits for the section to get there" {
   expect blamed_edges(tab) == [wall]
   tab.type("Replay", "1.5")
   expect attribute(tab, ".sliding[data-wood=cherry]", "transform") == "translate(200,0)"
+  expect blamed_edges(tab) == [wall, wood_beyond]
+  tab.type("Replay", "1.9")
+  expect attribute(tab, ".sliding[data-wood=cherry]", "transform") == "translate(100,0)"
   expect blamed_edges(tab) == [wall, wood_beyond]
 }
 

@@ -37,7 +37,7 @@ pub view OpenMold(tried: Trial, time: F64) {
   for place, pull in @pulls key place {
     <Blame
       pull={pull}
-      reached={playback.travel(pull, playback.progress(time, place))}
+      reached={playback.reach(pull, playback.progress(time, place))}
       has_begun={time > F64(place)}
     />
   }
