@@ -63,7 +63,7 @@ test "the wedged fish takes a swing, a move and a turn" {
   tab = open_on("fish", wedged_fish())
   open_and_watch(tab)
   expect message(tab)
-    == "Jammed! Cherry ran into Walnut, which was still in place. No order or arrows will do. Change a seam."
+    == "Jammed! Cherry ran into Walnut, which was still in place. Walnut jammed too. No order or arrows will do. Change a seam."
   expect what_next(tab)
     == "No order or arrows can release Cherry and Walnut. Swing Walnut's seam 5° counterclockwise."
   expect then(tab) == "Your seams will do. Move Walnut to place 2."

@@ -70,7 +70,7 @@ test "a section jams on one that's still in place, and comes away if that has go
   expect rows(tab)[0] == "1 Pear aimed within its fan"
   open_and_watch(tab)
   expect message(tab).starts_with("Jammed! Pear ran into Walnut, which was still in place.")
-  expect rows(tab) == ["1 Pear jammed", "2 Cherry still in place", "3 Walnut still in place"]
+  expect rows(tab) == ["1 Pear jammed", "2 Cherry came away clean", "3 Walnut came away clean"]
   expect blamed_edges(tab) == ["M580,0 1000,0"]
 
   tab.press_in(css(".order li:first-child button:not(.section)"), "space")

@@ -1,5 +1,5 @@
 // What the page says about an opening.
-import ./rules/damage { Opening, Pull }
+import ./rules/damage { Opening, Pull, jammed_in }
 import ./rules/fewest { is_unbeatable, spares_cake }
 import ./rules/mold { Mold }
 import ./rules/opening { comes_out_whole }
@@ -69,9 +69,12 @@ fn tearing(mold: Mold, opened: Opening) -> Text? {
 }
 
 fn jamming(mold: Mold, opened: Opening) -> Text? {
-  place = opened.pulls.size - 1
-  jam = try opened.pulls[place].jam
-  "{section_name(mold, place)} ran into {section_name(mold, jam.against)}, which was still in place."
+  places = jammed_in(opened.pulls)
+  first = try places.first()
+  jam = opened.pulls[first].jam else panic("this section jammed")
+  others = places[1..].map(place => section_name(mold, place))
+  rest = if others.is_empty() { "" } else { " {listed(others)} jammed too." }
+  "{section_name(mold, first)} ran into {section_name(mold, jam.against)}, which was still in place.{rest}"
 }
 
 // A hopeless cake has no remedy.

@@ -12,12 +12,11 @@ fn standings(mold: Mold) -> List<Standing> {
 }
 
 test "a tear and a jam are both told" {
-  // The right arm is 8 of the cup's 28 squares.
+  // The right arm is 8 of the cup's 28 squares, and the base below it is 4.
   mold = mold_of(cup(), [(4, 0, 9), (1, 68, 18), (5, 18, 54)])
-  expect verdict_on(mold).starts_with(
-    "Torn! Cherry tore off 29% of the cake, with the edges marked in red. Cherry ran into Walnut,"
-  )
-  expect standings(mold) == [:released, :tore_and_jammed]
+  expect verdict_on(mold)
+    == "Torn! Cherry and Walnut tore off 43% of the cake, with the edges marked in red. Cherry ran into Walnut, which was still in place. Walnut jammed too."
+  expect standings(mold) == [:released, :tore_and_jammed, :tore_and_jammed]
 }
 
 test "a jam names the section that's nearest, wherever that comes in the order" {
@@ -27,6 +26,14 @@ test "a jam names the section that's nearest, wherever that comes in the order" 
     .starts_with("Jammed! Pear ran into Cherry,")
   expect verdict_on(mold_of(square(), [(0, 68, 28), bottom, side]))
     .starts_with("Jammed! Pear ran into Walnut,")
+}
+
+test "the first jam is told in full, and the others are named in opening order" {
+  // Each side is pulled along the cake into the next, and the last runs into the first.
+  mold = mold_of(square(), [(0, 63, 18), (1, 9, 36), (2, 27, 54), (3, 45, 0)])
+  expect verdict_on(mold)
+    == "Jammed! Pear ran into Cherry, which was still in place. Cherry, Walnut and Maple jammed too."
+  expect standings(mold) == [:jammed, :jammed, :jammed, :jammed]
 }
 
 test "a tear by a sawn side explains why the fan didn't warn of it" {
@@ -58,7 +65,7 @@ test "a tear or a jam ends by saying whether the seams will do, unless the cake 
   jam = "Pear ran into Cherry, which was still in place."
   (mold, mishap, ending) = each(
     (mold_of(square(), [(0, 68, 28), (1, 9, 18), (2, 27, 36)]), jam, will_do),
-    (mold_of(cup(), [(1, 71, 0), (4, 1, 36)]), jam, wont_do),
+    (mold_of(cup(), [(1, 71, 0), (4, 1, 36)]), "{jam} Cherry jammed too.", wont_do),
     (mold_of(square(), [(0, 63, 9), (2, 27, 9)]), "with the edges marked in red.", will_do),
     (sawing.solid(square()), "with the edges marked in red.", wont_do),
   )
@@ -84,6 +91,8 @@ test "a mold that fails is always given a reason" (seed: u32) {
   if said.is_whole { return }
   expect said.detail.contains("tore off") == (said.title == "Torn!")
   expect said.detail.contains("ran into") == opened.pulls.any(pull => pull.jam is not none)
+  expect said.detail.contains("jammed too")
+    == (opened.pulls.count(pull => pull.jam is not none) > 1)
   expect said.detail.contains("tore off") or said.detail.contains("ran into")
 }
 

@@ -3,7 +3,7 @@
 import ./geometry { Edge }
 import ./jam { Jam, first_jam, is_first_jam }
 import ./mold { Face, Mold }
-import ./opening { clears_everything, is_in_the_way, outcome }
+import ./opening { clears_everything, gets_away, is_in_the_way, outcome }
 import ./pastry { Piece, pieces_of }
 import ./sweep { first_contact, strikes }
 import ./vector { Vector }
@@ -18,13 +18,21 @@ pub data Pull { is_released: Bool, tears: List<Tear>, jam: Jam? }
 
 pub fn Pull.is_uneventful(self) -> Bool { @tears.is_empty() and @jam is none }
 
-// Pastry gives way and wood doesn't, so the pulls go on after a tear, and end at a jam.
+// There's a pull for each section, in the mold's order, whatever tears or jams.
 pub data Opening { pulls: List<Pull>, remains: List<Piece> }
+
+// The places of the sections that jammed, in opening order.
+pub fn jammed_in(pulls: [Pull]) -> List<Int> {
+  claim every place in result { 0 <= place < pulls.size }
+  claim every place, pull in pulls { result.has(place) == (pull.jam is not none) }
+
+  List.filled_by(pulls.size, place => place).filter(place => pulls[place].jam is not none)
+}
 
 // The pull is told as the rules found it, and only a face that runs into the cake is blamed for a
 // tear.
-spec fn is_faithful(pull: Pull, mold: Mold, place: Int) -> Bool {
-  pull.is_released == clears_everything(mold, place) and every tear in pull.tears {
+spec fn is_faithful(pull: Pull, mold: Mold, place: Int, jammed: [Int]) -> Bool {
+  pull.is_released == gets_away(mold, place, jammed) and every tear in pull.tears {
     mold.faces(place).has(tear.face) and is_in_the_way(mold.cake.edges, tear.face, mold.pull(place))
   }
 }
@@ -58,27 +66,26 @@ spec fn goes_to_first_comers(tears: [Tear], hooks: [Face], pull: Vector, limit: 
 }
 
 // Each piece is blamed on the hook that got to it first.
-spec fn blames_first_comers(pull: Pull, mold: Mold, place: Int) -> Bool {
+spec fn blames_first_comers(pull: Pull, mold: Mold, place: Int, jammed: [Int]) -> Bool {
   opaque
 
   goes_to_first_comers(
     pull.tears,
-    outcome(mold, place).hooks,
+    outcome(mold, place, jammed).hooks,
     Vector.of(mold.pull(place)).unit(),
     pull.jam?.gap,
   )
 }
 
 pub fn open(mold: Mold) -> Opening {
-  claim 1 <= result.pulls.size <= mold.sections.size
-  claim every place, pull in result.pulls { is_faithful(pull, mold, place) }
-  claim every place, pull in result.pulls { blames_first_comers(pull, mold, place) }
-  claim every place, pull in result.pulls { is_first_jam(pull.jam, mold, place) }
-
-  // Every section has its turn, unless one jams, and then none of the others does.
+  // Every section has one turn, and meets the later sections and those that have jammed by then.
   claim result.pulls.size == mold.sections.size
-    or result.pulls[result.pulls.size - 1].jam is not none
-  claim every place, pull in result.pulls { pull.jam is none or place == result.pulls.size - 1 }
+  claim every place, pull in result.pulls {
+    jammed = jammed_in(result.pulls[..place])
+    is_faithful(pull, mold, place, jammed)
+      and blames_first_comers(pull, mold, place, jammed)
+      and is_first_jam(pull.jam, mold, place, jammed)
+  }
 
   // Something is shown to go wrong just when the rules say that it does, and by the end of the
   // first pull that's at fault.
@@ -91,34 +98,40 @@ pub fn open(mold: Mold) -> Opening {
   var pulls = List<Pull>(), remains = pieces_of(mold.cake)
   for place in 0..mold.sections.size {
     invariant every at, pull in pulls {
-      is_faithful(pull, mold, at)
-        and blames_first_comers(pull, mold, at)
-        and is_first_jam(pull.jam, mold, at)
+      jammed = jammed_in(pulls[..at])
+      is_faithful(pull, mold, at, jammed)
+        and blames_first_comers(pull, mold, at, jammed)
+        and is_first_jam(pull.jam, mold, at, jammed)
     }
 
     invariant every at, pull in pulls {
       pull.is_released or any shown in 0..=at { not pulls[shown].is_uneventful() }
     }
 
-    is_cake_whole = pulls.all(pull => pull.is_uneventful())
-    pulls.push(pull_away(edit remains, is_cake_whole, mold, place))
-    if pulls[place].jam is not none { break }
+    is_cake_whole = pulls.all(pull => pull.tears.is_empty())
+    pulls.push(pull_away(edit remains, is_cake_whole, mold, place, jammed_in(pulls)))
   }
 
   Opening { pulls, remains }
 }
 
-fn pull_away(edit remains: List<Piece>, is_cake_whole: Bool, mold: Mold, place: Int) -> Pull {
+fn pull_away(
+  edit remains: List<Piece>,
+  is_cake_whole: Bool,
+  mold: Mold,
+  place: Int,
+  jammed: [Int],
+) -> Pull {
   require 0 <= place < mold.sections.size
-  claim is_faithful(result, mold, place)
-  claim blames_first_comers(result, mold, place)
-  claim is_first_jam(result.jam, mold, place)
-  claim result.is_released == clears_everything(mold, place)
+  claim is_faithful(result, mold, place, jammed)
+  claim blames_first_comers(result, mold, place, jammed)
+  claim is_first_jam(result.jam, mold, place, jammed)
+  claim result.is_released == gets_away(mold, place, jammed)
   claim if result.is_released { result.is_uneventful() }
   claim if is_cake_whole and result.is_uneventful() { result.is_released }
 
-  found = outcome(mold, place)
-  jam = first_jam(mold, place, found.blockers)
+  found = outcome(mold, place, jammed)
+  jam = first_jam(mold, place, jammed, found.blockers)
   var tears = tear_off(edit remains, found.hooks, Vector.of(mold.pull(place)).unit(), jam?.gap)
 
   // Nothing has gone from a cake that's whole, so a hook that took no piece has grazed it. No mold

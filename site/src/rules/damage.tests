@@ -33,9 +33,14 @@ test "a section isn't blamed for pastry that another has already taken" {
 test "a section can tear the cake on its way to a jam" {
   // The plug goes sideways through the right arm, and stops at the wood beyond it.
   opened = open(mold_of(cup(), [(4, 0, 9), (1, 68, 18), (5, 18, 54)]))
-  expect opened.pulls.size == 2
+  expect opened.pulls.size == 3
   expect torn(opened.pulls[1]) == [(:carved(3), 200 * 400)]
   expect opened.pulls[1].jam is some(jam) and jam.against == 2 and jam.gap == 200.0
+
+  // That wood then goes left, through the gap where the arm was and into the base, as far as the
+  // plug.
+  expect torn(opened.pulls[2]) == [(:carved(5), 200 * 200)]
+  expect opened.pulls[2].jam is some(jam) and jam.against == 1 and jam.gap == 200.0
 }
 
 test "a sawn face tears only when it arrives" {
@@ -46,7 +51,7 @@ test "a sawn face tears only when it arrives" {
 
 test "a section that's wedged doesn't move, and harms nothing" {
   opened = open(mold_of(square(), [(0, 71, 0), (1, 1, 36)]))
-  expect opened.pulls.size == 1 and opened.share_lost() == 0.0
+  expect opened.pulls.size == 2 and opened.share_lost() == 0.0
   expect opened.pulls[0].jam is some(jam) and jam.against == 1 and jam.gap < 0.000001
 }
 
@@ -101,22 +106,38 @@ test "a jam is blamed on the nearest section, though a further one comes earlier
   expect open(mold).pulls[0].jam is some(jam) and jam.against == 2 and jam.gap == 0.0
 }
 
-test "an opening ends where the model's does, against the same edge" (seed: u32) {
+test "a section that jammed is still in the way, and one that got away isn't" {
+  // The top leans on the right side, which is then pulled up along the cake, into the top.
+  rest = [(1, 9, 0), (2, 27, 36), (3, 45, 54)]
+  blocked = open(mold_of(square(), [(0, 63, 18)] + rest)).pulls
+  expect blocked.map(pull => pull.jam?.against) == [1, 0, none, none]
+  expect blocked.map(pull => pull.is_released) == [false, false, true, true]
+  expect open(mold_of(square(), [(0, 63, 0)] + rest)).pulls.all(pull => pull.is_released)
+}
+
+test "each section jams where the model's does, against the same edge" (seed: u32) {
   for mold in [random_mold(seed), random_aim(random_mold(seed), seed)] {
     pulls = open(mold).pulls
+    expect pulls.size == mold.sections.size
+
+    // A section stays in the mold until it has been pulled with no wood in its way.
+    var has_gone = List.filled(mold.sections.size, false)
     for place in 0..mold.sections.size {
       gaps = List.filled_by(mold.sections.size, other => {
-        if other <= place { return List<Touch>() }
+        if other == place or has_gone[other] { return List<Touch>() }
         model.touches(mold.outline(place), mold.outline(other), mold.pull(place))
       })
 
       nearest = gaps.flat_map(found => found.map(touch => touch.gap)).min() else {
-        expect pulls[place].jam is none
+        hits_cake =
+          not model.touches(mold.outline(place), mold.cake.edges, mold.pull(place)).is_empty()
+        expect pulls[place].jam is none and pulls[place].is_released == not hits_cake
+        has_gone[place] = true
         continue
       }
 
       jam = pulls[place].jam else panic("section {place} went through another")
-      expect pulls.size == place + 1 and jam.gap.is_near(nearest, 0.00001)
+      expect not pulls[place].is_released and jam.gap.is_near(nearest, 0.00001)
       expect gaps[jam.against].any(
         touch => touch.obstacle == jam.obstacle and touch.gap.is_near(nearest, 0.00001)
       )
@@ -126,7 +147,6 @@ test "an opening ends where the model's does, against the same edge" (seed: u32)
         .flat_map(found => found.map(touch => touch.obstacle.reversed()))
         .any(edge => mold.outline(place).has(edge) and sweep.leads(edge, mold.pull(place)))
       expect is_shared == mold.outline(place).has(jam.obstacle.reversed())
-      break
     }
   }
 }

@@ -1,7 +1,7 @@
 // Where a section stops, if it runs into one that's still in place.
 import ./geometry { Edge, Point }
 import ./mold { Mold }
-import ./opening { clears }
+import ./opening { clears, is_in_place }
 import ./sweep { Distance, first_contact, is_clear_for, runs_into, strikes, touches_after }
 
 part proofs/jam
@@ -12,7 +12,7 @@ pub data Jam { face: Edge, against: Int, obstacle: Edge, distance: Distance, gap
 
 // The two edges really are those sections', and they really do meet there.
 spec fn is_contact(jam: Jam, mold: Mold, place: Int) -> Bool {
-  place < jam.against < mold.sections.size
+  0 <= jam.against < mold.sections.size
     and mold.outline(place).has(jam.face)
     and mold.outline(jam.against).has(jam.obstacle)
     and runs_into(jam.face, jam.obstacle, mold.pull(place))
@@ -33,29 +33,35 @@ spec fn gets_as_far_as(distance: Distance, mold: Mold, place: Int, other: Int) -
 
 // It's none just when nothing is in the way. Otherwise the section stops at the first wood that it
 // meets, neither short of it nor inside it.
-pub spec fn is_first_jam(found: Jam?, mold: Mold, place: Int) -> Bool {
+pub spec fn is_first_jam(found: Jam?, mold: Mold, place: Int, jammed: [Int]) -> Bool {
   opaque
 
-  jam = found else return every later in place + 1..mold.sections.size {
-    clears(mold, place, mold.outline(later))
+  jam = found else return every other in 0..mold.sections.size {
+    if is_in_place(other, place, jammed) { clears(mold, place, mold.outline(other)) }
   }
 
   is_contact(jam, mold, place)
+    and is_in_place(jam.against, place, jammed)
     and not clears(mold, place, mold.outline(jam.against))
-    and every later in place + 1..mold.sections.size {
-      gets_as_far_as(jam.distance, mold, place, later)
+    and every other in 0..mold.sections.size {
+      if is_in_place(other, place, jammed) { gets_as_far_as(jam.distance, mold, place, other) }
     }
 }
 
 // `blockers` are the sections that are in the way.
-pub fn first_jam(mold: Mold, place: Int, blockers: [Int]) -> Jam? {
+pub fn first_jam(mold: Mold, place: Int, jammed: [Int], blockers: [Int]) -> Jam? {
   require 0 <= place < mold.sections.size
-  proved require every other in blockers { place < other < mold.sections.size }
-  proved require every later in place + 1..mold.sections.size {
-    blockers.has(later) or clears(mold, place, mold.outline(later))
+  proved require every other in blockers {
+    0 <= other < mold.sections.size and is_in_place(other, place, jammed)
   }
 
-  claim is_first_jam(result, mold, place)
+  proved require every other in 0..mold.sections.size {
+    if is_in_place(other, place, jammed) {
+      blockers.has(other) or clears(mold, place, mold.outline(other))
+    }
+  }
+
+  claim is_first_jam(result, mold, place, jammed)
 
   (faces, pull) = (mold.outline(place), mold.pull(place))
   var jams = List<Jam>()
@@ -77,13 +83,13 @@ pub fn first_jam(mold: Mold, place: Int, blockers: [Int]) -> Jam? {
 
   prove is_contact(first, mold, place)
   proof clearing_goes_by_edges(mold, place, first.against)
-  prove every later in place + 1..mold.sections.size {
-    gets_as_far_as(first.distance, mold, place, later)
+  prove every other in 0..mold.sections.size {
+    if is_in_place(other, place, jammed) { gets_as_far_as(first.distance, mold, place, other) }
   } by {
-    if blockers.has(later) {
-      nearest_is_clear(jams, first, faces, mold.outline(later), pull)
+    if blockers.has(other) {
+      nearest_is_clear(jams, first, faces, mold.outline(other), pull)
     } else {
-      clearing_goes_by_edges(mold, place, later)
+      clearing_goes_by_edges(mold, place, other)
     }
   }
 

@@ -23,10 +23,22 @@ pub spec fn clears(mold: Mold, place: Int, obstacles: [Edge]) -> Bool {
   every face in mold.faces(place) { not is_in_the_way(obstacles, face, mold.pull(place)) }
 }
 
-// The sections that come later in the order are the ones that are still in place.
+// Until one jams, the sections that come later in the order are the ones that are still in place.
 pub spec fn clears_everything(mold: Mold, place: Int) -> Bool {
   clears(mold, place, mold.cake.edges)
     and every later in place + 1..mold.sections.size { clears(mold, place, mold.outline(later)) }
+}
+
+// `jammed` has the places of the earlier sections that jammed, and so slid back.
+pub fn is_in_place(other: Int, turn: Int, jammed: [Int]) -> Bool {
+  other > turn or (other < turn and jammed.has(other))
+}
+
+// The section's whole path clears the cake, and every section that's still in place.
+pub spec fn gets_away(mold: Mold, place: Int, jammed: [Int]) -> Bool {
+  clears_everything(mold, place) and every earlier in 0..place {
+    if jammed.has(earlier) { clears(mold, place, mold.outline(earlier)) }
+  }
 }
 
 fn striking_faces(mold: Mold, place: Int, obstacles: [Edge]) -> List<Face> {
@@ -55,10 +67,10 @@ fn strikes_any(face: Face, obstacles: [Edge], pull: Point) -> Bool {
   leads(face.edge, pull) and obstacles.any(obstacle => strikes(face.edge, obstacle, pull))
 }
 
-// What a section meets, once all those before it have gone.
-pub fn outcome(mold: Mold, place: Int) -> Outcome {
+// What a section meets, once all those before it have gone, apart from any that jammed.
+pub fn outcome(mold: Mold, place: Int, jammed: [Int] = []) -> Outcome {
   require 0 <= place < mold.sections.size
-  claim result.is_released() == clears_everything(mold, place)
+  claim result.is_released() == gets_away(mold, place, jammed)
 
   // The blame goes to the faces and the sections that are really at fault, and to no others.
   claim every hook in result.hooks { mold.faces(place).has(hook) }
@@ -66,19 +78,22 @@ pub fn outcome(mold: Mold, place: Int) -> Outcome {
     result.hooks.has(face) == is_in_the_way(mold.cake.edges, face, mold.pull(place))
   }
 
-  claim every other in result.blockers { place < other < mold.sections.size }
+  claim every other in result.blockers { 0 <= other < mold.sections.size }
   claim every other in 0..mold.sections.size {
-    result.blockers.has(other) == (other > place and not clears(mold, place, mold.outline(other)))
+    result.blockers.has(other)
+      == (is_in_place(other, place, jammed) and not clears(mold, place, mold.outline(other)))
   }
 
   var blockers = List<Int>()
-  for later in place + 1..mold.sections.size {
-    invariant every other in blockers { place < other < later }
-    invariant every other in place + 1..later {
-      blockers.has(other) == not clears(mold, place, mold.outline(other))
+  for next in 0..mold.sections.size {
+    invariant every other in blockers { 0 <= other < next }
+    invariant every other in 0..next {
+      blockers.has(other)
+        == (is_in_place(other, place, jammed) and not clears(mold, place, mold.outline(other)))
     }
 
-    if not striking_faces(mold, place, mold.outline(later)).is_empty() { blockers.push(later) }
+    if not is_in_place(next, place, jammed) { continue }
+    if not striking_faces(mold, place, mold.outline(next)).is_empty() { blockers.push(next) }
   }
 
   prove if not blockers.is_empty() { not clears(mold, place, mold.outline(blockers[0])) }

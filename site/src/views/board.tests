@@ -34,13 +34,18 @@ fn area(path: Str) -> F64 {
 test "a plug that's pulled sideways takes the cup's arm, and goes back without it" {
   tab = open_with(mold_of(cup(), [(4, 0, 9), (1, 68, 18), (5, 18, 54)]))
   open_and_watch(tab)
-  expect area(attribute(tab, ".wound", "d")) == 8.0
-  expect area(attribute(tab, ".scrap mask path", "d")) == 8.0
-  expect area(attribute(tab, "#board > mask path", "d")) == 20.0
+  expect area(attribute(tab, "#board > :nth-child(1 of .wound)", "d")) == 8.0
+  expect area(attribute(tab, "#board > :nth-child(1 of .scrap) mask path", "d")) == 8.0
   expect attribute(tab, ".sliding[data-wood=cherry]", "transform") == "translate(0,0)"
   expect attribute(tab, ".sliding[data-wood=cherry]", "opacity") == "1"
-  expect attribute(tab, ".scrap", "transform") == "translate(200,0)"
-  expect blamed_edges(tab) == ["M100,-300 100,100", "M300,300 300,-300"]
+  expect attribute(tab, "#board > :nth-child(1 of .scrap)", "transform") == "translate(200,0)"
+
+  // The wood beyond then takes the base below the arm, and jams on the plug.
+  expect area(attribute(tab, "#board > :nth-child(2 of .wound)", "d")) == 4.0
+  expect area(attribute(tab, "#board > mask path", "d")) == 16.0
+  expect attribute(tab, "#board > :nth-child(2 of .scrap)", "transform") == "translate(-200,0)"
+  (wall, wood_beyond) = ("M100,-300 100,100", "M300,300 300,-300")
+  expect blamed_edges(tab) == [wall, wood_beyond, wood_beyond, wall]
   expect tab.count(css(".lantern")) == 0
 }
 
@@ -50,7 +55,7 @@ test "a section is drawn with all its carved edges, and so is the shadow where i
   expect attribute(tab, ".timber[data-wood=cherry]", "points") == plug
 
   open_and_watch(tab)
-  expect attribute(tab, ".shadow", "points") == plug
+  expect attribute(tab, ".shadow[data-wood=cherry]", "points") == plug
   expect attribute(tab, ".sliding[data-wood=cherry] .number path", "transform") == "rotate(90)"
 }
 

@@ -27,7 +27,7 @@ pub view OpenMold(tried: Trial, time: F64) {
     <Sliding
       mold={tried.mold}
       place={place}
-      pull={@pulls.get(place)}
+      pull={@pulls[place]}
       progress={playback.progress(time, place)}
     />
   }
@@ -43,16 +43,12 @@ pub view OpenMold(tried: Trial, time: F64) {
   }
 }
 
-// A section whose turn never comes has no pull.
-view Sliding(mold: Mold, place: Int, pull: Pull?, progress: F64) {
-  live travel = if pull is some(its) { playback.travel(its, progress) } else { 0.0 }
-  live opacity = if pull is some(its) { playback.opacity(its, progress) } else { 1.0 }
-
+view Sliding(mold: Mold, place: Int, pull: Pull, progress: F64) {
   <g
     class="sliding"
     data-wood={mold.sections[place].wood}
-    opacity={@opacity}
-    transform={paths.moved_to(unit(mold.sections[place].pull) * @travel)}
+    opacity={playback.opacity(pull, progress)}
+    transform={paths.moved_to(unit(mold.sections[place].pull) * playback.travel(pull, progress))}
   >
     <WoodSection mold={mold} place={place}/>
     <g class="number" transform={paths.moved_to(hub(mold, place))}>

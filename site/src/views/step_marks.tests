@@ -69,7 +69,7 @@ test "an answer takes the place of the advice, but leaves a verdict and its mark
     and tab.count(css(".stuck, .step")) == 0
   tab.click("Close the mold")
   expect answer_in(tab) == said and message(tab).starts_with("Jammed!")
-  expect blamed_edges(tab).size == 1 and tab.count(css(".step")) == 1
+  expect blamed_edges(tab).size == 2 and tab.count(css(".step")) == 1
 }
 
 test "on a phone, the longest answer and the board are in view together" {
