@@ -1,4 +1,4 @@
-// Molds and steps that the tests of "What next?" share.
+// Molds and steps that the tests of "What next?" and of jams share.
 import json
 import test_tabs { BrowserTab, css, open_blank_tab, wait }
 import ./drawn { Drawn, recipe_of }
