@@ -87,6 +87,28 @@ test "two jams are both told, and stay marked on the closed mold" {
   expect blamed_edges(tab) == marks
 }
 
+test "a mold that's closed early keeps the jams so far, and has no verdict" {
+  tab = open_on("butterfly", misordered_butterfly())
+  (watched, jams) = each((0ms, 0), (1500ms, 1), (3s, 2))
+  tab.click("Open the mold")
+  wait(watched)
+  tab.click("Close the mold")
+  wait(5s)
+  expect jam_marks(tab) == jams and message(tab).starts_with("Every arrow") and scores(tab) == []
+
+  tab.click("Turn the arrow clockwise")
+  expect blamed_edges(tab) == []
+}
+
+test "a mold that's closed early with only a tear keeps no marks" {
+  tab = open_on("heart", mold_on("heart", [(0, -30, 0, 90)]))
+  tab.click("Open the mold")
+  wait(700ms)
+  expect not blamed_edges(tab).is_empty()
+  tab.click("Close the mold")
+  expect blamed_edges(tab) == []
+}
+
 test "the crab's three jams all show in one opening, and at once with reduced motion" {
   tab = open_on("crab", mold_on("crab", [
     (72, 16, 100, 110), (-43, -41, 330, 5), (-72, 16, 255, 330), (-47, 58, 215, 250),

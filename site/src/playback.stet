@@ -31,6 +31,11 @@ pub fn reach(pull: Pull, progress: F64) -> F64 {
   (800.0 + 1.6 * furthest) * progress * progress
 }
 
+// Whether the section has come up against the wood that stops it.
+pub fn has_jammed(pull: Pull, progress: F64) -> Bool {
+  progress > 0.0 and pull.jam is some(jam) and jam.gap <= reach(pull, progress)
+}
+
 // A jammed section is tugged three times.
 fn rattle(progress: F64) -> F64 {
   tugs = 3.0 * (progress - jams_at) / (let_go_at - jams_at)

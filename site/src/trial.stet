@@ -1,6 +1,7 @@
 // Trying the mold that's on the bench, and playing the opening back.
 import ./bench
 import ./pantry
+import ./playback
 import ./rules/damage { Opening }
 import ./rules/mold { Mold }
 import ./rules/opening { comes_out_whole }
@@ -24,6 +25,14 @@ pub live length = F64(@current?.opening.pulls.size else 0)
 
 // The trial, once it has been played to its end.
 pub live finished: Trial? = if @time >= @length { @current } else { none }
+
+// The trial whose marks stay on the closed mold. A jam's do, even if the opening is cut short.
+pub live marked: Trial? = if @has_jammed { @current } else { @finished }
+
+live has_jammed = @current is some(tried)
+  and tried.opening.pulls.size.any_below(
+    place => playback.has_jammed(tried.opening.pulls[place], playback.progress(@time, place))
+  )
 
 pub fn open() {
   bench.cancel_gesture()

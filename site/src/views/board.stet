@@ -59,11 +59,9 @@ view ClosedMold() {
   if coach.answer is some(answer) { <StuckMarks answer={answer}/> }
   if bench.mold.sections.size > 1 {
     <Pathway mold={bench.mold} place={bench.chosen}/>
-    if trial.finished is none { <Catches mold={bench.mold} place={bench.chosen}/> }
+    if trial.marked is none { <Catches mold={bench.mold} place={bench.chosen}/> }
   }
-  if trial.finished is some(tried) {
-    for place, pull in tried.opening.pulls key place { <Blame pull={pull}/> }
-  }
+  if trial.marked is some(tried) { <Blame pulls={tried.opening.pulls} time={trial.time}/> }
   for place, section in bench.mold.sections key section.wood {
     <Fan mold={bench.mold} place={place} is_chosen={place == bench.chosen}/>
   }

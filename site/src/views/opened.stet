@@ -34,13 +34,7 @@ pub view OpenMold(tried: Trial, time: F64) {
   for place, pull in @pulls key place {
     <Scraps mold={tried.mold} place={place} pull={pull} progress={playback.progress(time, place)}/>
   }
-  for place, pull in @pulls key place {
-    <Blame
-      pull={pull}
-      reached={playback.reach(pull, playback.progress(time, place))}
-      has_begun={time > F64(place)}
-    />
-  }
+  <Blame pulls={@pulls} time={time}/>
 }
 
 view Sliding(mold: Mold, place: Int, pull: Pull, progress: F64) {
@@ -99,16 +93,18 @@ view Pastry(number: Int, shape: Str) {
   <use href="#cake" mask="url(#pastry-{number})"/>
 }
 
-// The faces that tore the cake, and the edge that stopped a section. Each is marked once the
+// The faces that tore the cake, and the edges that stopped a section. Each is marked once the
 // section has slid far enough to reach it.
-pub view Blame(pull: Pull, reached: F64 = F64.infinity(), has_begun: Bool = true) {
-  if not has_begun { return }
-  for i, tear in pull.tears key i {
-    if tear.gap <= reached {
-      <path class="blame hook" d={paths.lines([tear.face.edge])}/>
+pub view Blame(pulls: [Pull], time: F64) {
+  for place, pull in pulls key place {
+    progress = playback.progress(time, place)
+    for i, tear in pull.tears key i {
+      if progress > 0.0 and tear.gap <= playback.reach(pull, progress) {
+        <path class="blame hook" d={paths.lines([tear.face.edge])}/>
+      }
     }
-  }
-  if pull.jam is some(jam) and jam.gap <= reached {
-    <path class="blame jam" d={paths.lines([jam.obstacle])}/>
+    if pull.jam is some(jam) and playback.has_jammed(pull, progress) {
+      <path class="blame jam" d={paths.lines([jam.obstacle])}/>
+    }
   }
 }
