@@ -3,7 +3,7 @@
 import ./geometry { Edge }
 import ./jam { Jam, first_jam, is_first_jam }
 import ./mold { Face, Mold }
-import ./opening { clears_everything, gets_away, is_in_the_way, outcome }
+import ./opening { clears, clears_everything, comes_out_whole, gets_away, is_in_the_way, outcome }
 import ./pastry { Piece, pieces_of }
 import ./sweep { first_contact, strikes }
 import ./vector { Vector }
@@ -85,6 +85,19 @@ pub fn open(mold: Mold) -> Opening {
     is_faithful(pull, mold, place, jammed)
       and blames_first_comers(pull, mold, place, jammed)
       and is_first_jam(pull.jam, mold, place, jammed)
+  }
+
+  // No section leaves through wood that's still there, and a mold that jams never counts as whole.
+  claim every place, pull in result.pulls {
+    every other, its in result.pulls {
+      if pull.jam is none and (other > place or its.jam is not none) {
+        clears(mold, place, mold.outline(other))
+      }
+    }
+  }
+
+  claim every pull in result.pulls {
+    pull.jam is none or not (pull.is_released or comes_out_whole(mold))
   }
 
   // Something is shown to go wrong just when the rules say that it does, and by the end of the

@@ -66,7 +66,10 @@ pub fn first_jam(mold: Mold, place: Int, jammed: [Int], blockers: [Int]) -> Jam?
   (faces, pull) = (mold.outline(place), mold.pull(place))
   var jams = List<Jam>()
   for at, against in blockers {
-    invariant every jam in jams { is_contact(jam, mold, place) }
+    invariant every jam in jams {
+      is_contact(jam, mold, place) and is_in_place(jam.against, place, jammed)
+    }
+
     invariant every other in blockers[..at] { lists_all(jams, faces, mold.outline(other), pull) }
 
     jams.append(jams_against(faces, mold.outline(against), against, pull))
