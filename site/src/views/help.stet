@@ -24,7 +24,7 @@ pub view Help(on.close) {
       </li>
       <li>
         <strong>"Open. "</strong>
-        "Any pastry in a section's path is torn off, and the edge that did it turns red. A section that jams is marked in red too, and slides back, where it can block others. The opening goes on until each has had its turn."
+        "Any pastry in a section's path is torn off, and the edge that did it turns red. A section that jams slides back, leaves a red mark, and can still block others. The opening goes on until each has had its turn."
       </li>
       <li>
         <strong>"Ask. "</strong>

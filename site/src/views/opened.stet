@@ -98,8 +98,9 @@ view Pastry(number: Int, shape: Str) {
 pub view Blame(pulls: [Pull], time: F64) {
   for place, pull in pulls key place {
     progress = playback.progress(time, place)
+    reached = playback.reach(pull, progress)
     for i, tear in pull.tears key i {
-      if progress > 0.0 and tear.gap <= playback.reach(pull, progress) {
+      if progress > 0.0 and tear.gap <= reached {
         <path class="blame hook" d={paths.lines([tear.face.edge])}/>
       }
     }
