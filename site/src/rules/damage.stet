@@ -207,7 +207,7 @@ fn tear_off(edit remains: List<Piece>, hooks: [Face], pull: Vector, limit: F64?)
     // Each slice is wholly in a face's way, or wholly out of it. A piece that's untouched stays in
     // one, so that there are fewer to draw.
     slices = piece.sliced(ends, pull)
-    if slices.all(slice => nearest_behind(slice, hooks, pull) is none) {
+    if slices.all(slice => is_spared(slice, hooks, pull, limit)) {
       remains.push(piece)
       continue
     }
@@ -226,6 +226,12 @@ fn tear_off(edit remains: List<Piece>, hooks: [Face], pull: Vector, limit: F64?)
   }
 
   tears.into_filtered(tear => not tear.pieces.is_empty())
+}
+
+// The slice is in no hook's path, or the section jams before it gets there.
+fn is_spared(slice: Piece, hooks: [Face], pull: Vector, limit: F64?) -> Bool {
+  first = nearest_behind(slice, hooks, pull) else return true
+  split_at_limit(slice, hooks[first].edge, pull, limit).0 is none
 }
 
 // Several faces may have a slice in their path, but only the first to reach it does the damage.

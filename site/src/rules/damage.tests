@@ -55,6 +55,13 @@ test "a section that's wedged doesn't move, and harms nothing" {
   expect opened.pulls[0].jam is some(jam) and jam.against == 1 and jam.gap < 0.000001
 }
 
+test "jams that tear nothing don't cut the cake into more pieces to draw" (seed: u32) {
+  mold = random_aim(random_mold(seed), seed)
+  opened = open(mold)
+  if opened.pulls.any(pull => not pull.tears.is_empty()) { return }
+  expect opened.remains == pieces_of(mold.cake)
+}
+
 test "no pastry is made or lost, and a tear is in the path of the face that's blamed" (seed: u32) {
   mold = random_mold(seed)
   opened = open(mold)
