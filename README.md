@@ -53,7 +53,7 @@ The opening goes on after a jam, as it does after a tear, until every section ha
 - A section that jams is tugged three times, and slides back to where it started, all within its turn. It isn't tried again.
 - **It's then still in place, so by rule 2 a later section can jam on it.** Mending the first jam may mend those too.
 - It tears whatever it reaches before it stops. That pastry stays torn off, and its scraps lie where they were pushed, in nobody's way.
-- A jam is marked in red from the moment that it happens, and the mark stays on the closed mold. If the mold is closed before the last turn is over, it has no verdict, and keeps the marks made so far only if something has jammed by then.
+- A jam is marked in red from the moment that it happens, and the mark stays on the closed mold. Two sections that jam on each other may share one mark. If the mold is closed before the last turn is over, it has no verdict, and keeps the marks made so far only if something has jammed by then.
 - The verdict is "Torn!" if any section tore the cake, and otherwise "Jammed!". It tells the tears, then the first jam, and then names the other sections that jammed, in opening order.
 
 ### What next?
@@ -93,13 +93,13 @@ The files named here are in site/src/rules, where every verdict is worked out in
 
 - A section's outline is closed. It has the section's carved edges, both of its sawn sides and the rim between them, and nothing else (mold.stet).
 - The quick test for whether one sliding edge runs into another is exact. It says yes just when the front of one meets the back of the other at some point along the way, however far off (sweep.stet).
-- A section is released just when none of its faces runs into the cake or a later section, and a cake comes out whole just when that's so for every section (opening.stet). That going by edges agrees with going by areas is only tested.
+- A section is released just when none of its faces runs into the cake, a later section, or an earlier one that jammed. A cake comes out whole just when that's so for every section (opening.stet and damage.stet). That going by edges agrees with going by areas is only tested.
 - A direction is in a fan just when no carved face would push into the pastry against it. The faces that are picked for the dashed marks are just those that would, for the section's own arrow (opening.stet).
 
 **Rule 3**
 
-- An opening pulls every section in turn, up to the first that jams and no further. It has a tear or a jam just when the cake doesn't come out whole, and has one by the end of the first pull that's at fault (damage.stet).
-- A section jams just when a later one is in its way. It stops at the exact distance where it first meets any of them, and the section and edge that are blamed are ones that it touches there (jam.stet). Turning that fraction into a length to draw, and the choice in a tie, are only tested.
+- An opening has a tear or a jam just when the cake doesn't come out whole, and has one by the end of the first pull that's at fault (damage.stet).
+- A section jams just when a later one, or an earlier one that jammed, is in its way. It stops at the exact distance where it first meets any of them, and the section and edge that are blamed are ones that it touches there (jam.stet). Turning that fraction into a length to draw, and the choice in a tie, are only tested.
 - A tear is only ever blamed on a face of the section being pulled, which really runs into the cake (damage.stet).
 - Each piece of torn pastry goes to the face that gets to its middle first (damage.stet). This one is in floating point, and shares the code's own measure of distance. For a section that jams, it's about a slice that the piece could have been cut from. That the measure is right, that one face is first across the whole piece, and that no pastry is missed, are only tested.
 
@@ -109,6 +109,11 @@ The files named here are in site/src/rules, where every verdict is worked out in
 - The words "Your seams will do" begin an answer, or the ending that's picked for a verdict, only if that's so (site/src/words.stet and site/src/verdict.stet).
 - No run of steps leads back to a mold that it has been through. No step leaves more edges in stuck sections. Once the seams will do, they go on doing so, and there's always another step until the cake comes out whole (steps.stet).
 - Only tested: that the names and marks on the page are those of the listed sections, that a step is the smallest or earliest one and does what its words say, and that the steps free the nine cakes. So is all of rule 6, for which each answer carries its mold, and the page shows it only while that mold is on the bench.
+
+**Rules 7 and 8**
+
+- An opening has exactly one pull for each section, in the mold's order, whatever tears or jams (damage.stet). That the page plays each of them is only tested.
+- If any section jams, the cake doesn't come out whole (damage.stet), and the verdict doesn't count it as whole (site/src/verdict.stet). That it then earns no score is only tested.
 
 **The goal**
 
@@ -124,7 +129,7 @@ The search gives only a mold that comes out whole, for a hint or to confirm a ca
 ## What's only tested
 
 - Whole openings, against a plain model that shares no geometry with the rules, on random molds. It checks which sections are stopped, where each jam is and against which edge, when the first tear begins, and which face takes each of a lattice of crumbs, or the very tip of a needle. The sections are also checked to fill the block.
-- The shapes and sizes of the scraps, and that the replay reaches every tear and jam.
+- The shapes and sizes of the scraps, that the replay reaches every tear and jam, and that a jammed section slides back without its scraps.
 - "Needs at least", against trying every set of corners on small random cakes.
 - Stuck sections, against trying every order and arrow on small random molds, and each step, against a slow model of the table above.
 - Sawing, sliding, swinging and joining, and how a hand-drawn line becomes an outline.
