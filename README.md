@@ -80,6 +80,8 @@ A section is *stuck* if, whatever the order and arrows, it or one before it does
 
 The files named here are in site/src/rules, where every verdict is worked out in whole numbers. The proofs are about calls that return, so they don't rule out a panic. None of them says what a view draws. They take the 72 directions from the code's own table, and that those are 5° apart is only tested.
 
+A *face* is one straight edge of a section. It's carved, sawn, or part of the rim.
+
 **Cakes and molds**
 
 - A cake is a closed loop, in which only neighboring edges have a point in common (cake.stet). It turns right or goes straight on at its outermost corner, which puts the wood to the left of every edge.
@@ -93,35 +95,35 @@ The files named here are in site/src/rules, where every verdict is worked out in
 
 - A section's outline is closed. It has the section's carved edges, both of its sawn sides and the rim between them, and nothing else (mold.stet).
 - The quick test for whether one sliding edge runs into another is exact. It says yes just when the front of one meets the back of the other at some point along the way, however far off (sweep.stet).
-- A section is released just when none of its faces runs into the cake, a later section, or an earlier one that jammed. A cake comes out whole just when that's so for every section (opening.stet and damage.stet). That going by edges agrees with going by areas is only tested.
+- A section is released just when none of its faces runs into the cake, a later section, or an earlier one that jammed. A cake comes out whole just when that's so for every section (opening.stet and damage.stet). The proofs compare edges. That comparing the solid shapes would give the same answer is only tested.
 - A direction is in a fan just when no carved face would push into the pastry against it. The faces that are picked for the dashed marks are just those that would, for the section's own arrow (opening.stet).
 
 **Rule 3**
 
 - An opening has a tear or a jam just when the cake doesn't come out whole, and has one by the end of the first pull that's at fault (damage.stet).
-- A section jams just when a later one, or an earlier one that jammed, is in its way. It stops at the exact distance where it first meets any of them, and the section and edge that are blamed are ones that it touches there (jam.stet). Turning that fraction into a length to draw, and the choice in a tie, are only tested.
-- A tear is only ever blamed on a face of the section being pulled, which really runs into the cake (damage.stet).
-- Each piece of torn pastry goes to the face that gets to its middle first (damage.stet). This one is in floating point, and shares the code's own measure of distance. For a section that jams, it's about a slice that the piece could have been cut from. That the measure is right, that one face is first across the whole piece, and that no pastry is missed, are only tested.
+- A section jams just when a later one, or an earlier one that jammed, is in its way. It stops at the exact distance where it first meets any of them, and the section and edge that are blamed are ones that it touches there (jam.stet). Turning that distance into a length to draw, and the choice in a tie, are only tested.
+- A tear is only ever blamed on a face of the section being pulled, and one that would run into the whole cake if nothing stopped it (damage.stet). That the face gets there before its section jams, and that the pastry hasn't already gone, are only tested.
+- If a section doesn't jam, each piece that it tears off is blamed on the face that reaches the piece's middle first, by the code's own floating-point measure (damage.stet). Only tested: that the measure is right, which face is blamed when the section jams, that one face is first across the whole piece, that no pastry is missed, and the percentage in the verdict.
 
 **Rules 4 and 5**
 
 - The sections that an answer lists as stuck are just those that no order or arrows release. It lists none just when some order and arrows bring the cake out whole (stuck.stet and steps.stet).
 - The words "Your seams will do" begin an answer, or the ending that's picked for a verdict, only if that's so (site/src/words.stet and site/src/verdict.stet).
-- No run of steps leads back to a mold that it has been through. No step leaves more edges in stuck sections. Once the seams will do, they go on doing so, and there's always another step until the cake comes out whole (steps.stet).
+- No run of steps leads back to a mold that it has been through. No step leaves more edges in stuck sections. Once the seams will do, they go on doing so, and there's always another step until the cake comes out whole (steps.stet). A step that removes a spare seam may leave a mold that tears or jams, until later steps mend it.
 - Only tested: that the names and marks on the page are those of the listed sections, that a step is the smallest or earliest one and does what its words say, and that the steps free the nine cakes. So is all of rule 6, for which each answer carries its mold, and the page shows it only while that mold is on the bench.
 
 **Rules 7 and 8**
 
 - An opening has exactly one pull for each section, in the mold's order, whatever tears or jams (damage.stet). That the page plays each of them is only tested.
-- If any section jams, the cake doesn't come out whole (damage.stet), and the verdict doesn't count it as whole (site/src/verdict.stet). That it then earns no score is only tested.
+- If any section jams, the cake doesn't come out whole (damage.stet), and the verdict counts it as a failure (site/src/verdict.stet). That the verdict then reads "Jammed!" or "Torn!", and not "Unbroken!", is only tested. So is that the mold earns no score.
 
 **The goal**
 
 "No mold" means none that this game can make, with straight seams and 72 directions.
 
-- No mold frees a cake with fewer sections than "Needs at least". If the cake has no such figure, or it's over 12, then no mold frees it at all. Any section that has a trapped edge runs into the cake (fewest.stet, and site/src/words.stet).
+- No mold frees a cake with fewer sections than "Needs at least". If the cake has no such figure, or it's over 12, then no mold frees it at all. An edge is only called *trapped*, for the studio to mark, if any section that had it would run into the cake (fewest.stet, and site/src/words.stet).
 - Given that figure, "Perfect!" is only said of a mold that comes out whole, and that no other beats (site/src/verdict.stet).
-- A drawn cake is confirmed only if its saved best is that figure, or some mold of that very cake comes out whole with that many sections. A search of another cake counts neither for it nor against it (site/src/prospect.stet). Told that a cake isn't confirmed, the verdict on a whole cake with sections to spare only says how many it took (site/src/verdict.stet).
+- A drawn cake is confirmed only if its saved best is that figure, or some mold of that very cake comes out whole with that many sections. A search of another cake counts neither for it nor against it (site/src/prospect.stet). A player who frees an unconfirmed cake with sections to spare is told how many it took, and isn't asked for fewer (site/src/verdict.stet).
 - Only tested: that a cake is confirmed whenever it should be, that the saved best is right and is that cake's, that the promises and cautions on the page go by that, that the page passes on the figure for the right cake, that the figure is as high as the cake's shape demands, that every trapped edge is found, and that each of the nine cakes can be done in that many.
 
 The search gives only a mold that comes out whole, for a hint or to confirm a cake, which is checked on every call. That the search finds one is only tested.
