@@ -1,5 +1,7 @@
 import test_tabs { css, open_tab, wait }
-import ./player { attribute, blamed_edges, click_times, message, open_and_watch, rows, tap_at }
+import ./player {
+  attribute, blamed_edges, click_times, message, open_and_watch, rows, scores, tap_at,
+}
 
 with test_tabs
 
@@ -109,4 +111,25 @@ test "with reduced motion, the opening skips to its end" {
   tab.click("Split")
   tab.click("Open the mold")
   expect message(tab).starts_with("Perfect!")
+}
+
+test "after an opening, one click on the shelf changes the cake, and one on the cake closes the mold" {
+  tab = open_tab("/")
+  tab.resize(1400, 900)
+  tab.click("Split")
+  open_and_watch(tab)
+  expect message(tab).starts_with("Perfect!")
+
+  is_on_shelf = each(true, false)
+  if is_on_shelf {
+    link = tab.bounding_box("Evening Star")
+    tab.point_at("Evening Star", link.width / 2.0, link.height / 2.0)
+    tab.pointer_down()
+    tab.pointer_up()
+  } else {
+    tap_at(tab, 0, 0)
+  }
+
+  expect tab.texts(css("h2")) == [if is_on_shelf { "Evening Star" } else { "Full Moon" }]
+  expect tab.is_visible("Open the mold") and scores(tab) == ["Full Moon ★ 2 sections"]
 }
