@@ -13,7 +13,7 @@ The buttons beside the board do all of that from a keyboard, and in the studio t
 It's made of HTML and SVG, and written in Stet. Stet's pages are experimental, and this one has been tried only in Chromium.
 
     stet run --watch    # serves it at http://127.0.0.1:8080, and needs Node 22.15 or later
-    stet test           # some of the page's tests need Chromium
+    stet test --scripts # the scripts in test/, and some of the page's tests, need Chromium
     stet prove
     stet release        # writes the site to site/dist
 
@@ -27,6 +27,7 @@ It's made of HTML and SVG, and written in Stet. Stet's pages are experimental, a
 6. **A step is only ever shown or taken on the mold that it was worked out for.**
 7. **Every section is pulled exactly once, in the player's order.**
 8. **A mold that jams never counts as unbroken, and earns no score.**
+9. **Nothing that can't be seen takes a click from a link or button that can.**
 
 The brief left these open:
 
@@ -40,6 +41,7 @@ The brief left these open:
 - A drawn cake is *confirmed* if the search behind Hint finds a mold for it, or the player's best on that outline is its "Needs at least". Only a confirmed cake, or one of the nine, is called "Ready to bake" or asked "Can you get it down to 4?". The search runs by itself, in the studio and on the workbench, and gives no seam away.
 - If the search finds nothing, a cake that isn't confirmed has a caution, and can still be baked. **A caution doesn't mean that the cake can't be done,** even in that many sections, since the search only makes guesses. Once the player has freed the cake, the caution no longer says that it may be impossible.
 - Until its search ends, an unconfirmed cake has neither a promise nor a caution. The studio says "Looking for a mold…" then, and while a drag is changing an outline that could be baked.
+- Sections slide away behind the shelf and the panel. A press on an open mold only closes it.
 - An edit, in this tab or another, leaves the choice on the section that's shown as chosen. If that section goes, the first stands in for it, until the next edit or until Undo or Redo brings it back.
 - Tabs share each cake's mold, and the studio's one drawing. When a tab changes either, the others show that, and their Undo starts afresh.
 - A drawn cake is known by its outline. Any visit to its link puts it on the shelf, even by Back after it was thrown away, but only baking it again renames it.
@@ -135,6 +137,7 @@ The search gives only a mold that comes out whole, for a hint or to confirm a ca
 - "Needs at least", against trying every set of corners on small random cakes.
 - Stuck sections, against trying every order and arrow on small random molds, and each step, against a slow model of the table above.
 - Sawing, sliding, swinging and joining, and how a hand-drawn line becomes an outline.
+- Rule 9, by asking Chromium what's under the mouse at each link and button, as the nine cakes are opened in six sizes of window (test/clicks.mjs).
 - Everything on the page: gestures and their interruptions, the pen, which section is chosen, Undo, saving, two tabs at once, scores, the shelf's stars, links, when the search runs, when an answer comes and goes, the wording, when each mark appears, and the figures and drawings, which are compared with answers worked out by hand.
 
 ## The code

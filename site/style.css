@@ -98,6 +98,13 @@ main {
 
 .board.over-handle { cursor: pointer }
 
+/* Sections slide far off the board, and take clicks even once they've faded. They go behind these. */
+.sidebar,
+.panel {
+  position: relative;
+  z-index: 1;
+}
+
 .panel {
   display: flex;
   flex-direction: column;
@@ -109,7 +116,6 @@ main {
   border: 1px solid var(--border);
   border-radius: 1.1rem;
   background: #1d2149e6;
-  z-index: 1;
 }
 
 .panel h2 { font: 700 1.6rem var(--font-heading) }
@@ -185,7 +191,7 @@ main {
   main:has(.answer) .board { scroll-margin-bottom: 13.5rem }
   main:has(.answer):has(.caution) .board { scroll-margin-bottom: 20rem }
 
-  .panel { position: relative; margin: 0 0.6rem 0.6rem; padding: 1rem; overflow: visible }
+  .panel { margin: 0 0.6rem 0.6rem; padding: 1rem; overflow: visible }
   .panel .message, .panel > :has(.caution) { order: -1 }
   .actions { bottom: 0.6rem }
 }
