@@ -105,6 +105,10 @@ main {
   z-index: 1;
 }
 
+/* The gaps between toasts are clear, so a click there is for whatever shows through. */
+.toasts { pointer-events: none }
+.toast { pointer-events: auto }
+
 .panel {
   display: flex;
   flex-direction: column;
