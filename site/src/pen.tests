@@ -1,12 +1,8 @@
 import random
 import test_tabs { BrowserTab, css, open_tab }
-import ./player { attribute, drag_along, tap_at }
+import ./player { attribute, drag_along, press_keys, tap_at }
 
 with test_tabs
-
-fn press_keys(tab: BrowserTab, keys: Str) {
-  for key in keys.words() { tab.press(key) }
-}
 
 fn outline(tab: BrowserTab) -> Text { attribute(tab, ".outline", "points") }
 

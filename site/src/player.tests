@@ -1,5 +1,5 @@
 // Steps and questions that the page's tests share. Positions are in the board's own units.
-import test_tabs { BrowserTab, css, wait }
+import test_tabs { BrowserTab, css, open_tab, wait }
 
 pub fn press_at(tab: BrowserTab, x: Int, y: Int) {
   move_to(tab, x, y)
@@ -17,6 +17,10 @@ pub fn drag_along(tab: BrowserTab, path: [(Int, Int)]) {
   press_at(tab, path[0].0, path[0].1)
   for (x, y) in path[1..] { move_to(tab, x, y) }
   tab.pointer_up()
+}
+
+pub fn press_keys(tab: BrowserTab, keys: Str) {
+  for key in keys.words() { tab.press(key) }
 }
 
 pub fn attribute(tab: BrowserTab, selector: Str, name: Str) -> Text {
@@ -70,3 +74,12 @@ pub fn chosen_wood(tab: BrowserTab) -> Text {
 }
 
 pub fn scores(tab: BrowserTab) -> List<Text> { tab.texts(css("nav a:has(small)")) }
+
+// The studio, with this outline as its drawing.
+pub fn open_to_reshape(outline: Str) -> BrowserTab {
+  tab = open_tab("/?outline=" + outline.replace(" ", "%20"))
+  tab.click("Reshape")
+  tab
+}
+
+pub fn notices(tab: BrowserTab) -> List<Text> { tab.texts(css(".toast")) }

@@ -1,7 +1,8 @@
 import random
 import test_tabs { BrowserTab, css, open_blank_tab, open_tab, wait }
 import ./player {
-  attribute, drag_along, message, move_to, open_and_watch, press_at, section_count, tap_at,
+  attribute, click_times, drag_along, message, move_to, notices, open_and_watch, open_to_reshape,
+  press_at, press_keys, section_count, tap_at,
 }
 import ./rules/shapes { spiral }
 
@@ -85,6 +86,57 @@ test "Undo and Escape act on the drawing, and the keys leave the mold alone" {
   expect section_count(tab) == 2 and tab.is_visible("Open the mold")
   tab.back()
   expect outline(tab) == "0,-300 300,300 -300,300"
+}
+
+// It has 80 corners, and all but two are along its top.
+fn full_outline() -> Text {
+  List.filled_by(78, i => "{i - 39},-30 ").join("") + "38,30 -39,30"
+}
+
+type Attempt = drag | tap | pen_drag | pen_tap
+
+test "with no room for a corner, a tap or a drag on an edge only says so" {
+  tab = open_to_reshape(full_outline())
+  before = outline(tab)
+  tab.focus(css("#board"))
+  match each(Attempt.all) {
+    :drag => drag_along(tab, [(0, 300), (0, 550), (250, 550)])
+    :tap => tap_at(tab, 0, 300)
+    :pen_drag => {
+      press_keys(
+        tab,
+        "down ".repeat(6) + "space " + "down ".repeat(5) + "right ".repeat(5) + "space",
+      )
+    }
+    :pen_tap => press_keys(tab, "down ".repeat(6) + "enter")
+  }
+
+  expect outline(tab) == before and tab.count(css(".pen.down")) == 0
+  expect notices(tab) == ["There's no room for another corner. A cake can have at most 80."]
+
+  // The only step for Undo is Reshape's.
+  tab.click("Undo")
+  expect outline(tab) == ""
+  tab.click("Redo")
+  tab.reload()
+  expect outline(tab) == before
+}
+
+test "with no room for a corner, one can still be moved or taken away, or a new outline drawn" {
+  tab = open_to_reshape(full_outline())
+  before = outline(tab)
+  drag_along(tab, [(380, 300), (380, 400)])
+  expect outline(tab) == before.replace("380,300", "380,400")
+  tab.click("Undo")
+
+  tap_at(tab, 0, -300)
+  drag_along(tab, [(0, 300), (0, 550), (250, 550)])
+  expect outline(tab) == before.replace(" 0,-300", "").replace("380,300", "380,300 250,550")
+  expect tab.texts(css(".count")) == ["80 of 80 corners"]
+  click_times(tab, "Undo", 2)
+
+  drag_along(tab, [(0, 450), (0, 650), (250, 650)])
+  expect outline(tab) == "250,650 0,650 0,450" and notices(tab) == []
 }
 
 test "baking the same outline again renames the cake" {
