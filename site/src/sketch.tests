@@ -1,3 +1,4 @@
+import random
 import ./rules/shapes { points }
 
 fn spot(x: Int, y: Int) -> Vector { Vector { x: F64(x), y: F64(y) } }
@@ -37,6 +38,31 @@ type Anywhere = Int where -1200 <= it <= 1200
 test "any scribble gives a sound cake, or nothing" (scribble: List<(Anywhere, Anywhere)>) {
   corners = after([], [spot(900, -1100), spot(0, 0)] + scribble.map(((x, y)) => spot(x, y)))
   expect corners.is_empty() or Cake(corners).corners() == corners
+}
+
+// Whether the two are the same, apart from one corner that's been added, moved or taken away.
+fn differ_by_one_corner_at_most(a: [Point], b: [Point]) -> Bool {
+  others = max(a.size, b.size) - 1
+  others <= min(a.size, b.size) and (others + 1).any_below(i => {
+    a[..i] == b[..i] and a.last_items(others - i) == b.last_items(others - i)
+  })
+}
+
+test "a stroke that begins on the outline changes one corner at most, however many there are" (
+  seed: u32,
+  scribble: List<(Anywhere, Anywhere)>,
+) {
+  var rng = random.new(seed)
+  for count in 1..=max_corners {
+    corners =
+      points(List.filled_by(count, _ => (rng.below(101) * 10 - 500, rng.below(101) * 10 - 500)))
+    i = rng.below(count)
+    (from, to) = (Vector.of(corners[i]), Vector.of(corners[(i + 1) % count]))
+    start = from + (to - from) * rng.float() + spot(rng.below(61) - 30, rng.below(61) - 30)
+
+    changed = after(corners, [start] + scribble.map(((x, y)) => spot(x, y)))
+    expect differ_by_one_corner_at_most(corners, changed) and changed.size <= max_corners
+  }
 }
 
 test "a very jagged loop is smoothed until it has few enough corners" {
