@@ -28,6 +28,7 @@ It's made of HTML and SVG, and written in Stet. Stet's pages are experimental, a
 7. **Every section is pulled exactly once, in the player's order.**
 8. **A mold that jams never counts as unbroken, and earns no score.**
 9. **Nothing that can't be seen takes a click from a link or button that can.**
+10. **A drag that begins on a corner or an edge never replaces the drawing.**
 
 The brief left these open:
 
@@ -47,6 +48,10 @@ The brief left these open:
 - A drawn cake is known by its outline. Any visit to its link puts it on the shelf, even by Back after it was thrown away, but only baking it again renames it.
 - Hints and steps are free, and a mold that they lead to counts like any other, once it's opened.
 - If Hint finds nothing, it adds that the cake may need more sections, unless the cake is confirmed.
+
+### The studio
+
+- At 80 corners, a tap or a drag on an edge changes nothing, adds no step to Undo, and says that there's no room. Corners can still be moved or taken away, and a drag in the open still draws a new outline.
 
 ### Jams
 
@@ -138,6 +143,7 @@ The search gives only a mold that comes out whole, for a hint or to confirm a ca
 - Stuck sections, against trying every order and arrow on small random molds, and each step, against a slow model of the table above.
 - Sawing, sliding, swinging and joining, and how a hand-drawn line becomes an outline.
 - Rule 9, by asking Chromium what's under the mouse at each link and button, as the nine cakes are opened in six sizes of window (test/clicks.mjs).
+- Rule 10, with random strokes on outlines of every size.
 - Everything on the page: gestures and their interruptions, the pen, which section is chosen, Undo, saving, two tabs at once, scores, the shelf's stars, links, when the search runs, when an answer comes and goes, the wording, when each mark appears, and the figures and drawings, which are compared with answers worked out by hand.
 
 ## The code

@@ -82,4 +82,4 @@ pub fn open_to_reshape(outline: Str) -> BrowserTab {
   tab
 }
 
-pub fn notices(tab: BrowserTab) -> List<Text> { tab.texts(css(".toast")) }
+pub fn notices(tab: BrowserTab) -> List<Text> { tab.texts(css(".toast > span")) }

@@ -13,8 +13,9 @@ const slop = 30.0
 // How far a hand-drawn line may stray from the edges that it becomes.
 const wobble = 22.0
 
-// A press on an edge adds a corner there, and holds that. A press in the open starts a trail.
-type Hold = corner(Int) | new_corner(Int) | trail(List<Vector>)
+// A press on an edge adds a corner there, and holds that, or else does nothing until it's let go.
+// Only a press in the open starts a trail.
+type Hold = corner(Int) | new_corner(Int) | no_room | trail(List<Vector>)
 
 pub type Stroke { corners: List<Point>, hold: Hold, start: Vector, has_moved: Bool = false }
 
@@ -26,7 +27,8 @@ pub fn Stroke.begin(take corners: List<Point>, start: Vector) -> Stroke {
 
   edges = edges_around(corners)
   nearest = edges.find_min_by(edge => distance_to(edge, start))
-  if nearest is some(i) and distance_to(edges[i], start) <= reach and corners.size < max_corners {
+  if nearest is some(i) and distance_to(edges[i], start) <= reach {
+    if corners.size >= max_corners { return Stroke { corners, hold: :no_room, start } }
     corners.insert(i + 1, snap(start))
     return Stroke { corners, hold: :new_corner(i + 1), start }
   }
@@ -39,9 +41,12 @@ pub fn Stroke.drag_to(edit self, at: Vector) {
   if not @has_moved { return }
   match edit @hold {
     :corner(i) | :new_corner(i) => @corners[i] = snap(at)
+    :no_room => {}
     :trail(points) => points.push(within_reach(at))
   }
 }
+
+pub fn Stroke.lacks_room(self) -> Bool { @hold is :no_room }
 
 // The outline so far, and the line that's being drawn by hand.
 pub fn Stroke.corners(self) -> List<Point> { @corners }
@@ -56,7 +61,7 @@ pub fn Stroke.finish(self) -> List<Point> {
   var corners = copy @corners
   match @hold {
     :corner(i) => if not @has_moved { corners.remove(i) }
-    :new_corner(_) => {}
+    :new_corner(_) | :no_room => {}
     :trail(points) if @has_moved => return traced(points) else corners
     :trail(_) => if corners.size < max_corners { corners.push(snap(@start)) }
   }

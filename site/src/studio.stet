@@ -2,6 +2,7 @@
 import router
 import storage
 import extra/undo
+import widgets/toasts
 import ./drawn { Drawn, recipe_of }
 import ./pantry
 import ./prospect { Prospect, Puzzle, caution }
@@ -148,7 +149,13 @@ fn start_afresh() {
 }
 
 pub fn press(at: Vector, pointer: Int) {
-  if @held is none { @held = (Stroke.begin(@settled, at), pointer) }
+  if @held is not none { return }
+  stroke = Stroke.begin(@settled, at)
+  if stroke.lacks_room() {
+    toasts.show("There's no room for another corner. A cake can have at most {max_corners}.")
+  }
+
+  @held = (stroke, pointer)
 }
 
 pub fn drag(at: Vector, pointer: Int) {
