@@ -1,6 +1,7 @@
 import random
 import test_tabs { BrowserTab, css, open_tab }
-import ./player { attribute, drag_along, press_keys, tap_at }
+import ./cases { square_outline }
+import ./player { attribute, drag_along, open_to_reshape, press_keys, tap_at }
 
 with test_tabs
 
@@ -36,6 +37,33 @@ test "a drag by the pen is dropped by Escape, Tab or the mouse, and keeps no poi
   press_keys(tab, each("escape", "tab", ""))
   tap_at(tab, 300, 300)
   expect outline(tab) == "0,0 300,300" and tab.count(css(".pen.down")) == 0
+}
+
+test "the shortest drag with the pen is still a drag" {
+  (to_corner, to_edge) = ("right ".repeat(6) + "down ".repeat(6), "down ".repeat(6))
+  (keys, bottom) = each(
+    (to_corner + "space shift+right space", "310,300"),
+    (to_corner + "space shift+right shift+left space", "300,300"),
+    (to_edge + "space shift+down space", "300,300 0,310"),
+    ("space shift+right space", "300,300"),
+  )
+  tab = open_to_reshape(square_outline)
+  tab.focus(css("#board"))
+  press_keys(tab, keys)
+  expect outline(tab) == "-300,-300 300,-300 {bottom} -300,300"
+}
+
+test "a tap with the pen, or a shaky one with a mouse, takes a corner away" {
+  tab = open_to_reshape(square_outline)
+  tab.focus(css("#board"))
+  press_keys(tab, "right ".repeat(6) + "down ".repeat(6))
+  if each("enter", "space space", none) is some(keys) {
+    press_keys(tab, keys)
+  } else {
+    drag_along(tab, [(300, 300), (310, 300)])
+  }
+
+  expect outline(tab) == "-300,-300 300,-300 -300,300"
 }
 
 // Takes the pen from one point to another, in steps of 50.
