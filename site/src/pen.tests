@@ -66,6 +66,46 @@ test "a tap with the pen, or a shaky one with a mouse, takes a corner away" {
   expect outline(tab) == "-300,-300 300,-300 -300,300"
 }
 
+table Arrow | x: Int | y: Int {
+  left      | -1     | 0
+  right     | 1      | 0
+  up        | 0      | -1
+  down      | 0      | 1
+}
+
+type Start = corner | edge | open
+
+test "however little the pen wanders while it's down, it leaves what it holds where it ends" {
+  set_time_limit(120s)
+  start = each(Start.all)
+  tab = open_to_reshape(match start {
+    :corner => "-30,-30 30,-30 0,0"
+    :edge => "-30,-30 30,-30 30,0 -30,0"
+    :open => square_outline
+  })
+
+  before = outline(tab)
+
+  var rng = random.new(0)
+  for _ in 0..20 {
+    arrows = List.filled_by(1 + rng.below(5), _ => Arrow.all[rng.below(4)])
+    tab.press_in(css("#board"), "space")
+    for arrow in arrows { tab.press("shift+{arrow.name}") }
+    tab.press(["space", "enter"][rng.below(2)])
+
+    end = "{arrows.sum(arrow => arrow.x) * grid},{arrows.sum(arrow => arrow.y) * grid}"
+    expect outline(tab) == match start {
+      :corner => "-300,-300 300,-300 {end}"
+      :edge => "-300,-300 300,-300 300,0 {end} -300,0"
+      :open => before
+    }
+
+    // A reload takes the pen back to the middle.
+    if outline(tab) != before { tab.click("Undo") }
+    tab.reload()
+  }
+}
+
 // Takes the pen from one point to another, in steps of 50.
 fn walk(tab: BrowserTab, from: (Int, Int), to: (Int, Int)) {
   for _ in 0..(to.0 - from.0).abs() / 50 {
