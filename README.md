@@ -28,7 +28,7 @@ It's made of HTML and SVG, and written in Stet. Stet's pages are experimental, a
 7. **Every section is pulled exactly once, in the player's order.**
 8. **A mold that jams never counts as unbroken, and earns no score.**
 9. **Nothing that can't be seen takes a click from a link or button that can.**
-10. **A drag that begins on a corner or an edge never replaces the drawing.**
+10. **A drag that begins on a corner or an edge never replaces the drawing, and a drag with the pen is never taken for a tap.**
 
 The brief left these open:
 
@@ -52,6 +52,7 @@ The brief left these open:
 ### The studio
 
 - At 80 corners, a tap or a drag on an edge changes nothing, adds no step to Undo, and says that there's no room. Corners can still be moved or taken away, and a drag in the open still draws a new outline.
+- Once the pen has moved while it's down, that's a drag, however short, and even if it comes back to where it began. An arrow key that would take it past the dashed ring doesn't move it. A mouse or a finger may stray by three steps of the grid, and still tap.
 
 ### Jams
 
@@ -143,7 +144,7 @@ The search gives only a mold that comes out whole, for a hint or to confirm a ca
 - Stuck sections, against trying every order and arrow on small random molds, and each step, against a slow model of the table above.
 - Sawing, sliding, swinging and joining, and how a hand-drawn line becomes an outline.
 - Rule 9, by asking Chromium what's under the mouse at each link and button, as the nine cakes are opened in six sizes of window (test/clicks.mjs).
-- Rule 10, with random strokes on outlines of every size.
+- Rule 10, with random strokes on outlines of every size, and short random walks of the pen.
 - Everything on the page: gestures and their interruptions, the pen, which section is chosen, Undo, saving, two tabs at once, scores, the shelf's stars, links, when the search runs, when an answer comes and goes, the wording, when each mark appears, and the figures and drawings, which are compared with answers worked out by hand.
 
 ## The code

@@ -38,12 +38,12 @@ fn move_by(x: F64, y: F64) {
 
 // If the pen is down already, this only lifts it.
 fn tap() {
-  studio.press(@position, pointer)
+  studio.press(@position, pointer, :pen)
   studio.let_go(pointer)
 }
 
 fn toggle() {
-  if @is_down { studio.let_go(pointer) } else { studio.press(@position, pointer) }
+  if @is_down { studio.let_go(pointer) } else { studio.press(@position, pointer, :pen) }
 }
 
 // A pen that was left down would keep every other pointer out.

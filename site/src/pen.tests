@@ -66,11 +66,11 @@ test "a tap with the pen, or a shaky one with a mouse, takes a corner away" {
   expect outline(tab) == "-300,-300 300,-300 -300,300"
 }
 
-table Arrow | x: Int | y: Int {
-  left      | -1     | 0
-  right     | 1      | 0
-  up        | 0      | -1
-  down      | 0      | 1
+table Arrow | x: Int | y: Int | back: Str {
+  left      | -1     | 0      | "right"
+  right     | 1      | 0      | "left"
+  up        | 0      | -1     | "down"
+  down      | 0      | 1      | "up"
 }
 
 type Start = corner | edge | open
@@ -100,9 +100,8 @@ test "however little the pen wanders while it's down, it leaves what it holds wh
       :open => before
     }
 
-    // A reload takes the pen back to the middle.
-    if outline(tab) != before { tab.click("Undo") }
-    tab.reload()
+    if outline(tab) != before { tab.press("ctrl+z") }
+    for arrow in arrows { tab.press("shift+{arrow.back}") }
   }
 }
 

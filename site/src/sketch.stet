@@ -6,9 +6,15 @@ import ./rules/geometry { Point, double_area, edges_around }
 import ./rules/outline_text { grid }
 import ./rules/vector { Vector }
 
-// How near a press has to be to a corner or an edge, and how far it has to move to become a drag.
+// How near a press has to be to a corner or an edge.
 const reach = 50.0
-const slop = 30.0
+
+// What makes a stroke, and how far it may move in a tap. A mouse or a finger shakes, but the
+// keyboard's pen only moves on purpose.
+pub table Tool | slop: F64 {
+  hand | 30.0
+  pen | 0.0
+}
 
 // How far a hand-drawn line may stray from the edges that it becomes.
 const wobble = 22.0
@@ -17,27 +23,27 @@ const wobble = 22.0
 // Only a press in the open starts a trail.
 type Hold = corner(Int) | new_corner(Int) | no_room | trail(List<Vector>)
 
-pub type Stroke { corners: List<Point>, hold: Hold, start: Vector, has_moved: Bool = false }
+pub type Stroke { corners: List<Point>, hold: Hold, start: Vector, tool: Tool, has_moved: Bool = false }
 
-pub fn Stroke.begin(take corners: List<Point>, start: Vector) -> Stroke {
+pub fn Stroke.begin(take corners: List<Point>, start: Vector, tool: Tool) -> Stroke {
   if nearest_corner(corners, start) is some(i)
       and (Vector.of(corners[i]) - start).length() <= reach {
-    return Stroke { corners, hold: :corner(i), start }
+    return Stroke { corners, hold: :corner(i), start, tool }
   }
 
   edges = edges_around(corners)
   nearest = edges.find_min_by(edge => distance_to(edge, start))
   if nearest is some(i) and distance_to(edges[i], start) <= reach {
-    if corners.size >= max_corners { return Stroke { corners, hold: :no_room, start } }
+    if corners.size >= max_corners { return Stroke { corners, hold: :no_room, start, tool } }
     corners.insert(i + 1, snap(start))
-    return Stroke { corners, hold: :new_corner(i + 1), start }
+    return Stroke { corners, hold: :new_corner(i + 1), start, tool }
   }
 
-  Stroke { corners, hold: :trail([start]), start }
+  Stroke { corners, hold: :trail([start]), start, tool }
 }
 
 pub fn Stroke.drag_to(edit self, at: Vector) {
-  if (at - @start).length() > slop { @has_moved = true }
+  if (at - @start).length() > @tool.slop { @has_moved = true }
   if not @has_moved { return }
   match edit @hold {
     :corner(i) | :new_corner(i) => @corners[i] = snap(at)

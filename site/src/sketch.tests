@@ -4,7 +4,7 @@ import ./rules/shapes { points }
 fn spot(x: Int, y: Int) -> Vector { Vector { x: F64(x), y: F64(y) } }
 
 fn after(corners: [Point], path: [Vector]) -> List<Point> {
-  var stroke = Stroke.begin(corners, path[0])
+  var stroke = Stroke.begin(corners, path[0], :hand)
   for at in path[1..] { stroke.drag_to(at) }
   stroke.finish()
 }

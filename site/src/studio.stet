@@ -13,7 +13,7 @@ import ./rules/geometry { Edge, Point, edges_around }
 import ./rules/outline_text { read_outline, write_outline }
 import ./rules/vector { Vector }
 import ./search
-import ./sketch { Stroke }
+import ./sketch { Stroke, Tool }
 import ./words { Tone }
 
 pub const address: Href = "?draw=cake"
@@ -148,9 +148,9 @@ fn start_afresh() {
   @is_renaming = false
 }
 
-pub fn press(at: Vector, pointer: Int) {
+pub fn press(at: Vector, pointer: Int, tool: Tool) {
   if @held is not none { return }
-  stroke = Stroke.begin(@settled, at)
+  stroke = Stroke.begin(@settled, at, tool)
   if stroke.lacks_room() {
     toasts.show("There's no room for another corner. A cake can have at most {max_corners}.")
   }

@@ -22,7 +22,7 @@ pub view Easel() {
     on.blur={pen.put_away()}
     on.pointerdown={
       pen.put_away()
-      if event.button == 0 { studio.press(pointed_at(event), event.id) }
+      if event.button == 0 { studio.press(pointed_at(event), event.id, :hand) }
     }
     on.pointermove={studio.drag(pointed_at(event), event.id)}
     on.pointerup={studio.let_go(event.id)}
