@@ -9,27 +9,26 @@ export async function pictureOfBoard(tab) {
     return document.querySelector("#board").getBoundingClientRect().toJSON();
   });
   const { data } = await tab.send("Page.captureScreenshot", { optimizeForSpeed: true });
-  const colorAt = decodePng(Buffer.from(data, "base64"));
+  const pixel = decodePng(Buffer.from(data, "base64"));
   const scale = width / (2 * extent);
 
-  // Each pixel whose middle is within `reach` of the line from `from` to `to`.
-  function pixelsNear(from, to, reach) {
-    const span = (axis, origin) => [
-      Math.floor(origin + (Math.min(from[axis], to[axis]) - reach + extent) * scale),
-      Math.ceil(origin + (Math.max(from[axis], to[axis]) + reach + extent) * scale),
-    ];
-    const [[left, right], [top, bottom]] = [span(0, x), span(1, y)];
-    const pixels = [];
-    for (let row = Math.max(top, 0); row <= bottom; row++) {
-      for (let column = Math.max(left, 0); column <= right; column++) {
-        const at = [(column + 0.5 - x) / scale - extent, (row + 0.5 - y) / scale - extent];
-        if (distanceToEdge(at, from, to) <= reach) pixels.push({ at, color: colorAt(column, row) });
-      }
-    }
-    return pixels;
+  function colorAt([across, down]) {
+    return pixel(Math.floor(x + (across + extent) * scale), Math.floor(y + (down + extent) * scale));
   }
 
-  return { scale, pixelsNear };
+  // The middle of each of the board's pixels whose color passes the test.
+  function find(test) {
+    const found = [];
+    for (let row = Math.ceil(y); row + 1 < y + width; row++) {
+      for (let column = Math.ceil(x); column + 1 < x + width; column++) {
+        if (!test(pixel(column, row))) continue;
+        found.push([(column + 0.5 - x) / scale - extent, (row + 0.5 - y) / scale - extent]);
+      }
+    }
+    return found;
+  }
+
+  return { scale, colorAt, find };
 }
 
 export function distanceToEdge([x, y], [x1, y1], [x2, y2]) {
