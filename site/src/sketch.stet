@@ -12,8 +12,8 @@ const reach = 50.0
 // What makes a stroke, and how far it may move in a tap. A mouse or a finger shakes, but the
 // keyboard's pen only moves on purpose.
 pub table Tool | slop: F64 {
-  hand | 30.0
-  pen | 0.0
+  hand         | 30.0
+  pen          | 0.0
 }
 
 // How far a hand-drawn line may stray from the edges that it becomes.
@@ -23,7 +23,13 @@ const wobble = 22.0
 // Only a press in the open starts a trail.
 type Hold = corner(Int) | new_corner(Int) | no_room | trail(List<Vector>)
 
-pub type Stroke { corners: List<Point>, hold: Hold, start: Vector, tool: Tool, has_moved: Bool = false }
+pub type Stroke {
+  corners: List<Point>,
+  hold: Hold,
+  start: Vector,
+  tool: Tool,
+  has_moved: Bool = false,
+}
 
 pub fn Stroke.begin(take corners: List<Point>, start: Vector, tool: Tool) -> Stroke {
   if nearest_corner(corners, start) is some(i)
