@@ -21,7 +21,7 @@ It's made of HTML and SVG, and written in Stet. Stet's pages are experimental, a
 
 1. **Every edge of the cake belongs to exactly one section.**
 2. **A section releases only if its whole path clears the cake and the sections still in place.**
-3. **Any damage is shown at the edge that actually caused it.**
+3. **Any damage is shown at the edge that actually caused it,** and can be seen there whether the mold is open or closed.
 4. **"Your seams will do" is said only if some order and arrows bring the cake out whole, and a section is called stuck only if it is.**
 5. **Following the steps of "What next?" never goes in circles.**
 6. **A step is only ever shown or taken on the mold that it was worked out for.**
@@ -37,6 +37,7 @@ The brief left these open:
 - A fan is only about the carved surface. A section that's aimed within it can still jam, or hit the cake with a sawn side.
 - If two faces have the same pastry in their path, the one that gets there first is blamed. Nothing is blamed for pastry that has already gone.
 - A tear that's too small to see still counts, and its face is marked like any other.
+- The shorter an edge, the wider its red mark. On the closed mold, marks go over the fans, hints and steps. The corners, the rings at the seams' ends, the arrowheads' outlines and the sections' numbers show through them.
 - A jam is blamed on the nearest wood in the way. In a tie, a seam that the section is leaning on comes before a corner.
 - "Needs at least" counts only what the cake's shape demands. All nine cakes can be done in that many. A drawn cake may need more, or be impossible, and then there's no hint.
 - A drawn cake is *confirmed* if the search behind Hint finds a mold for it, or the player's best on that outline is its "Needs at least". Only a confirmed cake, or one of the nine, is called "Ready to bake" or asked "Can you get it down to 4?". The search runs by itself, in the studio and on the workbench, and gives no seam away.
@@ -143,6 +144,7 @@ The search gives only a mold that comes out whole, for a hint or to confirm a ca
 - "Needs at least", against trying every set of corners on small random cakes.
 - Stuck sections, against trying every order and arrow on small random molds, and each step, against a slow model of the table above.
 - Sawing, sliding, swinging and joining, and how a hand-drawn line becomes an outline.
+- That each red mark can be seen, and leaves the handles in view, by the pixels of random molds on a desktop and a phone (test/marks.mjs).
 - Rule 9, by asking Chromium what's under the mouse at each link and button, as the nine cakes are opened in six sizes of window (test/clicks.mjs).
 - Rule 10, with random strokes on outlines of every size, and short random walks of the pen.
 - Everything on the page: gestures and their interruptions, the pen, which section is chosen, Undo, saving, two tabs at once, scores, the shelf's stars, links, when the search runs, when an answer comes and goes, the wording, when each mark appears, and the figures and drawings, which are compared with answers worked out by hand.

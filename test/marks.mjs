@@ -63,9 +63,9 @@ const choose = (tab, wood) => {
   return tab.run((wood) => document.querySelector(`.section[data-wood=${wood}]`).click(), wood);
 };
 
-// Points round the outline of each thing that can be grabbed. A corner that's under a seam's end
-// never shows, so it's left out.
-function outlinesOfHandles() {
+// Points round the outline of each thing that can be grabbed, and of what the other selectors
+// match. A corner that's under a seam's end never shows, so it's left out.
+function outlinesOfHandles(others) {
   const all = (selector) => [...document.querySelectorAll(`#board > ${selector}`)];
   const isUnder = (dot, end) => {
     return Math.hypot(...["cx", "cy"].map((axis) => dot[axis].baseVal.value - end[axis].baseVal.value)) < 45;
@@ -73,7 +73,8 @@ function outlinesOfHandles() {
   const corners = all(".corner").filter((dot) => !all(".seam-corner").some((end) => isUnder(dot, end)));
   const toBoard = document.querySelector("#board").getScreenCTM().inverse();
 
-  return [...corners, ...all(":is(.seam-corner, .seam-peg)"), ...all(".fan .arrow")].map((shape) => {
+  const shapes = [":is(.seam-corner, .seam-peg)", ".fan .arrow", ...others].flatMap(all);
+  return [...corners, ...shapes].map((shape) => {
     return Array.from({ length: 24 }, (_, i) => {
       const point = shape.getPointAtLength((shape.getTotalLength() * i) / 24);
       const { x, y } = point.matrixTransform(shape.getScreenCTM()).matrixTransform(toBoard);
@@ -101,7 +102,9 @@ async function expectRedJustAt(tab, edges, name) {
       if (count < plain) fault(`${count} red pixels at ${edge.join(" to ")}`);
 
       // A neighbor's mark may be near enough to count above, so some has to be on the edge itself.
+      // On a phone, the shortest edges have no whole pixel between their corners.
       const inner = [0.25, 0.75].map((t) => edge[0].map((from, i) => from + (edge[1][i] - from) * t));
+      if (distanceToEdge(inner[0], inner[1], inner[1]) * picture.scale < 1.5) continue;
       if (redNear(inner, 1 / picture.scale).length === 0) fault(`no red on ${edge.join(" to ")}`);
     }
 
@@ -111,7 +114,7 @@ async function expectRedJustAt(tab, edges, name) {
 }
 
 // At least half of each handle's outline looks just as it would without the marks.
-async function expectHandlesToShow(tab, name) {
+async function expectHandlesToShow(tab, name, others = []) {
   await tab.resize(...desktop);
   const marked = await pictureOfBoard(tab);
   await tab.run(showMarks, false);
@@ -121,7 +124,7 @@ async function expectHandlesToShow(tab, name) {
   const looksTheSame = (at) => marked.colorAt(at).every((byte, i) => {
     return Math.abs(byte - unmarked.colorAt(at)[i]) < 40;
   });
-  for (const outline of await tab.run(outlinesOfHandles)) {
+  for (const outline of await tab.run(outlinesOfHandles, others)) {
     if (outline.filter(looksTheSame).length >= outline.length / 2) continue;
     faults.push(`${name}: a mark hides the handle at ${outline[0].map(Math.round)}`);
   }
@@ -155,6 +158,7 @@ async function tryJamUnderFan(tab) {
   await expectRedJustAt(tab, marks, "a jam under a fan");
   await choose(tab, "walnut");
   await expectRedJustAt(tab, marks, "a jam under the chosen fan");
+  await expectHandlesToShow(tab, "Walnut's fan", [".fan[data-wood=walnut] :is(.rib, .pivot)"]);
   await askWhatNext(tab);
   await expectRedJustAt(tab, marks, "a jam under a fan, with a step");
 }

@@ -62,10 +62,7 @@ pub fn open_and_watch(tab: BrowserTab) {
 
 // The edges that are marked in red, as SVG paths.
 pub fn blamed_edges(tab: BrowserTab) -> List<Text> {
-  List.filled_by(
-    tab.count(css(".blame")),
-    i => attribute(tab, "#board > :nth-child({i + 1} of .blame)", "d"),
-  )
+  List.filled_by(tab.count(css(".blame")), i => attribute(tab, ".marks > :nth-child({i + 1})", "d"))
 }
 
 // The wood of the section that's shown as chosen.

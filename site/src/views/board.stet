@@ -4,11 +4,12 @@ import ../coach
 import ../hints
 import ../layout { pointed_at }
 import ../trial
+import ./blame { BlameOverHandles }
 import ./cake_art { CakeDefinition }
 import ./fan { Fan }
 import ./handles { Catches, Handles, HintedSeams, Pathway }
 import ./lanterns { Lanterns }
-import ./opened { Blame, OpenMold }
+import ./opened { OpenMold }
 import ./paths
 import ./step_marks { StepMark, StuckMarks }
 import ./wood { Moon, WoodDefinitions, WoodSection }
@@ -61,11 +62,13 @@ view ClosedMold() {
     <Pathway mold={bench.mold} place={bench.chosen}/>
     if trial.marked is none { <Catches mold={bench.mold} place={bench.chosen}/> }
   }
-  if trial.marked is some(tried) { <Blame pulls={tried.opening.pulls} time={trial.time}/> }
   for place, section in bench.mold.sections key section.wood {
     <Fan mold={bench.mold} place={place} is_chosen={place == bench.chosen}/>
   }
   <HintedSeams seams={hints.seams}/>
   <Handles mold={bench.mold} hovered={bench.hovered}/>
   if coach.answer?.step is some(step) { <StepMark mold={bench.mold} step={step}/> }
+
+  // These come last, so that nothing can hide them.
+  if trial.marked is some(tried) { <BlameOverHandles tried={tried} time={trial.time}/> }
 }

@@ -1,7 +1,10 @@
 // These read the drawings back, for molds that are simple enough to work out by hand.
 import json
 import test_tabs { BrowserTab, css, open_blank_tab, open_tab, wait }
-import ../player { attribute, blamed_edges, click_times, move_to, open_and_watch }
+import ../cases { mold_on, open_on }
+import ../player {
+  attribute, blamed_edges, click_times, drag_along, move_to, open_and_watch, seam_of,
+}
 import ../rules/mold { Mold }
 import ../rules/outline_text { write_outline }
 import ../rules/shapes { boot, cup, grazing_mold, mold_of, square }
@@ -119,6 +122,17 @@ test "a face that only grazes the cake is marked, once it gets to the tip" {
   expect blamed_edges(tab) == []
   tab.type("Replay", "3.36")
   expect blamed_edges(tab) == ["M-1000,0 0,0"]
+}
+
+test "a seam's end can be dragged from under a mark" {
+  outline = "0,-30 10,-30 10,-31 30,-31 30,30 0,30 -30,30 -30,-30"
+  tab = open_on(outline, mold_on(outline, [(10, -30, 0, 65), (30, 30, 135, 270)]))
+  open_and_watch(tab)
+  tab.click("Close the mold")
+  expect blamed_edges(tab) == ["M100,-310 100,-300"]
+
+  drag_along(tab, [(100, -300), (0, -300)])
+  expect seam_of(tab, "pear").starts_with("0,-300 ") and blamed_edges(tab) == []
 }
 
 test "hovering over a corner shows the seam that a tap would saw" {

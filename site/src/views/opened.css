@@ -24,10 +24,3 @@
   font-weight: 700;
   text-anchor: middle;
 }
-
-.blame {
-  stroke: #f01e2c;
-  stroke-width: 22;
-  stroke-linecap: round;
-  filter: drop-shadow(0 0 6px #fff);
-}

@@ -5,6 +5,7 @@ import ../rules/damage { Pull }
 import ../rules/geometry { block_radius }
 import ../rules/mold { Mold }
 import ../trial { Trial }
+import ./blame { Blame }
 import ./paths
 import ./wood { WoodSection }
 
@@ -91,21 +92,4 @@ view Pastry(number: Int, shape: Str) {
     <path d={shape} fill="#fff" stroke="#fff" stroke-width="3" stroke-linejoin="round"/>
   </mask>
   <use href="#cake" mask="url(#pastry-{number})"/>
-}
-
-// The faces that tore the cake, and the edges that stopped a section. Each is marked once the
-// section has slid far enough to reach it.
-pub view Blame(pulls: [Pull], time: F64) {
-  for place, pull in pulls key place {
-    progress = playback.progress(time, place)
-    reached = playback.reach(pull, progress)
-    for i, tear in pull.tears key i {
-      if progress > 0.0 and tear.gap <= reached {
-        <path class="blame hook" d={paths.lines([tear.face.edge])}/>
-      }
-    }
-    if pull.jam is some(jam) and playback.has_jammed(pull, progress) {
-      <path class="blame jam" d={paths.lines([jam.obstacle])}/>
-    }
-  }
 }

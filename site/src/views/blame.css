@@ -1,0 +1,19 @@
+/* They share one glow, so that none is washed out by its neighbor's. */
+.marks { filter: drop-shadow(0 0 6px #fff) }
+
+.blame {
+  stroke: #f01e2c;
+  stroke-linecap: round;
+}
+
+/* In a mask, black makes a hole, and white fills it in again. */
+.hole { fill: #000 }
+.solid { fill: #fff }
+.outlined { stroke: #000; stroke-width: 11 }
+
+.middle-half {
+  stroke: #fff;
+  stroke-width: 12;
+  stroke-dasharray: 2 4;
+  stroke-dashoffset: -1;
+}

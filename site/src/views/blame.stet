@@ -1,0 +1,81 @@
+// The red marks, on the faces that tore the cake and the edges that stopped a section.
+import ../layout { extent, hub }
+import ../playback
+import ../rules/compass { toward }
+import ../rules/damage { Pull }
+import ../rules/geometry { Edge }
+import ../rules/vector { Vector }
+import ../trial { Trial }
+import ./fan { arrowhead }
+import ./paths
+import ../rules/mold { Mold }
+
+data Mark { edge: Edge, kind: Literal }
+
+// Each is made once its section has slid far enough to reach it.
+fn marks_by(pulls: [Pull], time: F64) -> List<Mark> {
+  var marks = List<Mark>()
+  for place, pull in pulls {
+    progress = playback.progress(time, place)
+    reached = playback.reach(pull, progress)
+    for tear in pull.tears {
+      if progress > 0.0 and tear.gap <= reached {
+        marks.push(Mark { edge: tear.face.edge, kind: "hook" })
+      }
+    }
+
+    if pull.jam is some(jam) and playback.has_jammed(pull, progress) {
+      marks.push(Mark { edge: jam.obstacle, kind: "jam" })
+    }
+  }
+
+  marks
+}
+
+// A short edge's mark makes up in width for the length that it lacks.
+pub fn mark_width(edge: Edge) -> F64 {
+  (2200.0 / (Vector.of(edge.to) - Vector.of(edge.from)).length()).clamp(22.0, 70.0).round()
+}
+
+pub view Blame(pulls: [Pull], time: F64) {
+  <g class="marks">
+    for i, mark in marks_by(pulls, time) key i {
+      <path
+        class="blame {mark.kind}"
+        d={paths.lines([mark.edge])}
+        stroke-width={mark_width(mark.edge)}
+      />
+    }
+  </g>
+}
+
+// The marks of a closed mold, which go over everything else on it.
+pub view BlameOverHandles(tried: Trial, time: F64) {
+  <mask id="handle-holes" maskUnits="userSpaceOnUse" x="-50%" y="-50%">
+    <Holes mold={tried.mold} marks={marks_by(tried.opening.pulls, time)}/>
+  </mask>
+  <g mask="url(#handle-holes)"><Blame pulls={tried.opening.pulls} time={time}/></g>
+}
+
+// Where the corners, the rings at the seams' ends, the arrowheads' outlines and the sections'
+// numbers show through the marks. However they crowd an edge, its middle half is left red.
+view Holes(mold: Mold, marks: [Mark]) {
+  <circle class="solid" r={extent}/>
+  for corner, point in mold.cake.corners() key corner {
+    <circle class="hole" cx={point.x} cy={point.y} r="15.5"/>
+  }
+  for section in mold.sections key section.wood {
+    for i, end in [mold.cake.corner(section.corner), toward(section.peg)] key i {
+      <circle class="solid outlined" cx={end.x} cy={end.y} r="26"/>
+    }
+  }
+  for place, section in mold.sections key section.wood {
+    <g transform="{paths.moved_to(hub(mold, place))} {paths.turned_to(section.pull)}">
+      <path class="outlined" d={arrowhead} fill="none"/>
+      <circle class="hole" r="50"/>
+    </g>
+  }
+  for i, mark in marks key i {
+    <path class="middle-half" d={paths.lines([mark.edge])} pathLength="4"/>
+  }
+}
