@@ -163,6 +163,17 @@ async function tryJamUnderFan(tab) {
   await expectRedJustAt(tab, marks, "a jam under a fan, with a step");
 }
 
+// The studio marks edges that touch, and has dots of its own at their corners.
+async function tryCrossingInStudio(tab, size) {
+  const outline = `-30,-30 0,0 ${size},${size} ${size},0 0,${size} -30,30`;
+  const draft = JSON.stringify({ name: "", outline });
+  await tab.run((draft) => localStorage.setItem("out-of-the-mold-draft", draft), draft);
+  await tab.visit("?draw=cake");
+  await tab.resize(...phone);
+  const count = (await pictureOfBoard(tab)).find(isRed).length;
+  if (count < plain) faults.push(`the studio has ${count} red pixels for ${outline}`);
+}
+
 // Gives a function that picks a whole number below its argument, and does the same on every run.
 function seeded(seed) {
   return (limit) => Math.floor(((seed = (seed * 48271) % 2147483647) / 2147483647) * limit);
@@ -225,6 +236,7 @@ await withTab(async (tab) => {
   await tryShortestEdge(tab);
   await tryShortEdge(tab);
   await tryJamUnderFan(tab);
+  for (const size of [1, 2, 3, 4, 6, 9]) await tryCrossingInStudio(tab, size);
 
   // Pass a number to try more molds than there's usually time for.
   const molds = Number(process.argv[2] ?? 18);
