@@ -236,7 +236,7 @@ await withTab(async (tab) => {
   await tryShortestEdge(tab);
   await tryShortEdge(tab);
   await tryJamUnderFan(tab);
-  for (const size of [1, 2, 3, 4, 6, 9]) await tryCrossingInStudio(tab, size);
+  for (const size of [0, 1, 2, 3, 4, 6, 9]) await tryCrossingInStudio(tab, size);
 
   // Pass a number to try more molds than there's usually time for.
   const molds = Number(process.argv[2] ?? 18);

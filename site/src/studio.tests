@@ -16,6 +16,11 @@ fn open_studio() -> BrowserTab {
 
 fn outline(tab: BrowserTab) -> Text { attribute(tab, ".outline", "points") }
 
+fn red_edges(tab: BrowserTab) -> Text {
+  count = tab.count(css(".faults path"))
+  List.filled_by(count, i => attribute(tab, ".faults :nth-child({i + 1})", "d")).join("")
+}
+
 test "a cake can be drawn by hand, named, baked and freed" {
   tab = open_studio()
   expect tab.is_disabled("Bake it")
@@ -37,19 +42,19 @@ test "a cake can be drawn by hand, named, baked and freed" {
 test "edges that cross are marked, and can't be baked until they're parted" {
   tab = open_studio()
   for (x, y) in [(-300, -300), (300, -300), (-300, 300), (400, 300)] { tap_at(tab, x, y) }
-  expect attribute(tab, ".faults", "d") == "M300,-300 -300,300M400,300 -300,-300"
+  expect red_edges(tab) == "M300,-300 -300,300M400,300 -300,-300"
   tab.press_in("Name", "enter")
   expect tab.is_disabled("Bake it") and tab.texts(css("h2")) == ["Draw a cake"]
 
   drag_along(tab, [(400, 300), (-600, 0)])
-  expect attribute(tab, ".faults", "d") == "" and tab.is_enabled("Bake it")
+  expect red_edges(tab) == "" and tab.is_enabled("Bake it")
 }
 
 test "a cake that no mold could free has its trapped edges marked" {
   tab = open_tab("/?outline=" + write_outline(spiral().corners()).replace(" ", "%20"))
   tab.click("Reshape")
   expect message(tab).starts_with("No mold can free this cake.") and tab.is_disabled("Bake it")
-  expect attribute(tab, ".faults", "d").starts_with("M100,-100 100,0M100,0 -100,0M")
+  expect red_edges(tab).starts_with("M100,-100 100,0M100,0 -100,0M")
 }
 
 test "the same edges are marked as trapped, whichever way round the cake was drawn" {

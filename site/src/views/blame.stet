@@ -10,6 +10,9 @@ import ./fan { arrowhead }
 import ./paths
 import ../rules/mold { Mold }
 
+const line_width = 22.0
+const max_width = 70.0
+
 data Mark { edge: Edge, kind: Literal }
 
 // Each is made once its section has slid far enough to reach it.
@@ -32,9 +35,11 @@ fn marks_by(pulls: [Pull], time: F64) -> List<Mark> {
   marks
 }
 
-// A short edge's mark makes up in width for the length that it lacks.
-pub fn mark_width(edge: Edge) -> F64 {
-  (2200.0 / (Vector.of(edge.to) - Vector.of(edge.from)).length()).clamp(22.0, 70.0).round()
+// The mark of an edge that's shorter than `full_length` makes up for that in width, so that it
+// stands out from the dots at its ends.
+pub fn mark_width(edge: Edge, full_length: F64 = 100.0) -> F64 {
+  length = (Vector.of(edge.to) - Vector.of(edge.from)).length()
+  (line_width * full_length / length).clamp(line_width, max_width).round()
 }
 
 pub view Blame(pulls: [Pull], time: F64) {

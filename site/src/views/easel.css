@@ -25,7 +25,7 @@ text {
 }
 
 .trail { stroke: #d9842b; stroke-width: 20 }
-.faults { stroke: #f01e2c; stroke-width: 22 }
+.faults { stroke: #f01e2c }
 
 .corner {
   fill: #fff8e4;

@@ -4,6 +4,7 @@ import ../layout { pointed_at }
 import ../pen
 import ../rules/cake { max_corners, max_radius }
 import ../studio
+import ./blame { mark_width }
 import ./cake_art { CakeDefinition }
 import ./paths
 import ./undo_buttons { UndoButtons }
@@ -49,7 +50,13 @@ pub view Easel() {
 view Outline() {
   if studio.preview is not none { <use href="#cake"/> }
   <polygon class="outline" points={paths.points(studio.corners)}/>
-  <path class="faults" d={paths.lines(studio.faults)}/>
+
+  // The dots here are larger than the board's, and hide more of an edge.
+  <g class="faults">
+    for i, edge in studio.faults key i {
+      <path d={paths.lines([edge])} stroke-width={mark_width(edge, full_length: 160.0)}/>
+    }
+  </g>
   for i, corner in studio.corners key i {
     <circle class="corner" cx={corner.x} cy={corner.y} r="17"/>
   }
