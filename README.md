@@ -12,10 +12,10 @@ The buttons beside the board do all of that from a keyboard, and in the studio t
 
 It's made of HTML and SVG, and written in Stet. Stet's pages are experimental, and this one has been tried only in Chromium.
 
-    stet run --watch    # serves it at http://127.0.0.1:8080, and needs Node 22.15 or later
-    stet test --scripts # the scripts in test/, and some of the page's tests, need Chromium
+    stet run --watch     # serves it at http://127.0.0.1:8080, and needs Node 22.15 or later
+    stet test --scripts  # the scripts in test/, and some of the page's tests, need Chromium
     stet prove
-    stet release        # writes the site to site/dist
+    stet release         # writes the site to site/dist
 
 ## The rules
 
@@ -37,13 +37,14 @@ The brief left these open:
 - A fan is only about the carved surface. A section that's aimed within it can still jam, or hit the cake with a sawn side.
 - If two faces have the same pastry in their path, the one that gets there first is blamed. Nothing is blamed for pastry that has already gone.
 - A tear that's too small to see still counts, and its face is marked like any other.
-- The shorter an edge, the wider its red mark. On the closed mold, marks go over the fans, hints and steps. The corners, the rings at the seams' ends, the arrowheads' outlines and the sections' numbers show through them.
+- The shorter an edge, the wider its red mark, here and in the studio. On the closed mold, marks go over the fans, hints and steps. The corners, the rings at the seams' ends, the arrowheads' outlines and the sections' numbers show through them.
 - A jam is blamed on the nearest wood in the way. In a tie, a seam that the section is leaning on comes before a corner.
 - "Needs at least" counts only what the cake's shape demands. All nine cakes can be done in that many. A drawn cake may need more, or be impossible, and then there's no hint.
 - A drawn cake is *confirmed* if the search behind Hint finds a mold for it, or the player's best on that outline is its "Needs at least". Only a confirmed cake, or one of the nine, is called "Ready to bake" or asked "Can you get it down to 4?". The search runs by itself, in the studio and on the workbench, and gives no seam away.
 - If the search finds nothing, a cake that isn't confirmed has a caution, and can still be baked. **A caution doesn't mean that the cake can't be done,** even in that many sections, since the search only makes guesses. Once the player has freed the cake, the caution no longer says that it may be impossible.
 - Until its search ends, an unconfirmed cake has neither a promise nor a caution. The studio says "Looking for a mold…" then, and while a drag is changing an outline that could be baked.
 - Sections slide away behind the shelf and the panel. A press on an open mold only closes it.
+- A mold's Undo starts afresh when you leave its cake. A look at the studio counts as leaving, for any cake but the Full Moon.
 - An edit, in this tab or another, leaves the choice on the section that's shown as chosen. If that section goes, the first stands in for it, until the next edit or until Undo or Redo brings it back.
 - Tabs share each cake's mold, and the studio's one drawing. When a tab changes either, the others show that, and their Undo starts afresh.
 - A drawn cake is known by its outline. Any visit to its link puts it on the shelf, even by Back after it was thrown away, but only baking it again renames it.
@@ -54,6 +55,8 @@ The brief left these open:
 
 - At 80 corners, a tap or a drag on an edge changes nothing, adds no step to Undo, and says that there's no room. Corners can still be moved or taken away, and a drag in the open still draws a new outline.
 - Once the pen has moved while it's down, that's a drag, however short, and even if it comes back to where it began. An arrow key that would take it past the dashed ring doesn't move it. A mouse or a finger may stray by three steps of the grid, and still tap.
+- Reshape replaces the drawing that's under way, without asking. Undo brings that back, but not after a reload.
+- A hand-drawn loop that overshoots may leave a slit, which can make the cake impossible. It has to be taken out by hand.
 
 ### Jams
 
@@ -151,7 +154,7 @@ The search gives only a mold that comes out whole, for a hint or to confirm a ca
 
 ## The code
 
-site/src/rules has the geometry and the rules. Beside it are the page's state (bench, trial, studio, pen, search, hints, coach and pantry) and the plain functions that turn the pointer into changes (gesture and sketch) or decide what's said (verdict, prospect and words). site/src/views draws it all.
+site/src/rules has the geometry and the rules. Beside it are the page's state (bench, trial, studio, pen, search, hints, coach and pantry) and the plain functions that turn the pointer into changes (gesture and sketch) or decide what's said (verdict, prospect and words). site/src/views draws it all. The scripts in test/ drive the built site in Chromium, to ask what a page test can't.
 
 site/src/rules/proofs has the lemmas, none of which is ever run. The longest argument is the one for "Needs at least". Read it in the order stacking, winding, pocket, seams, ways_out and fewest.
 
