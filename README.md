@@ -37,7 +37,7 @@ The brief left these open:
 - A fan is only about the carved surface. A section that's aimed within it can still jam, or hit the cake with a sawn side.
 - If two faces have the same pastry in their path, the one that gets there first is blamed. Nothing is blamed for pastry that has already gone.
 - A tear that's too small to see still counts, and its face is marked like any other.
-- The shorter an edge, the wider its red mark, here and in the studio. On the closed mold, marks go over the fans, hints and steps. The corners, the rings at the seams' ends, the arrowheads' outlines and the sections' numbers show through them.
+- The shorter an edge, the wider its red mark, on a mold and in the studio. On the closed mold, marks go over the fans, hints and steps. The corners, the rings at the seams' ends, the arrowheads' outlines and the sections' numbers show through them.
 - A jam is blamed on the nearest wood in the way. In a tie, a seam that the section is leaning on comes before a corner.
 - "Needs at least" counts only what the cake's shape demands. All nine cakes can be done in that many. A drawn cake may need more, or be impossible, and then there's no hint.
 - A drawn cake is *confirmed* if the search behind Hint finds a mold for it, or the player's best on that outline is its "Needs at least". Only a confirmed cake, or one of the nine, is called "Ready to bake" or asked "Can you get it down to 4?". The search runs by itself, in the studio and on the workbench, and gives no seam away.

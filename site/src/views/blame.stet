@@ -4,11 +4,11 @@ import ../playback
 import ../rules/compass { toward }
 import ../rules/damage { Pull }
 import ../rules/geometry { Edge }
+import ../rules/mold { Mold }
 import ../rules/vector { Vector }
 import ../trial { Trial }
 import ./fan { arrowhead }
 import ./paths
-import ../rules/mold { Mold }
 
 const line_width = 22.0
 const max_width = 70.0
@@ -63,7 +63,8 @@ pub view BlameOverHandles(tried: Trial, time: F64) {
 }
 
 // Where the corners, the rings at the seams' ends, the arrowheads' outlines and the sections'
-// numbers show through the marks. However they crowd an edge, its middle half is left red.
+// numbers show through the marks. However they crowd an edge, its middle half is left red. The
+// sizes are those that handles.stet and fan.stet draw.
 view Holes(mold: Mold, marks: [Mark]) {
   <circle class="solid" r={extent}/>
   for corner, point in mold.cake.corners() key corner {
