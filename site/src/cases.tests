@@ -1,20 +1,22 @@
 // Molds and steps that the tests of "What next?" and of jams share.
-import json
-import test_tabs { BrowserTab, css, open_blank_tab, wait }
-import ./drawn { Drawn, recipe_of }
-import ./recipes { Recipe, house_recipes }
+import test_tabs { BrowserTab, css, wait }
+import ./recipes { house_recipes }
+import ./rules/cake { Cake }
 import ./rules/mold { Mold }
+import ./rules/outline_text { read_cake, write_outline }
 import ./rules/shapes { at, mold_of }
 
 // A cake is one of the nine, by its id, or else an outline.
-pub fn recipe_for(cake: Str) -> Recipe {
-  if house_recipes.first_where(recipe => recipe.id == cake) is some(recipe) { return recipe }
-  recipe_of(Drawn { name: "", outline: cake }) else panic("the outline isn't sound")
+pub fn cake_of(cake: Str) -> Cake {
+  if house_recipes.first_where(recipe => recipe.id == cake) is some(recipe) { return recipe.cake }
+  read_cake(cake) else panic("the outline isn't sound")
 }
+
+pub fn outline_of(cake: Cake) -> Text { write_outline(cake.corners()) }
 
 // Each row has a seam's corner, its peg in degrees and its pull in degrees.
 pub fn mold_on(cake: Str, rows: [(Int, Int, Int, Int)]) -> Mold {
-  shape = recipe_for(cake).cake
+  shape = cake_of(cake)
   mold_of(shape, rows.map(((x, y, peg, pull)) => {
     (
       shape.corners().find(at(x * 10, y * 10)) else panic("there's no such corner"),
@@ -22,18 +24,6 @@ pub fn mold_on(cake: Str, rows: [(Int, Int, Int, Int)]) -> Mold {
       pull / 5,
     )
   }))
-}
-
-pub fn address_of(cake: Str) -> Text {
-  if recipe_for(cake).is_drawn { "/?outline=" + cake.replace(" ", "%20") } else { "/?cake={cake}" }
-}
-
-pub fn open_on(cake: Str, mold: Mold) -> BrowserTab {
-  tab = open_blank_tab()
-  progress = `{"` + recipe_for(cake).id + `":{"sections":` + json.encode(mold.sections) + "}}"
-  tab.store(:local, "out-of-the-mold", `{"progress":` + progress + "}")
-  tab.visit(address_of(cake))
-  tab
 }
 
 pub fn answer_in(tab: BrowserTab) -> Text { tab.texts(css(".answer p")).join(" ") }
@@ -87,8 +77,5 @@ pub fn saw_blade() -> Text {
 
 // Its twelve seams lean so far over that each section pins the next.
 pub fn pinwheel() -> Mold {
-  mold_of(
-    recipe_for(saw_blade()).cake,
-    List.filled_by(12, i => (i * 40 / 12 * 2, (i * 6 + 6) % 72, 0)),
-  )
+  mold_of(cake_of(saw_blade()), List.filled_by(12, i => (i * 40 / 12 * 2, (i * 6 + 6) % 72, 0)))
 }

@@ -2,11 +2,12 @@ import json { Json }
 import random
 import test_tabs { BrowserTab, css, open_tab, wait }
 import ./cases {
-  address_of, answer_in, letter_c, misaimed_square, misordered_rabbit, moon_with_spare_seam,
-  open_on, square_outline, wedged_fish, what_next,
+  answer_in, letter_c, misaimed_square, misordered_rabbit, moon_with_spare_seam, square_outline,
+  wedged_fish, what_next,
 }
 import ./player {
-  arrow_of, chosen_wood, message, move_to, open_and_watch, press_at, scores, seam_of, tap_at,
+  address_of, arrow_of, chosen_wood, message, move_to, open_and_watch, open_on, press_at, scores,
+  seam_of, tap_at,
 }
 import ./recipes { house_recipes }
 import ./rules/mold { Mold, Section }
@@ -24,7 +25,7 @@ fn then(tab: BrowserTab) -> Text {
 fn order(tab: BrowserTab) -> Text { tab.texts(css(".order .name")).join(" ") }
 
 test "a step is one edit, which is saved and can be undone, and earns no score" {
-  tab = open_on(square_outline, misaimed_square())
+  tab = open_on(misaimed_square())
   wait(1s)
   saved = tab.stored(:local, "out-of-the-mold")
   expect what_next(tab) == "Your seams will do. Turn Pear to 0°."
@@ -44,7 +45,7 @@ test "a step is one edit, which is saved and can be undone, and earns no score" 
 }
 
 test "asking closes the mold, and a move keeps the choice and leads to the star" {
-  tab = open_on("rabbit", misordered_rabbit())
+  tab = open_on(misordered_rabbit())
   chosen = each("pear", "cherry", "walnut")
   tab.click(css(".section[data-wood={chosen}]"))
   open_and_watch(tab)
@@ -60,7 +61,7 @@ test "asking closes the mold, and a move keeps the choice and leads to the star"
 }
 
 test "the wedged fish takes a swing, a move and a turn" {
-  tab = open_on("fish", wedged_fish())
+  tab = open_on(wedged_fish())
   open_and_watch(tab)
   expect message(tab)
     == "Jammed! Cherry ran into Walnut, which was still in place. Walnut jammed too. No order or arrows will do. Change a seam."
@@ -73,7 +74,7 @@ test "the wedged fish takes a swing, a move and a turn" {
 }
 
 test "a spare seam goes" {
-  tab = open_on("moon", moon_with_spare_seam())
+  tab = open_on(moon_with_spare_seam())
   expect what_next(tab) == "This mold works, but Cherry's seam can go."
   expect then(tab) == "Your seams will do. Turn Pear to 80°." and order(tab) == "Pear Walnut"
   expect then(tab) == works
@@ -117,7 +118,7 @@ test "a hopeless cake has the button off, and no ending to its verdict" {
 }
 
 test "the buttons work from the keyboard, and Do it hands the focus back" {
-  tab = open_on("fish", wedged_fish())
+  tab = open_on(wedged_fish())
   tab.focus("What next?")
   for _ in 0..3 {
     tab.press("enter")
@@ -132,7 +133,7 @@ test "the buttons work from the keyboard, and Do it hands the focus back" {
 }
 
 test "each has a shortcut, which takes only a step that's on show" {
-  tab = open_on(square_outline, misaimed_square())
+  tab = open_on(misaimed_square())
   tab.press("t")
   tab.press("n")
   tab.press("t")
@@ -155,7 +156,7 @@ fn is_silent(tab: BrowserTab) -> Bool {
 type Interruption = arrow | arrow_and_back | rabbit | rabbit_and_back | studio_and_back | other_tab
 
 test "an answer goes when the mold or the cake changes, and none turns up later" {
-  (tab, other) = (open_on("fish", wedged_fish()), open_tab("/?cake=fish"))
+  (tab, other) = (open_on(wedged_fish()), open_tab("/?cake=fish"))
   tab.click("What next?")
   expect answer_in(tab) == "Thinking…" and not tab.is_visible("Do it")
 
@@ -176,7 +177,7 @@ test "an answer goes when the mold or the cake changes, and none turns up later"
 }
 
 test "an answer goes as soon as a drag moves a seam, and stays gone if that's canceled" {
-  tab = open_on("fish", wedged_fish())
+  tab = open_on(wedged_fish())
   press_at(tab, 643, -766)
   tab.press("n")
   wait(each(0ms, 1s))
@@ -189,7 +190,7 @@ test "an answer goes as soon as a drag moves a seam, and stays gone if that's ca
 }
 
 test "an answer stays while the mold does" {
-  (tab, other) = (open_on("fish", wedged_fish()), open_tab("/?cake=star"))
+  (tab, other) = (open_on(wedged_fish()), open_tab("/?cake=star"))
   said = what_next(tab)
   tap_at(tab, -700, 500)
   expect chosen_wood(tab) == "maple"
@@ -217,7 +218,7 @@ fn saved_mold(tab: BrowserTab) -> Mold {
 
 test "a step is only shown or taken on its own mold, however two tabs hurry" {
   set_time_limit(120s)
-  tabs = [open_on("fish", wedged_fish()), open_tab("/?cake=fish")]
+  tabs = [open_on(wedged_fish()), open_tab("/?cake=fish")]
   var rng = random.new(each(0..3)), taken = 0
   for _ in 0..80 {
     tab = tabs[rng.below(2)]

@@ -1,9 +1,10 @@
 import random
 import test_tabs { BrowserTab, css, open_tab, wait }
-import ./player { message, open_and_watch, section_count }
+import ./cases { outline_of, square_outline }
+import ./player { address_of, message, open_and_watch, section_count }
 import ./rules/shapes { spiral, square }
 
-const brick = "/?name=Brick&outline=-30,-30%2030,-30%2030,30%20-30,30"
+const brick = address_of(square_outline, name: "Brick")
 
 fn drawn_on_shelf(tab: BrowserTab) -> List<Text> { tab.texts(css("nav a"))[9..] }
 
@@ -49,13 +50,13 @@ test "a cake is thrown away only after asking, and its score goes with it" with 
 }
 
 test "a broken link says so, and opens the first cake" with test_tabs {
-  tab = open_tab(each("/?cake=dragon", "/?outline=0,0%209,9%209,0%200,9", "/?outline="))
+  tab = open_tab(each("/?cake=dragon", address_of("0,0 9,9 9,0 0,9"), address_of("")))
   expect tab.is_visible("That link doesn't lead to a cake.")
   expect tab.texts(css("h2")) == ["Full Moon"] and drawn_on_shelf(tab) == []
 }
 
 test "a link to a cake that no mold can free says so" with test_tabs {
-  tab = open_tab("/?outline=" + write_outline(spiral().corners()).replace(" ", "%20"))
+  tab = open_tab(address_of(outline_of(spiral())))
   expect message(tab).starts_with("No mold can free this cake.") and tab.is_disabled("Hint")
   expect tab.texts(css(".tally div")) == ["Sections 1"]
 }
@@ -70,7 +71,7 @@ test "the largest cake, with the most sections, says why it can't be freed and s
     "{(radius * angle.sin()).round().to_int_clamped()},{(radius * angle.cos()).round().to_int_clamped()}"
   })
 
-  tab = open_tab("/?outline=" + cog.join("%20"))
+  tab = open_tab(address_of(cog.join(" ")))
   expect message(tab).ends_with("sections or more, and a mold can have only 12.")
 
   for place in 0..11 {
@@ -110,8 +111,8 @@ test "only baking changes a cake's name, wherever the player goes" with test_tab
         tab.click("Bake it")
         pages_behind += 2
       }
-      :follow_link => tab.visit(brick.replace("Brick", "Theirs"))
-      :follow_nameless_link => tab.visit(brick.replace("name=Brick&", ""))
+      :follow_link => tab.visit(address_of(square_outline, name: "Theirs"))
+      :follow_nameless_link => tab.visit(address_of(square_outline))
       :back => if pages_behind > 0 {
         tab.back()
         pages_behind -= 1

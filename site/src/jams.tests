@@ -1,7 +1,7 @@
 // Openings that go on after a jam.
 import test_tabs { BrowserTab, css, wait }
-import ./cases { misordered_rabbit, mold_on, open_on, what_next }
-import ./player { attribute, blamed_edges, message, open_and_watch, rows, scores }
+import ./cases { misordered_rabbit, mold_on, what_next }
+import ./player { attribute, blamed_edges, message, open_and_watch, open_on, rows, scores }
 import ./rules/mold { Mold }
 import ./rules/sawing
 
@@ -27,14 +27,14 @@ fn expect_jammed_rabbit(tab: BrowserTab) {
 }
 
 test "the sections after a jam come away, but the mold earns nothing" {
-  tab = open_on("rabbit", misordered_rabbit())
+  tab = open_on(misordered_rabbit())
   open_and_watch(tab)
   expect_jammed_rabbit(tab)
   expect what_next(tab) == "Your seams will do. Move Walnut to place 2."
 }
 
 test "the replay covers every turn, and shows a jam from its own turn on" {
-  tab = open_on("rabbit", misordered_rabbit())
+  tab = open_on(misordered_rabbit())
   open_and_watch(tab)
   expect attribute(tab, ".replay input", "max") == "4"
   marks = blamed_edges(tab)
@@ -59,7 +59,7 @@ test "the replay covers every turn, and shows a jam from its own turn on" {
 }
 
 test "a tear that comes after a jam is told before it" {
-  tab = open_on("rabbit", sawing.aim(misordered_rabbit(), 3, 180 / 5))
+  tab = open_on(sawing.aim(misordered_rabbit(), 3, 180 / 5))
   open_and_watch(tab)
   expect message(tab)
     == "Torn! Maple tore off a crumb of the cake, with the edges marked in red. Cherry ran into Walnut, which was still in place. {ending}"
@@ -74,7 +74,7 @@ fn misordered_butterfly() -> Mold {
 }
 
 test "two jams are both told, and stay marked on the closed mold" {
-  tab = open_on("butterfly", misordered_butterfly())
+  tab = open_on(misordered_butterfly())
   open_and_watch(tab)
   expect message(tab)
     == "Jammed! Pear ran into Walnut, which was still in place. Walnut jammed too. {ending}"
@@ -88,7 +88,7 @@ test "two jams are both told, and stay marked on the closed mold" {
 }
 
 test "a mold that's closed early keeps the jams so far, and has no verdict" {
-  tab = open_on("butterfly", misordered_butterfly())
+  tab = open_on(misordered_butterfly())
   (watched, jams) = each((0ms, 0), (1500ms, 1), (3s, 2))
   tab.click("Open the mold")
   wait(watched)
@@ -101,7 +101,7 @@ test "a mold that's closed early keeps the jams so far, and has no verdict" {
 }
 
 test "a mold that's closed early with only a tear keeps no marks" {
-  tab = open_on("heart", mold_on("heart", [(0, -30, 0, 90)]))
+  tab = open_on(mold_on("heart", [(0, -30, 0, 90)]))
   tab.click("Open the mold")
   wait(700ms)
   expect not blamed_edges(tab).is_empty()
@@ -110,7 +110,7 @@ test "a mold that's closed early with only a tear keeps no marks" {
 }
 
 test "the crab's three jams all show in one opening, and at once with reduced motion" {
-  tab = open_on("crab", mold_on("crab", [
+  tab = open_on(mold_on("crab", [
     (72, 16, 100, 110), (-43, -41, 330, 5), (-72, 16, 255, 330), (-47, 58, 215, 250),
     (56, 28, 110, 130), (5, -15, 350, 355), (43, -41, 20, 40),
   ]))
@@ -137,9 +137,7 @@ test "the crab's three jams all show in one opening, and at once with reduced mo
 
 test "a section that tears and then jams goes back without its scrap" {
   outline = "-50,-50 50,-50 50,-30 0,-30 0,50 -50,50"
-  tab = open_on(outline, mold_on(outline, [
-    (-50, -50, 330, 180), (50, -50, 30, 90), (-50, 50, 210, 270),
-  ]))
+  tab = open_on(mold_on(outline, [(-50, -50, 330, 180), (50, -50, 30, 90), (-50, 50, 210, 270)]))
   open_and_watch(tab)
   expect message(tab)
     == "Torn! Pear tore off 33% of the cake, with the edges marked in red. Pear ran into Cherry, which was still in place. {ending}"
@@ -154,7 +152,7 @@ test "a section that tears and then jams goes back without its scrap" {
 }
 
 test "the help says that the opening goes on after a jam" {
-  tab = open_on("rabbit", misordered_rabbit())
+  tab = open_on(misordered_rabbit())
   tab.click("How to play")
   expect tab.texts(css("dialog li"))
     .any(text => text.contains("jams") and text.contains("The opening goes on"))

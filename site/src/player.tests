@@ -1,5 +1,33 @@
 // Steps and questions that the page's tests share. Positions are in the board's own units.
-import test_tabs { BrowserTab, css, open_tab, wait }
+import json
+import test_tabs { BrowserTab, css, open_blank_tab, open_tab, wait }
+import ./cases { outline_of }
+import ./recipes { house_recipes }
+import ./rules/mold { Mold }
+
+// A cake is one of the nine, by its id, or else an outline, which may have a name.
+pub fn address_of(cake: Str, name: Str = "") -> Text {
+  if house_recipes.any(recipe => recipe.id == cake) { return "/?cake={cake}" }
+  outline = "outline=" + cake.words().list().join("%20")
+  if name.is_empty() { "/?{outline}" } else { "/?name={name}&{outline}" }
+}
+
+// The workbench, with this mold on it.
+pub fn open_on(mold: Mold) -> BrowserTab {
+  id = house_recipes.first_where(recipe => recipe.cake == mold.cake)?.id else outline_of(mold.cake)
+  progress = `{"` + id + `":{"sections":` + json.encode(mold.sections) + "}}"
+  tab = open_blank_tab()
+  tab.store(:local, "out-of-the-mold", `{"progress":` + progress + "}")
+  tab.visit(address_of(id))
+  tab
+}
+
+// The studio, with this outline as its drawing.
+pub fn open_to_reshape(outline: Str) -> BrowserTab {
+  tab = open_tab(address_of(outline))
+  tab.click("Reshape")
+  tab
+}
 
 pub fn press_at(tab: BrowserTab, x: Int, y: Int) {
   move_to(tab, x, y)
@@ -71,12 +99,5 @@ pub fn chosen_wood(tab: BrowserTab) -> Text {
 }
 
 pub fn scores(tab: BrowserTab) -> List<Text> { tab.texts(css("nav a:has(small)")) }
-
-// The studio, with this outline as its drawing.
-pub fn open_to_reshape(outline: Str) -> BrowserTab {
-  tab = open_tab("/?outline=" + outline.replace(" ", "%20"))
-  tab.click("Reshape")
-  tab
-}
 
 pub fn notices(tab: BrowserTab) -> List<Text> { tab.texts(css(".toast > span")) }

@@ -1,11 +1,13 @@
-import json
 import random
 import test_tabs { BrowserTab, css, open_blank_tab, open_tab, wait }
-import ./player { click_times, message, move_to, open_and_watch, press_at, tap_at }
+import ./cases { mold_on, outline_of }
+import ./player {
+  address_of, click_times, message, move_to, open_and_watch, open_on, open_to_reshape, press_at,
+  tap_at,
+}
 import ./rules/fewest { Survey }
 import ./rules/opening { comes_out_whole }
-import ./rules/outline_text { read_cake, write_outline }
-import ./rules/shapes { at, random_cake, random_crescent, sections }
+import ./rules/shapes { random_cake, random_crescent }
 import ./rules/solver { solve }
 
 with test_tabs
@@ -31,26 +33,10 @@ const square = "-30,-30 30,-30 30,30 -30,30"
 const looking = "Looking for a mold…"
 const caution_for_c = "No mold with 6 sections has turned up. It may need more, or be impossible."
 
-fn link_to(outline: Str) -> Text { "/?outline=" + outline.words().list().join("%20") }
-
-// Each row has a seam's corner, its peg in degrees and its pull in degrees.
-fn open_with_mold(outline: Str, rows: [(Int, Int, Int, Int)]) -> BrowserTab {
-  corners = (read_cake(outline) else panic("the outline isn't sound")).corners()
-  mold = sections(rows.map(((x, y, peg, pull)) => {
-    (corners.find(at(x * 10, y * 10)) else panic("there's no such corner"), peg / 5, pull / 5)
-  }))
-
-  tab = open_blank_tab()
-  progress = `{"` + write_outline(corners) + `":{"sections":` + json.encode(mold) + "}}"
-  tab.store(:local, "out-of-the-mold", `{"progress":` + progress + "}")
-  tab.visit(link_to(outline))
-  tab
-}
-
 fn caution(tab: BrowserTab) -> Text { tab.texts(css(".caution")).join(" ") }
 
 test "a cake that no mold frees has a caution on the bench and in the studio, and still bakes" {
-  tab = open_tab(link_to(letter_c))
+  tab = open_tab(address_of(letter_c))
   wait(1s)
   expect caution(tab) == caution_for_c
   expect message(tab) == "Tap a corner of the cake to saw the wood there."
@@ -65,10 +51,10 @@ test "a cake that no mold frees has a caution on the bench and in the studio, an
 }
 
 test "a cake that's been freed with more sections than the least isn't asked for fewer" {
-  tab = open_with_mold(thin_c, [
+  tab = open_on(mold_on(thin_c, [
     (34, 49, 135, 220), (-39, -46, 275, 35), (-31, -37, 80, 100), (28, -39, 65, 115),
     (-48, 0, 110, 65),
-  ])
+  ]))
   open_and_watch(tab)
   expect message(tab) == "Unbroken! That took 5 sections."
 
@@ -106,7 +92,7 @@ test "a square comes to be ready, and is asked for fewer sections with no seam g
 }
 
 test "only one of the nine cakes is asked for fewer sections before any search has ended" {
-  (address, question) = each(("/", " Can you get it down to 2?"), (link_to(square), ""))
+  (address, question) = each(("/", " Can you get it down to 2?"), (address_of(square), ""))
   tab = open_tab(address)
   click_times(tab, "Split", 2)
   tab.click("Open the mold")
@@ -117,10 +103,10 @@ test "only one of the nine cakes is asked for fewer sections before any search h
 }
 
 fn open_tight_c_with_best_mold() -> BrowserTab {
-  open_with_mold(tight_c, [
+  open_on(mold_on(tight_c, [
     (-53, -27, 240, 290), (-36, -18, 70, 85), (-36, 18, 110, 70), (42, 42, 175, 180),
     (42, -42, 20, 110),
-  ])
+  ]))
 }
 
 test "a player who meets the goal confirms the cake, even if nothing can be saved" {
@@ -170,7 +156,7 @@ test "a player's best counts in every tab, whichever way round it's drawn, until
 
 test "a dovetail is refused at once, and never has a caution" {
   refusal = "No mold can free this cake. Some of the wood has no straight way out."
-  tab = open_tab(link_to("-40,-40 -10,-40 -22,10 22,10 10,-40 40,-40 40,40 -40,40"))
+  tab = open_tab(address_of("-40,-40 -10,-40 -22,10 22,10 10,-40 40,-40 40,40 -40,40"))
   wait(1s)
   expect message(tab) == refusal and caution(tab) == ""
   tab.click("Reshape")
@@ -181,10 +167,10 @@ test "a dovetail is refused at once, and never has a caution" {
 }
 
 test "Undo, Redo and the shelf never carry the square's promise to the C, or its caution back" {
-  tab = open_tab(link_to(square) + "&name=Square")
+  tab = open_tab(address_of(square, name: "Square"))
   tab.click("Reshape")
   tab.click("Square")
-  tab.visit(link_to(letter_c) + "&name=C")
+  tab.visit(address_of(letter_c, name: "C"))
   tab.click("Reshape")
 
   // In a test, a search takes 10 ms.
@@ -210,8 +196,7 @@ test "Undo, Redo and the shelf never carry the square's promise to the C, or its
 test "an outline that a drag is changing has neither a promise nor a caution" {
   (outline, x, y, said) =
     each((square, 300, 300, ready_for(2)), (letter_c, 490, 340, caution_for_c))
-  tab = open_tab(link_to(outline))
-  tab.click("Reshape")
+  tab = open_to_reshape(outline)
   wait(1s)
 
   // One drag takes hold of a corner, and the other draws by hand.
@@ -227,7 +212,7 @@ test "an outline that a drag is changing has neither a promise nor a caution" {
 }
 
 test "a search for a hint that ends late doesn't take away the next cake's caution" {
-  tab = open_tab(link_to(letter_c) + "&name=C")
+  tab = open_tab(address_of(letter_c, name: "C"))
   wait(1s)
   tab.click("Lotus")
   tab.click("Hint")
@@ -243,7 +228,7 @@ test "a search for a hint that ends late doesn't take away the next cake's cauti
 }
 
 test "on a phone, the caution is in view, under the goal and clear of the main button" {
-  tab = open_tab(link_to(letter_c))
+  tab = open_tab(address_of(letter_c))
   tab.resize(360, 700)
   wait(1s)
   (goal, note) = (tab.bounding_box(css(".tally")), tab.bounding_box(css(".caution")))
@@ -264,7 +249,7 @@ test "a cake is ready just when a mold of that many sections frees it, and else 
       some(count) => (caution_for(count), caution_for(count))
     }
 
-    tab = open_tab(link_to(write_outline(cake.corners())), browser: "{seed}")
+    tab = open_tab(address_of(outline_of(cake)), browser: "{seed}")
     wait(1s)
     expect caution(tab) == on_bench
     tab.click("Reshape")
@@ -311,7 +296,7 @@ test "what's said of one outline is never shown for another, however quickly the
   set_time_limit(120s)
   tabs = [open_blank_tab(), open_tab("/?draw=cake")]
   for sample in Sample.all {
-    tabs[0].visit("{link_to(sample.outline)}&name={sample.name}")
+    tabs[0].visit(address_of(sample.outline, name: sample.name))
     tabs[0].click("Reshape")
   }
 

@@ -1,12 +1,15 @@
 import random
 import test_tabs { BrowserTab, css, open_blank_tab, open_tab, wait }
+import ./cases { cake_of, outline_of }
 import ./player {
-  attribute, click_times, drag_along, message, move_to, notices, open_and_watch, open_to_reshape,
-  press_at, press_keys, section_count, tap_at,
+  address_of, attribute, click_times, drag_along, message, move_to, notices, open_and_watch,
+  open_to_reshape, press_at, press_keys, section_count, tap_at,
 }
 import ./rules/shapes { spiral }
 
 with test_tabs
+
+const old_cake = address_of("0,-30 30,30 -30,30", name: "Old")
 
 fn open_studio() -> BrowserTab {
   tab = open_tab("/")
@@ -51,8 +54,7 @@ test "edges that cross are marked, and can't be baked until they're parted" {
 }
 
 test "a cake that no mold could free has its trapped edges marked" {
-  tab = open_tab("/?outline=" + write_outline(spiral().corners()).replace(" ", "%20"))
-  tab.click("Reshape")
+  tab = open_to_reshape(outline_of(spiral()))
   expect message(tab).starts_with("No mold can free this cake.") and tab.is_disabled("Bake it")
   expect red_edges(tab).starts_with("M100,-100 100,0M100,0 -100,0M")
 }
@@ -63,10 +65,7 @@ test "the same edges are marked as trapped, whichever way round the cake was dra
 }
 
 test "the studio gives the same goal as the bench" {
-  tab = open_tab(
-    "/?outline=" + write_outline(recipes.house_recipes[8].cake.corners()).replace(" ", "%20")
-  )
-  tab.click("Reshape")
+  tab = open_to_reshape(outline_of(cake_of("crab")))
   wait(1s)
   expect message(tab) == "Ready to bake. It will need at least 7 sections."
 }
@@ -145,7 +144,7 @@ test "with no room for a corner, one can still be moved or taken away, or a new 
 }
 
 test "baking the same outline again renames the cake" {
-  tab = open_tab("/?name=Old&outline=0,-30%2030,30%20-30,30")
+  tab = open_tab(old_cake)
   tab.click("Reshape")
   expect tab.value("Name") == "Old"
   tab.type("Name", "New")
@@ -162,7 +161,7 @@ test "a drawing and its name outlast a reload" {
 }
 
 test "Undo brings back the drawing that Reshape replaced, with its name" {
-  tab = open_tab("/?name=Old&outline=0,-30%2030,30%20-30,30")
+  tab = open_tab(old_cake)
   tab.click("Draw a cake")
   tap_at(tab, 100, 100)
   tab.type("Name", "Mine")
@@ -195,7 +194,7 @@ fn work_in(tab: BrowserTab) -> (Text, Text) { (tab.value("Name"), outline(tab)) 
 
 test "whatever is done in the studio is kept, and Undo brings back whatever it replaced" {
   set_time_limit(120s)
-  tabs = [open_tab("/?name=Old&outline=0,-30%2030,30%20-30,30"), open_studio()]
+  tabs = [open_tab(old_cake), open_studio()]
   tabs[0].click("Draw a cake")
 
   var rng = random.new(each(0..4)), mover = 0, was_typing = false

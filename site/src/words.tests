@@ -1,5 +1,5 @@
 import ./cases {
-  interlocked_cat, letter_c, recipe_for, misaimed_square, misordered_rabbit, mold_on,
+  cake_of, interlocked_cat, letter_c, misaimed_square, misordered_rabbit, mold_on,
   moon_with_spare_seam, wedged_fish,
 }
 import ./recipes { house_recipes }
@@ -62,7 +62,7 @@ test "from a solid mold, the steps free each of the nine cakes" {
 }
 
 test "the steps run out on a cake that no mold frees, and never promise anything" {
-  replies = replies_from(sawing.solid(recipe_for(letter_c).cake))
+  replies = replies_from(sawing.solid(cake_of(letter_c)))
   expect replies.all(it => it.starts_with("No order or arrows can release "))
   expect replies[replies.size - 1].ends_with(". No small change turned up.")
 }

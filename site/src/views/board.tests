@@ -1,23 +1,12 @@
 // These read the drawings back, for molds that are simple enough to work out by hand.
-import json
-import test_tabs { BrowserTab, css, open_blank_tab, open_tab, wait }
-import ../cases { mold_on, open_on }
+import test_tabs { css, open_tab, wait }
+import ../cases { mold_on }
 import ../player {
-  attribute, blamed_edges, click_times, drag_along, move_to, open_and_watch, seam_of,
+  attribute, blamed_edges, click_times, drag_along, move_to, open_and_watch, open_on, seam_of,
 }
-import ../rules/mold { Mold }
-import ../rules/outline_text { write_outline }
 import ../rules/shapes { boot, cup, grazing_mold, mold_of, square }
 
 with test_tabs
-
-fn open_with(mold: Mold) -> BrowserTab {
-  (tab, outline) = (open_blank_tab(), write_outline(mold.cake.corners()))
-  progress = `{"` + outline + `":{"sections":` + json.encode(mold.sections) + "}}"
-  tab.store(:local, "out-of-the-mold", `{"progress":` + progress + "}")
-  tab.visit("/?outline=" + outline.replace(" ", "%20"))
-  tab
-}
 
 // The area of a path that's made of polygons, in squares of 100 by 100.
 fn area(path: Str) -> F64 {
@@ -35,7 +24,7 @@ fn area(path: Str) -> F64 {
 }
 
 test "a plug that's pulled sideways takes the cup's arm, and goes back without it" {
-  tab = open_with(mold_of(cup(), [(4, 0, 9), (1, 68, 18), (5, 18, 54)]))
+  tab = open_on(mold_of(cup(), [(4, 0, 9), (1, 68, 18), (5, 18, 54)]))
   open_and_watch(tab)
   expect area(attribute(tab, "#board > :nth-child(1 of .wound)", "d")) == 8.0
   expect area(attribute(tab, "#board > :nth-child(1 of .scrap) mask path", "d")) == 8.0
@@ -53,7 +42,7 @@ test "a plug that's pulled sideways takes the cup's arm, and goes back without i
 }
 
 test "a section is drawn with all its carved edges, and so is the shadow where it tore the cake" {
-  tab = open_with(mold_of(cup(), [(4, 0, 9), (1, 68, 18), (5, 18, 54)]))
+  tab = open_on(mold_of(cup(), [(4, 0, 9), (1, 68, 18), (5, 18, 54)]))
   plug = "-100,-300 -342,-940 -259,-966 -174,-985 -87,-996 0,-1000 100,-300 100,100 -100,100"
   expect attribute(tab, ".timber[data-wood=cherry]", "points") == plug
 
@@ -64,7 +53,7 @@ test "a section is drawn with all its carved edges, and so is the shadow where i
 
 test "pastry stays put, and nothing is blamed, until the face arrives" {
   // The third section's sawn side is 200 from the boot's leg, and slides 1,120 in all.
-  tab = open_with(mold_of(boot(), [(4, 18, 36), (0, 64, 0), (3, 2, 54)]))
+  tab = open_on(mold_of(boot(), [(4, 18, 36), (0, 64, 0), (3, 2, 54)]))
   open_and_watch(tab)
   tab.type("Replay", "2.4")
   expect attribute(tab, ".scrap", "transform") == "translate(0,0)" and blamed_edges(tab) == []
@@ -75,7 +64,7 @@ test "pastry stays put, and nothing is blamed, until the face arrives" {
 
 test "the chosen section's path is as wide as the section, and the handles are on the seams" {
   // The top quarter is 1,414 wide, and its path is drawn for 2,400.
-  tab = open_with(mold_of(square(), [(0, 63, 0), (1, 9, 36)]))
+  tab = open_on(mold_of(square(), [(0, 63, 0), (1, 9, 36)]))
   path = attribute(tab, ".pathway", "d")
   expect area(path) == 339.36 and path.starts_with("M-707,-707 -707,-3107 ")
   expect attribute(tab, "#board > :nth-child(2 of .seam-peg)", "cx") == "707"
@@ -84,7 +73,7 @@ test "the chosen section's path is as wide as the section, and the handles are o
 
 test "the dashed marks and the path follow the chosen section, and its own arrow" {
   // Pear has the top and the right side, and goes left. Cherry has the others, and goes up.
-  tab = open_with(mold_of(square(), [(0, 63, 54), (2, 27, 0)]))
+  tab = open_on(mold_of(square(), [(0, 63, 54), (2, 27, 0)]))
   expect attribute(tab, ".catches", "d") == "M300,300 300,-300"
 
   tab.click(css(".section[data-wood=cherry]"))
@@ -97,7 +86,7 @@ test "the dashed marks and the path follow the chosen section, and its own arrow
 
 test "a jam's mark waits for the section to get there, and stays as it slides back" {
   // The plug has 200 to go, and gets there halfway through the second pull.
-  tab = open_with(mold_of(cup(), [(4, 0, 9), (1, 68, 18), (5, 18, 54)]))
+  tab = open_on(mold_of(cup(), [(4, 0, 9), (1, 68, 18), (5, 18, 54)]))
   open_and_watch(tab)
   (wall, wood_beyond) = ("M100,-300 100,100", "M300,300 300,-300")
 
@@ -116,7 +105,7 @@ test "a jam's mark waits for the section to get there, and stays as it slides ba
 
 test "a face that only grazes the cake is marked, once it gets to the tip" {
   // The tip is 117 from the corner that clips it. The section has slid 114, and then 128.
-  tab = open_with(grazing_mold())
+  tab = open_on(grazing_mold())
   open_and_watch(tab)
   tab.type("Replay", "3.34")
   expect blamed_edges(tab) == []
@@ -126,7 +115,7 @@ test "a face that only grazes the cake is marked, once it gets to the tip" {
 
 test "a seam's end can be dragged from under a mark" {
   outline = "0,-30 10,-30 10,-31 30,-31 30,30 0,30 -30,30 -30,-30"
-  tab = open_on(outline, mold_on(outline, [(10, -30, 0, 65), (30, 30, 135, 270)]))
+  tab = open_on(mold_on(outline, [(10, -30, 0, 65), (30, 30, 135, 270)]))
   open_and_watch(tab)
   tab.click("Close the mold")
   expect blamed_edges(tab) == ["M100,-310 100,-300"]

@@ -1,14 +1,16 @@
 import test_tabs { css, open_tab, wait }
 import ../cases {
-  address_of, answer_in, letter_c, pinwheel, saw_blade, interlocked_cat, misaimed_square,
-  misordered_rabbit, moon_with_spare_seam, open_on, square_outline, wedged_fish, what_next,
+  answer_in, letter_c, pinwheel, interlocked_cat, misaimed_square, misordered_rabbit,
+  moon_with_spare_seam, wedged_fish, what_next,
 }
-import ../player { arrow_of, attribute, blamed_edges, message, open_and_watch, rows, seam_of }
+import ../player {
+  address_of, arrow_of, attribute, blamed_edges, message, open_and_watch, open_on, rows, seam_of,
+}
 
 with test_tabs
 
 test "just the stuck sections are marked, on the board and in the list, and not as damage" {
-  tab = open_on("fish", wedged_fish())
+  tab = open_on(wedged_fish())
   _ = what_next(tab)
   expect tab.count(css("#board .stuck")) == 2
   for wood in ["cherry", "walnut"] {
@@ -26,7 +28,7 @@ test "just the stuck sections are marked, on the board and in the list, and not 
 }
 
 test "a turn is shown by a second arrow" {
-  tab = open_on(square_outline, misaimed_square())
+  tab = open_on(misaimed_square())
   _ = what_next(tab)
   expect attribute(tab, ".new-arrow", "transform")
     == attribute(tab, ".fan[data-wood=pear]", "transform") + " rotate(0)"
@@ -34,7 +36,7 @@ test "a turn is shown by a second arrow" {
 }
 
 test "a move is shown on the section's number" {
-  tab = open_on("rabbit", misordered_rabbit())
+  tab = open_on(misordered_rabbit())
   _ = what_next(tab)
   expect tab.texts(css(".new-place text")) == ["3 → 2"]
   expect attribute(tab, ".new-place", "transform")
@@ -42,13 +44,13 @@ test "a move is shown on the section's number" {
 }
 
 test "a spare seam is shown where it is" {
-  tab = open_on("moon", moon_with_spare_seam())
+  tab = open_on(moon_with_spare_seam())
   _ = what_next(tab)
   expect attribute(tab, ".spare-seam", "d") == "M580,0 1000,0"
 }
 
 test "a seam is moved or sawn just as it was marked" {
-  tab = open_on("cat", interlocked_cat())
+  tab = open_on(interlocked_cat())
   if each(false, true) { tab.click("Start over") }
   expect what_next(tab).contains("marked")
   marked = attribute(tab, ".new-seam", "d")
@@ -57,7 +59,7 @@ test "a seam is moved or sawn just as it was marked" {
 }
 
 test "an answer takes the place of the advice, but leaves a verdict and its marks" {
-  tab = open_on("fish", wedged_fish())
+  tab = open_on(wedged_fish())
   expect message(tab).starts_with("Every arrow is in its fan.")
   said = what_next(tab)
   expect message(tab) == ""
@@ -74,7 +76,7 @@ test "an answer takes the place of the advice, but leaves a verdict and its mark
 
 test "on a phone, the longest answer and the board are in view together" {
   set_time_limit(120s)
-  tab = open_on(saw_blade(), pinwheel())
+  tab = open_on(pinwheel())
   (width, height, is_scrolled) = each((320, 568, false), (360, 640, true), (844, 390, false))
   tab.resize(width, height)
   if is_scrolled { tab.focus("Start over") }
