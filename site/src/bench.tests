@@ -1,6 +1,6 @@
 import random
 import test_tabs { BrowserTab, css, open_tab }
-import ./player { chosen_wood, click_times, section_count }
+import ./player { chosen_wood, click_times, move_first_row_down, section_count }
 
 with test_tabs
 
@@ -21,10 +21,7 @@ fn make_move(tab: BrowserTab, move: Move, edit rng: random.Rng) {
     :split => if tab.is_enabled("Split") { tab.click("Split") }
     :remove_seam => if tab.is_enabled("Remove seam") { tab.click("Remove seam") }
     :start_over => tab.click("Start over")
-    :reorder => {
-      tab.press_in(css(".order li:first-child button:not(.section)"), "space")
-      for key in ["down", "space"] { tab.press(key) }
-    }
+    :reorder => move_first_row_down(tab, 1)
     :turn => tab.press("d")
     :choose => tab.click(css(".order li:nth-child({1 + rng.below(section_count(tab))}) .section"))
     :undo => tab.press("ctrl+z")

@@ -1,21 +1,19 @@
 import json { Json }
 import random
 import test_tabs { BrowserTab, css, open_tab, wait }
-import ./cases {
-  answer_in, letter_c, misaimed_square, misordered_rabbit, moon_with_spare_seam, square_outline,
-  wedged_fish, what_next,
-}
 import ./player {
-  address_of, arrow_of, chosen_wood, message, move_to, open_and_watch, open_on, press_at, scores,
-  seam_of, tap_at,
+  address_of, answer_in, arrow_of, chosen_wood, message, move_to, open_and_watch, open_on, press_at,
+  scores, seam_of, tap_at, what_next,
 }
 import ./recipes { house_recipes }
 import ./rules/mold { Mold, Section }
 import ./rules/sawing
+import ./samples {
+  dovetail, letter_c, misaimed_square, misordered_rabbit, moon_with_spare_seam, square_outline,
+  wedged_fish, works,
+}
 
 with test_tabs
-
-const works = "This mold works. Open it."
 
 fn then(tab: BrowserTab) -> Text {
   tab.click("Do it")
@@ -108,7 +106,7 @@ test "on a cake that no mold frees, the steps run out and the caution stays" {
 }
 
 test "a hopeless cake has the button off, and no ending to its verdict" {
-  tab = open_tab(address_of("-40,-40 -10,-40 -22,10 22,10 10,-40 40,-40 40,40 -40,40"))
+  tab = open_tab(address_of(dovetail))
   expect tab.is_disabled("What next?")
   tab.press("n")
   wait(1s)

@@ -1,8 +1,8 @@
 import random
 import test_tabs { BrowserTab, css, open_tab, wait }
-import ./cases { outline_of, square_outline }
 import ./player { address_of, message, open_and_watch, section_count }
 import ./rules/shapes { spiral, square }
+import ./samples { outline_of, square_outline }
 
 const brick = address_of(square_outline, name: "Brick")
 

@@ -1,9 +1,11 @@
 // Openings that go on after a jam.
 import test_tabs { BrowserTab, css, wait }
-import ./cases { misordered_rabbit, mold_on, what_next }
-import ./player { attribute, blamed_edges, message, open_and_watch, open_on, rows, scores }
+import ./player {
+  attribute, blamed_edges, message, open_and_watch, open_on, rows, scores, what_next,
+}
 import ./rules/mold { Mold }
 import ./rules/sawing
+import ./samples { misordered_rabbit, mold_on }
 
 with test_tabs
 

@@ -1,11 +1,9 @@
 import random
 import test_tabs { BrowserTab, css, open_tab }
-import ./cases { square_outline }
-import ./player { attribute, drag_along, open_to_reshape, press_keys, tap_at }
+import ./player { attribute, drag_along, drawing, open_to_reshape, press_keys, tap_at }
+import ./samples { square_outline }
 
 with test_tabs
-
-fn outline(tab: BrowserTab) -> Text { attribute(tab, ".outline", "points") }
 
 test "a cake can be drawn and baked with the keyboard alone" {
   tab = open_tab("/")
@@ -16,7 +14,7 @@ test "a cake can be drawn and baked with the keyboard alone" {
 
   press_keys(tab, "up up enter down down down right right shift+right enter")
   press_keys(tab, "left left left left enter")
-  expect outline(tab) == "0,-100 110,50 -90,50"
+  expect drawing(tab) == "0,-100 110,50 -90,50"
   press_keys(tab, "tab enter")
   expect tab.texts(css("h2")) == ["My Cake"]
 }
@@ -25,18 +23,18 @@ test "the pen stays where a cake may be" {
   tab = open_tab("/?draw=cake")
   tab.focus(css("#board"))
   press_keys(tab, "right ".repeat(17) + "shift+right shift+right enter")
-  expect attribute(tab, ".pen", "transform") == "translate(760,0)" and outline(tab) == "750,0"
+  expect attribute(tab, ".pen", "transform") == "translate(760,0)" and drawing(tab) == "750,0"
 }
 
 test "a drag by the pen is dropped by Escape, Tab or the mouse, and keeps no pointer out" {
   tab = open_tab("/?draw=cake")
   tab.focus(css("#board"))
   press_keys(tab, "enter space up up")
-  expect outline(tab) == "0,-100" and tab.count(css(".pen.down")) == 1
+  expect drawing(tab) == "0,-100" and tab.count(css(".pen.down")) == 1
 
   press_keys(tab, each("escape", "tab", ""))
   tap_at(tab, 300, 300)
-  expect outline(tab) == "0,0 300,300" and tab.count(css(".pen.down")) == 0
+  expect drawing(tab) == "0,0 300,300" and tab.count(css(".pen.down")) == 0
 }
 
 test "the shortest drag with the pen is still a drag" {
@@ -50,7 +48,7 @@ test "the shortest drag with the pen is still a drag" {
   tab = open_to_reshape(square_outline)
   tab.focus(css("#board"))
   press_keys(tab, keys)
-  expect outline(tab) == "-300,-300 300,-300 {bottom} -300,300"
+  expect drawing(tab) == "-300,-300 300,-300 {bottom} -300,300"
 }
 
 test "a tap with the pen, or a shaky one with a mouse, takes a corner away" {
@@ -63,7 +61,7 @@ test "a tap with the pen, or a shaky one with a mouse, takes a corner away" {
     drag_along(tab, [(300, 300), (310, 300)])
   }
 
-  expect outline(tab) == "-300,-300 300,-300 -300,300"
+  expect drawing(tab) == "-300,-300 300,-300 -300,300"
 }
 
 table Arrow | x: Int | y: Int | back: Str {
@@ -84,7 +82,7 @@ test "however little the pen wanders while it's down, it leaves what it holds wh
     :open => square_outline
   })
 
-  before = outline(tab)
+  before = drawing(tab)
 
   var rng = random.new(0)
   for _ in 0..20 {
@@ -94,13 +92,13 @@ test "however little the pen wanders while it's down, it leaves what it holds wh
     tab.press(["space", "enter"][rng.below(2)])
 
     end = "{arrows.sum(arrow => arrow.x) * grid},{arrows.sum(arrow => arrow.y) * grid}"
-    expect outline(tab) == match start {
+    expect drawing(tab) == match start {
       :corner => "-300,-300 300,-300 {end}"
       :edge => "-300,-300 300,-300 300,0 {end} -300,0"
       :open => before
     }
 
-    if outline(tab) != before { tab.press("ctrl+z") }
+    if drawing(tab) != before { tab.press("ctrl+z") }
     for arrow in arrows { tab.press("shift+{arrow.back}") }
   }
 }
@@ -142,6 +140,6 @@ test "the keys make the same outline as a pointer does, in any run of taps and d
     }
 
     at = path[path.size - 1]
-    expect outline(by_keys) == outline(by_pointer)
+    expect drawing(by_keys) == drawing(by_pointer)
   }
 }

@@ -1,9 +1,9 @@
 // Steps and questions that the page's tests share. Positions are in the board's own units.
 import json
 import test_tabs { BrowserTab, css, open_blank_tab, open_tab, wait }
-import ./cases { outline_of }
 import ./recipes { house_recipes }
 import ./rules/mold { Mold }
+import ./samples { outline_of }
 
 // A cake is one of the nine, by its id, or else an outline, which may have a name.
 pub fn address_of(cake: Str, name: Str = "") -> Text {
@@ -51,6 +51,12 @@ pub fn press_keys(tab: BrowserTab, keys: Str) {
   for key in keys.words() { tab.press(key) }
 }
 
+// Moves the first section this many places later in the opening order, by the keyboard.
+pub fn move_first_row_down(tab: BrowserTab, places: Int) {
+  tab.press_in(css(".order li:first-child button:not(.section)"), "space")
+  press_keys(tab, "down ".repeat(places) + "space")
+}
+
 pub fn attribute(tab: BrowserTab, selector: Str, name: Str) -> Text {
   tab.attribute(css(selector), name) else panic("{selector} has no {name}")
 }
@@ -78,6 +84,14 @@ pub fn rows(tab: BrowserTab) -> List<Text> { tab.texts(css(".order .section")) }
 
 pub fn message(tab: BrowserTab) -> Text { tab.texts(css(".message")).join(" ") }
 
+pub fn answer_in(tab: BrowserTab) -> Text { tab.texts(css(".answer p")).join(" ") }
+
+pub fn what_next(tab: BrowserTab) -> Text {
+  tab.click("What next?")
+  wait(1s)
+  answer_in(tab)
+}
+
 pub fn click_times(tab: BrowserTab, label: Str, count: Int) {
   for _ in 0..count { tab.click(label) }
 }
@@ -99,5 +113,8 @@ pub fn chosen_wood(tab: BrowserTab) -> Text {
 }
 
 pub fn scores(tab: BrowserTab) -> List<Text> { tab.texts(css("nav a:has(small)")) }
+
+// The corners of the outline that the studio shows.
+pub fn drawing(tab: BrowserTab) -> Text { attribute(tab, ".outline", "points") }
 
 pub fn notices(tab: BrowserTab) -> List<Text> { tab.texts(css(".toast > span")) }

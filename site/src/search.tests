@@ -1,6 +1,5 @@
 import random
 import test_tabs { BrowserTab, css, open_blank_tab, open_tab, wait }
-import ./cases { mold_on, outline_of }
 import ./player {
   address_of, click_times, message, move_to, open_and_watch, open_on, open_to_reshape, press_at,
   tap_at,
@@ -9,12 +8,9 @@ import ./rules/fewest { Survey }
 import ./rules/opening { comes_out_whole }
 import ./rules/shapes { random_cake, random_crescent }
 import ./rules/solver { solve }
+import ./samples { dovetail, letter_c, mold_on, outline_of, square_outline }
 
 with test_tabs
-
-// It needs at least 6 sections, and no mold frees it.
-const letter_c =
-  "49,34 7,60 -40,45 -60,0 -40,-45 7,-60 49,-34 26,-18 4,-32 -21,-24 -32,0 -21,24 4,32 26,18"
 
 // It needs at least 4 sections. The search finds no mold, but one of 5 frees it.
 const thin_c = """
@@ -27,8 +23,6 @@ const tight_c = "42,42 -9,59 -53,27 -53,-27 -9,-59 42,-42 28,-28 -6,-40 -36,-18 
 
 const open_c =
   "34,49 -15,58 -54,25 -60,0 -54,-25 -15,-58 34,-49 18,-26 -8,-31 -29,-14 -29,14 -8,31 18,26"
-
-const square = "-30,-30 30,-30 30,30 -30,30"
 
 const looking = "Looking for a mold…"
 const caution_for_c = "No mold with 6 sections has turned up. It may need more, or be impossible."
@@ -92,7 +86,7 @@ test "a square comes to be ready, and is asked for fewer sections with no seam g
 }
 
 test "only one of the nine cakes is asked for fewer sections before any search has ended" {
-  (address, question) = each(("/", " Can you get it down to 2?"), (address_of(square), ""))
+  (address, question) = each(("/", " Can you get it down to 2?"), (address_of(square_outline), ""))
   tab = open_tab(address)
   click_times(tab, "Split", 2)
   tab.click("Open the mold")
@@ -143,20 +137,20 @@ test "a player's best counts in every tab, whichever way round it's drawn, until
     "out-of-the-mold-draft",
     `{"name":"","outline":"` + each(tight_c, backward) + `"}`,
   )
-  drawing = open_tab("/?draw=cake")
+  in_studio = open_tab("/?draw=cake")
   wait(1s)
-  expect message(drawing) == caution_for(5)
+  expect message(in_studio) == caution_for(5)
   open_and_watch(tab)
-  expect message(drawing) == ready_for(5)
+  expect message(in_studio) == ready_for(5)
 
   tab.click("Throw away")
   tab.click("Yes, throw it away")
-  expect message(drawing) == caution_for(5)
+  expect message(in_studio) == caution_for(5)
 }
 
 test "a dovetail is refused at once, and never has a caution" {
   refusal = "No mold can free this cake. Some of the wood has no straight way out."
-  tab = open_tab(address_of("-40,-40 -10,-40 -22,10 22,10 10,-40 40,-40 40,40 -40,40"))
+  tab = open_tab(address_of(dovetail))
   wait(1s)
   expect message(tab) == refusal and caution(tab) == ""
   tab.click("Reshape")
@@ -167,7 +161,7 @@ test "a dovetail is refused at once, and never has a caution" {
 }
 
 test "Undo, Redo and the shelf never carry the square's promise to the C, or its caution back" {
-  tab = open_tab(address_of(square, name: "Square"))
+  tab = open_tab(address_of(square_outline, name: "Square"))
   tab.click("Reshape")
   tab.click("Square")
   tab.visit(address_of(letter_c, name: "C"))
@@ -195,7 +189,7 @@ test "Undo, Redo and the shelf never carry the square's promise to the C, or its
 
 test "an outline that a drag is changing has neither a promise nor a caution" {
   (outline, x, y, said) =
-    each((square, 300, 300, ready_for(2)), (letter_c, 490, 340, caution_for_c))
+    each((square_outline, 300, 300, ready_for(2)), (letter_c, 490, 340, caution_for_c))
   tab = open_to_reshape(outline)
   wait(1s)
 
@@ -264,11 +258,11 @@ test "a cake is ready just when a mold of that many sections frees it, and else 
 
 // What the page should come to say of a cake. Each has its own number of corners, which tells it
 // from the others in the studio.
-table Sample | outline: Str | corners: Int | goal: Int | is_found: Bool {
-  square     | square       | 4            | 2         | true
-  letter_c   | letter_c     | 14           | 6         | false
-  tight_c    | tight_c      | 12           | 5         | false
-  open_c     | open_c       | 13           | 5         | true
+table Sample | outline: Str   | corners: Int | goal: Int | is_found: Bool {
+  square     | square_outline | 4            | 2         | true
+  letter_c   | letter_c       | 14           | 6         | false
+  tight_c    | tight_c        | 12           | 5         | false
+  open_c     | open_c         | 13           | 5         | true
 }
 
 // Whether what's said fits the cake that's shown beside it. Until its search has ended, nothing

@@ -1,11 +1,11 @@
 import random
 import test_tabs { BrowserTab, css, open_blank_tab, open_tab, wait }
-import ./cases { cake_of, outline_of }
 import ./player {
-  address_of, attribute, click_times, drag_along, message, move_to, notices, open_and_watch,
-  open_to_reshape, press_at, press_keys, section_count, tap_at,
+  address_of, attribute, click_times, drag_along, drawing, message, move_to, notices,
+  open_and_watch, open_to_reshape, press_at, press_keys, section_count, tap_at,
 }
 import ./rules/shapes { spiral }
+import ./samples { cake_of, outline_of }
 
 with test_tabs
 
@@ -17,8 +17,6 @@ fn open_studio() -> BrowserTab {
   tab
 }
 
-fn outline(tab: BrowserTab) -> Text { attribute(tab, ".outline", "points") }
-
 fn red_edges(tab: BrowserTab) -> Text {
   count = tab.count(css(".faults path"))
   List.filled_by(count, i => attribute(tab, ".faults :nth-child({i + 1})", "d")).join("")
@@ -28,7 +26,7 @@ test "a cake can be drawn by hand, named, baked and freed" {
   tab = open_studio()
   expect tab.is_disabled("Bake it")
   drag_along(tab, [(-300, -300), (0, -305), (300, -300), (300, 300), (-300, 300), (-300, -280)])
-  expect outline(tab) == "-300,-300 300,-300 300,300 -300,300"
+  expect drawing(tab) == "-300,-300 300,-300 300,300 -300,300"
   wait(1s)
   expect message(tab) == "Ready to bake. It will need at least 2 sections."
   expect tab.texts(css(".count")) == ["4 of 80 corners"]
@@ -76,20 +74,20 @@ test "Undo and Escape act on the drawing, and the keys leave the mold alone" {
   tab.click("Draw a cake")
   for (x, y) in [(0, -300), (300, 300), (-300, 300)] { tap_at(tab, x, y) }
   tab.click("Clear")
-  expect outline(tab) == ""
+  expect drawing(tab) == ""
   tab.press("ctrl+z")
 
   press_at(tab, 0, -300)
   move_to(tab, 0, -600)
   tab.press("escape")
   tab.pointer_up()
-  expect outline(tab) == "0,-300 300,300 -300,300"
+  expect drawing(tab) == "0,-300 300,300 -300,300"
 
   tab.press("o")
   tab.click("Full Moon")
   expect section_count(tab) == 2 and tab.is_visible("Open the mold")
   tab.back()
-  expect outline(tab) == "0,-300 300,300 -300,300"
+  expect drawing(tab) == "0,-300 300,300 -300,300"
 }
 
 // It has 80 corners, and all but two are along its top.
@@ -101,7 +99,7 @@ type Attempt = drag | tap | pen_drag | pen_tap
 
 test "with no room for a corner, a tap or a drag on an edge only says so" {
   tab = open_to_reshape(full_outline())
-  before = outline(tab)
+  before = drawing(tab)
   tab.focus(css("#board"))
   match each(Attempt.all) {
     :drag => drag_along(tab, [(0, 300), (0, 550), (250, 550)])
@@ -115,32 +113,32 @@ test "with no room for a corner, a tap or a drag on an edge only says so" {
     :pen_tap => press_keys(tab, "down ".repeat(6) + "enter")
   }
 
-  expect outline(tab) == before and tab.count(css(".pen.down")) == 0
+  expect drawing(tab) == before and tab.count(css(".pen.down")) == 0
   expect notices(tab) == ["There's no room for another corner. A cake can have at most 80."]
 
   // The only step for Undo is Reshape's.
   tab.click("Undo")
-  expect outline(tab) == ""
+  expect drawing(tab) == ""
   tab.click("Redo")
   tab.reload()
-  expect outline(tab) == before
+  expect drawing(tab) == before
 }
 
 test "with no room for a corner, one can still be moved or taken away, or a new outline drawn" {
   tab = open_to_reshape(full_outline())
-  before = outline(tab)
+  before = drawing(tab)
   drag_along(tab, [(380, 300), (380, 400)])
-  expect outline(tab) == before.replace("380,300", "380,400")
+  expect drawing(tab) == before.replace("380,300", "380,400")
   tab.click("Undo")
 
   tap_at(tab, 0, -300)
   drag_along(tab, [(0, 300), (0, 550), (250, 550)])
-  expect outline(tab) == before.replace(" 0,-300", "").replace("380,300", "380,300 250,550")
+  expect drawing(tab) == before.replace(" 0,-300", "").replace("380,300", "380,300 250,550")
   expect tab.texts(css(".count")) == ["80 of 80 corners"]
   click_times(tab, "Undo", 2)
 
   drag_along(tab, [(0, 450), (0, 650), (250, 650)])
-  expect outline(tab) == "250,650 0,650 0,450" and notices(tab) == []
+  expect drawing(tab) == "250,650 0,650 0,450" and notices(tab) == []
 }
 
 test "baking the same outline again renames the cake" {
@@ -157,7 +155,7 @@ test "a drawing and its name outlast a reload" {
   for (x, y) in [(0, -300), (300, 300), (-300, 300)] { tap_at(tab, x, y) }
   tab.type("Name", "Mine")
   tab.reload()
-  expect outline(tab) == "0,-300 300,300 -300,300" and tab.value("Name") == "Mine"
+  expect drawing(tab) == "0,-300 300,300 -300,300" and tab.value("Name") == "Mine"
 }
 
 test "Undo brings back the drawing that Reshape replaced, with its name" {
@@ -168,7 +166,7 @@ test "Undo brings back the drawing that Reshape replaced, with its name" {
   tab.click("Old")
   tab.click("Reshape")
   tab.click("Undo")
-  expect outline(tab) == "100,100" and tab.value("Name") == "Mine"
+  expect drawing(tab) == "100,100" and tab.value("Name") == "Mine"
 }
 
 test "a saved drawing that's beyond a cake's limits is dropped" {
@@ -190,7 +188,7 @@ test "a cake can be drawn and baked when nothing can be saved" {
 
 type Move = tap | rename | clear | reshape | undo | reload | other_tab
 
-fn work_in(tab: BrowserTab) -> (Text, Text) { (tab.value("Name"), outline(tab)) }
+fn work_in(tab: BrowserTab) -> (Text, Text) { (tab.value("Name"), drawing(tab)) }
 
 test "whatever is done in the studio is kept, and Undo brings back whatever it replaced" {
   set_time_limit(120s)

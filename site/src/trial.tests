@@ -1,6 +1,7 @@
 import test_tabs { css, open_tab, wait }
 import ./player {
-  attribute, blamed_edges, click_times, message, open_and_watch, rows, scores, tap_at,
+  attribute, blamed_edges, click_times, message, move_first_row_down, open_and_watch, rows, scores,
+  tap_at,
 }
 
 with test_tabs
@@ -75,8 +76,7 @@ test "a section jams on one that's still in place, and comes away if that has go
   expect rows(tab) == ["1 Pear jammed", "2 Cherry came away clean", "3 Walnut came away clean"]
   expect blamed_edges(tab) == ["M580,0 1000,0"]
 
-  tab.press_in(css(".order li:first-child button:not(.section)"), "space")
-  for key in ["down", "down", "space"] { tab.press(key) }
+  move_first_row_down(tab, 2)
   open_and_watch(tab)
   expect message(tab).starts_with("Unbroken!")
 }

@@ -1,10 +1,10 @@
-import ./cases {
-  cake_of, interlocked_cat, letter_c, misaimed_square, misordered_rabbit, mold_on,
-  moon_with_spare_seam, wedged_fish,
-}
 import ./recipes { house_recipes }
 import ./rules/sawing
 import ./rules/stuck { stuck_edge_count }
+import ./samples {
+  cake_of, interlocked_cat, letter_c, misaimed_square, misordered_rabbit, mold_on,
+  moon_with_spare_seam, wedged_fish, works,
+}
 
 // What's said at each step, until there's none left to take.
 fn replies_from(take mold: Mold) -> List<Text> {
@@ -15,8 +15,6 @@ fn replies_from(take mold: Mold) -> List<Text> {
     mold = answer.step?.leads_to else return replies
   }
 }
-
-const works = "This mold works. Open it."
 
 test "a turn is the smallest, and clockwise in a tie" {
   expect replies_from(misaimed_square()) == ["Your seams will do. Turn Pear to 0°.", works]

@@ -1,10 +1,10 @@
 // These read the drawings back, for molds that are simple enough to work out by hand.
 import test_tabs { css, open_tab, wait }
-import ../cases { mold_on }
 import ../player {
   attribute, blamed_edges, click_times, drag_along, move_to, open_and_watch, open_on, seam_of,
 }
 import ../rules/shapes { boot, cup, grazing_mold, mold_of, square }
+import ../samples { mold_on }
 
 with test_tabs
 

@@ -1,5 +1,7 @@
 import test_tabs { css, open_tab }
-import ../player { arrow_of, click_times, message, rows, seam_of, section_count }
+import ../player {
+  arrow_of, click_times, message, move_first_row_down, rows, seam_of, section_count,
+}
 
 with test_tabs
 
@@ -44,9 +46,7 @@ test "the buttons work on the chosen section, and stop where a seam can't go" {
 test "reordering renumbers the sections, on the board too" {
   tab = open_tab("/")
   tab.click("Split")
-  tab.press_in(css(".order li:first-child button:not(.section)"), "space")
-  tab.press("down")
-  tab.press("space")
+  move_first_row_down(tab, 1)
   expect rows(tab) == ["1 Cherry aimed within its fan", "2 Pear aimed within its fan"]
   expect tab.texts(css(".fan[data-wood=cherry] text")) == ["1"]
 }

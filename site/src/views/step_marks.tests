@@ -1,10 +1,11 @@
 import test_tabs { css, open_tab, wait }
-import ../cases {
-  answer_in, letter_c, pinwheel, interlocked_cat, misaimed_square, misordered_rabbit,
-  moon_with_spare_seam, wedged_fish, what_next,
-}
 import ../player {
-  address_of, arrow_of, attribute, blamed_edges, message, open_and_watch, open_on, rows, seam_of,
+  address_of, answer_in, arrow_of, attribute, blamed_edges, message, open_and_watch, open_on, rows,
+  seam_of, what_next,
+}
+import ../samples {
+  interlocked_cat, letter_c, misaimed_square, misordered_rabbit, moon_with_spare_seam, pinwheel,
+  wedged_fish,
 }
 
 with test_tabs

@@ -1,10 +1,10 @@
-// Molds and steps that the tests of "What next?" and of jams share.
-import test_tabs { BrowserTab, css, wait }
+// Cakes and molds that the page's tests share. Their corners are in steps of the grid, as in a
+// link.
 import ./recipes { house_recipes }
 import ./rules/cake { Cake }
 import ./rules/mold { Mold }
 import ./rules/outline_text { read_cake, write_outline }
-import ./rules/shapes { at, mold_of }
+import ./rules/shapes { at, mold_of, square }
 
 // A cake is one of the nine, by its id, or else an outline.
 pub fn cake_of(cake: Str) -> Cake {
@@ -26,15 +26,10 @@ pub fn mold_on(cake: Str, rows: [(Int, Int, Int, Int)]) -> Mold {
   }))
 }
 
-pub fn answer_in(tab: BrowserTab) -> Text { tab.texts(css(".answer p")).join(" ") }
+// What "What next?" says of a mold once it has no step left to take.
+pub const works = "This mold works. Open it."
 
-pub fn what_next(tab: BrowserTab) -> Text {
-  tab.click("What next?")
-  wait(1s)
-  answer_in(tab)
-}
-
-pub const square_outline = "-30,-30 30,-30 30,30 -30,30"
+pub const square_outline = outline_of(square())
 
 pub fn misaimed_square() -> Mold {
   mold_on(square_outline, [(-30, -30, 315, 225), (30, 30, 135, 225)])
@@ -64,6 +59,9 @@ pub fn interlocked_cat() -> Mold {
 // It needs at least 6 sections, and no mold frees it.
 pub const letter_c =
   "49,34 7,60 -40,45 -60,0 -40,-45 7,-60 49,-34 26,-18 4,-32 -21,-24 -32,0 -21,24 4,32 26,18"
+
+// The wood in its slot has no straight way out.
+pub const dovetail = "-40,-40 -10,-40 -22,10 22,10 10,-40 40,-40 40,40 -40,40"
 
 // A cake of 80 corners, with 40 teeth.
 pub fn saw_blade() -> Text {
