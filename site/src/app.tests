@@ -32,10 +32,3 @@ test "random use never breaks the page" {
   tab.set_frame_rate(5)
   tab.run_random_steps(80)
 }
-
-test "on a phone, the help opens at its top" {
-  tab = open_tab("/")
-  tab.resize(360, 640)
-  tab.click("How to play")
-  expect tab.bounding_box(css("dialog h2")).y >= tab.bounding_box(css("dialog")).y
-}

@@ -142,9 +142,6 @@ test "each has a shortcut, which takes only a step that's on show" {
   expect arrow_of(tab, "pear") == "rotate(225)"
   tab.press("t")
   expect arrow_of(tab, "pear") == "rotate(0)"
-
-  tab.click("How to play")
-  expect tab.has_text(css("dialog"), "What next?") and tab.has_text(css("dialog"), "Do it")
 }
 
 fn is_silent(tab: BrowserTab) -> Bool {

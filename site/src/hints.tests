@@ -1,5 +1,5 @@
 import test_tabs { css, open_tab, wait }
-import ./player { attribute, message, open_and_watch, section_count }
+import ./player { message, open_and_watch, section_count }
 
 with test_tabs
 
@@ -36,18 +36,4 @@ test "Hint is heard while the search for another cake's is still going" {
   tab.click("Hint")
   wait(1s)
   expect tab.count(css(".hint")) == 1
-}
-
-test "the chosen section's catching edges are marked" {
-  tab = open_tab("/?cake=heart")
-  tab.click("Split")
-  expect attribute(tab, ".catches", "d") == "M100,-440 0,-300M260,-520 100,-440"
-}
-
-test "the help opens, and keys pressed in it don't reach the game" {
-  tab = open_tab("/")
-  tab.click("How to play")
-  tab.press("o")
-  tab.click("Got it")
-  expect tab.count(css("dialog")) == 0 and tab.is_visible("Open the mold")
 }

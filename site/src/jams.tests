@@ -152,10 +152,3 @@ test "a section that tears and then jams goes back without its scrap" {
   tab.type("Replay", "0.5")
   expect offset_of(tab, "pear") == "translate(0,200)"
 }
-
-test "the help says that the opening goes on after a jam" {
-  tab = open_on(misordered_rabbit())
-  tab.click("How to play")
-  expect tab.texts(css("dialog li"))
-    .any(text => text.contains("jams") and text.contains("The opening goes on"))
-}

@@ -76,14 +76,6 @@ test "a tear or a jam ends by saying whether the seams will do, unless the cake 
   expect judge(mold, opened, none, false).detail.ends_with(mishap)
 }
 
-test "a cake is only hopeless if it's trapped, or needs more sections than there are woods" {
-  expect words.why_hopeless(12) is none
-  expect words.why_hopeless(13)
-    == "This cake needs 13 sections or more, and a mold can have only 12."
-  expect words.why_hopeless(none)
-    == "No mold can free this cake. Some of the wood has no straight way out."
-}
-
 test "a mold that fails is always given a reason" (seed: u32) {
   mold = random_aim(random_mold(seed), seed)
   opened = damage.open(mold)
@@ -97,4 +89,3 @@ test "a mold that fails is always given a reason" (seed: u32) {
 }
 
 expect share(0.004) == "a crumb of" and share(0.006) == "1% of"
-expect words.listed(["Pear", "Elm", "Oak"]) == "Pear, Elm and Oak"

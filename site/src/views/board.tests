@@ -71,6 +71,12 @@ test "the chosen section's path is as wide as the section, and the handles are o
   expect attribute(tab, "#board > :nth-child(2 of .seam-corner)", "cx") == "300"
 }
 
+test "the chosen section's catching edges are marked" {
+  tab = open_tab("/?cake=heart")
+  tab.click("Split")
+  expect attribute(tab, ".catches", "d") == "M100,-440 0,-300M260,-520 100,-440"
+}
+
 test "the dashed marks and the path follow the chosen section, and its own arrow" {
   // Pear has the top and the right side, and goes left. Cherry has the others, and goes up.
   tab = open_on(mold_of(square(), [(0, 63, 54), (2, 27, 0)]))
