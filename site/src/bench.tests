@@ -64,3 +64,12 @@ test "Undo of Remove seam brings the choice back with its section" {
   tab.click("Undo")
   expect chosen_wood(tab) == "pear"
 }
+
+test "a look at the studio keeps the mold, and starts Undo afresh for any cake but the Full Moon" {
+  (address, keeps_undo) = each(("/?cake=lotus", false), ("/?cake=moon", true), ("/", true))
+  tab = open_tab(address)
+  tab.click("Split")
+  tab.click("Draw a cake")
+  tab.back()
+  expect section_count(tab) == 2 and tab.is_enabled("Undo") == keeps_undo
+}

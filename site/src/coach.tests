@@ -78,6 +78,29 @@ test "a spare seam goes" {
   expect then(tab) == works
 }
 
+// This is the example in README.md.
+test "four steps take the Evening Star from torn to perfect" {
+  tab = open_tab("/")
+  tab.click("Evening Star")
+  tab.click("Split")
+  open_and_watch(tab)
+  expect message(tab)
+    == "Torn! Pear and Cherry tore off 13% of the cake, with the edges marked in red. No order or arrows will do. Change a seam."
+
+  for answer in [
+    "No order or arrows can release Pear and Cherry. Saw the marked seam.",
+    "No order or arrows can release Cherry. Move Pear's seam as marked.",
+    "Your seams will do. Turn Pear to 20°.",
+    "Your seams will do. Turn Cherry to 235°.",
+  ] {
+    expect what_next(tab) == answer
+    tab.click("Do it")
+  }
+
+  open_and_watch(tab)
+  expect message(tab) == "Perfect! Unbroken, with 3 sections. No mold could do it with fewer."
+}
+
 // Starts over and takes every step. It gives all that was said.
 fn follow_from_start(tab: BrowserTab) -> List<Text> {
   tab.click("Start over")

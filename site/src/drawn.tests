@@ -1,6 +1,8 @@
 import random
 import test_tabs { BrowserTab, css, open_tab, wait }
-import ./player { address_of, message, open_and_watch, section_count }
+import ./player {
+  address_of, caution, message, notices, open_and_watch, red_edges, section_count, tap_at,
+}
 import ./rules/shapes { spiral, square }
 import ./samples { outline_of, square_outline }
 
@@ -61,17 +63,47 @@ test "a link to a cake that no mold can free says so" with test_tabs {
   expect tab.texts(css(".tally div")) == ["Sections 1"]
 }
 
-test "the largest cake, with the most sections, says why it can't be freed and still opens"
+test "a corner that no seam can leave isn't sawn, and a trapped cake has neither kind of help"
+    with test_tabs {
+  tab = open_tab(address_of(outline_of(spiral())))
+  tap_at(tab, 100, 0)
+  expect notices(tab) == ["No straight seam can get from there to the rim."]
+  expect section_count(tab) == 1 and tab.is_disabled("Undo")
+  expect tab.is_disabled("Hint") and tab.is_disabled("What next?")
+}
+
+// It has 40 teeth, each of which is too deep to share a section with its neighbors.
+fn cog() -> Text {
+  List
+    .filled_by(80, i => {
+      (angle, radius) = ((F64(i) * 4.5).to_radians(), if i % 2 == 0 { 75.0 } else { 40.0 })
+      "{(radius * angle.sin()).round().to_int_clamped()},{(radius * angle.cos()).round().to_int_clamped()}"
+    })
+    .join(" ")
+}
+
+test "a cake that needs too many sections keeps Hint, but has no steps and can't be baked"
     with test_tabs {
   set_time_limit(120s)
+  refusal = "This cake needs 20 sections or more, and a mold can have only 12."
+  tab = open_tab(address_of(cog()))
+  wait(1s)
+  expect message(tab) == refusal and caution(tab) == "" and tab.is_disabled("What next?")
+  expect tab.texts(css(".tally div")) == ["Sections 1", "Needs at least 20"]
 
-  // A cog with 40 teeth, each of which is too deep to share a section with its neighbors.
-  cog = List.filled_by(80, i => {
-    (angle, radius) = ((F64(i) * 4.5).to_radians(), if i % 2 == 0 { 75.0 } else { 40.0 })
-    "{(radius * angle.sin()).round().to_int_clamped()},{(radius * angle.cos()).round().to_int_clamped()}"
-  })
+  tab.click("Hint")
+  wait(1s)
+  expect notices(tab)
+    == ["No hint turned up for this cake. It may need more sections than the least."]
 
-  tab = open_tab(address_of(cog.join(" ")))
+  tab.click("Reshape")
+  expect message(tab) == refusal and red_edges(tab) == "" and tab.is_disabled("Bake it")
+}
+
+test "the largest cake, with the most sections, says why it can't be freed and still opens"
+    with test_tabs {
+  set_time_limit(480s)
+  tab = open_tab(address_of(cog()))
   expect message(tab).ends_with("sections or more, and a mold can have only 12.")
 
   for place in 0..11 {

@@ -37,3 +37,21 @@ test "Hint is heard while the search for another cake's is still going" {
   wait(1s)
   expect tab.count(css(".hint")) == 1
 }
+
+test "hints outlast Start over and a visit to another cake, but not a reload" {
+  tab = open_tab("/?cake=star")
+  for _ in 0..2 {
+    tab.click("Hint")
+    wait(1s)
+  }
+
+  expect tab.count(css(".hint")) == 2
+  for (label, shown) in [("Split", 2), ("Start over", 2), ("Lotus", 0), ("Evening Star", 2)] {
+    tab.click(label)
+    expect tab.count(css(".hint")) == shown
+  }
+
+  tab.reload()
+  wait(1s)
+  expect tab.count(css(".hint")) == 0
+}

@@ -89,6 +89,15 @@ test "two jams are both told, and stay marked on the closed mold" {
   expect blamed_edges(tab) == marks
 }
 
+test "two sections that jam on each other are both told, and have their marks on one seam" {
+  tab = open_on(mold_on("moon", [(0, -58, 0, 100), (58, 0, 90, 85), (0, 58, 180, 270)]))
+  open_and_watch(tab)
+  expect message(tab)
+    == "Jammed! Pear ran into Cherry, which was still in place. Cherry jammed too. {ending}"
+  expect rows(tab) == ["1 Pear jammed", "2 Cherry jammed", "3 Walnut came away clean"]
+  expect blamed_edges(tab) == ["M580,0 1000,0", "M1000,0 580,0"]
+}
+
 test "a mold that's closed early keeps the jams so far, and has no verdict" {
   tab = open_on(misordered_butterfly())
   (watched, jams) = each((0ms, 0), (1500ms, 1), (3s, 2))

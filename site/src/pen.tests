@@ -64,6 +64,13 @@ test "a tap with the pen, or a shaky one with a mouse, takes a corner away" {
   expect drawing(tab) == "-300,-300 300,-300 -300,300"
 }
 
+test "a key that can't move the pen past the ring leaves its press a tap" {
+  tab = open_to_reshape("-30,-30 75,0 -30,30")
+  tab.focus(css("#board"))
+  press_keys(tab, "right ".repeat(15) + "space right space")
+  expect drawing(tab) == "-300,-300 -300,300"
+}
+
 table Arrow | x: Int | y: Int | back: Str {
   left      | -1     | 0      | "right"
   right     | 1      | 0      | "left"

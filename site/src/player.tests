@@ -84,6 +84,8 @@ pub fn rows(tab: BrowserTab) -> List<Text> { tab.texts(css(".order .section")) }
 
 pub fn message(tab: BrowserTab) -> Text { tab.texts(css(".message")).join(" ") }
 
+pub fn caution(tab: BrowserTab) -> Text { tab.texts(css(".caution")).join(" ") }
+
 pub fn answer_in(tab: BrowserTab) -> Text { tab.texts(css(".answer p")).join(" ") }
 
 pub fn what_next(tab: BrowserTab) -> Text {
@@ -116,5 +118,11 @@ pub fn scores(tab: BrowserTab) -> List<Text> { tab.texts(css("nav a:has(small)")
 
 // The corners of the outline that the studio shows.
 pub fn drawing(tab: BrowserTab) -> Text { attribute(tab, ".outline", "points") }
+
+// The edges that the studio marks in red, as one SVG path.
+pub fn red_edges(tab: BrowserTab) -> Text {
+  count = tab.count(css(".faults path"))
+  List.filled_by(count, i => attribute(tab, ".faults :nth-child({i + 1})", "d")).join("")
+}
 
 pub fn notices(tab: BrowserTab) -> List<Text> { tab.texts(css(".toast > span")) }

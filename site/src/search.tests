@@ -1,8 +1,8 @@
 import random
 import test_tabs { BrowserTab, css, open_blank_tab, open_tab, wait }
 import ./player {
-  address_of, click_times, message, move_to, open_and_watch, open_on, open_to_reshape, press_at,
-  tap_at,
+  address_of, caution, click_times, message, move_to, open_and_watch, open_on, open_to_reshape,
+  press_at, tap_at,
 }
 import ./rules/fewest { Survey }
 import ./rules/opening { comes_out_whole }
@@ -26,8 +26,6 @@ const open_c =
 
 const looking = "Looking for a mold…"
 const caution_for_c = "No mold with 6 sections has turned up. It may need more, or be impossible."
-
-fn caution(tab: BrowserTab) -> Text { tab.texts(css(".caution")).join(" ") }
 
 test "a cake that no mold frees has a caution on the bench and in the studio, and still bakes" {
   tab = open_tab(address_of(letter_c))

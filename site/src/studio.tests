@@ -2,7 +2,7 @@ import random
 import test_tabs { BrowserTab, css, open_blank_tab, open_tab, wait }
 import ./player {
   address_of, attribute, click_times, drag_along, drawing, message, move_to, notices,
-  open_and_watch, open_to_reshape, press_at, press_keys, section_count, tap_at,
+  open_and_watch, open_to_reshape, press_at, press_keys, red_edges, section_count, tap_at,
 }
 import ./rules/shapes { spiral }
 import ./samples { cake_of, outline_of }
@@ -15,11 +15,6 @@ fn open_studio() -> BrowserTab {
   tab = open_tab("/")
   tab.click("Draw a cake")
   tab
-}
-
-fn red_edges(tab: BrowserTab) -> Text {
-  count = tab.count(css(".faults path"))
-  List.filled_by(count, i => attribute(tab, ".faults :nth-child({i + 1})", "d")).join("")
 }
 
 test "a cake can be drawn by hand, named, baked and freed" {
@@ -122,6 +117,17 @@ test "with no room for a corner, a tap or a drag on an edge only says so" {
   tab.click("Redo")
   tab.reload()
   expect drawing(tab) == before
+}
+
+test "with no room for a corner, a tap in the open does nothing, and says nothing" {
+  tab = open_to_reshape(full_outline())
+  before = drawing(tab)
+  tap_at(tab, 0, 550)
+  expect drawing(tab) == before and notices(tab) == []
+
+  // The only step for Undo is Reshape's.
+  tab.click("Undo")
+  expect drawing(tab) == "" and tab.is_disabled("Undo")
 }
 
 test "with no room for a corner, one can still be moved or taken away, or a new outline drawn" {

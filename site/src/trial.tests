@@ -30,6 +30,20 @@ test "an extra section works, but isn't perfect" {
   click_times(tab, "Split", 2)
   open_and_watch(tab)
   expect message(tab) == "Unbroken! That took 3 sections. Can you get it down to 2?"
+  expect tab.count(css(".lantern")) == 2 and tab.is_visible("Next cake")
+}
+
+test "the last cake, done perfectly, hangs every lantern and has no next one" {
+  tab = open_tab("/?cake=crab")
+  for _ in 0..7 {
+    tab.click("Hint")
+    wait(1s)
+  }
+
+  tab.click("Solve it")
+  open_and_watch(tab)
+  expect message(tab).starts_with("Perfect!")
+  expect tab.count(css(".lantern")) == 8 and not tab.is_visible("Next cake")
 }
 
 test "a solid mold carries off the whole cake" {
