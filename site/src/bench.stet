@@ -8,6 +8,7 @@ import ./pantry
 import ./recipes { Recipe, house_recipes }
 import ./rules/compass
 import ./rules/fewest { Survey }
+import ./rules/goal { Goal }
 import ./rules/mold { Mold, Wood }
 import ./rules/sawing
 import ./rules/vector { Vector }
@@ -44,9 +45,7 @@ pub live mold: Mold = if @held is some((gesture, _)) { gesture.mold } else { @se
 pub live chosen: Int = @mold.place_of(@chosen_wood) else 0
 
 live survey = Survey(@recipe.cake)
-
-// No mold can free the cake with fewer sections than this. It's none if no mold can free it at all.
-pub live goal: Int? = @survey.fewest_sections()
+pub live goal = Goal.of(@survey.fewest_sections())
 
 // What's proved about the goal only holds for molds of the cake that was surveyed.
 tested claim @mold.cake == @survey.cake

@@ -5,7 +5,6 @@ import ./bench
 import ./rules/steps { Answer }
 import ./studio
 import ./trial
-import ./words
 
 var latest: Answer? = none
 
@@ -18,7 +17,7 @@ pub live answer: Answer? = if @latest?.mold == bench.mold and not trial.is_open 
 }
 
 pub live is_thinking = think.running and not trial.is_open
-pub live can_ask = words.why_hopeless(bench.goal) is none
+pub live can_ask = bench.goal is not :hopeless(_)
 
 pub fn ask() {
   if not @can_ask { return }

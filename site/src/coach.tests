@@ -12,6 +12,7 @@ import ./samples {
   dovetail, letter_c, misaimed_square, misordered_rabbit, moon_with_spare_seam, square_outline,
   wedged_fish, works,
 }
+import ./words
 
 with test_tabs
 

@@ -20,6 +20,9 @@ pub live seams: List<Edge> = if @solution is some(mold) {
   []
 }
 
+// Unlike "What next?", Hint stays on for a cake that needs too many sections, and finds nothing.
+pub live can_ask = bench.goal is not :hopeless(:trapped)
+
 pub live are_all_given = @solution?.sections.size == @given
 
 pub action ask() {

@@ -1,16 +1,15 @@
 // What's known about whether a cake can be done in as few sections as its shape demands.
 import ./rules/cake { Cake }
+import ./rules/goal { Goal }
 import ./rules/mold { Mold }
 import ./rules/opening { comes_out_whole }
 import ./rules/solver
-import ./words
 
 // A cake that isn't known to be hopeless, and its "Needs at least".
 pub data Puzzle { cake: Cake, goal: Int }
 
-pub fn Puzzle.of(cake: Cake, goal: Int?) -> Puzzle? {
-  if words.why_hopeless(goal) is not none { return none }
-  Puzzle { cake: copy cake, goal: try goal }
+pub fn Puzzle.of(cake: Cake, goal: Goal) -> Puzzle? {
+  if goal is :at_least(count) { Puzzle { cake: copy cake, goal: count } } else { none }
 }
 
 // What a search of one cake came to.

@@ -10,6 +10,7 @@ import ./recipes { Recipe }
 import ./rules/cake { Cake, Flaw, max_corners }
 import ./rules/fewest { Survey }
 import ./rules/geometry { Edge, Point, edges_around }
+import ./rules/goal { Goal }
 import ./rules/outline_text { read_outline, write_outline }
 import ./rules/vector { Vector }
 import ./search
@@ -69,13 +70,14 @@ pub data Review { tone: Tone, text: Text, faults: List<Edge> = [], puzzle: Puzzl
 fn review_of(outline: [Point]) -> Review {
   cake = Cake(outline) catch flaw { return review_flaw(outline, flaw) }
   survey = Survey(cake)
-  goal = survey.fewest_sections()
-  if words.why_hopeless(goal) is some(text) {
-    return Review { tone: :bad, text, faults: survey.trapped_edges().map(edge => cake.edges[edge]) }
+  match Goal.of(survey.fewest_sections()) {
+    :at_least(goal) => review_prospect(Puzzle { cake, goal }, :searching)
+    :hopeless(reason) => Review {
+      tone: :bad,
+      text: words.why_hopeless(reason),
+      faults: survey.trapped_edges().map(edge => cake.edges[edge]),
+    }
   }
-
-  count = goal else panic("a cake with no goal is hopeless")
-  review_prospect(Puzzle { cake, goal: count }, :searching)
 }
 
 fn review_prospect(puzzle: Puzzle, prospect: Prospect) -> Review {

@@ -64,7 +64,7 @@ task forget_when_changed {
 }
 
 pub live has_succeeded = @finished is some(tried) and comes_out_whole(tried.mold)
-pub live is_perfect = @has_succeeded and bench.mold.sections.size == bench.goal
+pub live is_perfect = @has_succeeded and bench.goal == :at_least(bench.mold.sections.size)
 
 task record_success {
   run while @has_succeeded

@@ -1,6 +1,7 @@
 // What the page says about an opening.
 import ./rules/damage { Opening, Pull, jammed_in }
 import ./rules/fewest { is_unbeatable, spares_cake }
+import ./rules/goal { Goal }
 import ./rules/mold { Mold }
 import ./rules/opening { comes_out_whole }
 import ./rules/stuck { seams_will_do, stuck_places }
@@ -9,16 +10,17 @@ import ./words { Standing, listed, section_name }
 pub data Verdict { is_whole: Bool, title: Text, detail: Text }
 
 // `is_confirmed` says whether a mold that meets the goal is known to come out whole.
-pub fn judge(mold: Mold, opened: Opening, goal: Int?, is_confirmed: Bool) -> Verdict {
+pub fn judge(mold: Mold, opened: Opening, goal: Goal, is_confirmed: Bool) -> Verdict {
   claim result.is_whole == comes_out_whole(mold)
 
   // Nobody is asked to get down to a number that may be out of reach.
-  claim if result.is_whole and mold.sections.size > (goal else 0) and not is_confirmed {
-    result.detail == "That took {mold.sections.size} sections."
+  claim if result.is_whole and not is_confirmed {
+    (goal is :at_least(least) and mold.sections.size <= least)
+      or result.detail == "That took {mold.sections.size} sections."
   }
 
   // A mold is only called perfect if it frees the cake, and no other does so with fewer sections.
-  claim if result.title == "Perfect!" and is_unbeatable(goal, mold.cake) {
+  claim if result.title == "Perfect!" and is_unbeatable(goal.fewest_sections(), mold.cake) {
     result.is_whole and every other: Mold {
       if other.cake == mold.cake and spares_cake(other) {
         mold.sections.size <= other.sections.size
@@ -26,7 +28,7 @@ pub fn judge(mold: Mold, opened: Opening, goal: Int?, is_confirmed: Bool) -> Ver
     }
   }
 
-  if comes_out_whole(mold) { return praise(mold.sections.size, goal else 0, is_confirmed) }
+  if comes_out_whole(mold) { return praise(mold.sections.size, goal, is_confirmed) }
 
   sentences = [tearing(mold, opened), jamming(mold, opened), remedy(mold, goal)].filter_map(
     sentence => sentence
@@ -39,8 +41,8 @@ pub fn judge(mold: Mold, opened: Opening, goal: Int?, is_confirmed: Bool) -> Ver
   }
 }
 
-fn praise(count: Int, goal: Int, is_confirmed: Bool) -> Verdict {
-  if count <= goal {
+fn praise(count: Int, goal: Goal, is_confirmed: Bool) -> Verdict {
+  if goal is :at_least(least) and count <= least {
     return Verdict {
       is_whole: true,
       title: "Perfect!",
@@ -49,11 +51,12 @@ fn praise(count: Int, goal: Int, is_confirmed: Bool) -> Verdict {
   }
 
   took = "That took {count} sections."
-  Verdict {
-    is_whole: true,
-    title: "Unbroken!",
-    detail: if is_confirmed { "{took} Can you get it down to {goal}?" } else { took },
+  detail = match goal {
+    :at_least(least) if is_confirmed => "{took} Can you get it down to {least}?"
+    else => took
   }
+
+  Verdict { is_whole: true, title: "Unbroken!", detail }
 }
 
 fn tearing(mold: Mold, opened: Opening) -> Text? {
@@ -78,13 +81,13 @@ fn jamming(mold: Mold, opened: Opening) -> Text? {
 }
 
 // A hopeless cake has no remedy.
-fn remedy(mold: Mold, goal: Int?) -> Text? {
-  claim (result is none) == (words.why_hopeless(goal) is not none)
+fn remedy(mold: Mold, goal: Goal) -> Text? {
+  claim (result is none) == (goal is :hopeless(_))
   claim if result is some(text) {
     text.starts_with("Your seams will do.") == seams_will_do(mold)
   }
 
-  if words.why_hopeless(goal) is not none { return none }
+  if goal is :hopeless(_) { return none }
   if stuck_places(mold).is_empty() {
     "Your seams will do. Change the order or turn an arrow."
   } else {

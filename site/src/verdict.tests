@@ -3,7 +3,7 @@ import ./rules/sawing
 import ./rules/shapes { boot, cup, grazing_mold, mold_of, random_aim, random_mold, square }
 
 fn verdict_on(mold: Mold) -> Text {
-  said = judge(mold, damage.open(mold), none, false)
+  said = judge(mold, damage.open(mold), Goal.of(none), false)
   "{said.title} {said.detail}"
 }
 
@@ -71,15 +71,15 @@ test "a tear or a jam ends by saying whether the seams will do, unless the cake 
   )
 
   opened = damage.open(mold)
-  expect judge(mold, opened, 12, false).detail.ends_with(mishap + ending)
-  expect judge(mold, opened, 13, false).detail.ends_with(mishap)
-  expect judge(mold, opened, none, false).detail.ends_with(mishap)
+  expect judge(mold, opened, Goal.of(12), false).detail.ends_with(mishap + ending)
+  expect judge(mold, opened, Goal.of(13), false).detail.ends_with(mishap)
+  expect judge(mold, opened, Goal.of(none), false).detail.ends_with(mishap)
 }
 
 test "a mold that fails is always given a reason" (seed: u32) {
   mold = random_aim(random_mold(seed), seed)
   opened = damage.open(mold)
-  said = judge(mold, opened, none, false)
+  said = judge(mold, opened, Goal.of(none), false)
   if said.is_whole { return }
   expect said.detail.contains("tore off") == (said.title == "Torn!")
   expect said.detail.contains("ran into") == opened.pulls.any(pull => pull.jam is not none)

@@ -1,7 +1,7 @@
 // How the page puts things.
 import ./rules/compass { Heading, degrees_apart }
-import ./rules/fewest { is_unbeatable, spares_cake }
-import ./rules/mold { Mold, Wood, has_no_more_sections_than_woods }
+import ./rules/goal { Hopelessness }
+import ./rules/mold { Mold, Wood }
 import ./rules/opening { fan }
 import ./rules/steps { Answer, Step }
 import ./rules/stuck { seams_will_do }
@@ -57,18 +57,12 @@ pub fn advice(mold: Mold) -> Text {
   "Every arrow is in its fan. Check that nothing else is in the way, and open the mold."
 }
 
-// Why no mold can free a cake that needs at least this many sections, if that's so.
-pub fn why_hopeless(goal: Int?) -> Text? {
-  // A player is never told to give up on a cake that could be freed.
-  claim every mold: Mold {
-    if result is not none and is_unbeatable(goal, mold.cake) { not spares_cake(mold) }
-  } by {
-    has_no_more_sections_than_woods(mold)
+pub fn why_hopeless(reason: Hopelessness) -> Text {
+  match reason {
+    :trapped => "No mold can free this cake. Some of the wood has no straight way out."
+    :too_many(count) =>
+      "This cake needs {count} sections or more, and a mold can have only {Wood.all.size}."
   }
-
-  count = goal else return "No mold can free this cake. Some of the wood has no straight way out."
-  if count <= Wood.all.size { return none }
-  "This cake needs {count} sections or more, and a mold can have only {Wood.all.size}."
 }
 
 // What "What next?" says.

@@ -65,10 +65,10 @@ test "the steps run out on a cake that no mold frees, and never promise anything
   expect replies[replies.size - 1].ends_with(". No small change turned up.")
 }
 
-test "a cake is only hopeless if it's trapped, or needs more sections than there are woods" {
-  expect why_hopeless(12) is none
-  expect why_hopeless(13) == "This cake needs 13 sections or more, and a mold can have only 12."
-  expect why_hopeless(none)
+test "each kind of hopeless cake is told why" {
+  expect why_hopeless(:too_many(13))
+    == "This cake needs 13 sections or more, and a mold can have only 12."
+  expect why_hopeless(:trapped)
     == "No mold can free this cake. Some of the wood has no straight way out."
 }
 

@@ -3,6 +3,7 @@ import random
 import ./cake { Cake }
 import ./compass { toward }
 import ./fewest { Survey }
+import ./goal { Goal }
 import ./mold { Mold, Section, Wood }
 import ./opening { comes_out_whole, outcome }
 import ./sawing
@@ -15,8 +16,7 @@ pub fn solve(cake: Cake) -> Mold? {
   claim if result is some(mold) { mold.cake == cake and comes_out_whole(mold) }
 
   survey = Survey(cake)
-  count = try survey.fewest_sections()
-  if count > Wood.all.size { return none }
+  :at_least(count) = Goal.of(survey.fewest_sections()) else return none
 
   var rng = random.new(1)
   for _ in 0..max_attempts {

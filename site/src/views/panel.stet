@@ -31,7 +31,9 @@ view Tally() {
   <div>
     <dl class="tally">
       <div><dt>"Sections"</dt><dd>{bench.mold.sections.size}</dd></div>
-      if bench.goal is some(goal) { <div><dt>"Needs at least"</dt><dd>{goal}</dd></div> }
+      if bench.goal.fewest_sections() is some(count) {
+        <div><dt>"Needs at least"</dt><dd>{count}</dd></div>
+      }
     </dl>
     <div role="status">
       if search.bench_caution is some(text) { <p class="caution">{text}</p> }
@@ -57,8 +59,10 @@ view Message() {
       {said.detail}
     } else if trial.is_open {
       "Easing the sections away…"
+    } else if bench.goal is :hopeless(reason) {
+      {words.why_hopeless(reason)}
     } else {
-      {words.why_hopeless(bench.goal) else words.advice(bench.mold)}
+      {words.advice(bench.mold)}
     }
   </p>
 }
@@ -87,7 +91,7 @@ view Toolbar() {
     <button class="ghost" on.click={bench.start_over()}>"Start over"</button>
     <button
       class="ghost end"
-      disabled={bench.goal is none}
+      disabled={not hints.can_ask}
       aria-busy={hints.ask.running}
       on.click={
         trial.close()
