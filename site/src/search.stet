@@ -28,7 +28,14 @@ pub live bench_caution: Text? = if @bench_puzzle is some(puzzle) {
   none
 }
 
-pub fn prospect_for(puzzle: Puzzle) -> Prospect {
+// A search speaks only for the studio's settled outline, and not for what a stroke is making of it.
+pub live studio_prospect: Prospect? = if studio.puzzle is some(puzzle) and not studio.is_changing {
+  prospect_for(puzzle)
+} else {
+  none
+}
+
+fn prospect_for(puzzle: Puzzle) -> Prospect {
   best = pantry.best_for(write_outline(puzzle.cake.corners()))
   prospect_of(puzzle, @latest, best?.sections)
 }

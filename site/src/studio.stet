@@ -3,19 +3,16 @@ import router
 import storage
 import extra/undo
 import widgets/toasts
+import ./appraisal { appraise }
 import ./drawn { Drawn, recipe_of }
 import ./pantry
-import ./prospect { Prospect, Puzzle, caution }
+import ./prospect { Puzzle }
 import ./recipes { Recipe }
-import ./rules/cake { Cake, Flaw, max_corners }
-import ./rules/fewest { Survey }
-import ./rules/geometry { Edge, Point, edges_around }
-import ./rules/goal { Goal }
+import ./rules/cake { max_corners }
+import ./rules/geometry { Edge, Point }
 import ./rules/outline_text { read_outline, write_outline }
 import ./rules/vector { Vector }
-import ./search
 import ./sketch { Stroke, Tool }
-import ./words { Tone }
 
 pub const address: Href = "?draw=cake"
 pub live is_open = router.query("draw") is not none
@@ -48,65 +45,15 @@ pub live is_tracing = @trail.size > 1
 // The cake as it would be baked, if its outline is sound.
 pub live preview: Recipe? = recipe_of(Drawn { name: @name, outline: write_outline(@corners) })
 
-// The review before any search. This takes too long to redo at every move of the pointer, so it
-// waits for the stroke to end.
-live shape_review = review_of(@settled)
-pub live faults: List<Edge> = if @corners == @settled { @shape_review.faults } else { [] }
+// This takes too long to redo at every move of the pointer, so it waits for the stroke to end.
+pub live appraisal = appraise(@settled)
+pub live faults: List<Edge> = if @corners == @settled { @appraisal.faults() } else { [] }
 
 // It's none unless the outline can be baked.
-pub live puzzle: Puzzle? = @shape_review.puzzle
+pub live puzzle: Puzzle? = if @appraisal is :bakeable(puzzle) { puzzle } else { none }
 
-// A search speaks only for the settled outline, and not for what a stroke is making of it.
-pub live review: Review = if @puzzle is some(puzzle) and @corners == @settled and not @is_tracing {
-  review_prospect(puzzle, search.prospect_for(puzzle))
-} else {
-  @shape_review
-}
-
-// What's said of an outline. It has a puzzle if it can be baked, and otherwise any edges that are
-// to blame.
-pub data Review { tone: Tone, text: Text, faults: List<Edge> = [], puzzle: Puzzle? = none }
-
-fn review_of(outline: [Point]) -> Review {
-  cake = Cake(outline) catch flaw { return review_flaw(outline, flaw) }
-  survey = Survey(cake)
-  match Goal.of(survey.fewest_sections()) {
-    :at_least(goal) => review_prospect(Puzzle { cake, goal }, :searching)
-    :hopeless(reason) => Review {
-      tone: :bad,
-      text: words.why_hopeless(reason),
-      faults: survey.trapped_edges().map(edge => cake.edges[edge]),
-    }
-  }
-}
-
-fn review_prospect(puzzle: Puzzle, prospect: Prospect) -> Review {
-  if prospect == :confirmed {
-    text = "Ready to bake. It will need at least {puzzle.goal} sections."
-    return Review { tone: :good, text, puzzle }
-  }
-
-  if caution(prospect, puzzle.goal) is some(text) { return Review { tone: :caution, text, puzzle } }
-  Review { tone: :plain, text: "Looking for a mold…", puzzle }
-}
-
-fn review_flaw(outline: [Point], flaw: Flaw) -> Review {
-  match flaw {
-    :too_few_corners => Review {
-      tone: :plain,
-      text: "Draw a loop on the moon, or tap out three corners or more.",
-    }
-    :crossing(a, b) => {
-      edges = edges_around(outline)
-      Review {
-        tone: :bad,
-        text: "The red edges touch. Move a corner to part them.",
-        faults: [edges[a], edges[b]],
-      }
-    }
-    :too_many_corners | :too_wide => panic("a stroke keeps within the limits")
-  }
-}
+// Whether a stroke is making something else of the outline that was appraised.
+pub live is_changing = @corners != @settled or @is_tracing
 
 // However many letters are typed in a row, they're one step for Undo.
 pub fn rename(text: Str) {

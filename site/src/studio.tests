@@ -1,8 +1,8 @@
 import random
 import test_tabs { BrowserTab, css, open_blank_tab, open_tab, wait }
 import ./player {
-  address_of, attribute, click_times, drag_along, drawing, message, move_to, notices,
-  open_and_watch, open_to_reshape, press_at, press_keys, red_edges, section_count, tap_at,
+  address_of, click_times, drag_along, drawing, message, move_to, notices, open_and_watch,
+  open_to_reshape, press_at, press_keys, red_edges, section_count, tap_at,
 }
 import ./rules/shapes { spiral }
 import ./samples { cake_of, outline_of }
@@ -50,11 +50,6 @@ test "a cake that no mold could free has its trapped edges marked" {
   tab = open_to_reshape(outline_of(spiral()))
   expect message(tab).starts_with("No mold can free this cake.") and tab.is_disabled("Bake it")
   expect red_edges(tab).starts_with("M100,-100 100,0M100,0 -100,0M")
-}
-
-test "the same edges are marked as trapped, whichever way round the cake was drawn" {
-  outline_drawn = each(spiral().corners(), spiral().corners().reversed())
-  expect review_of(outline_drawn).faults == spiral().edges[5..10]
 }
 
 test "the studio gives the same goal as the bench" {

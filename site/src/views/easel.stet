@@ -2,7 +2,9 @@
 import ../drawn { max_name_length }
 import ../layout { pointed_at }
 import ../pen
+import ../review { review_of }
 import ../rules/cake { max_corners, max_radius }
+import ../search
 import ../studio
 import ./blame { mark_width }
 import ./cake_art { CakeDefinition }
@@ -63,9 +65,11 @@ view Outline() {
 }
 
 pub view EaselPanel() {
+  live review = review_of(studio.appraisal, search.studio_prospect)
+
   <form class="panel" aria-label="Studio" on.submit={studio.bake()}>
     <hgroup><h2>"Draw a cake"</h2><p>"Ears, fins and hooks make the best puzzles."</p></hgroup>
-    <p class="message" role="status" data-tone={studio.review.tone}>{studio.review.text}</p>
+    <p class="message" role="status" data-tone={@review.tone}>{@review.text}</p>
     <ul>
       <li>"Drag in the open to draw a whole new outline."</li>
       <li>"Tap to add a corner, or tap one to take it away."</li>
