@@ -3,7 +3,7 @@
 import ./layout { arrow_tip, distance_to, fan_radius, hub, is_inside, nearest_corner }
 import ./rules/compass { nearest_heading, toward }
 import ./rules/mold { Mold }
-import ./rules/opening { fan }
+import ./rules/release { fan }
 import ./rules/sawing
 import ./rules/vector { Vector }
 

@@ -2,7 +2,7 @@
 import ./rules/cake { Cake }
 import ./rules/goal { Goal }
 import ./rules/mold { Mold }
-import ./rules/opening { comes_out_whole }
+import ./rules/release { comes_out_whole }
 import ./rules/solver
 
 // A cake that isn't known to be hopeless, and its "Needs at least".

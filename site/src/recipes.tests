@@ -1,5 +1,5 @@
 import ./rules/fewest { Survey }
-import ./rules/opening { comes_out_whole }
+import ./rules/release { comes_out_whole }
 import ./rules/solver { solve }
 
 test "each cake can be freed with just the number of sections that the page asks for" {

@@ -5,7 +5,7 @@ import ./player {
   press_at, tap_at,
 }
 import ./rules/fewest { Survey }
-import ./rules/opening { comes_out_whole }
+import ./rules/release { comes_out_whole }
 import ./rules/shapes { random_cake, random_crescent }
 import ./rules/solver { solve }
 import ./samples { dovetail, letter_c, mold_on, outline_of, square_outline }

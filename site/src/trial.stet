@@ -4,7 +4,7 @@ import ./pantry
 import ./playback
 import ./rules/damage { Opening }
 import ./rules/mold { Mold }
-import ./rules/opening { comes_out_whole }
+import ./rules/release { comes_out_whole }
 
 const milliseconds_per_pull = 1150.0
 

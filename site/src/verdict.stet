@@ -3,7 +3,7 @@ import ./rules/damage { Opening, Pull, jammed_in }
 import ./rules/fewest { is_unbeatable, spares_cake }
 import ./rules/goal { Goal }
 import ./rules/mold { Mold }
-import ./rules/opening { comes_out_whole }
+import ./rules/release { comes_out_whole }
 import ./rules/stuck { seams_will_do, stuck_places }
 import ./words { Standing, listed, section_name }
 

@@ -2,7 +2,7 @@
 import ./rules/compass { Heading, degrees_apart }
 import ./rules/goal { Hopelessness }
 import ./rules/mold { Mold, Wood }
-import ./rules/opening { fan }
+import ./rules/release { fan }
 import ./rules/steps { Answer, Step }
 import ./rules/stuck { seams_will_do }
 

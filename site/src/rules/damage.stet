@@ -3,8 +3,8 @@
 import ./geometry { Edge }
 import ./jam { Jam, first_jam, is_first_jam }
 import ./mold { Face, Mold }
-import ./opening { clears, clears_everything, comes_out_whole, gets_away, is_in_the_way, outcome }
 import ./pastry { Piece, pieces_of }
+import ./release { clears, clears_everything, comes_out_whole, gets_away, is_in_the_way, outcome }
 import ./sweep { first_contact, strikes }
 import ./vector { Vector }
 

@@ -1,7 +1,7 @@
 import ./geometry { double_area }
 import ./model { Crumb, Touch }
 import ./mold { FaceKind }
-import ./opening { comes_out_whole }
+import ./release { comes_out_whole }
 import ./shapes { boot, cup, mold_of, random_aim, random_mold, random_clipping, square }
 
 // Each face that tore something, with the area that it took.

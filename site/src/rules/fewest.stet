@@ -4,8 +4,8 @@ import ./cake { Cake }
 import ./compass { Heading }
 import ./geometry { steps_around }
 import ./mold { Mold, Section }
-import ./opening { clears }
 import ./proofs/seams { stepped }
+import ./release { clears }
 import ./ways_out { clearing_takes_a_way_out, is_way_out, ways_out_from }
 
 part proofs/fewest

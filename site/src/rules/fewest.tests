@@ -1,4 +1,4 @@
-import ./opening
+import ./release
 import ./shapes { cup, random_cake, random_mold, spiral, square }
 
 test "a square takes two sections, and so does a cup whose slot has parallel walls" {
@@ -37,7 +37,7 @@ test "a section that doesn't tear is pulled along a way out for each of its edge
   mold = random_mold(seed)
   survey = Survey(mold.cake)
   for place, section in mold.sections {
-    if opening.outcome(mold, place).hooks.is_empty() {
+    if release.outcome(mold, place).hooks.is_empty() {
       expect survey.shared_ways_out(mold.carved(place)).has(section.pull)
     }
   }

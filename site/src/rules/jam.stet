@@ -1,7 +1,7 @@
 // Where a section stops, if it runs into one that's still in place.
 import ./geometry { Edge, Point }
 import ./mold { Mold }
-import ./opening { clears, is_in_place }
+import ./release { clears, is_in_place }
 import ./sweep { Distance, first_contact, is_clear_for, runs_into, strikes, touches_after }
 
 part proofs/jam

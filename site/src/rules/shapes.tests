@@ -4,7 +4,7 @@ import ./cake { Cake, Flaw }
 import ./compass { nearest_first, toward }
 import ./geometry { Edge, Point }
 import ./mold { Mold, Section, Wood }
-import ./opening { outcome }
+import ./release { outcome }
 import ./sawing
 import ./sweep { lane }
 

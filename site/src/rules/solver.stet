@@ -5,7 +5,7 @@ import ./compass { toward }
 import ./fewest { Survey }
 import ./goal { Goal }
 import ./mold { Mold, Section, Wood }
-import ./opening { comes_out_whole, outcome }
+import ./release { comes_out_whole, outcome }
 import ./sawing
 import ./vector { Vector }
 

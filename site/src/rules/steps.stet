@@ -2,10 +2,10 @@
 import ./compass { Heading, heading_count, turned }
 import ./loosening { loosen }
 import ./mold { Mold }
-import ./opening { clears_everything, comes_out_whole, outcome }
 import ./proofs/rearranging {
   aiming_releases, can_leave, is_held, moving_up_helps, no_edge_is_stuck_if_seams_do,
 }
+import ./release { clears_everything, comes_out_whole, outcome }
 import ./sawing
 import ./stuck {
   edges_stuck, has_same_seams, is_stuck, lists_the_stuck, next_to_go, places_from, releases_first,

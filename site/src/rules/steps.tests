@@ -1,6 +1,6 @@
 // The steps, against a slow model that goes by the words of the rules. It judges only by `outcome`,
 // and by `stuck_places`, which has a model of its own.
-import ./opening { comes_out_whole }
+import ./release { comes_out_whole }
 import ./shapes { random_aim, random_crescent, random_mold }
 import ./stuck { stuck_edge_count }
 

@@ -2,10 +2,10 @@
 import ./compass { Heading, nearest_first, toward }
 import ./geometry { Edge, Point }
 import ./mold { Mold, Wood }
-import ./opening { clears_everything }
 import ./proofs/rearranging {
   brought_forward, can_leave, has_peeled, is_held, passes, peels_one_more, place_in, rest_are_stuck,
 }
+import ./release { clears_everything }
 import ./sweep { leads, strikes }
 
 // The molds differ only in their order and their arrows.

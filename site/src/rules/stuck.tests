@@ -1,5 +1,5 @@
 import ./mold { Wood }
-import ./opening { outcome }
+import ./release { outcome }
 import ./sawing
 import ./shapes { cup, mold_of, random_aim, random_mold, square }
 

@@ -3,7 +3,7 @@ import ./cake { Cake }
 import ./compass { Heading, heading_count, toward }
 import ./geometry { Edge, Point }
 import ./mold { Mold }
-import ./opening { clears }
+import ./release { clears }
 import ./sweep { lane, leads, strikes }
 
 part proofs/ways_out

@@ -2,7 +2,7 @@
 // arrow that shows which way it will be pulled.
 import ../layout { arrow_length, fan_radius, hub }
 import ../rules/mold { Mold }
-import ../rules/opening { fan }
+import ../rules/release { fan }
 import ./paths
 
 pub view Fan(mold: Mold, place: Int, is_chosen: Bool) {

@@ -3,7 +3,7 @@ import ../gesture { Grip }
 import ../rules/compass { toward }
 import ../rules/geometry { Edge }
 import ../rules/mold { Mold, seam }
-import ../rules/opening { catches }
+import ../rules/release { catches }
 import ../rules/sawing
 import ../rules/sweep { leads }
 import ../rules/vector { Vector }

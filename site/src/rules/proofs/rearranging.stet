@@ -3,7 +3,7 @@
 import ../compass { Heading, toward }
 import ../geometry { Edge, Point, steps_around }
 import ../mold { Mold, woods_differ }
-import ../opening { clears, clears_everything }
+import ../release { clears, clears_everything }
 import ../sawing { came_from }
 import ../stuck {
   edges_stuck, has_same_seams, is_stuck, lists_the_stuck, places_from, releases_first,

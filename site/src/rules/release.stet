@@ -1,4 +1,4 @@
-// Whether each section comes away, when they're pulled one after another.
+// Whether a section releases when its turn comes, by the exact rules, and what's in its way if not.
 import ./compass { Heading, heading_count, toward }
 import ./geometry { Edge, Point }
 import ./mold { Face, Mold }
