@@ -1,7 +1,7 @@
 // Where everything is at each moment of an opening. Time counts in pulls, so the section at place 2
 // moves between 2.0 and 3.0.
 import math { pi }
-import ./rules/damage { Pull }
+import ./rules/opening { Pull }
 
 // Torn pastry is carried this far, and then dropped where it can be seen.
 const carry = 260.0

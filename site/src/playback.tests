@@ -1,8 +1,8 @@
-import ./rules/damage
+import ./rules/opening
 import ./rules/shapes { cup, mold_of, random_aim, random_mold }
 
 test "every tear and jam has been reached by the end of its pull" (seed: u32) {
-  for pull in damage.open(random_aim(random_mold(seed), seed)).pulls {
+  for pull in opening.open(random_aim(random_mold(seed), seed)).pulls {
     expect travel(pull, 0.0) == 0.0
     expect pull.tears.all(tear => tear.gap <= reach(pull, 1.0))
     if pull.jam is some(jam) { expect jam.gap >= 0.0 and reach(pull, 1.0) == jam.gap }
@@ -12,7 +12,7 @@ test "every tear and jam has been reached by the end of its pull" (seed: u32) {
 
 test "a jammed section is tugged three times and slides back, but its scraps don't" {
   // The plug has 200 to go, and pushes the cup's arm all the way.
-  plug = damage.open(mold_of(cup(), [(4, 0, 9), (1, 68, 18), (5, 18, 54)])).pulls[1]
+  plug = opening.open(mold_of(cup(), [(4, 0, 9), (1, 68, 18), (5, 18, 54)])).pulls[1]
   moments = [0.25, 0.5, 0.55, 0.6, 0.65, 0.7, 0.75, 0.8, 0.9, 1.0]
   expect moments.map(moment => travel(plug, moment).round().to_int_clamped())
     == [100, 200, 216, 200, 216, 200, 216, 200, 100, 0]

@@ -2,8 +2,8 @@
 import ./bench
 import ./pantry
 import ./playback
-import ./rules/damage { Opening }
 import ./rules/mold { Mold }
+import ./rules/opening { Opening }
 import ./rules/release { comes_out_whole }
 
 const milliseconds_per_pull = 1150.0
@@ -36,7 +36,7 @@ live has_jammed = @current is some(tried)
 
 pub fn open() {
   bench.cancel_gesture()
-  @latest = Trial { mold: bench.mold, opening: damage.open(bench.mold) }
+  @latest = Trial { mold: bench.mold, opening: opening.open(bench.mold) }
   @is_showing = true
   @is_playing = not Window.matches_media("(prefers-reduced-motion: reduce)")
   @time = if @is_playing { 0.0 } else { @length }

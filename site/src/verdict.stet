@@ -1,8 +1,8 @@
 // What the page says about an opening.
-import ./rules/damage { Opening, Pull, jammed_in }
 import ./rules/fewest { is_unbeatable, spares_cake }
 import ./rules/goal { Goal }
 import ./rules/mold { Mold }
+import ./rules/opening { Opening, Pull, jammed_in }
 import ./rules/release { comes_out_whole }
 import ./rules/stuck { seams_will_do, stuck_places }
 import ./words { Standing, listed, section_name }

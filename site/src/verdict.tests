@@ -1,14 +1,14 @@
-import ./rules/damage
+import ./rules/opening
 import ./rules/sawing
 import ./rules/shapes { boot, cup, grazing_mold, mold_of, random_aim, random_mold, square }
 
 fn verdict_on(mold: Mold) -> Text {
-  said = judge(mold, damage.open(mold), Goal.of(none), false)
+  said = judge(mold, opening.open(mold), Goal.of(none), false)
   "{said.title} {said.detail}"
 }
 
 fn standings(mold: Mold) -> List<Standing> {
-  damage.open(mold).pulls.map(pull => standing_after(pull))
+  opening.open(mold).pulls.map(pull => standing_after(pull))
 }
 
 test "a tear and a jam are both told" {
@@ -70,7 +70,7 @@ test "a tear or a jam ends by saying whether the seams will do, unless the cake 
     (sawing.solid(square()), "with the edges marked in red.", wont_do),
   )
 
-  opened = damage.open(mold)
+  opened = opening.open(mold)
   expect judge(mold, opened, Goal.of(12), false).detail.ends_with(mishap + ending)
   expect judge(mold, opened, Goal.of(13), false).detail.ends_with(mishap)
   expect judge(mold, opened, Goal.of(none), false).detail.ends_with(mishap)
@@ -78,7 +78,7 @@ test "a tear or a jam ends by saying whether the seams will do, unless the cake 
 
 test "a mold that fails is always given a reason" (seed: u32) {
   mold = random_aim(random_mold(seed), seed)
-  opened = damage.open(mold)
+  opened = opening.open(mold)
   said = judge(mold, opened, Goal.of(none), false)
   if said.is_whole { return }
   expect said.detail.contains("tore off") == (said.title == "Torn!")

@@ -1,8 +1,8 @@
 // Which face takes which pastry, in whole openings.
-import ./damage { Opening, Pull, open }
 import ./geometry { double_area }
 import ./model { Crumb }
 import ./mold { FaceKind, Mold }
+import ./opening { Opening, Pull, open }
 import ./pastry { pieces_of }
 import ./release { outcome }
 import ./shapes { boot, cup, mold_of, random_aim, random_clipping, random_mold, square }

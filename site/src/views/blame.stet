@@ -2,9 +2,9 @@
 import ../layout { extent, hub }
 import ../playback
 import ../rules/compass { toward }
-import ../rules/damage { Pull }
 import ../rules/geometry { Edge }
 import ../rules/mold { Mold }
+import ../rules/opening { Pull }
 import ../rules/vector { Vector }
 import ../trial { Trial }
 import ./fan { arrowhead }

@@ -1,9 +1,9 @@
 // The mold as it opens, and whatever that does to the cake.
 import ../layout { hub, unit }
 import ../playback
-import ../rules/damage { Pull }
 import ../rules/geometry { block_radius }
 import ../rules/mold { Mold }
+import ../rules/opening { Pull }
 import ../trial { Trial }
 import ./blame { Blame }
 import ./paths
