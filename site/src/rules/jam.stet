@@ -15,17 +15,17 @@ spec fn is_contact(jam: Jam, mold: Mold, place: Int) -> Bool {
   0 <= jam.against < mold.sections.size
     and mold.outline(place).has(jam.face)
     and mold.outline(jam.against).has(jam.obstacle)
-    and runs_into(jam.face, jam.obstacle, mold.pull(place))
-    and touches_after(jam.face, jam.obstacle, mold.pull(place), jam.distance)
-    and identical(jam.gap, jam.distance.length(mold.pull(place)))
+    and runs_into(jam.face, jam.obstacle, mold.direction(place))
+    and touches_after(jam.face, jam.obstacle, mold.direction(place), jam.distance)
+    and identical(jam.gap, jam.distance.length(mold.direction(place)))
 }
 
 // The section can slide this far without going into the one at `other`.
 spec fn gets_as_far_as(distance: Distance, mold: Mold, place: Int, other: Int) -> Bool {
   every face in mold.outline(place) {
     every obstacle in mold.outline(other) {
-      if runs_into(face, obstacle, mold.pull(place)) {
-        is_clear_for(face, obstacle, mold.pull(place), distance)
+      if runs_into(face, obstacle, mold.direction(place)) {
+        is_clear_for(face, obstacle, mold.direction(place), distance)
       }
     }
   }
@@ -63,21 +63,23 @@ pub fn first_jam(mold: Mold, place: Int, jammed: [Int], blockers: [Int]) -> Jam?
 
   claim is_first_jam(result, mold, place, jammed)
 
-  (faces, pull) = (mold.outline(place), mold.pull(place))
+  (faces, direction) = (mold.outline(place), mold.direction(place))
   var jams = List<Jam>()
   for at, against in blockers {
     invariant every jam in jams {
       is_contact(jam, mold, place) and is_in_place(jam.against, place, jammed)
     }
 
-    invariant every other in blockers[..at] { lists_all(jams, faces, mold.outline(other), pull) }
+    invariant every other in blockers[..at] {
+      lists_all(jams, faces, mold.outline(other), direction)
+    }
 
-    jams.append(jams_against(faces, mold.outline(against), against, pull))
+    jams.append(jams_against(faces, mold.outline(against), against, direction))
   }
 
   first = nearest(jams) else {
     prove every other in blockers { clears(mold, place, mold.outline(other)) } by {
-      prove lists_all(jams, faces, mold.outline(other), pull)
+      prove lists_all(jams, faces, mold.outline(other), direction)
       clearing_goes_by_edges(mold, place, other)
     }
 
@@ -90,7 +92,7 @@ pub fn first_jam(mold: Mold, place: Int, jammed: [Int], blockers: [Int]) -> Jam?
     if is_in_place(other, place, jammed) { gets_as_far_as(first.distance, mold, place, other) }
   } by {
     if blockers.has(other) {
-      nearest_is_clear(jams, first, faces, mold.outline(other), pull)
+      nearest_is_clear(jams, first, faces, mold.outline(other), direction)
     } else {
       clearing_goes_by_edges(mold, place, other)
     }
@@ -99,26 +101,26 @@ pub fn first_jam(mold: Mold, place: Int, jammed: [Int], blockers: [Int]) -> Jam?
   first
 }
 
-fn jams_against(faces: [Edge], obstacles: [Edge], against: Int, pull: Point) -> List<Jam> {
+fn jams_against(faces: [Edge], obstacles: [Edge], against: Int, direction: Point) -> List<Jam> {
   claim every jam in result {
     jam.against == against
       and faces.has(jam.face)
       and obstacles.has(jam.obstacle)
-      and runs_into(jam.face, jam.obstacle, pull)
-      and touches_after(jam.face, jam.obstacle, pull, jam.distance)
-      and identical(jam.gap, jam.distance.length(pull))
+      and runs_into(jam.face, jam.obstacle, direction)
+      and touches_after(jam.face, jam.obstacle, direction, jam.distance)
+      and identical(jam.gap, jam.distance.length(direction))
   }
 
-  claim lists_all(result, faces, obstacles, pull)
+  claim lists_all(result, faces, obstacles, direction)
 
   var jams = List<Jam>()
   for obstacle in obstacles {
     for j, face in faces {
-      invariant lists_all(jams, faces[..j], [obstacle], pull)
+      invariant lists_all(jams, faces[..j], [obstacle], direction)
 
-      if not strikes(face, obstacle, pull) { continue }
-      distance = first_contact(face, obstacle, pull)
-      jams.push(Jam { face, against, obstacle, distance, gap: distance.length(pull) })
+      if not strikes(face, obstacle, direction) { continue }
+      distance = first_contact(face, obstacle, direction)
+      jams.push(Jam { face, against, obstacle, distance, gap: distance.length(direction) })
     }
   }
 

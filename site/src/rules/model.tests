@@ -6,29 +6,32 @@ import ./geometry { Edge, Point }
 // A position on the board, as how far it is across a pull and how far along it.
 data Spot { across: F64, along: F64 }
 
-fn spot(x: F64, y: F64, pull: Point) -> Spot {
-  (dx, dy) = (F64(pull.x), F64(pull.y))
+fn spot(x: F64, y: F64, direction: Point) -> Spot {
+  (dx, dy) = (F64(direction.x), F64(direction.y))
   Spot { across: (dy * x - dx * y) / dx.hypot(dy), along: (dx * x + dy * y) / dx.hypot(dy) }
 }
 
-fn ends(edge: Edge, pull: Point) -> (Spot, Spot) {
-  (spot(F64(edge.from.x), F64(edge.from.y), pull), spot(F64(edge.to.x), F64(edge.to.y), pull))
+fn ends(edge: Edge, direction: Point) -> (Spot, Spot) {
+  (
+    spot(F64(edge.from.x), F64(edge.from.y), direction),
+    spot(F64(edge.to.x), F64(edge.to.y), direction),
+  )
 }
 
-fn along_at(edge: Edge, pull: Point, line: F64) -> F64 {
-  (from, to) = ends(edge, pull)
+fn along_at(edge: Edge, direction: Point, line: F64) -> F64 {
+  (from, to) = ends(edge, direction)
   from.along + (to.along - from.along) * (line - from.across) / (to.across - from.across)
 }
 
 // The edges that a line passes through, from back to front. It enters at the first, leaves at the
 // second, and so on.
-fn crossed(outline: [Edge], pull: Point, line: F64) -> List<Edge> {
+fn crossed(outline: [Edge], direction: Point, line: F64) -> List<Edge> {
   outline
     .filter(edge => {
-      (from, to) = ends(edge, pull)
+      (from, to) = ends(edge, direction)
       (from.across < line) != (to.across < line)
     })
-    .sorted_by(edge => along_at(edge, pull, line))
+    .sorted_by(edge => along_at(edge, direction, line))
 }
 
 // A shape that has slid for `gap` comes up against this edge.
@@ -36,18 +39,18 @@ pub data Touch { gap: F64, obstacle: Edge }
 
 // Wherever the moving shape leaves a line before the fixed one enters it. Between two corners, the
 // room between them is least at one side or the other.
-pub fn touches(moving: [Edge], fixed: [Edge], pull: Point) -> List<Touch> {
-  var lines = (moving + fixed).map(edge => ends(edge, pull).0.across).sorted()
+pub fn touches(moving: [Edge], fixed: [Edge], direction: Point) -> List<Touch> {
+  var lines = (moving + fixed).map(edge => ends(edge, direction).0.across).sorted()
   lines.dedup()
 
   var found = List<Touch>()
   for i in 1..lines.size {
     (left, middle, right) = (lines[i - 1], (lines[i - 1] + lines[i]) / 2.0, lines[i])
-    entries = crossed(fixed, pull, middle).chunks(2).map(pair => pair[0])
-    for pair in crossed(moving, pull, middle).chunks(2) {
+    entries = crossed(fixed, direction, middle).chunks(2).map(pair => pair[0])
+    for pair in crossed(moving, direction, middle).chunks(2) {
       for obstacle in entries {
         room = [left, middle, right].map(
-          line => along_at(obstacle, pull, line) - along_at(pair[1], pull, line)
+          line => along_at(obstacle, direction, line) - along_at(pair[1], direction, line)
         )
         if room[1] > -0.000001 { found.push(Touch { gap: min(room[0], room[2]), obstacle }) }
       }
@@ -71,13 +74,13 @@ pub fn crumbs_in(outline: [Edge]) -> List<Crumb> {
 }
 
 // The edge of a sliding outline that gets to a crumb first, and how far it has slid by then.
-pub fn first_to_reach(crumb: Crumb, outline: [Edge], pull: Point) -> (Edge, F64)? {
-  edges_behind(crumb, outline, pull).last()
+pub fn first_to_reach(crumb: Crumb, outline: [Edge], direction: Point) -> (Edge, F64)? {
+  edges_behind(crumb, outline, direction).last()
 }
 
-fn edges_behind(crumb: Crumb, outline: [Edge], pull: Point) -> List<(Edge, F64)> {
-  at = spot(crumb.x, crumb.y, pull)
-  crossed(outline, pull, at.across)
-    .map(edge => (edge, at.along - along_at(edge, pull, at.across)))
+fn edges_behind(crumb: Crumb, outline: [Edge], direction: Point) -> List<(Edge, F64)> {
+  at = spot(crumb.x, crumb.y, direction)
+  crossed(outline, direction, at.across)
+    .map(edge => (edge, at.along - along_at(edge, direction, at.across)))
     .filter(((_, distance)) => distance > 0.0)
 }

@@ -26,7 +26,8 @@ pub type Wood =
 
 pub Wood is Json
 
-// The seam runs straight from a corner of the cake to a peg on the rim.
+// The seam runs straight from a corner of the cake to a peg on the rim. The pull is where the
+// section's arrow points.
 pub data Section { wood: Wood, corner: Int, peg: Heading, pull: Heading }
 pub Section is Json
 
@@ -332,7 +333,8 @@ pub fn Mold.outline(self, place: Int) -> List<Edge> {
   @faces(place).map(face => face.edge)
 }
 
-pub fn Mold.pull(self, place: Int) -> Point { toward(@sections[place].pull) }
+// The way that a section slides, as the point of the rim that its pull is toward.
+pub fn Mold.direction(self, place: Int) -> Point { toward(@sections[place].pull) }
 
 pub fn Mold.place_of(self, wood: Wood) -> Int? {
   @sections.find_where(section => section.wood == wood)

@@ -29,7 +29,8 @@ pub fn jammed_in(pulls: [Pull]) -> List<Int> {
 // tear.
 spec fn is_faithful(pull: Pull, mold: Mold, place: Int, jammed: [Int]) -> Bool {
   pull.is_released == gets_away(mold, place, jammed) and every tear in pull.tears {
-    mold.faces(place).has(tear.face) and is_in_the_way(mold.cake.edges, tear.face, mold.pull(place))
+    mold.faces(place).has(tear.face)
+      and is_in_the_way(mold.cake.edges, tear.face, mold.direction(place))
   }
 }
 
@@ -40,7 +41,7 @@ spec fn blames_first_comers(pull: Pull, mold: Mold, place: Int, jammed: [Int]) -
   goes_to_first_comers(
     pull.tears,
     outcome(mold, place, jammed).hooks,
-    Vector.of(mold.pull(place)).unit(),
+    Vector.of(mold.direction(place)).unit(),
     pull.jam?.gap,
   )
 }
@@ -113,7 +114,7 @@ fn pull_away(
 
   found = outcome(mold, place, jammed)
   jam = first_jam(mold, place, jammed, found.blockers)
-  var tears = tear_off(edit remains, found.hooks, Vector.of(mold.pull(place)).unit(), jam?.gap)
+  var tears = tear_off(edit remains, found.hooks, Vector.of(mold.direction(place)).unit(), jam?.gap)
 
   // Nothing has gone from a cake that's whole, so a hook that took no piece has grazed it. No mold
   // is known to get here. It lets the proof that a mishap is shown do without floating point.
@@ -123,7 +124,8 @@ fn pull_away(
 
   prove every tear in tears { found.hooks.has(tear.face) }
   prove every tear in tears {
-    mold.faces(place).has(tear.face) and is_in_the_way(mold.cake.edges, tear.face, mold.pull(place))
+    mold.faces(place).has(tear.face)
+      and is_in_the_way(mold.cake.edges, tear.face, mold.direction(place))
   }
 
   prove if not tears.is_empty() { found.hooks.has(tears[0].face) }
@@ -140,14 +142,14 @@ pub fn Opening.share_lost(self) -> F64 {
 fn graze(mold: Mold, place: Int, hooks: [Face]) -> Tear {
   claim hooks.has(result.face) and result.pieces.is_empty()
 
-  pull = mold.pull(place)
+  direction = mold.direction(place)
   var touches = List<Tear>()
   for face in hooks {
     for edge in mold.cake.edges {
-      if not strikes(face.edge, edge, pull) { continue }
+      if not strikes(face.edge, edge, direction) { continue }
       touches.push(Tear {
         face,
-        gap: first_contact(face.edge, edge, pull).length(pull),
+        gap: first_contact(face.edge, edge, direction).length(direction),
         pieces: [],
       })
     }

@@ -41,12 +41,12 @@ test "each section jams where the model's does, against the same edge" (seed: u3
     for place in 0..mold.sections.size {
       gaps = List.filled_by(mold.sections.size, other => {
         if other == place or has_gone[other] { return List<Touch>() }
-        model.touches(mold.outline(place), mold.outline(other), mold.pull(place))
+        model.touches(mold.outline(place), mold.outline(other), mold.direction(place))
       })
 
       nearest = gaps.flat_map(found => found.map(touch => touch.gap)).min() else {
         hits_cake =
-          not model.touches(mold.outline(place), mold.cake.edges, mold.pull(place)).is_empty()
+          not model.touches(mold.outline(place), mold.cake.edges, mold.direction(place)).is_empty()
         expect pulls[place].jam is none and pulls[place].is_released == not hits_cake
         has_gone[place] = true
         continue
@@ -61,7 +61,7 @@ test "each section jams where the model's does, against the same edge" (seed: u3
       // If the section is leaning on a seam that it shares, that's the edge to show.
       is_shared = gaps
         .flat_map(found => found.map(touch => touch.obstacle.reversed()))
-        .any(edge => mold.outline(place).has(edge) and sweep.leads(edge, mold.pull(place)))
+        .any(edge => mold.outline(place).has(edge) and sweep.leads(edge, mold.direction(place)))
       expect is_shared == mold.outline(place).has(jam.obstacle.reversed())
     }
   }
@@ -70,7 +70,7 @@ test "each section jams where the model's does, against the same edge" (seed: u3
 test "a graze is blamed on the face that touches the cake first" (seed: u32) {
   mold = random_aim(random_mold(seed), seed)
   for place in 0..mold.sections.size {
-    touches = model.touches(mold.outline(place), mold.cake.edges, mold.pull(place))
+    touches = model.touches(mold.outline(place), mold.cake.edges, mold.direction(place))
     expected = touches.map(touch => touch.gap).min() else continue
     expect graze(mold, place, outcome(mold, place).hooks).gap.is_near(expected, 0.00001)
   }

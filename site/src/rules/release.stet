@@ -10,17 +10,17 @@ pub data Outcome { hooks: List<Face>, blockers: List<Int> }
 
 pub fn Outcome.is_released(self) -> Bool { @hooks.is_empty() and @blockers.is_empty() }
 
-pub spec fn is_in_the_way(obstacles: [Edge], face: Face, pull: Point) -> Bool {
+pub spec fn is_in_the_way(obstacles: [Edge], face: Face, direction: Point) -> Bool {
   opaque
 
-  any obstacle in obstacles { runs_into(face.edge, obstacle, pull) }
+  any obstacle in obstacles { runs_into(face.edge, obstacle, direction) }
 }
 
 // Nothing is in the way of any face of the section, anywhere along its path.
 pub spec fn clears(mold: Mold, place: Int, obstacles: [Edge]) -> Bool {
   opaque
 
-  every face in mold.faces(place) { not is_in_the_way(obstacles, face, mold.pull(place)) }
+  every face in mold.faces(place) { not is_in_the_way(obstacles, face, mold.direction(place)) }
 }
 
 // Until one jams, the sections that come later in the order are the ones that are still in place.
@@ -45,26 +45,26 @@ fn striking_faces(mold: Mold, place: Int, obstacles: [Edge]) -> List<Face> {
   claim result.is_empty() == clears(mold, place, obstacles)
   claim every face in result { mold.faces(place).has(face) }
   claim every face in mold.faces(place) {
-    result.has(face) == is_in_the_way(obstacles, face, mold.pull(place))
+    result.has(face) == is_in_the_way(obstacles, face, mold.direction(place))
   }
 
-  pull = mold.pull(place)
-  striking = mold.faces(place).filter(face => strikes_any(face, obstacles, pull))
+  direction = mold.direction(place)
+  striking = mold.faces(place).filter(face => strikes_any(face, obstacles, direction))
   prove every face in mold.faces(place) {
-    striking.has(face) == is_in_the_way(obstacles, face, pull)
+    striking.has(face) == is_in_the_way(obstacles, face, direction)
   }
 
   prove if not striking.is_empty() {
-    mold.faces(place).has(striking[0]) and is_in_the_way(obstacles, striking[0], pull)
+    mold.faces(place).has(striking[0]) and is_in_the_way(obstacles, striking[0], direction)
   }
 
   striking
 }
 
-fn strikes_any(face: Face, obstacles: [Edge], pull: Point) -> Bool {
-  claim result == is_in_the_way(obstacles, face, pull)
+fn strikes_any(face: Face, obstacles: [Edge], direction: Point) -> Bool {
+  claim result == is_in_the_way(obstacles, face, direction)
 
-  leads(face.edge, pull) and obstacles.any(obstacle => strikes(face.edge, obstacle, pull))
+  leads(face.edge, direction) and obstacles.any(obstacle => strikes(face.edge, obstacle, direction))
 }
 
 // What a section meets, once all those before it have gone, apart from any that jammed.
@@ -75,7 +75,7 @@ pub fn outcome(mold: Mold, place: Int, jammed: [Int] = []) -> Outcome {
   // The blame goes to the faces and the sections that are really at fault, and to no others.
   claim every hook in result.hooks { mold.faces(place).has(hook) }
   claim every face in mold.faces(place) {
-    result.hooks.has(face) == is_in_the_way(mold.cake.edges, face, mold.pull(place))
+    result.hooks.has(face) == is_in_the_way(mold.cake.edges, face, mold.direction(place))
   }
 
   claim every other in result.blockers { 0 <= other < mold.sections.size }
@@ -143,10 +143,10 @@ pub fn catches(mold: Mold, place: Int) -> List<Edge> {
   }
 
   surface = mold.carved(place).map(edge => mold.cake.edges[edge].reversed())
-  caught = surface.filter(face => leads(face, mold.pull(place)))
+  caught = surface.filter(face => leads(face, mold.direction(place)))
   prove every edge in mold.carved(place) { surface.has(mold.cake.edges[edge].reversed()) }
   prove caught.is_empty() == every edge in mold.carved(place) {
-    not leads(mold.cake.edges[edge].reversed(), mold.pull(place))
+    not leads(mold.cake.edges[edge].reversed(), mold.direction(place))
   }
 
   caught

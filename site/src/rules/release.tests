@@ -43,24 +43,26 @@ test "a pull that's in the fan can still tear something further along" {
 // A plain model, which knows nothing of fronts and backs. It looks along one line between each two
 // corners, finds the stretches that are inside each shape, and asks whether one is ahead of
 // another.
-fn model_collides(moving: [Edge], fixed: [Edge], pull: Point) -> Bool {
-  var lanes = (moving + fixed).map(edge => pull.y * edge.from.x - pull.x * edge.from.y).sorted()
+fn model_collides(moving: [Edge], fixed: [Edge], direction: Point) -> Bool {
+  var lanes =
+    (moving + fixed).map(edge => direction.y * edge.from.x - direction.x * edge.from.y).sorted()
   lanes.dedup()
   for i in 1..lanes.size {
     line = F64(lanes[i - 1] + lanes[i]) / 2.0
-    rearmost = crossings(moving, pull, line).min() else continue
-    foremost = crossings(fixed, pull, line).max() else continue
+    rearmost = crossings(moving, direction, line).min() else continue
+    foremost = crossings(fixed, direction, line).max() else continue
     if foremost > rearmost + 0.001 { return true }
   }
 
   false
 }
 
-fn crossings(outline: [Edge], pull: Point, line: F64) -> List<F64> {
+fn crossings(outline: [Edge], direction: Point, line: F64) -> List<F64> {
   outline.filter_map(edge => {
-    [from, to] =
-      [edge.from, edge.to].map(p => F64(pull.y * p.x - pull.x * p.y) - line) else return none
-    [near, far] = [edge.from, edge.to].map(p => F64(pull.x * p.x + pull.y * p.y)) else return none
+    [from, to] = [edge.from, edge.to].map(p => F64(direction.y * p.x - direction.x * p.y) - line)
+      else return none
+    [near, far] =
+      [edge.from, edge.to].map(p => F64(direction.x * p.x + direction.y * p.y)) else return none
     if from * to < 0.0 { some(near + (far - near) * from / (from - to)) } else { none }
   })
 }
@@ -68,10 +70,10 @@ fn crossings(outline: [Edge], pull: Point, line: F64) -> List<F64> {
 test "a section is stopped just when its area would pass over another's" (seed: u32) {
   mold = random_mold(seed)
   for place in 0..mold.sections.size {
-    (outline, pull, found) = (mold.outline(place), mold.pull(place), outcome(mold, place))
-    expect found.hooks.is_empty() == not model_collides(outline, mold.cake.edges, pull)
+    (outline, direction, found) = (mold.outline(place), mold.direction(place), outcome(mold, place))
+    expect found.hooks.is_empty() == not model_collides(outline, mold.cake.edges, direction)
     for later in place + 1..mold.sections.size {
-      expect found.blockers.has(later) == model_collides(outline, mold.outline(later), pull)
+      expect found.blockers.has(later) == model_collides(outline, mold.outline(later), direction)
     }
 
     if found.is_released() { expect fan(mold, place).has(mold.sections[place].pull) }

@@ -129,19 +129,20 @@ pub fn random_clipping(seed: u32) -> (Mold, Edge, Edge) {
   var rng = random.new(seed)
   loop {
     (peg, heading) = (rng.below(72), rng.below(72))
-    pull = toward(heading)
-    tip = tip_beside(toward(peg), pull) else continue
+    direction = toward(heading)
+    tip = tip_beside(toward(peg), direction) else continue
     for _ in 0..100 {
       cake = with_needle(random_cake(u32(rng.below(1_000_000))), tip, edit rng) else continue
       edge = cake.edges.find_where(each => each.to == tip) else panic("the tip is a corner")
       (arriving, leaving) = (cake.edges[edge], cake.edges[edge + 1])
-      if lane(arriving.from, pull) < lane(toward(peg), pull) { continue }
+      if lane(arriving.from, direction) < lane(toward(peg), direction) { continue }
 
       var mold = sawing.solid(cake)
       for corner in 0..cake.edges.size { mold = sawing.saw(mold, corner) else mold }
       place = rng.below(mold.sections.size)
       mold = sawing.aim(sawing.swing(mold, place, peg) else continue, place, heading)
-      if mold.outline(place).any(face => lane(face.from, pull) > lane(toward(peg), pull)) {
+      if mold.outline(place)
+          .any(face => lane(face.from, direction) > lane(toward(peg), direction)) {
         continue
       }
 
@@ -166,11 +167,15 @@ fn unjammed(take mold: Mold, count: Int) -> Mold? {
 }
 
 // A point of the studio's grid that a peg passes within 0.003 of, with the point on its left.
-fn tip_beside(peg: Point, pull: Point) -> Point? {
-  if pull.x == 0 or peg.x * pull.x + peg.y * pull.y >= 0 { return none }
+fn tip_beside(peg: Point, direction: Point) -> Point? {
+  if direction.x == 0 or peg.x * direction.x + peg.y * direction.y >= 0 { return none }
   for x in -700..=700 by 10 {
-    y = (F64(lane(peg, pull) + pull.y * x) / F64(pull.x * 10)).round().to_int_clamped() * 10
-    if y.abs() <= 700 and 0 < lane(peg, pull) - lane(at(x, y), pull) <= 3 { return at(x, y) }
+    y = (F64(lane(peg, direction) + direction.y * x) / F64(direction.x * 10)).round()
+        .to_int_clamped()
+      * 10
+    if y.abs() <= 700 and 0 < lane(peg, direction) - lane(at(x, y), direction) <= 3 {
+      return at(x, y)
+    }
   }
 
   none

@@ -172,20 +172,20 @@ fn way_out(mold: Mold, outlines: [List<Edge>], place: Int, standing: [Int]) -> H
   claim (result is none) == is_held(mold, place, standing)
 
   nearest_first(mold.sections[place].pull).first_where(heading => {
-    pull = toward(heading)
-    slides_past(outlines[place], mold.cake.edges, pull)
+    direction = toward(heading)
+    slides_past(outlines[place], mold.cake.edges, direction)
       and standing.all(
-        other => other == place or slides_past(outlines[place], outlines[other], pull)
+        other => other == place or slides_past(outlines[place], outlines[other], direction)
       )
   })
 }
 
-fn slides_past(outline: [Edge], obstacles: [Edge], pull: Point) -> Bool {
-  claim result == passes(outline, obstacles, pull)
+fn slides_past(outline: [Edge], obstacles: [Edge], direction: Point) -> Bool {
+  claim result == passes(outline, obstacles, direction)
 
   // An outline ends with its carved faces, which are the likeliest to catch.
   for face in reverse outline {
-    if leads(face, pull) and obstacles.any(obstacle => strikes(face, obstacle, pull)) {
+    if leads(face, direction) and obstacles.any(obstacle => strikes(face, obstacle, direction)) {
       return false
     }
   }

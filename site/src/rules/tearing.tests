@@ -75,7 +75,7 @@ test "no pastry is made or lost, and a tear is in the path of the face that's bl
       expect outcome(mold, place).hooks.has(tear.face) and tear.gap.is_finite()
       for piece in tear.pieces {
         area += piece.area()
-        expect sweeps_over(tear.face.edge, Vector.of(mold.pull(place)), piece.middle())
+        expect sweeps_over(tear.face.edge, Vector.of(mold.direction(place)), piece.middle())
       }
     }
   }
@@ -83,10 +83,10 @@ test "no pastry is made or lost, and a tear is in the path of the face that's bl
   expect area.is_near(F64(double_area(mold.cake.corners())) / 2.0, 0.01)
 }
 
-fn sweeps_over(face: Edge, pull: Vector, point: Vector) -> Bool {
+fn sweeps_over(face: Edge, direction: Vector, point: Vector) -> Bool {
   (from, to) = (Vector.of(face.from), Vector.of(face.to))
-  pull.cross(point - from) > 0.0
-    and pull.cross(point - to) < 0.0
+  direction.cross(point - from) > 0.0
+    and direction.cross(point - to) < 0.0
     and (to - from).cross(point - from) < 0.0
 }
 
@@ -97,7 +97,7 @@ test "nothing is left in the path of a section that has gone" (seed: u32) {
     if pull.jam is not none { continue }
     for face in mold.outline(place) {
       expect not opened.remains.any(
-        piece => sweeps_over(face, Vector.of(mold.pull(place)), piece.middle())
+        piece => sweeps_over(face, Vector.of(mold.direction(place)), piece.middle())
       )
     }
   }
@@ -109,7 +109,7 @@ type Fate = taken(Int, Edge) | spared
 fn model_fate(crumb: Crumb, mold: Mold, pulls: [Pull]) -> Fate {
   for place, pull in pulls {
     (face, distance) =
-      model.first_to_reach(crumb, mold.outline(place), mold.pull(place)) else continue
+      model.first_to_reach(crumb, mold.outline(place), mold.direction(place)) else continue
     if distance < (pull.jam?.gap else F64.infinity()) { return :taken(place, face) }
   }
 
@@ -177,7 +177,7 @@ test "the first tear begins when the section first touches the cake" (seed: u32)
   for mold in [random_mold(seed), random_aim(random_mold(seed), seed)] {
     pulls = open(mold).pulls
     place = pulls.find_where(pull => not pull.tears.is_empty()) else continue
-    touches = model.touches(mold.outline(place), mold.cake.edges, mold.pull(place))
+    touches = model.touches(mold.outline(place), mold.cake.edges, mold.direction(place))
     expected = touches.map(touch => touch.gap).min() else panic("nothing was in the way")
     expect (pulls[place].tears.map(tear => tear.gap).min() else -1.0).is_near(expected, 0.00001)
   }

@@ -24,7 +24,7 @@ pub proof fn clearing_takes_a_way_out(mold: Mold, place: Int, edge: Int) {
 
   nothing_is_in_the_way(mold, place, edge, edge)
   prove every i, other in mold.cake.edges {
-    not is_in_the_way(other, mold.cake.edges[edge], mold.pull(place))
+    not is_in_the_way(other, mold.cake.edges[edge], mold.direction(place))
   } by {
     nothing_is_in_the_way(mold, place, edge, i)
   }
@@ -34,20 +34,20 @@ pub fn ways_out_from(edge: Edge, cake: Cake) -> List<Heading> {
   claim every heading: Heading { result.has(heading) == is_way_out(heading, edge, cake) }
 
   List<Heading>.filled_by(heading_count, heading => heading).filter(heading => {
-    pull = toward(heading)
-    not leads(edge.reversed(), pull)
-      and not cake.edges.any(other => is_in_the_way(other, edge, pull))
+    direction = toward(heading)
+    not leads(edge.reversed(), direction)
+      and not cake.edges.any(other => is_in_the_way(other, edge, direction))
   })
 }
 
 // Whether the wood against one edge of the cake would be pulled into another.
-fn is_in_the_way(other: Edge, edge: Edge, pull: Point) -> Bool {
-  if leads(edge, pull) { return strikes(edge, other, pull) }
+fn is_in_the_way(other: Edge, edge: Edge, direction: Point) -> Bool {
+  if leads(edge, direction) { return strikes(edge, other, direction) }
 
   // The edge runs exactly along the pull, so its wood is in the lanes just to one side of it.
-  (target, own) = (other.reversed(), lane(edge.from, pull))
-  (left, right) = (lane(target.from, pull), lane(target.to, pull))
-  if pull.x * (edge.to.x - edge.from.x) + pull.y * (edge.to.y - edge.from.y) > 0 {
+  (target, own) = (other.reversed(), lane(edge.from, direction))
+  (left, right) = (lane(target.from, direction), lane(target.to, direction))
+  if direction.x * (edge.to.x - edge.from.x) + direction.y * (edge.to.y - edge.from.y) > 0 {
     left < own <= right and target.side(edge.from) > 0
   } else {
     left <= own < right and target.side(edge.to) > 0

@@ -44,9 +44,9 @@ pub view Handles(mold: Mold, hovered: Grip?) {
 // The outline of the chosen section, and all the ground that it will pass over.
 pub view Pathway(mold: Mold, place: Int) {
   live outline = paths.points(mold.outline(place).map(edge => edge.from))
-  live pull = mold.pull(place)
-  live onward = Vector.of(@pull) * 2.4
-  live strips = mold.outline(place).filter(edge => leads(edge, @pull)).map(edge => {
+  live direction = mold.direction(place)
+  live onward = Vector.of(@direction) * 2.4
+  live strips = mold.outline(place).filter(edge => leads(edge, @direction)).map(edge => {
     (from, to) = (Vector.of(edge.from), Vector.of(edge.to))
     paths.polygon([from, from + @onward, to + @onward, to])
   })

@@ -11,11 +11,11 @@ import ../stuck {
 }
 import ../sweep { runs_into }
 
-pub spec fn passes(outline: [Edge], obstacles: [Edge], pull: Point) -> Bool {
+pub spec fn passes(outline: [Edge], obstacles: [Edge], direction: Point) -> Bool {
   opaque
 
   every face in outline {
-    every obstacle in obstacles { not runs_into(face, obstacle, pull) }
+    every obstacle in obstacles { not runs_into(face, obstacle, direction) }
   }
 }
 
@@ -83,7 +83,8 @@ proof fn keeps_its_outline(other: Mold, mold: Mold, place: Int) {
 
 proof fn clearing_is_passing(mold: Mold, place: Int, obstacles: [Edge]) {
   require 0 <= place < mold.sections.size
-  claim clears(mold, place, obstacles) == passes(mold.outline(place), obstacles, mold.pull(place))
+  claim clears(mold, place, obstacles)
+    == passes(mold.outline(place), obstacles, mold.direction(place))
 }
 
 // If a section can get past some sections, it can get past any of them in another order.
@@ -119,7 +120,7 @@ proof fn releasing_is_leaving(mold: Mold, place: Int) {
   clearing_is_passing(mold, place, mold.cake.edges)
   prove every later in place + 1..mold.sections.size {
     clears(mold, place, mold.outline(later))
-      == passes(mold.outline(place), mold.outline(later), mold.pull(place))
+      == passes(mold.outline(place), mold.outline(later), mold.direction(place))
   }
 }
 

@@ -3,10 +3,10 @@
 // are winding.stet and pocket.stet. None of it is ever run.
 import ../geometry { Edge, Point, is_end, meet_only_at_ends }
 
-// A direction like a pull, but with no limit on its size.
+// A direction like a section's, but with no limit on its size.
 pub spec data Way { x: Int, y: Int }
 
-// Lanes are numbered from left to right, as they are for a pull.
+// Lanes are numbered from left to right, as they are in sweep.stet.
 pub spec fn lane_of(point: Point, way: Way) -> Int {
   opaque
 
