@@ -6,7 +6,7 @@ import ./rules/mold { Mold }
 import ./rules/opening { Opening }
 import ./rules/release { comes_out_whole }
 
-const milliseconds_per_pull = 1150.0
+const milliseconds_per_turn = 1150.0
 
 pub data Trial { mold: Mold, opening: Opening }
 
@@ -14,14 +14,14 @@ var latest: Trial? = none
 var is_showing = false
 var is_playing = false
 
-// How many pulls have been played.
+// How many turns have been played.
 pub var time = 0.0
 
 // The trial of the mold as it is now. It outlasts closing the mold, so that its marks can guide the
 // next change.
 pub live current: Trial? = if @latest?.mold == bench.mold { @latest } else { none }
 pub live is_open = @is_showing and @current is not none
-pub live length = F64(@current?.opening.pulls.size else 0)
+pub live length = F64(@current?.opening.turns.size else 0)
 
 // The trial, once it has been played to its end.
 pub live finished: Trial? = if @time >= @length { @current } else { none }
@@ -30,8 +30,8 @@ pub live finished: Trial? = if @time >= @length { @current } else { none }
 pub live marked: Trial? = if @has_jammed { @current } else { @finished }
 
 live has_jammed = @current is some(tried)
-  and tried.opening.pulls.size.any_below(
-    place => playback.has_jammed(tried.opening.pulls[place], playback.progress(@time, place))
+  and tried.opening.turns.size.any_below(
+    place => playback.has_jammed(tried.opening.turns[place], playback.progress(@time, place))
   )
 
 pub fn open() {
@@ -83,7 +83,7 @@ task play {
     now = await Window.next_frame()
 
     // A hidden tab gets no frames, so a long gap counts as a short one.
-    @time = min(@time + min(now - last_frame, 100.0) / milliseconds_per_pull, @length)
+    @time = min(@time + min(now - last_frame, 100.0) / milliseconds_per_turn, @length)
     last_frame = now
   }
 

@@ -2,7 +2,7 @@
 import ./rules/fewest { is_unbeatable, spares_cake }
 import ./rules/goal { Goal }
 import ./rules/mold { Mold }
-import ./rules/opening { Opening, Pull, jammed_in }
+import ./rules/opening { Opening, Turn, jammed_in }
 import ./rules/release { comes_out_whole }
 import ./rules/stuck { seams_will_do, stuck_places }
 import ./words { Standing, listed, section_name }
@@ -33,7 +33,7 @@ pub fn judge(mold: Mold, opened: Opening, goal: Goal, is_confirmed: Bool) -> Ver
   sentences = [tearing(mold, opened), jamming(mold, opened), remedy(mold, goal)].filter_map(
     sentence => sentence
   )
-  is_torn = opened.pulls.any(pull => not pull.tears.is_empty())
+  is_torn = opened.turns.any(turn => not turn.tears.is_empty())
   Verdict {
     is_whole: false,
     title: if is_torn { "Torn!" } else { "Jammed!" },
@@ -61,20 +61,20 @@ fn praise(count: Int, goal: Goal, is_confirmed: Bool) -> Verdict {
 
 fn tearing(mold: Mold, opened: Opening) -> Text? {
   places = List
-    .filled_by(opened.pulls.size, place => place)
-    .filter(place => not opened.pulls[place].tears.is_empty())
+    .filled_by(opened.turns.size, place => place)
+    .filter(place => not opened.turns[place].tears.is_empty())
   if places.is_empty() { return none }
 
   names = listed(places.map(place => section_name(mold, place)))
-  has_sawn_hook = opened.pulls.any(pull => pull.tears.any(tear => tear.face.kind == :sawn))
+  has_sawn_hook = opened.turns.any(turn => turn.tears.any(tear => tear.face.kind == :sawn))
   aside = if has_sawn_hook { " A fan doesn't allow for a section's sawn sides." } else { "" }
   "{names} tore off {share(opened.share_lost())} the cake, with the edges marked in red.{aside}"
 }
 
 fn jamming(mold: Mold, opened: Opening) -> Text? {
-  places = jammed_in(opened.pulls)
+  places = jammed_in(opened.turns)
   first = try places.first()
-  jam = opened.pulls[first].jam else panic("this section jammed")
+  jam = opened.turns[first].jam else panic("this section jammed")
   others = places[1..].map(place => section_name(mold, place))
   rest = if others.is_empty() { "" } else { " {listed(others)} jammed too." }
   "{section_name(mold, first)} ran into {section_name(mold, jam.against)}, which was still in place.{rest}"
@@ -103,11 +103,11 @@ fn share(fraction: F64) -> Text {
   }
 }
 
-pub fn standing_after(pull: Pull) -> Standing {
-  if pull.is_released { return :released }
-  if pull.jam is not none {
-    return if pull.tears.is_empty() { :jammed } else { :tore_and_jammed }
+pub fn standing_after(turn: Turn) -> Standing {
+  if turn.is_released { return :released }
+  if turn.jam is not none {
+    return if turn.tears.is_empty() { :jammed } else { :tore_and_jammed }
   }
 
-  if pull.tears.is_empty() { :would_tear } else { :tore }
+  if turn.tears.is_empty() { :would_tear } else { :tore }
 }

@@ -8,7 +8,7 @@ fn verdict_on(mold: Mold) -> Text {
 }
 
 fn standings(mold: Mold) -> List<Standing> {
-  opening.open(mold).pulls.map(pull => standing_after(pull))
+  opening.open(mold).turns.map(turn => standing_after(turn))
 }
 
 test "a tear and a jam are both told" {
@@ -82,9 +82,9 @@ test "a mold that fails is always given a reason" (seed: u32) {
   said = judge(mold, opened, Goal.of(none), false)
   if said.is_whole { return }
   expect said.detail.contains("tore off") == (said.title == "Torn!")
-  expect said.detail.contains("ran into") == opened.pulls.any(pull => pull.jam is not none)
+  expect said.detail.contains("ran into") == opened.turns.any(turn => turn.jam is not none)
   expect said.detail.contains("jammed too")
-    == (opened.pulls.count(pull => pull.jam is not none) > 1)
+    == (opened.turns.count(turn => turn.jam is not none) > 1)
   expect said.detail.contains("tore off") or said.detail.contains("ran into")
 }
 

@@ -4,13 +4,13 @@ import ./shapes { mold_of, random_aim, random_mold, square }
 
 test "a section that's wedged doesn't move, and harms nothing" {
   opened = open(mold_of(square(), [(0, 71, 0), (1, 1, 36)]))
-  expect opened.pulls.size == 2 and opened.share_lost() == 0.0
-  expect opened.pulls[0].jam is some(jam) and jam.against == 1 and jam.gap < 0.000001
+  expect opened.turns.size == 2 and opened.share_lost() == 0.0
+  expect opened.turns[0].jam is some(jam) and jam.against == 1 and jam.gap < 0.000001
 }
 
 test "an opening shows a mishap just when the rules find one" (seed: u32) {
   mold = random_mold(seed)
-  is_uneventful = open(mold).pulls.all(pull => pull.tears.is_empty() and pull.jam is none)
+  is_uneventful = open(mold).turns.all(turn => turn.tears.is_empty() and turn.jam is none)
   expect is_uneventful == comes_out_whole(mold)
 }
 
@@ -19,22 +19,22 @@ test "a jam is blamed on the nearest section, though a further one comes earlier
   // bottom.
   mold = mold_of(square(), [(0, 68, 28), (2, 27, 36), (1, 9, 18)])
   expect outcome(mold, 0).blockers == [1, 2]
-  expect open(mold).pulls[0].jam is some(jam) and jam.against == 2 and jam.gap == 0.0
+  expect open(mold).turns[0].jam is some(jam) and jam.against == 2 and jam.gap == 0.0
 }
 
 test "a section that jammed is still in the way, and one that got away isn't" {
   // The top leans on the right side, which is then pulled up along the cake, into the top.
   rest = [(1, 9, 0), (2, 27, 36), (3, 45, 54)]
-  blocked = open(mold_of(square(), [(0, 63, 18)] + rest)).pulls
-  expect blocked.map(pull => pull.jam?.against) == [1, 0, none, none]
-  expect blocked.map(pull => pull.is_released) == [false, false, true, true]
-  expect open(mold_of(square(), [(0, 63, 0)] + rest)).pulls.all(pull => pull.is_released)
+  blocked = open(mold_of(square(), [(0, 63, 18)] + rest)).turns
+  expect blocked.map(turn => turn.jam?.against) == [1, 0, none, none]
+  expect blocked.map(turn => turn.is_released) == [false, false, true, true]
+  expect open(mold_of(square(), [(0, 63, 0)] + rest)).turns.all(turn => turn.is_released)
 }
 
 test "each section jams where the model's does, against the same edge" (seed: u32) {
   for mold in [random_mold(seed), random_aim(random_mold(seed), seed)] {
-    pulls = open(mold).pulls
-    expect pulls.size == mold.sections.size
+    turns = open(mold).turns
+    expect turns.size == mold.sections.size
 
     // A section stays in the mold until it has been pulled with no wood in its way.
     var has_gone = List.filled(mold.sections.size, false)
@@ -47,13 +47,13 @@ test "each section jams where the model's does, against the same edge" (seed: u3
       nearest = gaps.flat_map(found => found.map(touch => touch.gap)).min() else {
         hits_cake =
           not model.touches(mold.outline(place), mold.cake.edges, mold.direction(place)).is_empty()
-        expect pulls[place].jam is none and pulls[place].is_released == not hits_cake
+        expect turns[place].jam is none and turns[place].is_released == not hits_cake
         has_gone[place] = true
         continue
       }
 
-      jam = pulls[place].jam else panic("section {place} went through another")
-      expect not pulls[place].is_released and jam.gap.is_near(nearest, 0.00001)
+      jam = turns[place].jam else panic("section {place} went through another")
+      expect not turns[place].is_released and jam.gap.is_near(nearest, 0.00001)
       expect gaps[jam.against].any(
         touch => touch.obstacle == jam.obstacle and touch.gap.is_near(nearest, 0.00001)
       )

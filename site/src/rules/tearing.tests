@@ -2,67 +2,67 @@
 import ./geometry { double_area }
 import ./model { Crumb }
 import ./mold { FaceKind, Mold }
-import ./opening { Opening, Pull, open }
+import ./opening { Opening, Turn, open }
 import ./pastry { pieces_of }
 import ./release { outcome }
 import ./shapes { boot, cup, mold_of, random_aim, random_clipping, random_mold, square }
 
 // Each face that tore something, with the area that it took.
-fn torn(pull: Pull) -> List<(FaceKind, Int)> {
-  pull.tears.map(
+fn torn(turn: Turn) -> List<(FaceKind, Int)> {
+  turn.tears.map(
     tear => (tear.face.kind, tear.pieces.sum(piece => piece.area()).round().to_int_clamped())
   )
 }
 
 test "a solid mold carries off the whole cake" {
   opened = open(mold_of(square(), [(0, 63, 18)]))
-  expect torn(opened.pulls[0]) == [(:carved(3), 600 * 600)]
+  expect torn(opened.turns[0]) == [(:carved(3), 600 * 600)]
   expect opened.share_lost() == 1.0
 }
 
 test "the face that reaches the pastry first gets the blame for it" {
   // The left side pushes the left arm and the base. The slot's right wall pushes the right arm.
   opened = open(mold_of(cup(), [(0, 63, 18)]))
-  expect torn(opened.pulls[0]) == [(:carved(7), 200 * 400 + 600 * 200), (:carved(3), 200 * 400)]
+  expect torn(opened.turns[0]) == [(:carved(7), 200 * 400 + 600 * 200), (:carved(3), 200 * 400)]
 }
 
 test "a face that comes second to the pastry takes none of it, even if it's first in the outline" {
   // Going left, the right side pushes the right arm and the base, and the slot's left wall pushes
   // the left arm.
   opened = open(mold_of(cup(), [(0, 63, 54)]))
-  expect torn(opened.pulls[0]) == [(:carved(5), 200 * 400 + 600 * 200), (:carved(1), 200 * 400)]
+  expect torn(opened.turns[0]) == [(:carved(5), 200 * 400 + 600 * 200), (:carved(1), 200 * 400)]
 }
 
 test "a section isn't blamed for pastry that another has already taken" {
   // The left side goes out through the whole cake, and then the bottom goes up through thin air.
   opened = open(mold_of(square(), [(1, 9, 18), (0, 63, 0), (3, 54, 18), (2, 27, 0)]))
-  expect torn(opened.pulls[2]) == [(:carved(3), 600 * 600)]
-  expect opened.pulls[3] == Pull { is_released: false, tears: [], jam: none }
+  expect torn(opened.turns[2]) == [(:carved(3), 600 * 600)]
+  expect opened.turns[3] == Turn { is_released: false, tears: [], jam: none }
 }
 
 test "a section can tear the cake on its way to a jam" {
   // The plug goes sideways through the right arm, and stops at the wood beyond it.
   opened = open(mold_of(cup(), [(4, 0, 9), (1, 68, 18), (5, 18, 54)]))
-  expect opened.pulls.size == 3
-  expect torn(opened.pulls[1]) == [(:carved(3), 200 * 400)]
-  expect opened.pulls[1].jam is some(jam) and jam.against == 2 and jam.gap == 200.0
+  expect opened.turns.size == 3
+  expect torn(opened.turns[1]) == [(:carved(3), 200 * 400)]
+  expect opened.turns[1].jam is some(jam) and jam.against == 2 and jam.gap == 200.0
 
   // That wood then goes left, through the gap where the arm was and into the base, as far as the
   // plug.
-  expect torn(opened.pulls[2]) == [(:carved(5), 200 * 200)]
-  expect opened.pulls[2].jam is some(jam) and jam.against == 1 and jam.gap == 200.0
+  expect torn(opened.turns[2]) == [(:carved(5), 200 * 200)]
+  expect opened.turns[2].jam is some(jam) and jam.against == 1 and jam.gap == 200.0
 }
 
 test "a sawn face tears only when it arrives" {
   // The section on the boot's toe slides off to the left, and meets the leg 200 further on.
   opened = open(mold_of(boot(), [(4, 18, 36), (0, 64, 0), (3, 2, 54)]))
-  expect opened.pulls[2].tears is [tear] and tear.face.kind == :sawn and tear.gap == 200.0
+  expect opened.turns[2].tears is [tear] and tear.face.kind == :sawn and tear.gap == 200.0
 }
 
 test "jams that tear nothing don't cut the cake into more pieces to draw" (seed: u32) {
   mold = random_aim(random_mold(seed), seed)
   opened = open(mold)
-  if opened.pulls.any(pull => not pull.tears.is_empty()) { return }
+  if opened.turns.any(turn => not turn.tears.is_empty()) { return }
   expect opened.remains == pieces_of(mold.cake)
 }
 
@@ -70,8 +70,8 @@ test "no pastry is made or lost, and a tear is in the path of the face that's bl
   mold = random_mold(seed)
   opened = open(mold)
   var area = opened.remains.sum(piece => piece.area())
-  for place, pull in opened.pulls {
-    for tear in pull.tears {
+  for place, turn in opened.turns {
+    for tear in turn.tears {
       expect outcome(mold, place).hooks.has(tear.face) and tear.gap.is_finite()
       for piece in tear.pieces {
         area += piece.area()
@@ -93,8 +93,8 @@ fn sweeps_over(face: Edge, direction: Vector, point: Vector) -> Bool {
 test "nothing is left in the path of a section that has gone" (seed: u32) {
   mold = random_mold(seed)
   opened = open(mold)
-  for place, pull in opened.pulls {
-    if pull.jam is not none { continue }
+  for place, turn in opened.turns {
+    if turn.jam is not none { continue }
     for face in mold.outline(place) {
       expect not opened.remains.any(
         piece => sweeps_over(face, Vector.of(mold.direction(place)), piece.middle())
@@ -106,11 +106,11 @@ test "nothing is left in the path of a section that has gone" (seed: u32) {
 // Where a crumb ends up: torn off by this face of the section at this place, or left in the cake.
 type Fate = taken(Int, Edge) | spared
 
-fn model_fate(crumb: Crumb, mold: Mold, pulls: [Pull]) -> Fate {
-  for place, pull in pulls {
+fn model_fate(crumb: Crumb, mold: Mold, turns: [Turn]) -> Fate {
+  for place, turn in turns {
     (face, distance) =
       model.first_to_reach(crumb, mold.outline(place), mold.direction(place)) else continue
-    if distance < (pull.jam?.gap else F64.infinity()) { return :taken(place, face) }
+    if distance < (turn.jam?.gap else F64.infinity()) { return :taken(place, face) }
   }
 
   :spared
@@ -118,8 +118,8 @@ fn model_fate(crumb: Crumb, mold: Mold, pulls: [Pull]) -> Fate {
 
 fn fates_shown(crumb: Crumb, opened: Opening) -> List<Fate> {
   var fates = opened.remains.filter(piece => holds(piece, crumb)).map(_ => Fate.spared)
-  for place, pull in opened.pulls {
-    for tear in pull.tears {
+  for place, turn in opened.turns {
+    for tear in turn.tears {
       for piece in tear.pieces {
         if holds(piece, crumb) { fates.push(:taken(place, tear.face.edge)) }
       }
@@ -140,7 +140,7 @@ test "each crumb goes to the first face that reaches it, or else stays in the ca
   for mold in [random_mold(seed), random_aim(random_mold(seed), seed)] {
     opened = open(mold)
     for crumb in model.crumbs_in(mold.cake.edges) {
-      expect fates_shown(crumb, opened) == [model_fate(crumb, mold, opened.pulls)]
+      expect fates_shown(crumb, opened) == [model_fate(crumb, mold, opened.turns)]
     }
   }
 }
@@ -151,9 +151,9 @@ test "the tip of a needle goes to the face that clips it, however little that ta
   inward = (Vector.of(arriving.from) - tip).unit() + (Vector.of(leaving.to) - tip).unit()
   crumb = Crumb { x: tip.x + inward.x * 0.0001, y: tip.y + inward.y * 0.0001 }
 
-  pulls = open(mold).pulls
-  if model_fate(crumb, mold, pulls) is :taken(place, face) {
-    expect pulls[place].tears.any(tear => {
+  turns = open(mold).turns
+  if model_fate(crumb, mold, turns) is :taken(place, face) {
+    expect turns[place].tears.any(tear => {
       tear.face.edge == face and tear.pieces.any(piece => piece.corners.has(tip))
     })
   }
@@ -161,12 +161,12 @@ test "the tip of a needle goes to the face that clips it, however little that ta
 
 test "a face is only blamed for pastry that it took, and never for a rounding error" (seed: u32) {
   for mold in [random_aim(random_mold(seed), seed), random_mold(seed), random_clipping(seed).0] {
-    pulls = open(mold).pulls
-    for place, pull in pulls {
-      for tear in pull.tears {
+    turns = open(mold).turns
+    for place, turn in turns {
+      for tear in turn.tears {
         for piece in tear.pieces {
           crumb = Crumb { x: piece.middle().x, y: piece.middle().y }
-          expect model_fate(crumb, mold, pulls) == :taken(place, tear.face.edge)
+          expect model_fate(crumb, mold, turns) == :taken(place, tear.face.edge)
         }
       }
     }
@@ -175,10 +175,10 @@ test "a face is only blamed for pastry that it took, and never for a rounding er
 
 test "the first tear begins when the section first touches the cake" (seed: u32) {
   for mold in [random_mold(seed), random_aim(random_mold(seed), seed)] {
-    pulls = open(mold).pulls
-    place = pulls.find_where(pull => not pull.tears.is_empty()) else continue
+    turns = open(mold).turns
+    place = turns.find_where(turn => not turn.tears.is_empty()) else continue
     touches = model.touches(mold.outline(place), mold.cake.edges, mold.direction(place))
     expected = touches.map(touch => touch.gap).min() else panic("nothing was in the way")
-    expect (pulls[place].tears.map(tear => tear.gap).min() else -1.0).is_near(expected, 0.00001)
+    expect (turns[place].tears.map(tear => tear.gap).min() else -1.0).is_near(expected, 0.00001)
   }
 }

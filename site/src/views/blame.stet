@@ -4,7 +4,7 @@ import ../playback
 import ../rules/compass { toward }
 import ../rules/geometry { Edge }
 import ../rules/mold { Mold }
-import ../rules/opening { Pull }
+import ../rules/opening { Turn }
 import ../rules/vector { Vector }
 import ../trial { Trial }
 import ./fan { arrowhead }
@@ -16,18 +16,18 @@ const max_width = 70.0
 data Mark { edge: Edge, kind: Literal }
 
 // Each is made once its section has slid far enough to reach it.
-fn marks_by(pulls: [Pull], time: F64) -> List<Mark> {
+fn marks_by(turns: [Turn], time: F64) -> List<Mark> {
   var marks = List<Mark>()
-  for place, pull in pulls {
+  for place, turn in turns {
     progress = playback.progress(time, place)
-    reached = playback.reach(pull, progress)
-    for tear in pull.tears {
+    reached = playback.reach(turn, progress)
+    for tear in turn.tears {
       if progress > 0.0 and tear.gap <= reached {
         marks.push(Mark { edge: tear.face.edge, kind: "hook" })
       }
     }
 
-    if pull.jam is some(jam) and playback.has_jammed(pull, progress) {
+    if turn.jam is some(jam) and playback.has_jammed(turn, progress) {
       marks.push(Mark { edge: jam.obstacle, kind: "jam" })
     }
   }
@@ -42,9 +42,9 @@ pub fn mark_width(edge: Edge, full_length: F64 = 100.0) -> F64 {
   (line_width * full_length / length).clamp(line_width, max_width).round()
 }
 
-pub view Blame(pulls: [Pull], time: F64) {
+pub view Blame(turns: [Turn], time: F64) {
   <g class="marks">
-    for i, mark in marks_by(pulls, time) key i {
+    for i, mark in marks_by(turns, time) key i {
       <path
         class="blame {mark.kind}"
         d={paths.lines([mark.edge])}
@@ -57,9 +57,9 @@ pub view Blame(pulls: [Pull], time: F64) {
 // The marks of a closed mold, which go over everything else on it.
 pub view BlameOverHandles(tried: Trial, time: F64) {
   <mask id="handle-holes" maskUnits="userSpaceOnUse" x="-50%" y="-50%">
-    <Holes mold={tried.mold} marks={marks_by(tried.opening.pulls, time)}/>
+    <Holes mold={tried.mold} marks={marks_by(tried.opening.turns, time)}/>
   </mask>
-  <g mask="url(#handle-holes)"><Blame pulls={tried.opening.pulls} time={time}/></g>
+  <g mask="url(#handle-holes)"><Blame turns={tried.opening.turns} time={time}/></g>
 }
 
 // Where the corners, the rings at the seams' ends, the arrowheads' outlines and the sections'

@@ -91,7 +91,7 @@ test "the dashed marks and the path follow the chosen section, and its own arrow
 }
 
 test "a jam's mark waits for the section to get there, and stays as it slides back" {
-  // The plug has 200 to go, and gets there halfway through the second pull.
+  // The plug has 200 to go, and gets there halfway through the second turn.
   tab = open_on(mold_of(cup(), [(4, 0, 9), (1, 68, 18), (5, 18, 54)]))
   open_and_watch(tab)
   (wall, wood_beyond) = ("M100,-300 100,100", "M300,300 300,-300")

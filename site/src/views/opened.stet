@@ -3,19 +3,19 @@ import ../layout { hub, unit }
 import ../playback
 import ../rules/geometry { block_radius }
 import ../rules/mold { Mold }
-import ../rules/opening { Pull }
+import ../rules/opening { Turn }
 import ../trial { Trial }
 import ./blame { Blame }
 import ./paths
 import ./wood { WoodSection }
 
 pub view OpenMold(tried: Trial, time: F64) {
-  live pulls = tried.opening.pulls
+  live turns = tried.opening.turns
   live remains = paths.pieces(tried.opening.remains)
-  live is_torn = @pulls.any(pull => not pull.tears.is_empty())
+  live is_torn = @turns.any(turn => not turn.tears.is_empty())
 
-  for place, pull in @pulls key place {
-    if not pull.tears.is_empty() { <Wound mold={tried.mold} place={place} pull={pull}/> }
+  for place, turn in @turns key place {
+    if not turn.tears.is_empty() { <Wound mold={tried.mold} place={place} turn={turn}/> }
   }
   if @is_torn {
     <Pastry number={0} shape={@remains}/>
@@ -28,22 +28,22 @@ pub view OpenMold(tried: Trial, time: F64) {
     <Sliding
       mold={tried.mold}
       place={place}
-      pull={@pulls[place]}
+      turn={@turns[place]}
       progress={playback.progress(time, place)}
     />
   }
-  for place, pull in @pulls key place {
-    <Scraps mold={tried.mold} place={place} pull={pull} progress={playback.progress(time, place)}/>
+  for place, turn in @turns key place {
+    <Scraps mold={tried.mold} place={place} turn={turn} progress={playback.progress(time, place)}/>
   }
-  <Blame pulls={@pulls} time={time}/>
+  <Blame turns={@turns} time={time}/>
 }
 
-view Sliding(mold: Mold, place: Int, pull: Pull, progress: F64) {
+view Sliding(mold: Mold, place: Int, turn: Turn, progress: F64) {
   <g
     class="sliding"
     data-wood={mold.sections[place].wood}
-    opacity={playback.opacity(pull, progress)}
-    transform={paths.moved_to(unit(mold.sections[place].pull) * playback.travel(pull, progress))}
+    opacity={playback.opacity(turn, progress)}
+    transform={paths.moved_to(unit(mold.sections[place].pull) * playback.travel(turn, progress))}
   >
     <WoodSection mold={mold} place={place}/>
     <g class="number" transform={paths.moved_to(hub(mold, place))}>
@@ -55,23 +55,23 @@ view Sliding(mold: Mold, place: Int, pull: Pull, progress: F64) {
 }
 
 // Where the torn pastry was, and a shadow of the section that took it.
-view Wound(mold: Mold, place: Int, pull: Pull) {
+view Wound(mold: Mold, place: Int, turn: Turn) {
   <polygon
     class="shadow"
     data-wood={mold.sections[place].wood}
     points={paths.points(mold.outline(place).map(edge => edge.from))}
   />
-  <path class="wound" d={paths.pieces(pull.tears.flat_map(tear => tear.pieces))}/>
+  <path class="wound" d={paths.pieces(turn.tears.flat_map(tear => tear.pieces))}/>
 }
 
 // Pastry that's reached at the same moment moves as one scrap.
-view Scraps(mold: Mold, place: Int, pull: Pull, progress: F64) {
-  live scraps = pull.tears
+view Scraps(mold: Mold, place: Int, turn: Turn, progress: F64) {
+  live scraps = turn.tears
     .group_by(tear => tear.gap.round().to_int_clamped(0, max_gap))
     .map((gap, tears) => (gap, paths.pieces(tears.flat_map(tear => tear.pieces))))
 
   for (gap, shape) in @scraps key gap {
-    pushed = playback.pushed(pull, F64(gap), progress)
+    pushed = playback.pushed(turn, F64(gap), progress)
     <g
       class="scrap"
       class.loose={pushed > 0.0}

@@ -51,5 +51,5 @@ fn standing_of(place: Int) -> words.Standing {
   tried = shown else return words.standing_by_fan(bench.mold, place)
   if trial.time <= F64(place) { return :waiting }
   if trial.time < F64(place + 1) { return :moving }
-  verdict.standing_after(tried.opening.pulls[place])
+  verdict.standing_after(tried.opening.turns[place])
 }
