@@ -1,6 +1,6 @@
 import ./rules/opening
 import ./rules/sawing
-import ./rules/shapes { boot, cup, grazing_mold, mold_of, random_aim, random_mold, square }
+import ./rules/shapes { boot, clipping_mold, cup, mold_of, random_aim, random_mold, square }
 
 fn verdict_on(mold: Mold) -> Text {
   said = judge(mold, opening.open(mold), Goal.of(none), false)
@@ -48,13 +48,13 @@ test "a section that passes where the cake was isn't named, and isn't called cle
 }
 
 test "a tear that's too small to draw is still told as a tear" {
-  expect verdict_on(grazing_mold()).starts_with("Torn! Maple tore off a crumb of the cake")
-  expect standings(grazing_mold()) == [:released, :released, :released, :tore]
+  expect verdict_on(clipping_mold()).starts_with("Torn! Maple tore off a crumb of the cake")
+  expect standings(clipping_mold()) == [:released, :released, :released, :tore]
 }
 
 test "a tiny tear is told even if another section has torn the cake already" {
   // Walnut takes the bottom left corner, which is nowhere near the needle that Maple clips.
-  mold = sawing.aim(grazing_mold(), 2, 32)
+  mold = sawing.aim(clipping_mold(), 2, 32)
   expect standings(mold) == [:released, :released, :tore, :tore]
   expect verdict_on(mold).starts_with("Torn! Walnut and Maple tore off")
 }

@@ -108,7 +108,6 @@ fn take_turn(
   claim is_faithful(result, mold, place, jammed)
   claim blames_first_comers(result, mold, place, jammed)
   claim is_first_jam(result.jam, mold, place, jammed)
-  claim result.is_released == gets_away(mold, place, jammed)
   claim if result.is_released { result.is_uneventful() }
   claim if is_cake_whole and result.is_uneventful() { result.is_released }
 

@@ -67,6 +67,7 @@ test "each section jams where the model's does, against the same edge" (seed: u3
   }
 }
 
+// No opening is known to reach `graze`, so this calls it directly.
 test "a graze is blamed on the face that touches the cake first" (seed: u32) {
   mold = random_aim(random_mold(seed), seed)
   for place in 0..mold.sections.size {

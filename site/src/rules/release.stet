@@ -30,8 +30,8 @@ pub spec fn clears_everything(mold: Mold, place: Int) -> Bool {
 }
 
 // `jammed` has the places of the earlier sections that jammed, and so slid back.
-pub fn is_in_place(other: Int, turn: Int, jammed: [Int]) -> Bool {
-  other > turn or (other < turn and jammed.has(other))
+pub fn is_in_place(other: Int, place: Int, jammed: [Int]) -> Bool {
+  other > place or (other < place and jammed.has(other))
 }
 
 // The section's whole path clears the cake, and every section that's still in place.

@@ -116,7 +116,7 @@ pub fn boot() -> Cake {
 }
 
 // A cake with a needle, in a mold whose last section clips a fiftieth of a unit off its tip.
-pub fn grazing_mold() -> Mold {
+pub fn clipping_mold() -> Mold {
   needle = Cake(points([
     (-300, 100), (0, 0), (300, 0), (630, -100), (40, -110), (640, -100), (600, 300), (-300, 300),
   ]))

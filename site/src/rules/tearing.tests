@@ -5,7 +5,9 @@ import ./mold { FaceKind, Mold }
 import ./opening { Opening, Turn, open }
 import ./pastry { pieces_of }
 import ./release { outcome }
-import ./shapes { boot, cup, mold_of, random_aim, random_clipping, random_mold, square }
+import ./shapes {
+  boot, clipping_mold, cup, mold_of, random_aim, random_clipping, random_mold, square,
+}
 
 // Each face that tore something, with the area that it took.
 fn torn(turn: Turn) -> List<(FaceKind, Int)> {
@@ -143,6 +145,12 @@ test "each crumb goes to the first face that reaches it, or else stays in the ca
       expect fates_shown(crumb, opened) == [model_fate(crumb, mold, opened.turns)]
     }
   }
+}
+
+test "a tear that's too small to draw still has a piece, so it isn't a graze" {
+  opened = open(clipping_mold())
+  expect opened.turns[3].tears is [tear] and not tear.pieces.is_empty()
+  expect torn(opened.turns[3]) == [(:sawn, 0)]
 }
 
 test "the tip of a needle goes to the face that clips it, however little that takes" (seed: u32) {

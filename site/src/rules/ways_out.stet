@@ -12,7 +12,7 @@ pub spec fn is_way_out(heading: Heading, edge: Edge, cake: Cake) -> Bool {
   opaque
 
   not leads(edge.reversed(), toward(heading))
-    and every other in cake.edges { not is_in_the_way(other, edge, toward(heading)) }
+    and every other in cake.edges { not blocks_wood_of(other, edge, toward(heading)) }
 }
 
 // A section that clears the cake is pulled along a way out for each of its edges.
@@ -22,11 +22,11 @@ pub proof fn clearing_takes_a_way_out(mold: Mold, place: Int, edge: Int) {
     mold.carved(place).has(edge)
   claim is_way_out(mold.sections[place].pull, mold.cake.edges[edge], mold.cake)
 
-  nothing_is_in_the_way(mold, place, edge, edge)
+  nothing_blocks_wood(mold, place, edge, edge)
   prove every i, other in mold.cake.edges {
-    not is_in_the_way(other, mold.cake.edges[edge], mold.direction(place))
+    not blocks_wood_of(other, mold.cake.edges[edge], mold.direction(place))
   } by {
-    nothing_is_in_the_way(mold, place, edge, i)
+    nothing_blocks_wood(mold, place, edge, i)
   }
 }
 
@@ -36,12 +36,12 @@ pub fn ways_out_from(edge: Edge, cake: Cake) -> List<Heading> {
   List<Heading>.filled_by(heading_count, heading => heading).filter(heading => {
     direction = toward(heading)
     not leads(edge.reversed(), direction)
-      and not cake.edges.any(other => is_in_the_way(other, edge, direction))
+      and not cake.edges.any(other => blocks_wood_of(other, edge, direction))
   })
 }
 
-// Whether the wood against one edge of the cake would be pulled into another.
-fn is_in_the_way(other: Edge, edge: Edge, direction: Point) -> Bool {
+// Whether the wood against `edge` would be pulled into `other`, another edge of the cake.
+fn blocks_wood_of(other: Edge, edge: Edge, direction: Point) -> Bool {
   if leads(edge, direction) { return strikes(edge, other, direction) }
 
   // The edge runs exactly along the pull, so its wood is in the lanes just to one side of it.

@@ -3,7 +3,7 @@ import test_tabs { css, open_tab, wait }
 import ../player {
   attribute, blamed_edges, click_times, drag_along, move_to, open_and_watch, open_on, seam_of,
 }
-import ../rules/shapes { boot, cup, grazing_mold, mold_of, square }
+import ../rules/shapes { boot, clipping_mold, cup, mold_of, square }
 import ../samples { mold_on }
 
 with test_tabs
@@ -109,9 +109,9 @@ test "a jam's mark waits for the section to get there, and stays as it slides ba
   expect blamed_edges(tab) == [wall, wood_beyond]
 }
 
-test "a face that only grazes the cake is marked, once it gets to the tip" {
+test "a face that only clips the tip of a needle is marked, once it gets there" {
   // The tip is 117 from the corner that clips it. The section has slid 114, and then 128.
-  tab = open_on(grazing_mold())
+  tab = open_on(clipping_mold())
   open_and_watch(tab)
   tab.type("Replay", "3.34")
   expect blamed_edges(tab) == []

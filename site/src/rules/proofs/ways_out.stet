@@ -161,7 +161,7 @@ spec fn is_sighting(other: Edge, edge: Edge, direction: Point, way: Way) -> Bool
     and edge.from != edge.to
     and are_apart(edge, other)
     and not leads(edge.reversed(), direction)
-    and is_in_the_way(other, edge, direction)
+    and blocks_wood_of(other, edge, direction)
 }
 
 proof fn sighting_is_a_pocket(other: Edge, edge: Edge, direction: Point, way: Way) {
@@ -254,7 +254,7 @@ proof fn sighting_is_a_hook(
     0 <= front < rest.size,
     length_squared(direction) > 0
   require not leads(carved[rear].reversed(), direction),
-    is_in_the_way(rest[front], carved[rear], direction)
+    blocks_wood_of(rest[front], carved[rear], direction)
   claim any side in [first.reversed()] + carved + [last] {
     runs_into(side.reversed(), rest[front], direction)
   }
@@ -293,17 +293,17 @@ proof fn faces_miss_cake(mold: Mold, place: Int, index: Int) {
   prove every face in mold.faces(place) { not runs_into(face.edge, other, direction) }
 }
 
-proof fn nothing_is_in_the_way(mold: Mold, place: Int, edge: Int, other: Int) {
+proof fn nothing_blocks_wood(mold: Mold, place: Int, edge: Int, other: Int) {
   require 0 <= place < mold.sections.size, clears(mold, place, mold.cake.edges)
   require mold.carved(place).has(edge), 0 <= other < mold.cake.edges.size
 
   spec (edges, direction) = (mold.cake.edges, mold.direction(place))
   claim not leads(edges[edge].reversed(), direction)
-    and not is_in_the_way(edges[other], edges[edge], direction)
+    and not blocks_wood_of(edges[other], edges[edge], direction)
 
   faces_miss_cake(mold, place, edge)
   faces_miss_cake(mold, place, other)
-  if not is_in_the_way(edges[other], edges[edge], direction) { return }
+  if not blocks_wood_of(edges[other], edges[edge], direction) { return }
   prove leads(edges[other].reversed(), direction)
   prove not mold.carved(place).has(other)
 
