@@ -2,7 +2,7 @@
 import ./compass { Heading, heading_count, toward }
 import ./geometry { Edge, Point }
 import ./mold { Face, Mold }
-import ./sweep { leads, runs_into, strikes }
+import ./sweep { leads, runs_into, strikes_any }
 
 // What lies in a section's path. `hooks` are its faces that would plow into the cake, and
 // `blockers` are the places of the sections that it would run into.
@@ -29,6 +29,16 @@ pub spec fn clears_everything(mold: Mold, place: Int) -> Bool {
     and every later in place + 1..mold.sections.size { clears(mold, place, mold.outline(later)) }
 }
 
+pub spec fn releases_first(mold: Mold, count: Int) -> Bool {
+  every place in 0..count { clears_everything(mold, place) }
+}
+
+pub spec fn fails_first(mold: Mold, place: Int) -> Bool {
+  0 <= place < mold.sections.size
+    and releases_first(mold, place)
+    and not clears_everything(mold, place)
+}
+
 // `jammed` has the places of the earlier sections that jammed, and so slid back.
 pub fn is_in_place(other: Int, place: Int, jammed: [Int]) -> Bool {
   other > place or (other < place and jammed.has(other))
@@ -49,7 +59,7 @@ fn striking_faces(mold: Mold, place: Int, obstacles: [Edge]) -> List<Face> {
   }
 
   direction = mold.direction(place)
-  striking = mold.faces(place).filter(face => strikes_any(face, obstacles, direction))
+  striking = mold.faces(place).filter(face => strikes_any(face.edge, obstacles, direction))
   prove every face in mold.faces(place) {
     striking.has(face) == is_in_the_way(obstacles, face, direction)
   }
@@ -59,12 +69,6 @@ fn striking_faces(mold: Mold, place: Int, obstacles: [Edge]) -> List<Face> {
   }
 
   striking
-}
-
-fn strikes_any(face: Face, obstacles: [Edge], direction: Point) -> Bool {
-  claim result == is_in_the_way(obstacles, face, direction)
-
-  leads(face.edge, direction) and obstacles.any(obstacle => strikes(face.edge, obstacle, direction))
 }
 
 // What a section meets, once all those before it have gone, apart from any that jammed.
@@ -100,14 +104,22 @@ pub fn outcome(mold: Mold, place: Int, jammed: [Int] = []) -> Outcome {
   Outcome { hooks: striking_faces(mold, place, mold.cake.edges), blockers }
 }
 
+// The place of the earliest section that doesn't release.
+pub fn first_to_fail(mold: Mold) -> Int? {
+  claim releases_first(mold, result else mold.sections.size)
+  claim if result is some(place) { fails_first(mold, place) }
+
+  for place in 0..mold.sections.size {
+    if not outcome(mold, place).is_released() { return place }
+  }
+
+  none
+}
+
 pub fn comes_out_whole(mold: Mold) -> Bool {
   claim result == every place in 0..mold.sections.size { clears_everything(mold, place) }
 
-  for place in 0..mold.sections.size {
-    if not outcome(mold, place).is_released() { return false }
-  }
-
-  true
+  first_to_fail(mold) is none
 }
 
 // The directions that a section's carved surface permits. Its sawn faces may still catch on

@@ -5,11 +5,11 @@ import ./mold { Mold }
 import ./proofs/rearranging {
   aiming_releases, can_leave, is_held, moving_up_helps, no_edge_is_stuck_if_seams_do,
 }
-import ./release { clears_everything, comes_out_whole, outcome }
+import ./release { clears_everything, comes_out_whole, fails_first, first_to_fail, releases_first }
 import ./sawing
 import ./stuck {
-  edges_stuck, has_same_seams, is_stuck, lists_the_stuck, next_to_go, places_from, releases_first,
-  seams_will_do, stuck_places,
+  edges_stuck, has_same_seams, is_stuck, lists_the_stuck, next_to_go, places_from, seams_will_do,
+  stuck_places,
 }
 
 part proofs/steps
@@ -89,18 +89,6 @@ pub fn Answer.new(mold: Mold) -> Answer {
   }
 
   Answer { mold: copy mold, is_whole: failing is none, stuck, step }
-}
-
-// The place of the earliest section that doesn't release.
-fn first_to_fail(mold: Mold) -> Int? {
-  claim releases_first(mold, result else mold.sections.size)
-  claim if result is some(place) { fails_first(mold, place) }
-
-  for place in 0..mold.sections.size {
-    if not outcome(mold, place).is_released() { return place }
-  }
-
-  none
 }
 
 fn spare_seam(mold: Mold) -> Step? {

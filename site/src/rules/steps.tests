@@ -1,10 +1,12 @@
 // The steps, against a slow model that goes by the words of the rules. It judges only by `outcome`,
 // and by `stuck_places`, which has a model of its own.
-import ./release { comes_out_whole }
+import ./release { outcome }
 import ./shapes { random_aim, random_crescent, random_mold }
 import ./stuck { stuck_edge_count }
 
 fn releases(mold: Mold, place: Int) -> Bool { outcome(mold, place).is_released() }
+
+fn all_release(mold: Mold) -> Bool { mold.sections.size.all_below(place => releases(mold, place)) }
 
 fn is_free(mold: Mold?) -> Bool { mold is some(it) and stuck_places(it).is_empty() }
 
@@ -21,7 +23,7 @@ fn freeing_aims(mold: Mold, place: Int) -> List<Mold> {
 // It's none where the rules name no one step.
 fn model_step(mold: Mold) -> Step? {
   places = List.filled_by(mold.sections.size, place => place)
-  if comes_out_whole(mold) {
+  if all_release(mold) {
     spare = try places.first_where(place => is_free(sawing.join(mold, place)))
     return Step { change: :remove_seam(spare), leads_to: try sawing.join(mold, spare) }
   }
@@ -71,7 +73,7 @@ fn follow(take mold: Mold) -> List<Change> {
     seen.push(mold)
 
     answer = Answer(mold)
-    expect answer.is_whole == comes_out_whole(mold) and answer.stuck == stuck_places(mold)
+    expect answer.is_whole == all_release(mold) and answer.stuck == stuck_places(mold)
     if model_step(mold) is some(named) {
       expect answer.step == named
     } else if answer.step is some(step) {
@@ -84,7 +86,7 @@ fn follow(take mold: Mold) -> List<Change> {
   }
 
   // Once the seams will do, the steps only end at a cake that comes out whole.
-  expect comes_out_whole(mold) == seen.any(it => is_free(it))
+  expect all_release(mold) == seen.any(it => is_free(it))
   changes
 }
 

@@ -5,8 +5,8 @@ import ./mold { Mold, Wood }
 import ./proofs/rearranging {
   brought_forward, can_leave, has_peeled, is_held, passes, peels_one_more, place_in, rest_are_stuck,
 }
-import ./release { clears_everything }
-import ./sweep { leads, strikes }
+import ./release { releases_first }
+import ./sweep { strikes_any }
 
 // The molds differ only in their order and their arrows.
 pub spec fn has_same_seams(a: Mold, b: Mold) -> Bool {
@@ -22,10 +22,6 @@ pub spec fn has_seams_of(mold: Mold, other: Mold) -> Bool {
       own.wood == section.wood and own.corner == section.corner and own.peg == section.peg
     }
   }
-}
-
-pub spec fn releases_first(mold: Mold, count: Int) -> Bool {
-  every place in 0..count { clears_everything(mold, place) }
 }
 
 // Some order and arrows bring the cake out whole.
@@ -185,9 +181,7 @@ fn slides_past(outline: [Edge], obstacles: [Edge], direction: Point) -> Bool {
 
   // An outline ends with its carved faces, which are the likeliest to catch.
   for face in reverse outline {
-    if leads(face, direction) and obstacles.any(obstacle => strikes(face, obstacle, direction)) {
-      return false
-    }
+    if strikes_any(face, obstacles, direction) { return false }
   }
 
   true

@@ -68,6 +68,13 @@ pub fn strikes(face: Edge, obstacle: Edge, direction: Point) -> Bool {
   left_gap > 0 or right_gap > 0 or (left_gap == 0 and right_gap == 0)
 }
 
+// A face that doesn't lead strikes nothing, so the obstacles needn't be tried.
+pub fn strikes_any(face: Edge, obstacles: [Edge], direction: Point) -> Bool {
+  claim result == any obstacle in obstacles { runs_into(face, obstacle, direction) }
+
+  leads(face, direction) and obstacles.any(obstacle => strikes(face, obstacle, direction))
+}
+
 // A slide of `travel / parts` times the direction. No two points of the board are far enough apart
 // to need more.
 pub data Distance {

@@ -3,11 +3,10 @@
 import ../compass { Heading, toward }
 import ../geometry { Edge, Point, steps_around }
 import ../mold { Mold, woods_differ }
-import ../release { clears, clears_everything }
+import ../release { clears, clears_everything, releases_first }
 import ../sawing { came_from }
 import ../stuck {
-  edges_stuck, has_same_seams, is_stuck, lists_the_stuck, places_from, releases_first,
-  seams_will_do,
+  edges_stuck, has_same_seams, is_stuck, lists_the_stuck, places_from, seams_will_do,
 }
 import ../sweep { runs_into }
 

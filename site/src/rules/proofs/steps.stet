@@ -1,12 +1,6 @@
 // Why a turn or a move always leaves less work to do.
 part of steps
 
-spec fn fails_first(mold: Mold, place: Int) -> Bool {
-  0 <= place < mold.sections.size
-    and releases_first(mold, place)
-    and not clears_everything(mold, place)
-}
-
 proof fn seams_still_do(mold: Mold, changed: Mold) {
   require has_same_seams(mold, changed), seams_will_do(mold)
   claim seams_will_do(changed) and edges_stuck(changed) == edges_stuck(mold)
