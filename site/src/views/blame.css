@@ -9,11 +9,6 @@
 /* In a mask, black makes a hole, and white fills it in again. */
 .hole { fill: #000 }
 .solid { fill: #fff }
-.outlined { stroke: #000; stroke-width: 11 }
+.outlined { stroke: #000 }
 
-.middle-half {
-  stroke: #fff;
-  stroke-width: 12;
-  stroke-dasharray: 2 4;
-  stroke-dashoffset: -1;
-}
+.middle-half { stroke: #fff; stroke-width: 12 }

@@ -2,16 +2,22 @@
 import ../layout { extent, hub }
 import ../playback
 import ../rules/compass { toward }
-import ../rules/geometry { Edge }
+import ../rules/geometry { Edge, Point }
 import ../rules/mold { Mold }
 import ../rules/opening { Turn }
 import ../rules/vector { Vector }
 import ../trial { Trial }
 import ./fan { arrowhead }
+import ./handle_sizes { Dot, arrowhead_outline, corner_dot, peg_ring, pivot, seam_ring }
 import ./paths
 
 const line_width = 22.0
 const max_width = 70.0
+
+// Each hole is the size of its handle, but for these two. A peg's is a little smaller than its
+// ring, and an arrowhead's is a little wider than its outline.
+const peg_hole = Dot { ..peg_ring, radius: peg_ring.radius - 2.0 }
+const arrowhead_hole_width = arrowhead_outline + 5.0
 
 data Mark { edge: Edge, kind: Literal }
 
@@ -63,25 +69,38 @@ pub view BlameOverHandles(tried: Trial, time: F64) {
 }
 
 // Where the corners, the rings at the seams' ends, the arrowheads' outlines and the sections'
-// numbers show through the marks. However they crowd an edge, its middle half is left red. The
-// sizes are those that handles.stet and fan.stet draw.
+// numbers show through the marks. However they crowd an edge, its middle half is left red.
 view Holes(mold: Mold, marks: [Mark]) {
   <circle class="solid" r={extent}/>
   for corner, point in mold.cake.corners() key corner {
-    <circle class="hole" cx={point.x} cy={point.y} r="15.5"/>
+    <circle class="hole" cx={point.x} cy={point.y} r={corner_dot.outer_radius()}/>
   }
   for section in mold.sections key section.wood {
-    for i, end in [mold.cake.corner(section.corner), toward(section.peg)] key i {
-      <circle class="solid outlined" cx={end.x} cy={end.y} r="26"/>
-    }
+    <RingHole at={mold.cake.corner(section.corner)} ring={seam_ring}/>
+    <RingHole at={toward(section.peg)} ring={peg_hole}/>
   }
   for place, section in mold.sections key section.wood {
     <g transform="{paths.moved_to(hub(mold, place))} {paths.turned_to(section.pull)}">
-      <path class="outlined" d={arrowhead} fill="none"/>
-      <circle class="hole" r="50"/>
+      <path class="outlined" d={arrowhead} fill="none" stroke-width={arrowhead_hole_width}/>
+      <circle class="hole" r={pivot.outer_radius()}/>
     </g>
   }
-  for i, mark in marks key i {
-    <path class="middle-half" d={paths.lines([mark.edge])} pathLength="4"/>
-  }
+  for i, mark in marks key i { <MiddleHalf edge={mark.edge}/> }
+}
+
+// Only the ring itself is a hole, so a mark still shows inside it.
+view RingHole(at: Point, ring: Dot) {
+  <circle class="solid outlined" cx={at.x} cy={at.y} r={ring.radius} stroke-width={ring.outline}/>
+}
+
+// `pathLength` makes the edge count as 4 long, whatever its real length. So a dash of 2 that starts
+// 1 along is its middle half, and the gap of 4 leaves no room for a second dash.
+view MiddleHalf(edge: Edge) {
+  <path
+    class="middle-half"
+    d={paths.lines([edge])}
+    pathLength="4"
+    stroke-dasharray="2 4"
+    stroke-dashoffset="-1"
+  />
 }

@@ -32,14 +32,12 @@
 .arrow {
   fill: var(--arrow);
   stroke: #fff8e4;
-  stroke-width: 6;
   stroke-linejoin: round;
 }
 
 .pivot {
   fill: var(--wood);
   stroke: #fff8e4;
-  stroke-width: 8;
 }
 
 text {

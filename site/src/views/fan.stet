@@ -3,6 +3,7 @@
 import ../layout { arrow_length, fan_radius, hub }
 import ../rules/mold { Mold }
 import ../rules/release { fan }
+import ./handle_sizes { arrowhead_outline, pivot }
 import ./paths
 
 pub view Fan(mold: Mold, place: Int, is_chosen: Bool) {
@@ -27,8 +28,13 @@ pub view Fan(mold: Mold, place: Int, is_chosen: Bool) {
         d={rib}
       />
     }
-    <path class="arrow" transform={paths.turned_to(@section.pull)} d={arrowhead}/>
-    <circle class="pivot" r="46"/>
+    <path
+      class="arrow"
+      transform={paths.turned_to(@section.pull)}
+      d={arrowhead}
+      stroke-width={arrowhead_outline}
+    />
+    <circle class="pivot" r={pivot.radius} stroke-width={pivot.outline}/>
     <text y="20">"{place + 1}"</text>
   </g>
 }

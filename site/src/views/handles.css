@@ -9,7 +9,6 @@ circle.hovered { scale: 1.3 }
 .corner {
   fill: #fff8e4;
   stroke: #24120a;
-  stroke-width: 5;
 }
 
 .corner.hovered { scale: 1.8 }
@@ -18,7 +17,6 @@ circle.hovered { scale: 1.3 }
 .seam-peg {
   fill: #24120a;
   stroke: var(--gold);
-  stroke-width: 11;
 }
 
 .next-seam {

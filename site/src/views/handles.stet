@@ -7,6 +7,7 @@ import ../rules/release { catches }
 import ../rules/sawing
 import ../rules/sweep { leads }
 import ../rules/vector { Vector }
+import ./handle_sizes { corner_dot, peg_ring, seam_ring }
 import ./paths
 
 pub view Handles(mold: Mold, hovered: Grip?) {
@@ -19,7 +20,8 @@ pub view Handles(mold: Mold, hovered: Grip?) {
       class.hovered={hovered == :bare_corner(corner)}
       cx={point.x}
       cy={point.y}
-      r="13"
+      r={corner_dot.radius}
+      stroke-width={corner_dot.outline}
     />
   }
   for place, section in mold.sections key section.wood {
@@ -29,14 +31,16 @@ pub view Handles(mold: Mold, hovered: Grip?) {
       class.hovered={hovered == :seam_corner(place)}
       cx={inner.x}
       cy={inner.y}
-      r="26"
+      r={seam_ring.radius}
+      stroke-width={seam_ring.outline}
     />
     <circle
       class="seam-peg"
       class.hovered={hovered == :seam_peg(place)}
       cx={outer.x}
       cy={outer.y}
-      r="28"
+      r={peg_ring.radius}
+      stroke-width={peg_ring.outline}
     />
   }
 }

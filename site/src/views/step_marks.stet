@@ -7,6 +7,7 @@ import ../rules/mold { Mold, seam }
 import ../rules/steps { Answer, Step }
 import ../rules/vector { Vector }
 import ./fan { arrowhead }
+import ./handle_sizes { peg_ring }
 import ./paths
 
 pub view StuckMarks(answer: Answer) {
@@ -53,7 +54,7 @@ pub view StepMark(mold: Mold, step: Step) {
       :swing(place, _) | :move_seam(place) => {
         old_peg = toward(mold.sections[place].peg)
         <NewSeam line={seam(after.cake, after.sections[place])}/>
-        <circle class="old-peg" cx={old_peg.x} cy={old_peg.y} r="28"/>
+        <circle class="old-peg" cx={old_peg.x} cy={old_peg.y} r={peg_ring.radius}/>
       }
       :saw => <NewSeam line={seam(after.cake, after.sections[mold.sections.size])}/>
     }
