@@ -1,11 +1,6 @@
 /* They share one glow, so that none is washed out by its neighbor's. */
 .marks { filter: drop-shadow(0 0 6px #fff) }
 
-.blame {
-  stroke: #f01e2c;
-  stroke-linecap: round;
-}
-
 /* In a mask, black makes a hole, and white fills it in again. */
 .hole { fill: #000 }
 .solid { fill: #fff }

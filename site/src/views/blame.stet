@@ -5,14 +5,14 @@ import ../rules/compass { toward }
 import ../rules/geometry { Edge, Point }
 import ../rules/mold { Mold }
 import ../rules/opening { Turn }
-import ../rules/vector { Vector }
 import ../trial { Trial }
 import ./fan { arrowhead }
 import ./handle_sizes { Dot, arrowhead_outline, corner_dot, peg_ring, pivot, seam_ring }
 import ./paths
+import ./red_mark { RedMark }
 
-const line_width = 22.0
-const max_width = 70.0
+// The mark of an edge that's shorter than this is wider.
+const full_mark_length = 100.0
 
 // Each hole is the size of its handle, but for these two. A peg's is a little smaller than its
 // ring, and an arrowhead's is a little wider than its outline.
@@ -41,21 +41,10 @@ fn marks_by(turns: [Turn], time: F64) -> List<Mark> {
   marks
 }
 
-// The mark of an edge that's shorter than `full_length` makes up for that in width, so that it
-// stands out from the dots at its ends.
-pub fn mark_width(edge: Edge, full_length: F64 = 100.0) -> F64 {
-  length = (Vector.of(edge.to) - Vector.of(edge.from)).length()
-  (line_width * full_length / length).clamp(line_width, max_width).round()
-}
-
 pub view Blame(turns: [Turn], time: F64) {
   <g class="marks">
     for i, mark in marks_by(turns, time) key i {
-      <path
-        class="blame {mark.kind}"
-        d={paths.lines([mark.edge])}
-        stroke-width={mark_width(mark.edge)}
-      />
+      <RedMark class="blame {mark.kind}" edge={mark.edge} full_length={full_mark_length}/>
     }
   </g>
 }

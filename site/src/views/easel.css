@@ -15,8 +15,7 @@ text {
 }
 
 .outline,
-.trail,
-.faults {
+.trail {
   fill: none;
   stroke: #7a3d12;
   stroke-width: 8;
@@ -25,7 +24,6 @@ text {
 }
 
 .trail { stroke: #d9842b; stroke-width: 20 }
-.faults { stroke: #f01e2c }
 
 .corner {
   fill: #fff8e4;

@@ -6,11 +6,15 @@ import ../review { review_of }
 import ../rules/cake { max_corners, max_radius }
 import ../search
 import ../studio
-import ./blame { mark_width }
 import ./cake_art { CakeDefinition }
 import ./paths
+import ./red_mark { RedMark }
 import ./undo_buttons { UndoButtons }
 import ./wood { Moon, WoodDefinitions }
+
+// The mark of an edge that's shorter than this is wider. That's more than on a mold, since the dots
+// here are larger, and hide more of an edge.
+const full_mark_length = 160.0
 
 pub view Easel() {
   <svg
@@ -52,12 +56,8 @@ pub view Easel() {
 view Outline() {
   if studio.preview is not none { <use href="#cake"/> }
   <polygon class="outline" points={paths.points(studio.corners)}/>
-
-  // The dots here are larger than the board's, and hide more of an edge.
   <g class="faults">
-    for i, edge in studio.faults key i {
-      <path d={paths.lines([edge])} stroke-width={mark_width(edge, full_length: 160.0)}/>
-    }
+    for i, edge in studio.faults key i { <RedMark edge={edge} full_length={full_mark_length}/> }
   </g>
   for i, corner in studio.corners key i {
     <circle class="corner" cx={corner.x} cy={corner.y} r="17"/>

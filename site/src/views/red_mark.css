@@ -1,0 +1,4 @@
+.red-mark {
+  stroke: #f01e2c;
+  stroke-linecap: round;
+}
