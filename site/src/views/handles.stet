@@ -47,7 +47,7 @@ pub view Handles(mold: Mold, hovered: Grip?) {
 
 // The outline of the chosen section, and all the ground that it will pass over.
 pub view Pathway(mold: Mold, place: Int) {
-  live outline = paths.points(mold.outline(place).map(edge => edge.from))
+  live outline = paths.section_points(mold, place)
   live direction = mold.direction(place)
   live onward = Vector.of(@direction) * 2.4
   live strips = mold.outline(place).filter(edge => leads(edge, @direction)).map(edge => {

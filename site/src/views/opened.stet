@@ -59,7 +59,7 @@ view Wound(mold: Mold, place: Int, turn: Turn) {
   <polygon
     class="shadow"
     data-wood={mold.sections[place].wood}
-    points={paths.points(mold.outline(place).map(edge => edge.from))}
+    points={paths.section_points(mold, place)}
   />
   <path class="wound" d={paths.pieces(turn.tears.flat_map(tear => tear.pieces))}/>
 }

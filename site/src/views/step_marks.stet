@@ -24,7 +24,7 @@ pub view StuckMarks(answer: Answer) {
     <polygon
       class="stuck"
       data-wood={answer.mold.sections[place].wood}
-      points={paths.points(answer.mold.outline(place).map(edge => edge.from))}
+      points={paths.section_points(answer.mold, place)}
       fill="url(#mesh)"
     />
   }

@@ -38,7 +38,7 @@ pub view Moon() {
 }
 
 pub view WoodSection(mold: Mold, place: Int) {
-  live outline = paths.points(mold.outline(place).map(edge => edge.from))
+  live outline = paths.section_points(mold, place)
   live rim = paths.lines(mold.faces(place).filter(face => face.kind == :rim).map(face => face.edge))
 
   <polygon class="timber" data-wood={mold.sections[place].wood} points={@outline}/>
