@@ -159,10 +159,10 @@ These subjects lie outside the ten. "No mold" means none that this game can make
 | Molds | A mold has 1 to 12 sections. No seam meets another, or any edge of the cake but the two at its corner. That's checked whenever a mold is made, by a check that's proved to miss no touch. | No sound mold is refused, edits do what they should, and the directions are 5° apart. |
 | Fans | A direction is in a fan just when no carved face would push into the pastry against it. The faces picked for the dotted marks are just those that would, for the section's arrow. | The page draws them so. |
 | The goal | No mold frees a cake with fewer sections than its goal, or frees a hopeless one. An edge is only called trapped if any section that had it would run into the cake. Given that goal, "Perfect!" is only said of a mold that comes out whole, and that no other beats. | The goal is as high as the shape demands, and the page uses the right cake's. Every trapped edge is found. The nine cakes meet their goals. |
-| Confirming | A drawn cake is confirmed only if its saved best meets the goal, or some mold of that very cake does and comes out whole. A search of another cake counts neither for it nor against it. A player who frees an unconfirmed cake isn't asked for fewer sections. | A cake is confirmed whenever it should be, its saved best is right, and the promises and cautions go by that. |
+| Confirming | A drawn cake is confirmed only if its saved best meets the goal, or some mold of that very cake does and comes out whole. A search of another cake counts neither for it nor against it. A player who frees an unconfirmed cake with sections to spare is told how many it took, and isn't asked for fewer. | A cake is confirmed whenever it should be, its saved best is right, and the promises and cautions go by that. |
 | The search | It gives only a mold that comes out whole, which is checked on every call. | It finds one. |
 
-Openings, steps, goals and stuck sections are also compared with slow, plain models on random input. The model of an opening shares no geometry with the rules.
+Openings, steps, goals and stuck sections are also compared with slow, plain models on random input, which is small for the last two. The model of an opening shares no geometry with the rules.
 
 ## The code
 
